@@ -1,0 +1,21 @@
+# Notes
+
+## Open questions about the spec
+- **Does a pause have to outlive the process?** We took it to mean that the caller stops feeding
+  and carries on later, or from a copy. A validator can't be saved to disk.
+- **Are the budgets for keys and text per document, or per object and per text?** We took them to
+  be totals for the document, with the keys' own bytes counted as text. A schema can limit one text.
+- **Is a repeated key an error?** It is if the object's shape names that field. Other keys may
+  repeat, and each of their values is checked. Catching those too would mean keeping the upload's
+  keys, so memory would grow with the document.
+
+## What must always hold
+1. A document is accepted exactly when it's one whole value that matches the schema and stays
+   within the budget.
+2. Rejection comes at the event that eliminates the last alternative or exceeds a budget, neither
+   sooner nor later, and the verdict gives that event's position.
+3. Nothing gets past a budget.
+4. Memory never grows with the length of a list.
+5. Pausing between any two events doesn't change the verdict.
+6. A rejection is final, whatever is fed afterward.
+7. No stream of events, however broken, crashes the caller.
