@@ -1,0 +1,57 @@
+// Follows which lists and objects are open, to tell whether an event can come next in any document.
+// It knows nothing of schemas.
+
+import ./events { Event }
+
+type Container = list | object
+
+// What the stream has to go on with. Where an item or a key may come, so may its container's close.
+type Due = value | item | key | piece | nothing
+
+pub type Nesting { open: List<Container> = [], due: Due = :value }
+
+pub fn Nesting.new() -> Nesting { Nesting {} }
+
+// Counts the lists and objects that are open.
+pub fn Nesting.depth(self) -> Size { @open.size }
+
+// Says whether the events so far make one whole value.
+pub fn Nesting.is_complete(self) -> Bool { @due is :nothing }
+
+// Moves past an event. Returns false, and changes nothing, if the event is out of place.
+pub fn Nesting.advance(edit self, event: Event) -> Bool {
+  if not may_come(event, @due) { return false }
+
+  match event {
+    :open_list => @open.push(:list)
+    :open_object => @open.push(:object)
+    :close_list | :close_object => _ = @open.pop()
+    else => {}
+  }
+
+  @due = match event {
+    :key(_) => :value
+    :open_text | :piece(_) => :piece
+    else => due_in(@open.last())
+  }
+
+  true
+}
+
+fn may_come(event: Event, due: Due) -> Bool {
+  match event {
+    :null | :bool(_) | :int(_) | :float(_) | :text(_) => due is :value | :item
+    :open_list | :open_object | :open_text => due is :value | :item
+    :close_list => due is :item
+    :key(_) | :close_object => due is :key
+    :piece(_) | :close_text => due is :piece
+  }
+}
+
+fn due_in(innermost: Container?) -> Due {
+  match innermost {
+    some(:list) => :item
+    some(:object) => :key
+    none => :nothing
+  }
+}

@@ -1,0 +1,41 @@
+import streamcheck { Validator, Verdict, validate }
+import ./helpers { rejected, stream }
+
+fn judge(words: Str) -> Verdict { validate(stream(words)) }
+
+test "one whole value is accepted" {
+  words = each("null", "1.5", "'a", "( )", "( ~a ~b )", "[ ]", `{ }`, `[ { a: [ 1 ] b: ( ) } 2 ]`)
+  expect judge(words) == :accepted
+}
+
+test "an event that no document could have there is out of place" {
+  expect judge(each("]", `}`, ")", "a:", "~a")) == rejected(0, :out_of_place)
+  expect judge(each(`[ }`, "[ a:", `{ ]`, `{ 1`, "( 'a", "( [")) == rejected(1, :out_of_place)
+  expect judge(each(`{ a: }`, `{ a: b:`, `{ a: ]`, "[ ( ]")) == rejected(2, :out_of_place)
+}
+
+test "nothing may follow the document" {
+  expect judge("1 2") == rejected(1, :out_of_place)
+  expect judge("[ ] ]") == rejected(2, :out_of_place)
+}
+
+test "a stream that stops early is truncated" {
+  expect judge("") == rejected(0, :truncated)
+  expect judge(each("[ 1", `{ a:`, "( ~a")) == rejected(2, :truncated)
+}
+
+test "the first rejection stands" {
+  var validator = Validator.new()
+  expect validator.feed(:open_list)
+  expect not validator.feed(:close_object)
+  expect not validator.feed(:close_list) and not validator.feed_all([])
+  expect validator.finish() == rejected(1, :out_of_place)
+}
+
+test "asking for the verdict early doesn't end the stream" {
+  var validator = Validator.new()
+  expect validator.feed_all(stream("[ 1"))
+  expect validator.finish() == rejected(2, :truncated)
+  expect validator.feed(:close_list)
+  expect validator.finish() == :accepted
+}

@@ -1,0 +1,31 @@
+// What a validator says about a document.
+
+pub type Verdict = accepted | rejected(Rejection)
+
+// The position is the offending event's, counting from 0. For a truncated document, it's where the
+// next event would have been.
+pub data Rejection { position: Int, reason: Reason }
+
+pub type Reason =
+  // No document could have this event here, such as a key in a list, or a second top-level value.
+  | out_of_place
+  // The stream ended before the document did.
+  | truncated
+
+pub Verdict is Shown {
+  fn text(self) -> Text {
+    match self {
+      :accepted => "accepted"
+      :rejected(rejection) => "rejected at event {rejection.position}: {rejection.reason}"
+    }
+  }
+}
+
+pub Reason is Shown {
+  fn text(self) -> Text {
+    match self {
+      :out_of_place => "no document can have this event here"
+      :truncated => "the document isn't finished"
+    }
+  }
+}
