@@ -18,9 +18,18 @@ pub fn Nesting.depth(self) -> Size { @open.size }
 // Says whether the events so far make one whole value.
 pub fn Nesting.is_complete(self) -> Bool { @due is :nothing }
 
-// Moves past an event. Returns false, and changes nothing, if the event is out of place.
-pub fn Nesting.advance(edit self, event: Event) -> Bool {
-  if not may_come(event, @due) { return false }
+pub fn Nesting.allows(self, event: Event) -> Bool {
+  match event {
+    :null | :bool(_) | :int(_) | :float(_) | :text(_) => @due is :value | :item
+    :open_list | :open_object | :open_text => @due is :value | :item
+    :close_list => @due is :item
+    :key(_) | :close_object => @due is :key
+    :piece(_) | :close_text => @due is :piece
+  }
+}
+
+pub fn Nesting.advance(edit self, event: Event) {
+  proved require @allows(event)
 
   match event {
     :open_list => @open.push(:list)
@@ -33,18 +42,6 @@ pub fn Nesting.advance(edit self, event: Event) -> Bool {
     :key(_) => :value
     :open_text | :piece(_) => :piece
     else => due_in(@open.last())
-  }
-
-  true
-}
-
-fn may_come(event: Event, due: Due) -> Bool {
-  match event {
-    :null | :bool(_) | :int(_) | :float(_) | :text(_) => due is :value | :item
-    :open_list | :open_object | :open_text => due is :value | :item
-    :close_list => due is :item
-    :key(_) | :close_object => due is :key
-    :piece(_) | :close_text => due is :piece
   }
 }
 

@@ -1,27 +1,36 @@
 // Takes one document's events in order, and keeps the first rejection.
 
+import ./budget { Budget, Meter }
 import ./events { Event }
 import ./nesting { Nesting }
 import ./verdict { Reason, Rejection, Verdict }
 
 pub type Validator {
   nesting: Nesting,
+  meter: Meter,
   // How many events have passed, which is the position of the next one.
   pub readonly position: Int = 0,
   refusal: Reason? = none,
 }
 
-pub fn Validator.new() -> Validator { Validator { nesting: Nesting.new() } }
+pub fn Validator.new(budget: Budget) -> Validator {
+  Validator { nesting: Nesting.new(), meter: Meter.new(budget) }
+}
 
 // Checks the next event. Returns false if the document is rejected, by this event or an earlier
 // one, so that you can stop reading it. True only means "so far": `finish` has the verdict.
 pub fn Validator.feed(edit self, event: Event) -> Bool {
   if @refusal is not none { return false }
-  if not @nesting.advance(event) {
-    @refusal = :out_of_place
-    return false
+
+  @refusal = if @nesting.allows(event) {
+    @meter.charge(event, @nesting.depth())
+  } else {
+    :out_of_place
   }
 
+  if @refusal is not none { return false }
+
+  @nesting.advance(event)
   @position += 1
   true
 }

@@ -11,6 +11,10 @@ pub type Reason =
   | out_of_place
   // The stream ended before the document did.
   | truncated
+  // The event went over a budget.
+  | too_deep
+  | too_many_keys
+  | too_much_text
 
 pub Verdict is Shown {
   fn text(self) -> Text {
@@ -26,6 +30,9 @@ pub Reason is Shown {
     match self {
       :out_of_place => "no document can have this event here"
       :truncated => "the document isn't finished"
+      :too_deep => "the nesting is over the budget's depth"
+      :too_many_keys => "there are more keys than the budget's keys"
+      :too_much_text => "there is more text than the budget's text_bytes"
     }
   }
 }

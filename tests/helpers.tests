@@ -1,4 +1,6 @@
-import streamcheck { Event, Reason, Rejection, Verdict }
+import streamcheck { Budget, Event, Reason, Rejection, Verdict }
+
+pub const roomy = Budget { depth: 1_000, keys: 1_000_000, text_bytes: 1_000_000 }
 
 // Reads events from words, as in `{ name: 'Ann tags: [ 1 2.5 true null ] }`. A word that begins
 // with ' is a whole text, and `( ~An ~n )` is a text in pieces.
