@@ -7,19 +7,22 @@ must only panic explicitly
 
 import ./budget
 import ./events
+import ./schema
 import ./validator
 import ./verdict
 
 pub type Budget = budget.Budget
 pub type Event = events.Event
+pub type Schema = schema.Schema
+pub type SchemaError = schema.SchemaError
 pub type Validator = validator.Validator
 pub type Verdict = verdict.Verdict
 pub type Rejection = verdict.Rejection
 pub type Reason = verdict.Reason
 
 // Returns the verdict on a stream that you already hold in full.
-pub fn validate(limits: Budget, stream: [Event]) -> Verdict {
-  var checker = Validator.new(limits)
+pub fn validate(schema: Schema, budget: Budget, stream: [Event]) -> Verdict {
+  var checker = Validator.new(schema, budget)
   _ = checker.feed_all(stream)
   checker.finish()
 }

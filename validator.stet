@@ -2,19 +2,26 @@
 
 import ./budget { Budget, Meter }
 import ./events { Event }
+import ./matcher { Matcher }
 import ./nesting { Nesting }
+import ./schema { Schema }
 import ./verdict { Reason, Rejection, Verdict }
 
 pub type Validator {
   nesting: Nesting,
   meter: Meter,
+  matcher: Matcher,
   // How many events have passed, which is the position of the next one.
   pub readonly position: Int = 0,
   refusal: Reason? = none,
 }
 
-pub fn Validator.new(budget: Budget) -> Validator {
-  Validator { nesting: Nesting.new(), meter: Meter.new(budget) }
+pub fn Validator.new(schema: Schema, budget: Budget) -> Validator {
+  Validator {
+    nesting: Nesting.new(),
+    meter: Meter.new(budget),
+    matcher: Matcher.new(schema.tables),
+  }
 }
 
 // Checks the next event. Returns false if the document is rejected, by this event or an earlier
@@ -23,7 +30,7 @@ pub fn Validator.feed(edit self, event: Event) -> Bool {
   if @refusal is not none { return false }
 
   @refusal = if @nesting.allows(event) {
-    @meter.charge(event, @nesting.depth())
+    @meter.charge(event, @nesting.depth()) else @matcher.advance(event)
   } else {
     :out_of_place
   }

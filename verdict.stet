@@ -15,6 +15,8 @@ pub type Reason =
   | too_deep
   | too_many_keys
   | too_much_text
+  // The event eliminated the schema's last alternative.
+  | unexpected_value
 
 pub Verdict is Shown {
   fn text(self) -> Text {
@@ -33,6 +35,7 @@ pub Reason is Shown {
       :too_deep => "the nesting is over the budget's depth"
       :too_many_keys => "there are more keys than the budget's keys"
       :too_much_text => "there is more text than the budget's text_bytes"
+      :unexpected_value => "the schema doesn't allow this value here"
     }
   }
 }

@@ -1,7 +1,7 @@
 import streamcheck { Budget, Verdict, validate }
-import ./helpers { rejected, roomy, stream }
+import ./helpers { any_document, rejected, roomy, stream }
 
-fn judge(budget: Budget, words: Str) -> Verdict { validate(budget, stream(words)) }
+fn judge(budget: Budget, words: Str) -> Verdict { validate(any_document(), budget, stream(words)) }
 
 test "depth counts the lists and objects that are open at once" {
   budget = Budget { ..roomy, depth: 2 }

@@ -1,4 +1,5 @@
-import streamcheck { Budget, Event, Reason, Rejection, Verdict }
+import streamcheck { Budget, Event, Reason, Rejection, Schema, Verdict, validate }
+import streamcheck/shape { Shape }
 
 pub const roomy = Budget { depth: 1_000, keys: 1_000_000, text_bytes: 1_000_000 }
 
@@ -28,4 +29,10 @@ fn event_for(word: Str) -> Event {
 
 pub fn rejected(position: Int, reason: Reason) -> Verdict {
   :rejected(Rejection { position, reason })
+}
+
+pub fn any_document() -> Schema { Schema.new(shape.anything()) }
+
+pub fn judge(root: Shape, words: Str) -> Verdict {
+  validate(Schema.new(root), roomy, stream(words))
 }

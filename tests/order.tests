@@ -1,7 +1,7 @@
 import streamcheck { Validator, Verdict, validate }
-import ./helpers { rejected, roomy, stream }
+import ./helpers { any_document, rejected, roomy, stream }
 
-fn judge(words: Str) -> Verdict { validate(roomy, stream(words)) }
+fn judge(words: Str) -> Verdict { validate(any_document(), roomy, stream(words)) }
 
 test "one whole value is accepted" {
   words = each("null", "1.5", "'a", "( )", "( ~a ~b )", "[ ]", `{ }`, `[ { a: [ 1 ] b: ( ) } 2 ]`)
@@ -25,7 +25,7 @@ test "a stream that stops early is truncated" {
 }
 
 test "the first rejection stands" {
-  var validator = Validator.new(roomy)
+  var validator = Validator.new(any_document(), roomy)
   expect validator.feed(:open_list)
   expect not validator.feed(:close_object)
   expect not validator.feed(:close_list) and not validator.feed_all([])
@@ -33,7 +33,7 @@ test "the first rejection stands" {
 }
 
 test "asking for the verdict early doesn't end the stream" {
-  var validator = Validator.new(roomy)
+  var validator = Validator.new(any_document(), roomy)
   expect validator.feed_all(stream("[ 1"))
   expect validator.finish() == rejected(2, :truncated)
   expect validator.feed(:close_list)

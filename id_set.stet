@@ -1,0 +1,21 @@
+// A set of ids, as a sorted list. Most have just a few, so this is cheaper than hashing.
+
+pub type IdSet { pub readonly ids: List<Size> = [] }
+
+pub fn IdSet.new() -> IdSet { IdSet {} }
+
+pub fn IdSet.is_empty(self) -> Bool { @ids.is_empty() }
+
+pub fn IdSet.has(self, id: Size) -> Bool { @ids.get(@place_of(id)) == id }
+
+// Returns false if the id was already there.
+pub fn IdSet.add(edit self, id: Size) -> Bool {
+  at = @place_of(id)
+  if @ids.get(at) == id { return false }
+  @ids.insert(at, id)
+  true
+}
+
+pub fn IdSet.retain(edit self, keep: fn(Size) -> Bool) { @ids.retain(id => keep(id)) }
+
+fn IdSet.place_of(self, id: Size) -> Size { @ids.partition_point(other => other < id) }

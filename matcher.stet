@@ -1,0 +1,73 @@
+// Keeps every alternative of a schema that the events so far still fit.
+//
+// Each open value has one set of nodes that it might be. An opening event gathers those from all of
+// the outer value's alternatives, and the close strikes out each outer alternative whose nodes have
+// all died. A node that several of them want is tracked once, so nested alternatives add up instead
+// of multiplying.
+
+import ./events { Event }
+import ./id_set { IdSet }
+import ./node { NodeId, Progress }
+import ./tables { Tables }
+import ./verdict { Reason }
+
+// One open value, or the document around them all.
+type Level { alternatives: IdSet, progress: Progress = Progress {} }
+
+pub type Matcher { tables: Frozen<Tables>, innermost: Level, outer: List<Level> = [] }
+
+pub fn Matcher.new(take tables: Frozen<Tables>) -> Matcher {
+  var alternatives = IdSet.new()
+  _ = alternatives.add(tables.document)
+  Matcher { tables, innermost: Level { alternatives } }
+}
+
+// Moves past an event that's in its place. If that eliminates the last alternative, says why.
+pub fn Matcher.advance(edit self, event: Event) -> Reason? {
+  match event {
+    :null | :bool(_) | :int(_) | :float(_) | :text(_) =>
+      @innermost.add_value(@tables, id => @tables.node(id).can_begin(event))
+    :open_list | :open_object | :open_text => {
+      inner = @innermost.inner_level(@tables, event)
+      @outer.push(replace(edit @innermost, inner))
+    }
+    :key(_) => {}
+    :piece(piece) => @innermost.add_piece(@tables, piece)
+    :close_list | :close_object | :close_text => {
+      parent = @outer.pop() else panic("a close that's in its place has something to close")
+      var closed = replace(edit @innermost, parent)
+      closed.close(@tables)
+      @innermost.add_value(@tables, id => closed.alternatives.has(id))
+    }
+  }
+
+  if @innermost.alternatives.is_empty() { :unexpected_value } else { none }
+}
+
+// Returns the level for the value that an event opens.
+fn Level.inner_level(self, tables: Tables, opening: Event) -> Level {
+  var alternatives = IdSet.new()
+  for outer in @alternatives.ids {
+    for inner in tables.choice(tables.node(outer).next_choice(@progress)) {
+      if tables.node(inner).can_begin(opening) { _ = alternatives.add(inner) }
+    }
+  }
+
+  Level { alternatives }
+}
+
+// Moves past a whole value, which matches the nodes that `matches` is true of.
+fn Level.add_value(edit self, tables: Tables, matches: fn(NodeId) -> Bool) {
+  @alternatives.retain(id => tables.choice(tables.node(id).next_choice(@progress)).any(matches))
+  @progress.length += 1
+}
+
+fn Level.add_piece(edit self, tables: Tables, piece: Str) {
+  @alternatives.retain(id => tables.node(id).can_extend(@progress, piece))
+  @progress.length += piece.char_count()
+  @progress.bytes += piece.size
+}
+
+fn Level.close(edit self, tables: Tables) {
+  @alternatives.retain(id => tables.node(id).can_close(@progress))
+}

@@ -1,0 +1,82 @@
+// What one alternative makes of one event.
+
+import ./events { Event }
+import ./shape { Bounds, Leaf }
+
+// A node is one alternative for a value, and a choice is all of the nodes that may fill one place.
+pub type NodeId = Size
+pub type ChoiceId = Size
+
+// The first two choices of every schema.
+pub const nothing: ChoiceId = 0
+pub const any_value: ChoiceId = 1
+
+// A document is matched as a tuple of one item.
+pub type Node = leaf(Leaf) | tuple(List<ChoiceId>)
+
+// How far the stream has got in an open value. That's the same for each of its alternatives.
+pub data Progress {
+  // The items of a list, or the characters of a text, so far.
+  length: Size = 0,
+  // The bytes of a text so far.
+  bytes: Size = 0,
+}
+
+// Says whether a value of this node can begin with the event, which may be the whole value.
+pub fn Node.can_begin(self, event: Event) -> Bool {
+  match self {
+    :leaf(leaf) => leaf_can_begin(leaf, event)
+    :tuple(_) => event is :open_list
+  }
+}
+
+fn leaf_can_begin(leaf: Leaf, event: Event) -> Bool {
+  match leaf {
+    :anything => true
+    :null => event is :null
+    :bool(wanted) => event is :bool(value) and value == wanted
+    :int(bounds) => event is :int(value) and is_within(value, bounds)
+    :number(low, high) => as_float(event) is some(value) and low <= value <= high
+    :text(length) =>
+      event is :open_text or (event is :text(text) and is_within(text.char_count(), length))
+    :literal(wanted) => event is :open_text or (event is :text(text) and text == wanted)
+  }
+}
+
+// Returns what the next value inside an open one has to be.
+pub fn Node.next_choice(self, progress: Progress) -> ChoiceId {
+  match self {
+    :leaf(leaf) => if leaf is :anything { any_value } else { nothing }
+    :tuple(items) => items.get(progress.length) else nothing
+  }
+}
+
+// Says whether an open text can go on with a piece.
+pub fn Node.can_extend(self, progress: Progress, piece: Str) -> Bool {
+  match self {
+    :leaf(:text(length)) => progress.length + piece.char_count() <= length.max
+    :leaf(:literal(wanted)) =>
+      wanted.bytes.slice(progress.bytes, progress.bytes + piece.size) == piece.bytes
+    else => self is :leaf(:anything)
+  }
+}
+
+// Says whether an open value has all that the node asks for.
+pub fn Node.can_close(self, progress: Progress) -> Bool {
+  match self {
+    :leaf(:text(length)) => progress.length >= length.min
+    :leaf(:literal(wanted)) => progress.bytes == wanted.size
+    :leaf(leaf) => leaf is :anything
+    :tuple(items) => progress.length == items.size
+  }
+}
+
+fn is_within(number: Int, bounds: Bounds) -> Bool { bounds.min <= number <= bounds.max }
+
+fn as_float(event: Event) -> F64? {
+  match event {
+    :int(value) => F64(value)
+    :float(value) => value
+    else => none
+  }
+}

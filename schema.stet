@@ -1,0 +1,70 @@
+// Checks a Shape, and flattens it into tables.
+
+import ./node { ChoiceId, Node, NodeId }
+import ./shape { Bounds, Leaf, Shape }
+import ./tables { Tables }
+
+// Make one schema and use it for every document. Copies and validators share its tables.
+pub type Schema { internal readonly tables: Frozen<Tables> }
+
+pub type SchemaError =
+  // A min is above its max, a length is negative, or a bound is NaN.
+  | bad_bounds
+
+pub SchemaError is Shown {
+  fn text(self) -> Text {
+    match self {
+      :bad_bounds => "a shape's min is above its max, or is NaN or a negative length"
+    }
+  }
+}
+
+pub fn Schema.new(root: Shape) -> Schema fails SchemaError {
+  var builder = Builder {}
+  top = builder.add_choice(root)
+  document = builder.add_node(:tuple([top]))
+  Schema { tables: Frozen.of(Tables { nodes: builder.nodes, choices: builder.choices, document }) }
+}
+
+// It starts with the choices `nothing` and `any_value`.
+type Builder { nodes: List<Node> = [:leaf(:anything)], choices: List<List<NodeId>> = [[], [0]] }
+
+fn Builder.add_node(edit self, take node: Node) -> NodeId {
+  @nodes.push(node)
+  @nodes.size - 1
+}
+
+fn Builder.add_choice(edit self, from: Shape) -> ChoiceId fails SchemaError {
+  var alternatives = List<NodeId>()
+  @add_alternatives(from, edit alternatives)
+  @choices.push(alternatives)
+  @choices.size - 1
+}
+
+fn Builder.add_alternatives(edit self, from: Shape, edit into: List<NodeId>) fails SchemaError {
+  node: Node = match from {
+    :any_of(alternatives) => {
+      for alternative in alternatives { @add_alternatives(alternative, edit into) }
+      return
+    }
+    :leaf(leaf) => {
+      check_leaf(leaf)
+      :leaf(leaf)
+    }
+  }
+
+  into.push(@add_node(node))
+}
+
+fn check_leaf(leaf: Leaf) fails SchemaError {
+  match leaf {
+    :int(bounds) => if bounds.min > bounds.max { fail :bad_bounds }
+    :number(low, high) => if low.is_nan() or high.is_nan() or low > high { fail :bad_bounds }
+    :text(length) => check_length(length)
+    :anything | :null | :bool(_) | :literal(_) => {}
+  }
+}
+
+fn check_length(length: Bounds) fails SchemaError {
+  if length.min < 0 or length.min > length.max { fail :bad_bounds }
+}

@@ -1,0 +1,48 @@
+// Describes the documents that you accept. `Schema.new` prepares a Shape for validators.
+
+pub module
+
+// Build these with the functions below.
+pub type Shape = leaf(Leaf) | any_of(List<Shape>)
+
+// A shape that has no other shapes in it.
+pub type Leaf =
+  | anything
+  | null
+  | bool(Bool)
+  | int(Bounds)
+  | number(F64, F64)
+  | text(Bounds)
+  | literal(Text)
+
+// Both ends are included.
+pub data Bounds { min: Int, max: Int }
+
+// Any value at all. It still counts against the budget.
+pub fn anything() -> Shape { :leaf(:anything) }
+
+pub fn null() -> Shape { :leaf(:null) }
+
+pub fn bool() -> Shape { any_of([exact_bool(false), exact_bool(true)]) }
+
+pub fn exact_bool(value: Bool) -> Shape { :leaf(:bool(value)) }
+
+// An int event. A float doesn't match, even if it's 1.0.
+pub fn int(min: Int = Int.min_value(), max: Int = Int.max_value()) -> Shape {
+  :leaf(:int(Bounds { min, max }))
+}
+
+// A float event, or an int event taken as its nearest float. NaN never matches, and an infinity
+// only does if you give it as a bound.
+pub fn number(min: F64 = -F64.max_value(), max: F64 = F64.max_value()) -> Shape {
+  :leaf(:number(min, max))
+}
+
+// A text of `min` to `max` characters, counted as Unicode code points.
+pub fn text(min: Int = 0, max: Int = Int.max_value()) -> Shape { :leaf(:text(Bounds { min, max })) }
+
+// Just this text, byte for byte.
+pub fn literal(value: Str) -> Shape { :leaf(:literal(value)) }
+
+// A value that matches at least one of the alternatives.
+pub fn any_of(alternatives: [Shape]) -> Shape { :any_of(alternatives) }
