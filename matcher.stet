@@ -41,7 +41,8 @@ pub fn Matcher.advance(edit self, event: Event) -> Reason? {
     }
   }
 
-  if @innermost.alternatives.is_empty() { :unexpected_value } else { none }
+  if not @innermost.alternatives.is_empty() { return none }
+  if event is :close_list { :too_few_items } else { :unexpected_value }
 }
 
 // Returns the level for the value that an event opens.

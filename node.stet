@@ -12,7 +12,7 @@ pub const nothing: ChoiceId = 0
 pub const any_value: ChoiceId = 1
 
 // A document is matched as a tuple of one item.
-pub type Node = leaf(Leaf) | tuple(List<ChoiceId>)
+pub type Node = leaf(Leaf) | list(ChoiceId, Bounds) | tuple(List<ChoiceId>)
 
 // How far the stream has got in an open value. That's the same for each of its alternatives.
 pub data Progress {
@@ -26,7 +26,7 @@ pub data Progress {
 pub fn Node.can_begin(self, event: Event) -> Bool {
   match self {
     :leaf(leaf) => leaf_can_begin(leaf, event)
-    :tuple(_) => event is :open_list
+    :list(_, _) | :tuple(_) => event is :open_list
   }
 }
 
@@ -47,6 +47,7 @@ fn leaf_can_begin(leaf: Leaf, event: Event) -> Bool {
 pub fn Node.next_choice(self, progress: Progress) -> ChoiceId {
   match self {
     :leaf(leaf) => if leaf is :anything { any_value } else { nothing }
+    :list(item, length) => if progress.length < length.max { item } else { nothing }
     :tuple(items) => items.get(progress.length) else nothing
   }
 }
@@ -64,7 +65,7 @@ pub fn Node.can_extend(self, progress: Progress, piece: Str) -> Bool {
 // Says whether an open value has all that the node asks for.
 pub fn Node.can_close(self, progress: Progress) -> Bool {
   match self {
-    :leaf(:text(length)) => progress.length >= length.min
+    :leaf(:text(length)) | :list(_, length) => progress.length >= length.min
     :leaf(:literal(wanted)) => progress.bytes == wanted.size
     :leaf(leaf) => leaf is :anything
     :tuple(items) => progress.length == items.size

@@ -51,6 +51,11 @@ fn Builder.add_alternatives(edit self, from: Shape, edit into: List<NodeId>) fai
       check_leaf(leaf)
       :leaf(leaf)
     }
+    :list(item, length) => {
+      check_length(length)
+      :list(@add_choice(item), length)
+    }
+    :tuple(items) => :tuple(items.map(item => @add_choice(item)))
   }
 
   into.push(@add_node(node))

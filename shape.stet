@@ -3,7 +3,7 @@
 pub module
 
 // Build these with the functions below.
-pub type Shape = leaf(Leaf) | any_of(List<Shape>)
+pub type Shape = leaf(Leaf) | list(Shape, Bounds) | tuple(List<Shape>) | any_of(List<Shape>)
 
 // A shape that has no other shapes in it.
 pub type Leaf =
@@ -43,6 +43,14 @@ pub fn text(min: Int = 0, max: Int = Int.max_value()) -> Shape { :leaf(:text(Bou
 
 // Just this text, byte for byte.
 pub fn literal(value: Str) -> Shape { :leaf(:literal(value)) }
+
+// A list of `min` to `max` items, which all match `item`.
+pub fn list(take item: Shape, min: Int = 0, max: Int = Int.max_value()) -> Shape {
+  :list(item, Bounds { min, max })
+}
+
+// A list with one item for each of these shapes, in order.
+pub fn tuple(items: [Shape]) -> Shape { :tuple(items) }
 
 // A value that matches at least one of the alternatives.
 pub fn any_of(alternatives: [Shape]) -> Shape { :any_of(alternatives) }

@@ -15,8 +15,9 @@ pub type Reason =
   | too_deep
   | too_many_keys
   | too_much_text
-  // The event eliminated the schema's last alternative.
+  // The event eliminated the schema's last alternative. One item too many is an unexpected value.
   | unexpected_value
+  | too_few_items
 
 pub Verdict is Shown {
   fn text(self) -> Text {
@@ -36,6 +37,7 @@ pub Reason is Shown {
       :too_many_keys => "there are more keys than the budget's keys"
       :too_much_text => "there is more text than the budget's text_bytes"
       :unexpected_value => "the schema doesn't allow this value here"
+      :too_few_items => "the list has too few items"
     }
   }
 }
