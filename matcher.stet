@@ -31,18 +31,22 @@ pub fn Matcher.advance(edit self, event: Event) -> Reason? {
       inner = @innermost.inner_level(@tables, event)
       @outer.push(replace(edit @innermost, inner))
     }
-    :key(_) => {}
+    :key(name) => {
+      @innermost.add_key(@tables, name)
+      if @innermost.alternatives.is_empty() {
+        return if @innermost.progress.is_repeat { :repeated_key } else { :unexpected_key }
+      }
+    }
     :piece(piece) => @innermost.add_piece(@tables, piece)
     :close_list | :close_object | :close_text => {
+      if @innermost.close(@tables, event) is some(reason) { return reason }
       parent = @outer.pop() else panic("a close that's in its place has something to close")
-      var closed = replace(edit @innermost, parent)
-      closed.close(@tables)
+      closed = replace(edit @innermost, parent)
       @innermost.add_value(@tables, id => closed.alternatives.has(id))
     }
   }
 
-  if not @innermost.alternatives.is_empty() { return none }
-  if event is :close_list { :too_few_items } else { :unexpected_value }
+  if @innermost.alternatives.is_empty() { :unexpected_value } else { none }
 }
 
 // Returns the level for the value that an event opens.
@@ -63,12 +67,27 @@ fn Level.add_value(edit self, tables: Tables, matches: fn(NodeId) -> Bool) {
   @progress.length += 1
 }
 
+fn Level.add_key(edit self, tables: Tables, name: Str) {
+  @progress.key = tables.names.get(name)
+  @progress.is_repeat = @progress.key is some(key) and not @progress.seen.add(key)
+  @alternatives.retain(id => not tables.choice(tables.node(id).next_choice(@progress)).is_empty())
+}
+
 fn Level.add_piece(edit self, tables: Tables, piece: Str) {
   @alternatives.retain(id => tables.node(id).can_extend(@progress, piece))
   @progress.length += piece.char_count()
   @progress.bytes += piece.size
 }
 
-fn Level.close(edit self, tables: Tables) {
+// Keeps the alternatives that the value may end on. If there are none, says what it lacks.
+fn Level.close(edit self, tables: Tables, closing: Event) -> Reason? {
+  first = @alternatives.ids.first() else panic("an open value always has an alternative")
   @alternatives.retain(id => tables.node(id).can_close(@progress))
+  if not @alternatives.is_empty() { return none }
+
+  if tables.node(first).missing_field(@progress) is some(name) {
+    return :missing_field(tables.name(name))
+  }
+
+  if closing is :close_list { :too_few_items } else { :unexpected_value }
 }

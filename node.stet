@@ -1,18 +1,24 @@
 // What one alternative makes of one event.
 
 import ./events { Event }
+import ./id_set { IdSet }
 import ./shape { Bounds, Leaf }
 
 // A node is one alternative for a value, and a choice is all of the nodes that may fill one place.
 pub type NodeId = Size
 pub type ChoiceId = Size
 
+// Numbers a field name. All of a schema's objects share the numbers.
+pub type NameId = Size
+
 // The first two choices of every schema.
 pub const nothing: ChoiceId = 0
 pub const any_value: ChoiceId = 1
 
 // A document is matched as a tuple of one item.
-pub type Node = leaf(Leaf) | list(ChoiceId, Bounds) | tuple(List<ChoiceId>)
+pub type Node = leaf(Leaf) | list(ChoiceId, Bounds) | tuple(List<ChoiceId>) | object(Fields)
+
+pub data Fields { named: Map<NameId, ChoiceId>, required: List<NameId>, others: ChoiceId }
 
 // How far the stream has got in an open value. That's the same for each of its alternatives.
 pub data Progress {
@@ -20,6 +26,12 @@ pub data Progress {
   length: Size = 0,
   // The bytes of a text so far.
   bytes: Size = 0,
+  // An object's latest key, or none if the schema has no field of that name.
+  key: NameId? = none,
+  // Whether the object had that key before.
+  is_repeat: Bool = false,
+  // Which of the schema's field names the object has had.
+  seen: IdSet = IdSet.new(),
 }
 
 // Says whether a value of this node can begin with the event, which may be the whole value.
@@ -27,6 +39,7 @@ pub fn Node.can_begin(self, event: Event) -> Bool {
   match self {
     :leaf(leaf) => leaf_can_begin(leaf, event)
     :list(_, _) | :tuple(_) => event is :open_list
+    :object(_) => event is :open_object
   }
 }
 
@@ -49,6 +62,11 @@ pub fn Node.next_choice(self, progress: Progress) -> ChoiceId {
     :leaf(leaf) => if leaf is :anything { any_value } else { nothing }
     :list(item, length) => if progress.length < length.max { item } else { nothing }
     :tuple(items) => items.get(progress.length) else nothing
+    :object(fields) => {
+      key = progress.key else return fields.others
+      value = fields.named.get(key) else return fields.others
+      if progress.is_repeat { nothing } else { value }
+    }
   }
 }
 
@@ -69,7 +87,14 @@ pub fn Node.can_close(self, progress: Progress) -> Bool {
     :leaf(:literal(wanted)) => progress.bytes == wanted.size
     :leaf(leaf) => leaf is :anything
     :tuple(items) => progress.length == items.size
+    :object(_) => @missing_field(progress) is none
   }
+}
+
+// Returns the first of the node's required fields that an open object hasn't had.
+pub fn Node.missing_field(self, progress: Progress) -> NameId? {
+  :object(fields) = self else return none
+  fields.required.first_where(name => not progress.seen.has(name))
 }
 
 fn is_within(number: Int, bounds: Bounds) -> Bool { bounds.min <= number <= bounds.max }

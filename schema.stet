@@ -1,7 +1,7 @@
 // Checks a Shape, and flattens it into tables.
 
-import ./node { ChoiceId, Node, NodeId }
-import ./shape { Bounds, Leaf, Shape }
+import ./node { ChoiceId, Fields, NameId, Node, NodeId }
+import ./shape { Bounds, Field, Leaf, Shape }
 import ./tables { Tables }
 
 // Make one schema and use it for every document. Copies and validators share its tables.
@@ -10,11 +10,14 @@ pub type Schema { internal readonly tables: Frozen<Tables> }
 pub type SchemaError =
   // A min is above its max, a length is negative, or a bound is NaN.
   | bad_bounds
+  // One object has two fields with this name.
+  | duplicate_field(Text)
 
 pub SchemaError is Shown {
   fn text(self) -> Text {
     match self {
       :bad_bounds => "a shape's min is above its max, or is NaN or a negative length"
+      :duplicate_field(name) => "an object has two fields named {name}"
     }
   }
 }
@@ -23,11 +26,16 @@ pub fn Schema.new(root: Shape) -> Schema fails SchemaError {
   var builder = Builder {}
   top = builder.add_choice(root)
   document = builder.add_node(:tuple([top]))
-  Schema { tables: Frozen.of(Tables { nodes: builder.nodes, choices: builder.choices, document }) }
+  Builder { nodes, choices, names } = take builder
+  Schema { tables: Frozen.of(Tables { nodes, choices, names, document }) }
 }
 
 // It starts with the choices `nothing` and `any_value`.
-type Builder { nodes: List<Node> = [:leaf(:anything)], choices: List<List<NodeId>> = [[], [0]] }
+type Builder {
+  nodes: List<Node> = [:leaf(:anything)],
+  choices: List<List<NodeId>> = [[], [0]],
+  names: Map<Text, NameId> = Map(),
+}
 
 fn Builder.add_node(edit self, take node: Node) -> NodeId {
   @nodes.push(node)
@@ -56,9 +64,27 @@ fn Builder.add_alternatives(edit self, from: Shape, edit into: List<NodeId>) fai
       :list(@add_choice(item), length)
     }
     :tuple(items) => :tuple(items.map(item => @add_choice(item)))
+    :object(fields, others) => :object(@add_fields(fields, others))
   }
 
   into.push(@add_node(node))
+}
+
+fn Builder.add_fields(edit self, fields: [Field], others: Shape) -> Fields fails SchemaError {
+  var named = Map<NameId, ChoiceId>(), required = List<NameId>()
+  for field in fields {
+    name = @add_name(field.name)
+    if named.has(name) { fail :duplicate_field(field.name) }
+    named[name] = @add_choice(field.value)
+    if field.is_required { required.push(name) }
+  }
+
+  Fields { named, required, others: @add_choice(others) }
+}
+
+fn Builder.add_name(edit self, name: Str) -> NameId {
+  unused = @names.size
+  @names.get_or_insert(name, unused)
 }
 
 fn check_leaf(leaf: Leaf) fails SchemaError {

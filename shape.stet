@@ -3,7 +3,12 @@
 pub module
 
 // Build these with the functions below.
-pub type Shape = leaf(Leaf) | list(Shape, Bounds) | tuple(List<Shape>) | any_of(List<Shape>)
+pub type Shape =
+  | leaf(Leaf)
+  | list(Shape, Bounds)
+  | tuple(List<Shape>)
+  | object(List<Field>, Shape)
+  | any_of(List<Shape>)
 
 // A shape that has no other shapes in it.
 pub type Leaf =
@@ -15,11 +20,16 @@ pub type Leaf =
   | text(Bounds)
   | literal(Text)
 
+pub data Field { name: Text, value: Shape, is_required: Bool }
+
 // Both ends are included.
 pub data Bounds { min: Int, max: Int }
 
 // Any value at all. It still counts against the budget.
 pub fn anything() -> Shape { :leaf(:anything) }
+
+// No value at all. As an optional field's shape, it forbids that key.
+pub fn nothing() -> Shape { :any_of([]) }
 
 pub fn null() -> Shape { :leaf(:null) }
 
@@ -51,6 +61,14 @@ pub fn list(take item: Shape, min: Int = 0, max: Int = Int.max_value()) -> Shape
 
 // A list with one item for each of these shapes, in order.
 pub fn tuple(items: [Shape]) -> Shape { :tuple(items) }
+
+// An object with these fields, in any order and each at most once. It may only have other keys if
+// you give a shape for their values. Those keys aren't remembered, so they may repeat.
+pub fn object(fields: [Field], take others: Shape = nothing()) -> Shape { :object(fields, others) }
+
+pub fn required(name: Str, take value: Shape) -> Field { Field { name, value, is_required: true } }
+
+pub fn optional(name: Str, take value: Shape) -> Field { Field { name, value, is_required: false } }
 
 // A value that matches at least one of the alternatives.
 pub fn any_of(alternatives: [Shape]) -> Shape { :any_of(alternatives) }

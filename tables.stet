@@ -1,8 +1,13 @@
 // A schema, flattened into the tables that a validator reads.
 
-import ./node { ChoiceId, Node, NodeId }
+import ./node { ChoiceId, NameId, Node, NodeId }
 
-pub data Tables { nodes: List<Node>, choices: List<List<NodeId>>, document: NodeId }
+pub data Tables {
+  nodes: List<Node>,
+  choices: List<List<NodeId>>,
+  names: Map<Text, NameId>,
+  document: NodeId,
+}
 
 pub fn Tables.node(self, id: NodeId) -> read Node {
   @nodes.get(id) else panic("a node's id comes from its own tables")
@@ -10,4 +15,13 @@ pub fn Tables.node(self, id: NodeId) -> read Node {
 
 pub fn Tables.choice(self, id: ChoiceId) -> [NodeId] {
   @choices.get(id) else panic("a choice's id comes from its own tables")
+}
+
+// This searches all of the names, since only a rejection needs it.
+pub fn Tables.name(self, id: NameId) -> Str {
+  for name, number in @names {
+    if number == id { return name }
+  }
+
+  panic("a name's id comes from its own tables")
 }

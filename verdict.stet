@@ -18,6 +18,10 @@ pub type Reason =
   // The event eliminated the schema's last alternative. One item too many is an unexpected value.
   | unexpected_value
   | too_few_items
+  | unexpected_key
+  | repeated_key
+  // A required field that's missing from one of the alternatives that got this far.
+  | missing_field(Text)
 
 pub Verdict is Shown {
   fn text(self) -> Text {
@@ -38,6 +42,9 @@ pub Reason is Shown {
       :too_much_text => "there is more text than the budget's text_bytes"
       :unexpected_value => "the schema doesn't allow this value here"
       :too_few_items => "the list has too few items"
+      :unexpected_key => "the schema doesn't allow this key here"
+      :repeated_key => "the object already has this key"
+      :missing_field(name) => "the object has no field named {name}"
     }
   }
 }
