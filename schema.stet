@@ -1,6 +1,7 @@
 // Checks a Shape, and flattens it into tables.
 
 import ./node { ChoiceId, Fields, NameId, Node, NodeId }
+import ./prune { prune }
 import ./shape { Bounds, Field, Leaf, Shape }
 import ./tables { Tables }
 
@@ -12,12 +13,15 @@ pub type SchemaError =
   | bad_bounds
   // One object has two fields with this name.
   | duplicate_field(Text)
+  // No document could be accepted.
+  | matches_nothing
 
 pub SchemaError is Shown {
   fn text(self) -> Text {
     match self {
       :bad_bounds => "a shape's min is above its max, or is NaN or a negative length"
       :duplicate_field(name) => "an object has two fields named {name}"
+      :matches_nothing => "no document matches the schema"
     }
   }
 }
@@ -27,7 +31,9 @@ pub fn Schema.new(root: Shape) -> Schema fails SchemaError {
   top = builder.add_choice(root)
   document = builder.add_node(:tuple([top]))
   Builder { nodes, choices, names } = take builder
-  Schema { tables: Frozen.of(Tables { nodes, choices, names, document }) }
+  var tables = Tables { nodes, choices, names, document }
+  if not prune(edit tables) { fail :matches_nothing }
+  Schema { tables: Frozen.of(tables) }
 }
 
 // It starts with the choices `nothing` and `any_value`.

@@ -1,0 +1,32 @@
+// Takes the nodes that no value can match out of a schema's choices.
+//
+// Such a node would otherwise stay alive until the stream reached its impossible part, and the
+// rejection would come late. Once they're gone, every live alternative can still be completed.
+
+import ./node { ChoiceId, Node }
+import ./tables { Tables }
+
+// Returns false if no document matches the schema.
+pub fn prune(edit tables: Tables) -> Bool {
+  // A node comes after the nodes inside it.
+  var possible = Set<Size>()
+  for id, node in tables.nodes {
+    if is_possible(node, choice => tables.choice(choice).any(inner => possible.has(inner))) {
+      _ = possible.add(id)
+    }
+  }
+
+  for edit choice in tables.choices { choice.retain(id => possible.has(id)) }
+  possible.has(tables.document)
+}
+
+// A leaf is always possible, since a schema with bad bounds is refused.
+fn is_possible(node: Node, can_fill: fn(ChoiceId) -> Bool) -> Bool {
+  match node {
+    :leaf(_) => true
+    :list(item, length) => length.min == 0 or can_fill(item)
+    :tuple(items) => items.all(can_fill)
+    :object(fields) =>
+      fields.named.all((name, value) => can_fill(value) or not fields.required.has(name))
+  }
+}
