@@ -3,21 +3,34 @@
 // Such a node would otherwise stay alive until the stream reached its impossible part, and the
 // rejection would come late. Once they're gone, every live alternative can still be completed.
 
-import ./node { ChoiceId, Node }
+import ./node { ChoiceId, Node, NodeId }
 import ./tables { Tables }
 
 // Returns false if no document matches the schema.
 pub fn prune(edit tables: Tables) -> Bool {
-  // A node comes after the nodes inside it.
-  var possible = Set<Size>()
-  for id, node in tables.nodes {
-    if is_possible(node, choice => tables.choice(choice).any(inner => possible.has(inner))) {
-      _ = possible.add(id)
-    }
-  }
-
+  possible = possible_nodes(tables)
   for edit choice in tables.choices { choice.retain(id => possible.has(id)) }
   possible.has(tables.document)
+}
+
+// Works up from the leaves, so a shape that always has to contain itself is never reached.
+fn possible_nodes(tables: Tables) -> Set<NodeId> {
+  var possible = Set<NodeId>(), doubtful = List.filled_by(tables.nodes.size, id => NodeId(id))
+  loop {
+    decreases doubtful.size
+
+    before = doubtful.size
+    doubtful.retain(id => {
+      found = is_possible(tables.node(id), choice => {
+        tables.choice(choice).any(inner => possible.has(inner))
+      })
+
+      if found { _ = possible.add(id) }
+      not found
+    })
+
+    if doubtful.size == before { return possible }
+  }
 }
 
 // A leaf is always possible, since a schema with bad bounds is refused.

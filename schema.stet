@@ -2,7 +2,7 @@
 
 import ./node { ChoiceId, Fields, NameId, Node, NodeId }
 import ./prune { prune }
-import ./shape { Bounds, Field, Leaf, Shape }
+import ./shape { Bounds, Definition, Field, Leaf, Shape }
 import ./tables { Tables }
 
 // Make one schema and use it for every document. Copies and validators share its tables.
@@ -13,6 +13,9 @@ pub type SchemaError =
   | bad_bounds
   // One object has two fields with this name.
   | duplicate_field(Text)
+  // Two definitions have this name, or none has.
+  | duplicate_definition(Text)
+  | undefined_name(Text)
   // No document could be accepted.
   | matches_nothing
 
@@ -21,26 +24,45 @@ pub SchemaError is Shown {
     match self {
       :bad_bounds => "a shape's min is above its max, or is NaN or a negative length"
       :duplicate_field(name) => "an object has two fields named {name}"
+      :duplicate_definition(name) => "two definitions are named {name}"
+      :undefined_name(name) => "no definition is named {name}"
       :matches_nothing => "no document matches the schema"
     }
   }
 }
 
-pub fn Schema.new(root: Shape) -> Schema fails SchemaError {
+// The definitions are what `shape.named` refers to. They may refer to each other, in any order.
+pub fn Schema.new(root: Shape, definitions: [Definition] = []) -> Schema fails SchemaError {
   var builder = Builder {}
+  for definition in definitions { builder.add_definition(definition) }
   top = builder.add_choice(root)
   document = builder.add_node(:tuple([top]))
-  Builder { nodes, choices, names } = take builder
-  var tables = Tables { nodes, choices, names, document }
+
+  // A misspelled name is reported even in a definition that nothing uses.
+  for _, draft in builder.definitions { _ = builder.resolve(draft) }
+
+  choices = builder.drafts.map(draft => builder.resolve(draft))
+  var tables = Tables { nodes: builder.nodes, choices, names: builder.names, document }
   if not prune(edit tables) { fail :matches_nothing }
   Schema { tables: Frozen.of(tables) }
 }
 
+// A choice that also has the nodes of the definitions that it refers to.
+type Draft { nodes: List<NodeId> = [], references: List<Text> = [] }
+
 // It starts with the choices `nothing` and `any_value`.
 type Builder {
   nodes: List<Node> = [:leaf(:anything)],
-  choices: List<List<NodeId>> = [[], [0]],
+  drafts: List<Draft> = [Draft {}, Draft { nodes: [0] }],
   names: Map<Text, NameId> = Map(),
+  definitions: Map<Text, Draft> = Map(),
+}
+
+fn Builder.add_definition(edit self, definition: Definition) fails SchemaError {
+  if @definitions.has(definition.name) { fail :duplicate_definition(definition.name) }
+  var draft = Draft {}
+  @add_alternatives(definition.value, edit draft)
+  @definitions[definition.name] = draft
 }
 
 fn Builder.add_node(edit self, take node: Node) -> NodeId {
@@ -49,18 +71,19 @@ fn Builder.add_node(edit self, take node: Node) -> NodeId {
 }
 
 fn Builder.add_choice(edit self, from: Shape) -> ChoiceId fails SchemaError {
-  var alternatives = List<NodeId>()
-  @add_alternatives(from, edit alternatives)
-  @choices.push(alternatives)
-  @choices.size - 1
+  var draft = Draft {}
+  @add_alternatives(from, edit draft)
+  @drafts.push(draft)
+  @drafts.size - 1
 }
 
-fn Builder.add_alternatives(edit self, from: Shape, edit into: List<NodeId>) fails SchemaError {
+fn Builder.add_alternatives(edit self, from: Shape, edit into: Draft) fails SchemaError {
   node: Node = match from {
     :any_of(alternatives) => {
       for alternative in alternatives { @add_alternatives(alternative, edit into) }
       return
     }
+    :named(name) => return into.references.push(name)
     :leaf(leaf) => {
       check_leaf(leaf)
       :leaf(leaf)
@@ -73,7 +96,7 @@ fn Builder.add_alternatives(edit self, from: Shape, edit into: List<NodeId>) fai
     :object(fields, others) => :object(@add_fields(fields, others))
   }
 
-  into.push(@add_node(node))
+  into.nodes.push(@add_node(node))
 }
 
 fn Builder.add_fields(edit self, fields: [Field], others: Shape) -> Fields fails SchemaError {
@@ -91,6 +114,20 @@ fn Builder.add_fields(edit self, fields: [Field], others: Shape) -> Fields fails
 fn Builder.add_name(edit self, name: Str) -> NameId {
   unused = @names.size
   @names.get_or_insert(name, unused)
+}
+
+// Follows a draft's references. Each definition is taken once, so a cycle adds nothing.
+fn Builder.resolve(self, draft: Draft) -> List<NodeId> fails SchemaError {
+  var nodes = copy draft.nodes, waiting = copy draft.references, taken = Set<Text>()
+  while waiting.pop() is some(name) {
+    definition = @definitions.get(name) else fail :undefined_name(name)
+    if taken.add(name) {
+      nodes.extend(definition.nodes)
+      waiting.extend(definition.references)
+    }
+  }
+
+  nodes
 }
 
 fn check_leaf(leaf: Leaf) fails SchemaError {

@@ -9,6 +9,7 @@ pub type Shape =
   | tuple(List<Shape>)
   | object(List<Field>, Shape)
   | any_of(List<Shape>)
+  | named(Text)
 
 // A shape that has no other shapes in it.
 pub type Leaf =
@@ -21,6 +22,8 @@ pub type Leaf =
   | literal(Text)
 
 pub data Field { name: Text, value: Shape, is_required: Bool }
+
+pub data Definition { name: Text, value: Shape }
 
 // Both ends are included.
 pub data Bounds { min: Int, max: Int }
@@ -72,3 +75,9 @@ pub fn optional(name: Str, take value: Shape) -> Field { Field { name, value, is
 
 // A value that matches at least one of the alternatives.
 pub fn any_of(alternatives: [Shape]) -> Shape { :any_of(alternatives) }
+
+// Stands for the definition with this name, which is how a shape can contain itself.
+pub fn named(name: Str) -> Shape { :named(name) }
+
+// Gives a shape a name. Pass it to `Schema.new`.
+pub fn define(name: Str, take value: Shape) -> Definition { Definition { name, value } }

@@ -1,0 +1,53 @@
+import streamcheck { Budget, Schema, Validator, Verdict, validate }
+import streamcheck/shape {
+  Definition, any_of, define, int, list, literal, named, null, object, required, tuple,
+}
+import ./helpers { rejected, roomy, stream }
+
+fn judge(definitions: [Definition], words: Str) -> Verdict {
+  validate(Schema.new(named("a"), definitions), roomy, stream(words))
+}
+
+test "a shape can contain itself" {
+  tree = [define("a", any_of([int(), list(named("a"))]))]
+  expect judge(tree, "[ 1 [ [ 2 ] [ ] ] ]") == :accepted
+  expect judge(tree, "[ 1 [ [ null ] ] ]") == rejected(4, :unexpected_value)
+}
+
+test "a definition can use later ones" {
+  chain = [define("a", tuple([named("b")])), define("b", tuple([named("c")])), define("c", int())]
+  expect judge(chain, "[ [ 1 ] ]") == :accepted
+}
+
+test "names that only refer to each other add no alternatives" {
+  cycle = [define("a", any_of([named("b"), int()])), define("b", any_of([named("a"), null()]))]
+  expect judge(cycle, each("1", "null")) == :accepted
+  expect judge(cycle, "'x") == rejected(0, :unexpected_value)
+  expect Schema.new(named("a"), [define("a", named("a"))]) fails :matches_nothing
+}
+
+test "a shape that always has to contain itself matches nothing" {
+  endless = define("b", object([required("next", named("b"))]))
+  expect judge([define("a", list(named("b"))), endless], `[ {`) == rejected(1, :unexpected_value)
+  expect Schema.new(named("b"), [endless]) fails :matches_nothing
+}
+
+test "a name has to be defined exactly once" {
+  expect Schema.new(list(named("a"))) fails :undefined_name("a")
+  expect Schema.new(int(), [define("unused", named("a"))]) fails :undefined_name("a")
+  expect Schema.new(int(), [define("a", int()), define("a", int())]) fails :duplicate_definition(
+    "a"
+  )
+}
+
+// Trying one alternative at a time would take 2^1000 tries, since each tag comes after its
+// contents.
+test "alternatives that are open at every depth don't multiply" {
+  tagged = ["x", "y"].map(tag => tuple([named("a"), literal(tag)]))
+  schema = Schema.new(named("a"), [define("a", any_of([null(), any_of(tagged)]))])
+  var validator = Validator.new(schema, Budget { ..roomy, depth: 1_000 })
+  for _ in 0..1_000 { expect validator.feed(:open_list) }
+  expect validator.feed(:null)
+  for _ in 0..500 { expect validator.feed_all(stream("'y ] 'x ]")) }
+  expect validator.finish() == :accepted
+}
