@@ -1,0 +1,127 @@
+// Compares the package with the model, on random schemas.
+
+import random { Rng }
+import streamcheck { Budget, Event, Schema, Validator, Verdict, validate }
+import streamcheck/shape { Definition, Shape }
+import ./helpers { roomy, stream }
+import ./model { Model, first_overrun }
+
+// There are few names and values, so that alternatives often overlap.
+const words = `null true false 0 1 2 1.5 ' 'a 'aé ( ~ ~a ~é ) [ ] { a: b: c: }`
+
+data Case { root: Shape, definitions: List<Definition>, budget: Budget }
+
+fn random_case(edit rng: Rng) -> Case {
+  tight = Budget { depth: rng.below(4), keys: rng.below(5), text_bytes: rng.below(9) }
+  Case {
+    root: shape.any_of(List.filled_by(rng.between(1, 4), _ => random_container(edit rng, 2))),
+    definitions: ["x", "y"].map(name => shape.define(name, random_shape(edit rng, 2))),
+    budget: if rng.chance(0.25) { tight } else { roomy },
+  }
+}
+
+fn random_shape(edit rng: Rng, depth: Int) -> Shape {
+  match rng.below(if depth == 0 { 4 } else { 10 }) {
+    0 => shape.named(if rng.chance(0.5) { "x" } else { "y" })
+    1..=3 => random_leaf(edit rng)
+    4..=6 => shape.any_of(List.filled_by(rng.below(4), _ => random_shape(edit rng, depth - 1)))
+    else => random_container(edit rng, depth - 1)
+  }
+}
+
+fn random_leaf(edit rng: Rng) -> Shape {
+  low = rng.below(3)
+  high = low + rng.below(2)
+  match rng.below(8) {
+    0 => shape.anything()
+    1 => shape.null()
+    2 => shape.exact_bool(rng.chance(0.5))
+    3 => shape.int(low, high)
+    4 => shape.number(F64(low), F64(high))
+    5 => shape.text(low, high)
+    else => shape.literal(["", "a", "aé"][low])
+  }
+}
+
+fn random_container(edit rng: Rng, depth: Int) -> Shape {
+  low = rng.below(3)
+  match rng.below(4) {
+    0 => shape.list(random_shape(edit rng, depth), low, low + rng.below(3))
+    1 => shape.tuple(List.filled_by(low, _ => random_shape(edit rng, depth)))
+    else => {
+      fields = rng.sample(["a", "b"], low).map(name => {
+        value = random_shape(edit rng, depth)
+        if rng.chance(0.5) { shape.required(name, value) } else { shape.optional(name, value) }
+      })
+
+      shape.object(
+        fields,
+        if rng.chance(0.3) { random_shape(edit rng, depth) } else { shape.nothing() },
+      )
+    }
+  }
+}
+
+fn expect_model_agrees(case: Case, events: [Event], verdict: Verdict) {
+  model = Model { definitions: case.definitions, events }
+  reach = model.reach(case.root, 0)
+  overrun = first_overrun(case.budget, events)
+  end = min(reach.end, overrun else events.size)
+  :rejected(rejection) = verdict else {
+    expect reach.is_whole and end == events.size
+    return
+  }
+
+  expect rejection.position == end
+  if end == events.size {
+    expect not reach.is_whole and rejection.reason == :truncated
+  } else if end == model.reach(shape.anything(), 0).end {
+    expect rejection.reason == :out_of_place
+  } else if end == overrun {
+    expect rejection.reason is :too_deep | :too_many_keys | :too_much_text
+  } else {
+    expect match events[end] {
+      :key(_) => rejection.reason is :unexpected_key | :repeated_key
+      :close_list => rejection.reason is :too_few_items
+      :close_object => rejection.reason is :missing_field(_)
+      else => rejection.reason is :unexpected_value
+    }
+  }
+}
+
+// Random events would be rejected almost at once. So this tries every event at each step, and goes
+// on with one that passed.
+test "every verdict along a random walk is the model's" (seed: u32) {
+  var rng = random.new(seed)
+  case = random_case(edit rng)
+  is_possible = Model { definitions: case.definitions, events: [] }.is_possible(case.root)
+  schema = Schema.new(case.root, case.definitions) catch e {
+    expect e == :matches_nothing and not is_possible
+    return
+  }
+
+  expect is_possible
+  var validator = Validator.new(schema, case.budget), events = List<Event>()
+  for _ in 0..30 {
+    passing = stream(words).filter(event => {
+      var fork = copy validator
+      passed = fork.feed(event)
+      expect_model_agrees(case, events + [event], fork.finish())
+      passed
+    })
+
+    next = rng.choice(passing) else {
+      // A document that hasn't been rejected can always go on, if its budget allows.
+      expect validator.finish() == :accepted or case.budget != roomy
+      return
+    }
+
+    expect validator.feed(next)
+    events.push(next)
+  }
+}
+
+test "any events at all get the model's verdict" (events: List<Event>, budget: Budget) {
+  case = Case { root: shape.anything(), definitions: [], budget }
+  expect_model_agrees(case, events, validate(Schema.new(case.root), budget, events))
+}
