@@ -1,0 +1,79 @@
+// Times long and hostile streams. Give it a number of records, and watch the process's memory too.
+
+import streamcheck { Budget, Event, Schema, Validator }
+import streamcheck/shape { any_of, define, int, list, literal, named, null, object, required, text }
+
+const unlimited = Budget { depth: 1 << 56, keys: 1 << 56, text_bytes: 1 << 56 }
+
+// A list of records, each of which could be any of `kinds` kinds until its last field.
+fn log_schema(kinds: Int) -> Schema {
+  entries = List.filled_by(kinds, kind => object([
+    required("id", int()),
+    required("tags", list(text(max: 20))),
+    required("kind", literal("kind{kind}")),
+  ]))
+
+  Schema.new(list(any_of(entries)))
+}
+
+// Feeds each run of events its number of times.
+fn time(title: Str, schema: Schema, runs: [(Int, List<Event>)]) {
+  start = Clock.monotonic()
+  var validator = Validator.new(schema, unlimited)
+  for (times, events) in runs {
+    for _ in 0..times { _ = validator.feed_all(events) }
+  }
+
+  elapsed = Clock.monotonic() - start
+  Console.print("{title}: {validator.finish()}, {validator.position} events in {elapsed}")
+}
+
+fn main() -> u8 {
+  records = Env.args().first()?.to_int() else {
+    Log.line("usage: bench RECORDS")
+    return 2
+  }
+
+  record: List<Event> = [
+    :open_object,
+    :key("id"),
+    :int(7),
+    :key("tags"),
+    :open_list,
+    :text("red"),
+    :text("green"),
+    :close_list,
+    :key("kind"),
+    :text("kind0"),
+    :close_object,
+  ]
+
+  for kinds in [1, 10, 1_000] {
+    time("records of {kinds} kinds", log_schema(kinds), [
+      (1, [:open_list]),
+      (records / kinds, copy record),
+      (1, [:close_list]),
+    ])
+  }
+
+  time("one text", Schema.new(text()), [
+    (1, [:open_text]),
+    (records, [:piece("é".repeat(512))]),
+    (1, [:close_text]),
+  ])
+
+  time("other keys", Schema.new(shape.anything()), [
+    (1, [:open_object]),
+    (records, [:key("a"), :null]),
+    (1, [:close_object]),
+  ])
+
+  nested = any_of([null(), list(named("tree")), list(named("tree"), max: 1)])
+  time("nested 10,000 deep", Schema.new(named("tree"), [define("tree", nested)]), [
+    (10_000, [:open_list]),
+    (records, [:null]),
+    (10_000, [:close_list]),
+  ])
+
+  0
+}
