@@ -68,15 +68,19 @@ fn Level.add_value(edit self, tables: Tables, matches: fn(NodeId) -> Bool) {
 }
 
 fn Level.add_key(edit self, tables: Tables, name: Str) {
-  @progress.key = tables.names.get(name)
+  @progress.key = tables.names.position(name)
   @progress.is_repeat = @progress.key is some(key) and not @progress.seen.add(key)
   @alternatives.retain(id => not tables.choice(tables.node(id).next_choice(@progress)).is_empty())
 }
 
 fn Level.add_piece(edit self, tables: Tables, piece: Str) {
   @alternatives.retain(id => tables.node(id).can_extend(@progress, piece))
-  @progress.length += piece.char_count()
-  @progress.bytes += piece.size
+  @progress.length = add_text(@progress.length, piece.char_count())
+  @progress.bytes = add_text(@progress.bytes, piece.size)
+}
+
+fn add_text(total: Size, more: Size) -> Size {
+  Size.of(total + more) else panic("the piece was within the budget, which is a Size")
 }
 
 // Keeps the alternatives that the value may end on. If there are none, says what it lacks.

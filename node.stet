@@ -8,7 +8,7 @@ import ./shape { Bounds, Leaf }
 pub type NodeId = Size
 pub type ChoiceId = Size
 
-// Numbers a field name. All of a schema's objects share the numbers.
+// A field name's position among all of the schema's field names.
 pub type NameId = Size
 
 // The first two choices of every schema.

@@ -25,7 +25,7 @@ fn possible_nodes(tables: Tables) -> Set<NodeId> {
         tables.choice(choice).any(inner => possible.has(inner))
       })
 
-      if found { _ = possible.add(id) }
+      if found { possible.add(id) }
       not found
     })
 

@@ -54,7 +54,7 @@ type Draft { nodes: List<NodeId> = [], references: List<Text> = [] }
 type Builder {
   nodes: List<Node> = [:leaf(:anything)],
   drafts: List<Draft> = [Draft {}, Draft { nodes: [0] }],
-  names: Map<Text, NameId> = Map(),
+  names: Set<Text> = Set(),
   definitions: Map<Text, Draft> = Map(),
 }
 
@@ -78,6 +78,9 @@ fn Builder.add_choice(edit self, from: Shape) -> ChoiceId fails SchemaError {
 }
 
 fn Builder.add_alternatives(edit self, from: Shape, edit into: Draft) fails SchemaError {
+  // allow(deep-input): it only goes as deep as the caller's own Shape, and never sees a document.
+  claim terminates
+
   node: Node = match from {
     :any_of(alternatives) => {
       for alternative in alternatives { @add_alternatives(alternative, edit into) }
@@ -112,8 +115,8 @@ fn Builder.add_fields(edit self, fields: [Field], others: Shape) -> Fields fails
 }
 
 fn Builder.add_name(edit self, name: Str) -> NameId {
-  unused = @names.size
-  @names.get_or_insert(name, unused)
+  @names.add(name)
+  @names.position(name) else panic("the name was just added")
 }
 
 // Follows a draft's references. Each definition is taken once, so a cycle adds nothing.

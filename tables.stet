@@ -5,7 +5,7 @@ import ./node { ChoiceId, NameId, Node, NodeId }
 pub data Tables {
   nodes: List<Node>,
   choices: List<List<NodeId>>,
-  names: Map<Text, NameId>,
+  names: Set<Text>,
   document: NodeId,
 }
 
@@ -17,11 +17,7 @@ pub fn Tables.choice(self, id: ChoiceId) -> [NodeId] {
   @choices.get(id) else panic("a choice's id comes from its own tables")
 }
 
-// This searches all of the names, since only a rejection needs it.
 pub fn Tables.name(self, id: NameId) -> Str {
-  for name, number in @names {
-    if number == id { return name }
-  }
-
-  panic("a name's id comes from its own tables")
+  if id >= @names.size { panic("a name's id comes from its own tables") }
+  @names.key_at(id)
 }
