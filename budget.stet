@@ -13,7 +13,37 @@ pub data Budget {
   text_bytes: Size,
 }
 
-pub type Meter { pub readonly budget: Budget, keys: Size = 0, text_bytes: Size = 0 }
+// Says whether a document that has got to the end of these events is within the budget there.
+pub spec fn covers(budget: Budget, events: [Event]) -> Bool {
+  depth_after(events) <= budget.depth
+    and keys_in(events) <= budget.keys
+    and text_in(events) <= budget.text_bytes
+}
+
+pub spec fn depth_after(events: [Event]) -> Int { events.sum(event => depth_change(event)) }
+
+pub spec fn keys_in(events: [Event]) -> Int { events.count(event => event is :key(_)) }
+
+pub spec fn text_in(events: [Event]) -> Int { events.sum(event => text_of(event)) }
+
+pub spec fn depth_change(event: Event) -> Int {
+  match event {
+    :open_list | :open_object => 1
+    :close_list | :close_object => -1
+    else => 0
+  }
+}
+
+pub spec fn text_of(event: Event) -> Int {
+  if event is :key(text) | :text(text) | :piece(text) { text.size } else { 0 }
+}
+
+pub type Meter {
+  pub readonly budget: Budget,
+  pub readonly keys: Size = 0,
+  pub readonly text_bytes: Size = 0,
+}
+  claim @keys <= @budget.keys and @text_bytes <= @budget.text_bytes
 
 pub fn Meter.new(budget: Budget) -> Meter { Meter { budget } }
 

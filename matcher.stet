@@ -24,6 +24,8 @@ pub fn Matcher.new(take tables: Frozen<Tables>) -> Matcher {
 
 // Moves past an event that's in its place. If that eliminates the last alternative, says why.
 pub fn Matcher.advance(edit self, event: Event) -> Reason? {
+  claim if result is some(reason) { not reason.is_over_budget() and reason is not :truncated }
+
   match event {
     :null | :bool(_) | :int(_) | :float(_) | :text(_) =>
       @innermost.add_value(@tables, id => @tables.node(id).can_begin(event))

@@ -9,6 +9,7 @@ type Container = list | object
 type Due = value | item | key | piece | nothing
 
 pub type Nesting { open: List<Container> = [], due: Due = :value }
+  claim if @due is :item | :key { @open.size > 0 }
 
 pub fn Nesting.new() -> Nesting { Nesting {} }
 

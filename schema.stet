@@ -77,8 +77,8 @@ fn Builder.add_choice(edit self, from: Shape) -> ChoiceId fails SchemaError {
   @drafts.size - 1
 }
 
+// allow(deep-input): it only goes as deep as the caller's own Shape, and never sees a document.
 fn Builder.add_alternatives(edit self, from: Shape, edit into: Draft) fails SchemaError {
-  // allow(deep-input): it only goes as deep as the caller's own Shape, and never sees a document.
   claim terminates
 
   node: Node = match from {

@@ -5,7 +5,7 @@ pub module
 // Events come from outside, so a release has to prove each index and sum.
 must only panic explicitly
 
-import ./budget
+import ./budget { covers }
 import ./events
 import ./schema
 import ./validator
@@ -22,6 +22,21 @@ pub type Reason = verdict.Reason
 
 // Returns the verdict on a stream that you already hold in full.
 pub fn validate(schema: Schema, budget: Budget, stream: [Event]) -> Verdict {
+  spec passed = if result is :rejected(rejection) { rejection.position } else { stream.size }
+
+  // Nothing gets past a budget.
+  claim 0 <= passed <= stream.size
+  claim every count in 0..=passed { covers(budget, stream[..count]) }
+
+  // A budget is only blamed at the event that exceeds it, and truncation at the end.
+  claim if result is :rejected(rejection) {
+    (rejection.reason is :truncated) == (passed == stream.size)
+  }
+
+  claim if result is :rejected(rejection) and rejection.reason.is_over_budget() {
+    not covers(budget, stream[..passed + 1])
+  }
+
   var checker = Validator.new(schema, budget)
   _ = checker.feed_all(stream)
   checker.finish()

@@ -1,6 +1,6 @@
 // Takes one document's events in order, and keeps the first rejection.
 
-import ./budget { Budget, Meter }
+import ./budget { Budget, Meter, depth_after, keys_in, text_in }
 import ./events { Event }
 import ./matcher { Matcher }
 import ./nesting { Nesting }
@@ -15,6 +15,8 @@ pub type Validator {
   pub readonly position: Int = 0,
   refusal: Reason? = none,
 }
+  claim @nesting.depth() <= @meter.budget.depth
+  claim @refusal is not some(:truncated)
 
 pub fn Validator.new(schema: Schema, budget: Budget) -> Validator {
   Validator {
@@ -27,6 +29,17 @@ pub fn Validator.new(schema: Schema, budget: Budget) -> Validator {
 // Checks the next event. Returns false if the document is rejected, by this event or an earlier
 // one, so that you can stop reading it. True only means "so far": `finish` has the verdict.
 pub fn Validator.feed(edit self, event: Event) -> Bool {
+  spec before = old self
+
+  // A rejection is final.
+  claim result == (@refusal is none)
+  claim if before.refusal is not none { identical(self, before) }
+
+  claim @meter.budget == before.meter.budget
+  claim @position == before.position + if result { 1 } else { 0 }
+  claim if result { @has_counted(before, [event]) }
+  claim if before.refusal is none and @is_over_budget() { not before.can_afford([event]) }
+
   if @refusal is not none { return false }
 
   @refusal = if @nesting.allows(event) {
@@ -44,7 +57,27 @@ pub fn Validator.feed(edit self, event: Event) -> Bool {
 
 // Feeds a batch of events, and returns false if the document is rejected.
 pub fn Validator.feed_all(edit self, events: [Event]) -> Bool {
-  for event in events {
+  spec before = old self
+  claim result == (@refusal is none)
+  claim if before.refusal is not none { identical(self, before) }
+  claim 0 <= @position - before.position <= events.size
+  claim if before.refusal is none { result == (@position - before.position == events.size) }
+  claim every count in 0..=@position - before.position { before.can_afford(events[..count]) }
+  claim if before.refusal is none and @is_over_budget() {
+    not before.can_afford(events[..@position - before.position + 1])
+  }
+
+  for at, event in events {
+    invariant @position == before.position + at and @meter.budget == before.meter.budget
+    invariant if before.refusal is none {
+      @refusal is none
+    } else {
+      at == 0 and identical(self, before)
+    }
+
+    invariant @has_counted(before, events[..at])
+    invariant every count in 0..=at { before.can_afford(events[..count]) }
+
     if not @feed(event) { break }
   }
 
@@ -55,4 +88,22 @@ pub fn Validator.feed_all(edit self, events: [Event]) -> Bool {
 pub fn Validator.finish(self) -> Verdict {
   if @refusal is none and @nesting.is_complete() { return :accepted }
   :rejected(Rejection { position: @position, reason: @refusal else :truncated })
+}
+
+spec fn Validator.is_over_budget(self) -> Bool {
+  @refusal is some(reason) and reason.is_over_budget()
+}
+
+// Says whether its counts are those of an earlier validator, plus these events.
+spec fn Validator.has_counted(self, before: Validator, events: [Event]) -> Bool {
+  @nesting.depth() == before.nesting.depth() + depth_after(events)
+    and @meter.keys == before.meter.keys + keys_in(events)
+    and @meter.text_bytes == before.meter.text_bytes + text_in(events)
+}
+
+// Says whether it would be within its budget at the end of these events.
+spec fn Validator.can_afford(self, events: [Event]) -> Bool {
+  @nesting.depth() + depth_after(events) <= @meter.budget.depth
+    and @meter.keys + keys_in(events) <= @meter.budget.keys
+    and @meter.text_bytes + text_in(events) <= @meter.budget.text_bytes
 }

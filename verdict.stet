@@ -23,6 +23,8 @@ pub type Reason =
   // A required field that's missing from one of the alternatives that got this far.
   | missing_field(Text)
 
+pub fn Reason.is_over_budget(self) -> Bool { self is :too_deep | :too_many_keys | :too_much_text }
+
 pub Verdict is Shown {
   fn text(self) -> Text {
     match self {
