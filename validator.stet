@@ -60,6 +60,7 @@ pub fn Validator.feed_all(edit self, events: [Event]) -> Bool {
   spec before = old self
   claim result == (@refusal is none)
   claim if before.refusal is not none { identical(self, before) }
+  claim identical(self, fed(before, events))
   claim 0 <= @position - before.position <= events.size
   claim if before.refusal is none { result == (@position - before.position == events.size) }
   claim every count in 0..=@position - before.position { before.can_afford(events[..count]) }
@@ -75,10 +76,14 @@ pub fn Validator.feed_all(edit self, events: [Event]) -> Bool {
       at == 0 and identical(self, before)
     }
 
+    invariant identical(self, fed(before, events[..at]))
     invariant @has_counted(before, events[..at])
     invariant every count in 0..=at { before.can_afford(events[..count]) }
 
-    if not @feed(event) { break }
+    if not @feed(event) {
+      proof rejection_lasts(before, events, at + 1)
+      break
+    }
   }
 
   @refusal is none
@@ -106,4 +111,31 @@ spec fn Validator.can_afford(self, events: [Event]) -> Bool {
   @nesting.depth() + depth_after(events) <= @meter.budget.depth
     and @meter.keys + keys_in(events) <= @meter.budget.keys
     and @meter.text_bytes + text_in(events) <= @meter.budget.text_bytes
+}
+
+// What a validator becomes when it's fed these events, one call for each.
+pub spec fn fed(start: Validator, events: [Event]) -> Validator {
+  last = events.last() else return start
+  before = fed(start, events[..events.size - 1])
+  if before.refusal is none { fed_one(before, last) } else { before }
+}
+
+fn fed_one(start: Validator, event: Event) -> Validator {
+  var next = copy start
+  _ = next.feed(event)
+  next
+}
+
+proof fn rejection_lasts(start: Validator, events: [Event], count: Int) {
+  require 0 <= count <= events.size and fed(start, events[..count]).refusal is not none
+  claim identical(fed(start, events), fed(start, events[..count]))
+
+  if count < events.size { rejection_lasts(start, events[..events.size - 1], count) }
+}
+
+pub proof fn fed_in_two(start: Validator, events: [Event], pause: Int) {
+  require 0 <= pause <= events.size
+  claim identical(fed(fed(start, events[..pause]), events[pause..]), fed(start, events))
+
+  if pause < events.size { fed_in_two(start, events[..events.size - 1], pause) }
 }
