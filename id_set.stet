@@ -1,6 +1,20 @@
 // A set of ids, as a sorted list. Most have just a few, so this is cheaper than hashing.
 
 pub type IdSet { pub readonly ids: List<Size> = [] }
+  claim every i in 0..@ids.size {
+    every j in i + 1..@ids.size { @ids[i] < @ids[j] }
+  }
+
+pub spec fn IdSet.is_below(self, limit: Int) -> Bool {
+  every id in @ids { id < limit }
+}
+
+pub proof fn size_is_limited(set: IdSet, limit: Size) {
+  require set.is_below(limit)
+  claim set.ids.size <= limit
+
+  pigeonhole_in_range(set.ids, id => id, 0, limit)
+}
 
 pub fn IdSet.new() -> IdSet { IdSet {} }
 

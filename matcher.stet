@@ -6,7 +6,7 @@
 // of multiplying.
 
 import ./events { Event }
-import ./id_set { IdSet }
+import ./id_set { IdSet, size_is_limited }
 import ./node { NodeId, Progress }
 import ./tables { Tables }
 import ./verdict { Reason }
@@ -14,7 +14,43 @@ import ./verdict { Reason }
 // One open value, or the document around them all.
 type Level { alternatives: IdSet, progress: Progress = Progress {} }
 
-pub type Matcher { tables: Frozen<Tables>, innermost: Level, outer: List<Level> = [] }
+pub type Matcher { pub readonly tables: Frozen<Tables>, innermost: Level, outer: List<Level> = [] }
+  claim @innermost.is_within(@tables)
+  claim every level in @outer { level.is_within(@tables) }
+
+// A level only holds ids of the schema's own nodes and names.
+spec fn Level.is_within(self, tables: Tables) -> Bool {
+  @alternatives.is_below(tables.nodes.size) and @progress.seen.is_below(tables.names.size)
+}
+
+spec fn Level.ids_held(self) -> Int { @alternatives.ids.size + @progress.seen.ids.size }
+
+pub spec fn Matcher.levels(self) -> Int { @outer.size + 1 }
+
+// Counts the ids in all of the levels, which are a level's only parts that vary in size.
+pub spec fn Matcher.ids_held(self) -> Int {
+  @innermost.ids_held() + @outer.sum(level => level.ids_held())
+}
+
+pub proof fn ids_are_limited(matcher: Matcher) {
+  spec tables = matcher.tables
+  claim matcher.ids_held() <= matcher.levels() * (tables.nodes.size + tables.names.size)
+
+  level_is_limited(matcher.innermost, tables)
+  prove every level in matcher.outer {
+    level.ids_held() <= tables.nodes.size + tables.names.size
+  } by {
+    level_is_limited(level, tables)
+  }
+}
+
+proof fn level_is_limited(level: Level, tables: Tables) {
+  require level.is_within(tables)
+  claim level.ids_held() <= tables.nodes.size + tables.names.size
+
+  size_is_limited(level.alternatives, tables.nodes.size)
+  size_is_limited(level.progress.seen, tables.names.size)
+}
 
 pub fn Matcher.new(take tables: Frozen<Tables>) -> Matcher {
   var alternatives = IdSet.new()

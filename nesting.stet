@@ -16,6 +16,11 @@ pub fn Nesting.new() -> Nesting { Nesting {} }
 // Counts the lists and objects that are open.
 pub fn Nesting.depth(self) -> Size { @open.size }
 
+// Counts a text that's arriving in pieces too.
+pub spec fn Nesting.open_values(self) -> Int {
+  @open.size + if @due is :piece { 1 } else { 0 }
+}
+
 // Says whether the events so far make one whole value.
 pub fn Nesting.is_complete(self) -> Bool { @due is :nothing }
 

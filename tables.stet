@@ -7,7 +7,7 @@ pub data Tables {
   choices: List<List<NodeId>>,
   names: Set<Text>,
   document: NodeId,
-}
+} where document < nodes.size
 
 pub fn Tables.node(self, id: NodeId) -> read Node {
   @nodes.get(id) else panic("a node's id comes from its own tables")

@@ -2,7 +2,7 @@
 
 import ./budget { Budget, Meter, depth_after, keys_in, text_in }
 import ./events { Event }
-import ./matcher { Matcher }
+import ./matcher { Matcher, ids_are_limited }
 import ./nesting { Nesting }
 import ./schema { Schema }
 import ./verdict { Reason, Rejection, Verdict }
@@ -16,9 +16,13 @@ pub type Validator {
   refusal: Reason? = none,
 }
   claim @nesting.depth() <= @meter.budget.depth
+  claim @matcher.levels() <= @meter.budget.depth + 2
+  claim if @refusal is none { @matcher.levels() == @nesting.open_values() + 1 }
   claim @refusal is not some(:truncated)
 
 pub fn Validator.new(schema: Schema, budget: Budget) -> Validator {
+  claim result.meter.budget == budget and identical(result.matcher.tables, schema.tables)
+
   Validator {
     nesting: Nesting.new(),
     meter: Meter.new(budget),
@@ -35,7 +39,7 @@ pub fn Validator.feed(edit self, event: Event) -> Bool {
   claim result == (@refusal is none)
   claim if before.refusal is not none { identical(self, before) }
 
-  claim @meter.budget == before.meter.budget
+  claim @meter.budget == before.meter.budget and identical(@matcher.tables, before.matcher.tables)
   claim @position == before.position + if result { 1 } else { 0 }
   claim if result { @has_counted(before, [event]) }
   claim if before.refusal is none and @is_over_budget() { not before.can_afford([event]) }
@@ -138,4 +142,15 @@ pub proof fn fed_in_two(start: Validator, events: [Event], pause: Int) {
   claim identical(fed(fed(start, events[..pause]), events[pause..]), fed(start, events))
 
   if pause < events.size { fed_in_two(start, events[..events.size - 1], pause) }
+}
+
+// All that a validator holds is limited by its schema and its budget's depth, whatever it was fed.
+// The two extra levels are the document's and an open text's.
+pub proof fn memory_is_limited(checker: Validator) {
+  spec depth = checker.meter.budget.depth
+  spec tables = checker.matcher.tables
+  claim checker.nesting.depth() <= depth and checker.matcher.levels() <= depth + 2
+  claim checker.matcher.ids_held() <= (depth + 2) * (tables.nodes.size + tables.names.size)
+
+  ids_are_limited(checker.matcher)
 }
