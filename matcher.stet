@@ -11,6 +11,10 @@ import ./node { NodeId, Progress }
 import ./tables { Tables }
 import ./verdict { Reason }
 
+// Many alternatives may want the same choice. One with more nodes than this is only gone through
+// once for each event, and a smaller one is quicker to repeat than to remember.
+const small_choice = 4
+
 // One open value, or the document around them all.
 type Level { alternatives: IdSet, progress: Progress = Progress {} }
 
@@ -37,6 +41,8 @@ pub proof fn ids_are_limited(matcher: Matcher) {
   claim matcher.ids_held() <= matcher.levels() * (tables.nodes.size + tables.names.size)
 
   level_is_limited(matcher.innermost, tables)
+
+  // Each outer level has the same limit, so their sum has a multiple of it.
   prove every level in matcher.outer {
     level.ids_held() <= tables.nodes.size + tables.names.size
   } by {
@@ -89,9 +95,13 @@ pub fn Matcher.advance(edit self, event: Event) -> Reason? {
 
 // Returns the level for the value that an event opens.
 fn Level.inner_level(self, tables: Tables, opening: Event) -> Level {
-  var alternatives = IdSet.new()
+  var alternatives = IdSet.new(), gathered = IdSet.new()
   for outer in @alternatives.ids {
-    for inner in tables.choice(tables.node(outer).next_choice(@progress)) {
+    choice = tables.node(outer).next_choice(@progress)
+    nodes = tables.choice(choice)
+    if nodes.size > small_choice and not gathered.add(choice) { continue }
+
+    for inner in nodes {
       if tables.node(inner).can_begin(opening) { _ = alternatives.add(inner) }
     }
   }
@@ -101,7 +111,15 @@ fn Level.inner_level(self, tables: Tables, opening: Event) -> Level {
 
 // Moves past a whole value, which matches the nodes that `matches` is true of.
 fn Level.add_value(edit self, tables: Tables, matches: fn(NodeId) -> Bool) {
-  @alternatives.retain(id => tables.choice(tables.node(id).next_choice(@progress)).any(matches))
+  var tried = IdSet.new(), matched = IdSet.new()
+  @alternatives.retain(id => {
+    choice = tables.node(id).next_choice(@progress)
+    nodes = tables.choice(choice)
+    if nodes.size <= small_choice { return nodes.any(matches) }
+    if tried.add(choice) and nodes.any(matches) { _ = matched.add(choice) }
+    matched.has(choice)
+  })
+
   @progress.length += 1
 }
 

@@ -53,7 +53,7 @@ type Draft { nodes: List<NodeId> = [], references: List<Text> = [] }
 // It starts with the choices `nothing` and `any_value`.
 type Builder {
   nodes: List<Node> = [:leaf(:anything)],
-  drafts: List<Draft> = [Draft {}, Draft { nodes: [0] }],
+  drafts: Set<Draft> = Set.of([Draft {}, Draft { nodes: [0] }]),
   names: Set<Text> = Set(),
   definitions: Map<Text, Draft> = Map(),
 }
@@ -70,11 +70,11 @@ fn Builder.add_node(edit self, take node: Node) -> NodeId {
   @nodes.size - 1
 }
 
+// Places that refer to the same definitions share a choice, which the matcher then tries only once.
 fn Builder.add_choice(edit self, from: Shape) -> ChoiceId fails SchemaError {
   var draft = Draft {}
   @add_alternatives(from, edit draft)
-  @drafts.push(draft)
-  @drafts.size - 1
+  position_in(edit @drafts, draft)
 }
 
 // allow(deep-input): it only goes as deep as the caller's own Shape, and never sees a document.
@@ -105,7 +105,7 @@ fn Builder.add_alternatives(edit self, from: Shape, edit into: Draft) fails Sche
 fn Builder.add_fields(edit self, fields: [Field], others: Shape) -> Fields fails SchemaError {
   var named = Map<NameId, ChoiceId>(), required = List<NameId>()
   for field in fields {
-    name = @add_name(field.name)
+    name = position_in(edit @names, field.name)
     if named.has(name) { fail :duplicate_field(field.name) }
     named[name] = @add_choice(field.value)
     if field.is_required { required.push(name) }
@@ -114,9 +114,10 @@ fn Builder.add_fields(edit self, fields: [Field], others: Shape) -> Fields fails
   Fields { named, required, others: @add_choice(others) }
 }
 
-fn Builder.add_name(edit self, name: Str) -> NameId {
-  @names.add(name)
-  @names.position(name) else panic("the name was just added")
+// Adds the key if it's new.
+fn position_in<K: Key + Copy + Owned>(edit set: Set<K>, key: read K) -> Size {
+  set.add(key)
+  set.position(key) else panic("the key was just added")
 }
 
 // Follows a draft's references. Each definition is taken once, so a cycle adds nothing.

@@ -16,6 +16,12 @@ fn log_schema(kinds: Int) -> Schema {
   Schema.new(list(any_of(entries)))
 }
 
+// A tree whose every node could be any of `kinds` kinds until after its child.
+fn syntax_schema(kinds: Int) -> Schema {
+  nodes = List.filled_by(kinds, kind => shape.tuple([named("node"), literal("kind{kind}")]))
+  Schema.new(named("node"), [define("node", any_of([null(), any_of(nodes)]))])
+}
+
 // Feeds each run of events its number of times.
 fn time(title: Str, schema: Schema, runs: [(Int, List<Event>)]) {
   start = Clock.monotonic()
@@ -73,6 +79,12 @@ fn main() -> u8 {
     (10_000, [:open_list]),
     (records, [:null]),
     (10_000, [:close_list]),
+  ])
+
+  time("300 kinds in 300 kinds", syntax_schema(300), [
+    (records / 1_000, [:open_list]),
+    (1, [:null]),
+    (records / 1_000, [:text("kind299"), :close_list]),
   ])
 
   0

@@ -51,3 +51,16 @@ test "alternatives that are open at every depth don't multiply" {
   for _ in 0..500 { expect validator.feed_all(stream("'y ] 'x ]")) }
   expect validator.finish() == :accepted
 }
+
+test "alternatives that share a large definition each get its answer" {
+  digits = define("digit", any_of(List.filled_by(9, n => any_of([int(n, n), tuple([int(n, n)])]))))
+  words = define("word", any_of(List.filled_by(9, n => literal("w{n}"))))
+  tagged = [("digit", "p"), ("word", "q"), ("digit", "r"), ("word", "s")].map(((name, tag)) => {
+    tuple([named(name), literal(tag)])
+  })
+
+  all = [define("a", any_of(tagged)), digits, words]
+  expect judge(all, each("[ 8 'p ]", "[ 8 'r ]", "[ [ 8 ] 'r ]", "[ ( ~w8 ) 's ]")) == :accepted
+  expect judge(all, each("[ 8 'q ]", "[ 8 's ]", "[ 'w8 'r ]")) == rejected(2, :unexpected_value)
+  expect judge(all, "[ 9 'p ]") == rejected(1, :unexpected_value)
+}

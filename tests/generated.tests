@@ -15,7 +15,11 @@ fn random_case(edit rng: Rng) -> Case {
   tight = Budget { depth: rng.below(4), keys: rng.below(5), text_bytes: rng.below(9) }
   Case {
     root: shape.any_of(List.filled_by(rng.between(1, 4), _ => random_container(edit rng, 2))),
-    definitions: ["x", "y"].map(name => shape.define(name, random_shape(edit rng, 2))),
+    definitions: [
+      shape.define("x", random_shape(edit rng, 2)),
+      // This one is wide, since the matcher treats large choices differently.
+      shape.define("y", shape.any_of(List.filled_by(rng.below(8), _ => random_shape(edit rng, 1)))),
+    ],
     budget: if rng.chance(0.25) { tight } else { roomy },
   }
 }
