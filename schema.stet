@@ -122,10 +122,16 @@ fn position_in<K: Key + Copy + Owned>(edit set: Set<K>, key: read K) -> Size {
 
 // Follows a draft's references. Each definition is taken once, so a cycle adds nothing.
 fn Builder.resolve(self, draft: Draft) -> List<NodeId> fails SchemaError {
+  claim terminates
+
   var nodes = copy draft.nodes, waiting = copy draft.references, taken = Set<Text>()
   while waiting.pop() is some(name) {
+    invariant every other in taken { @definitions.has(other) }
+    decreases (@definitions.size - taken.size, waiting.size)
+
     definition = @definitions.get(name) else fail :undefined_name(name)
     if taken.add(name) {
+      proof pigeonhole(taken.keys(), other => other, @definitions.keys())
       nodes.extend(definition.nodes)
       waiting.extend(definition.references)
     }
