@@ -82,9 +82,9 @@ fn main() -> u8 {
   ])
 
   time("300 kinds in 300 kinds", syntax_schema(300), [
-    (records / 1_000, [:open_list]),
+    (1_000, [:open_list]),
     (1, [:null]),
-    (records / 1_000, [:text("kind299"), :close_list]),
+    (1_000, [:text("kind299"), :close_list]),
   ])
 
   0
