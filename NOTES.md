@@ -19,3 +19,15 @@
 5. Pausing between any two events doesn't change the verdict.
 6. A rejection is final, whatever is fed afterward.
 7. No stream of events, however broken, crashes the caller.
+
+## Other rules
+- An alternative that no value could complete never counts as alive, so it doesn't put off a
+  rejection. A budget isn't looked ahead at: it only rejects the event that exceeds it.
+- An event with several faults is rejected for the first of these: it's out of place, it's over
+  `depth`, `keys` or `text_bytes`, or it doesn't match the schema.
+- A stream that's empty or stops early is `truncated`, at the position of the event that didn't come.
+- Any event after the document's end is `out_of_place`.
+- `finish` changes nothing, so more events may be fed after it.
+- A text that arrives in pieces doesn't count toward `depth`.
+- Keys and literals are compared byte for byte, with no Unicode normalization.
+- `number` compares an int as its nearest float. NaN only matches `anything`.

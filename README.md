@@ -1,2 +1,102 @@
 # streamcheck
-Validates a document from its stream of events, without building the document.
+Validates a document from its stream of events, without building the document. Use it on an upload
+that's too large or too hostile to hold in memory. Your parser makes the events, from JSON, CBOR or
+any format like them.
+
+Add it with `stet add DIR acme/streamcheck`, where DIR is this folder and `acme` is a scope of yours.
+
+```stet
+import acme/streamcheck { Budget, Event, Schema, Validator }
+import acme/streamcheck/shape { any_of, int, list, literal, object, required, text }
+
+fn main() {
+  schema = Schema.new(any_of([
+    object([required("kind", literal("sum")), required("data", list(int()))]),
+    object([required("kind", literal("join")), required("data", list(text()))]),
+  ]))
+
+  // {"data": [1], "kind": "join"}
+  upload: List<Event> = [
+    :open_object, :key("data"), :open_list, :int(1), :close_list,
+    :key("kind"), :text("join"), :close_object,
+  ]
+
+  var validator = Validator.new(schema, Budget { depth: 8, keys: 1_000, text_bytes: 100_000 })
+  for event in upload {
+    if not validator.feed(event) { break }  // It's rejected, so stop reading.
+  }
+
+  // Prints "rejected at event 6: the schema doesn't allow this value here".
+  Console.print("{validator.finish()}")
+}
+```
+
+demo/main.stet is a longer example, with a recursive schema and a list of a million items.
+
+## Calls
+| Call | What it does |
+|-|-|
+| `Schema.new(shape, definitions = [])` | Prepares a schema, for any number of validators. Fails with a `SchemaError` if it's faulty, or if nothing could match it. |
+| `Validator.new(schema, budget)` | Starts one document. |
+| `feed(event)`, `feed_all(events)` | Return false once the document is rejected. True only means "so far". |
+| `finish()` | Returns `:accepted`, or `:rejected` with a `position` and a `reason`. Positions count events from 0. |
+| `validate(schema, budget, events)` | Does all of that for events that you already hold. |
+
+To pause, stop calling `feed`. A validator is an ordinary value that you can store or copy, and it
+borrows nothing from your buffers. verdict.stet lists the reasons for a rejection.
+
+## Events
+| Value | Its events |
+|-|-|
+| A scalar | `:null`, `:bool(b)`, `:int(n)`, `:float(x)` or `:text(s)` |
+| A list | `:open_list`, its items, `:close_list` |
+| An object | `:open_object`, a `:key(name)` before each value, `:close_object` |
+| A text too long to hold | `:open_text`, any number of `:piece(s)` cut between characters, `:close_text` |
+
+A key is always one event, so have your parser limit how much of one it buffers.
+
+## Shapes
+| Shape | Matches |
+|-|-|
+| `null()`, `bool()`, `exact_bool(b)` | Those values |
+| `int(min, max)` | An int. `1.0` isn't one |
+| `number(min, max)` | An int or a float. By default, any that's finite |
+| `text(min, max)`, `literal(s)` | A text of that many code points, or just that text |
+| `list(item, min, max)`, `tuple(items)` | A list of like items, or one with a shape for each item |
+| `object(fields, others)` | `required(name, shape)` and `optional(name, shape)` fields, in any order. Other keys are refused, unless `others` gives their values a shape |
+| `any_of(shapes)` | Any of the alternatives. They need no tag, and a tag may come last |
+| `named(name)` | The `define(name, shape)` that you gave `Schema.new`. This allows recursion |
+| `anything()`, `nothing()` | Every value, or none |
+
+Bounds are inclusive, and you can leave them out. A field that an object names can't be given twice.
+Its other keys aren't remembered, so they may repeat, and each of their values is checked.
+
+## Budgets
+| Field | Limits |
+|-|-|
+| `depth` | The lists and objects that are open at once |
+| `keys` | The keys in the whole document |
+| `text_bytes` | The UTF-8 bytes of all the document's texts and keys |
+
+No budget limits a list's length, which costs no memory. Give the list a `max` if you want one.
+
+## What's proved
+- No event that takes a document over a budget gets through. A budget is only blamed at the event
+  that exceeds it.
+- A validator holds at most `depth + 2` levels, and each has at most one number for each shape and
+  each field name in the schema, beside a few counters. So its memory doesn't grow with a list, a
+  text or an object, and nested alternatives don't multiply it.
+- Pausing between any two events leaves the validator, and so the verdict, the same.
+- A rejection is final: later events change nothing.
+
+These cover the calls that return. That the package's own ids and counts are in range is checked at
+run time, and no test has found a stream that fails those checks.
+
+## What's only tested
+Which documents match a schema, which events are out of place, and that a mismatch is rejected at
+exactly the event that eliminates the last alternative. The tests compare every verdict with a slow
+model (tests/model.tests), on random recursive schemas, trying each kind of event at each step.
+
+bench/main.stet times long and hostile streams. An event takes about 25 ns with one alternative, and
+about 10 ns more for each other one that's alive. Fed 110 million events, it uses no more memory than
+for 110,000.
