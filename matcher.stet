@@ -43,11 +43,7 @@ pub proof fn ids_are_limited(matcher: Matcher) {
   level_is_limited(matcher.innermost, tables)
 
   // Each outer level has the same limit, so their sum has a multiple of it.
-  prove every level in matcher.outer {
-    level.ids_held() <= tables.nodes.size + tables.names.size
-  } by {
-    level_is_limited(level, tables)
-  }
+  prove every level in matcher.outer { level.ids_held() <= tables.nodes.size + tables.names.size }
 }
 
 proof fn level_is_limited(level: Level, tables: Tables) {
