@@ -2,7 +2,7 @@
 
 import random { Rng }
 import streamcheck { Budget, Event, Schema, Validator, Verdict, validate }
-import streamcheck/shape { Definition, Shape }
+import streamcheck/shape { Definition, Leaf, Shape }
 import ./helpers { roomy, stream }
 import ./model { Model, first_overrun }
 
@@ -123,6 +123,35 @@ test "every verdict along a random walk is the model's" (seed: u32) {
     expect validator.feed(next)
     events.push(next)
   }
+}
+
+// The walk's few values can't show a slip that only some numbers or spellings meet.
+test "any leaf and any value get the model's verdict" (leaf: Leaf, event: Event) {
+  case = Case { root: :leaf(leaf), definitions: [], budget: roomy }
+  schema = Schema.new(case.root) catch :bad_bounds { return }
+  expect_model_agrees(case, [event], validate(schema, roomy, [event]))
+}
+
+test "any int matches a number that only allows its nearest float" (value: Int) {
+  schema = Schema.new(shape.number(F64(value), F64(value)))
+  expect validate(schema, roomy, [:int(value)]) == :accepted
+}
+
+test "a name only matches itself, as a key or a literal" (name: Text) {
+  given = each(name, name.upper_ascii(), name.lower_ascii(), name.trim(), "{name} ")
+  case = Case {
+    root: shape.object([shape.required(name, shape.literal(name))]),
+    definitions: [],
+    budget: roomy,
+  }
+
+  events: List<Event> = each(
+    [:open_object, :key(given), :text(name), :close_object],
+    [:open_object, :key(name), :text(given), :close_object],
+    [:open_object, :key(name), :open_text, :piece(given), :close_text, :close_object],
+  )
+
+  expect_model_agrees(case, events, validate(Schema.new(case.root), roomy, events))
 }
 
 test "any events at all get the model's verdict" (events: List<Event>, budget: Budget) {

@@ -25,6 +25,17 @@ test "a number is an int or a float" {
   expect judge(number(0.5, 2.0), each("0", "0.49", "2.01", "3")) == rejected(0, :unexpected_value)
 }
 
+test "a large int is compared as its nearest float" {
+  expect judge(number(min: 1e18), "9223372036854775807") == :accepted
+  expect judge(number(max: -1e18), "-9223372036854775808") == :accepted
+  expect judge(number(-1e6, 1e6), each("1000001", "-1000001")) == rejected(0, :unexpected_value)
+
+  // Floats are 2 apart from 2^53 on, and a tie goes to the even one.
+  up_to_2_53 = number(max: 9007199254740992.0)
+  expect judge(up_to_2_53, "9007199254740993") == :accepted
+  expect judge(up_to_2_53, "9007199254740994") == rejected(0, :unexpected_value)
+}
+
 test "NaN and the infinities aren't numbers by default" {
   odd = each(0.0 / 0.0, F64.infinity(), -F64.infinity())
   expect validate(Schema.new(number()), roomy, [:float(odd)]) == rejected(0, :unexpected_value)
@@ -47,7 +58,20 @@ test "literals are followed together until a piece tells them apart" {
   expect judge(animal, "( ~cow ~s )") == rejected(2, :unexpected_value)
 }
 
+test "a literal is compared byte for byte" {
+  other = each("Café", "CAFÉ", "cafe", "cafe\u{301}", " café", "café ", "café\0")
+  schema = Schema.new(literal("café"))
+  expect validate(schema, roomy, [:text(other)]) == rejected(0, :unexpected_value)
+  expect validate(schema, roomy, [:open_text, :piece(other)]) == rejected(1, :unexpected_value)
+}
+
 test "a schema with impossible bounds is refused" {
   root = each(int(2, 1), number(2.0, 1.0), number(max: 0.0 / 0.0), text(2, 1), text(-2, -1))
   expect Schema.new(any_of([null(), root])) fails :bad_bounds
+}
+
+test "NaN is refused as either bound of a number" {
+  nan = 0.0 / 0.0
+  root = each(number(min: nan), number(max: nan), number(nan, nan), number(nan, F64.infinity()))
+  expect Schema.new(root) fails :bad_bounds
 }

@@ -1,6 +1,11 @@
-import streamcheck { Schema }
+import streamcheck { Schema, Validator, Verdict }
 import streamcheck/shape { any_of, anything, int, list, literal, null, text, tuple }
-import ./helpers { judge, rejected }
+import ./helpers { judge, rejected, roomy, stream }
+
+fn verdict_after(take validator: Validator, words: Str) -> Verdict {
+  _ = validator.feed_all(stream(words))
+  validator.finish()
+}
 
 test "every item has to match" {
   expect judge(list(int()), each("[ ]", "[ 1 2 3 ]")) == :accepted
@@ -14,6 +19,16 @@ test "a long list is rejected as its extra item begins, and a short one as it cl
   expect judge(pair, "[ 1 2 [ 3 ] ]") == rejected(3, :unexpected_value)
   expect judge(pair, "[ [ 1 2 ] ]") == rejected(5, :too_few_items)
   expect Schema.new(list(int(), min: 3, max: 2)) fails :bad_bounds
+}
+
+test "a list's bounds are exact, however large they are" {
+  limit = 70_000
+  var validator = Validator.new(Schema.new(list(null(), min: limit, max: limit)), roomy)
+  expect validator.feed(:open_list)
+  for _ in 1..limit { expect validator.feed(:null) }
+  expect verdict_after(validator, "]") == rejected(limit, :too_few_items)
+  expect verdict_after(validator, "null ]") == :accepted
+  expect verdict_after(validator, "null null") == rejected(limit + 1, :unexpected_value)
 }
 
 test "a tuple has a shape for each item" {

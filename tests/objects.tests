@@ -1,8 +1,8 @@
-import streamcheck { Schema }
+import streamcheck { Schema, validate }
 import streamcheck/shape {
   Shape, any_of, anything, int, list, literal, nothing, object, optional, required, text,
 }
-import ./helpers { judge, rejected }
+import ./helpers { judge, rejected, roomy, stream }
 
 fn person() -> Shape { object([required("name", text()), optional("age", int())]) }
 
@@ -19,6 +19,14 @@ test "a missing field is named when the object closes" {
 test "an unknown key is rejected before its value, even if another object has that field" {
   root = object([optional("owner", person())])
   expect judge(root, each(`{ color: 1 }`, `{ name: 'a }`)) == rejected(1, :unexpected_key)
+}
+
+test "a key is compared byte for byte" {
+  schema = Schema.new(object([optional("café", int()), optional("ID", int())]))
+  expect validate(schema, roomy, stream(`{ café: 1 ID: 2 }`)) == :accepted
+
+  other = each("Café", "cafe\u{301}", " café", "café\0", "caf", "id", "")
+  expect validate(schema, roomy, [:open_object, :key(other)]) == rejected(1, :unexpected_key)
 }
 
 test "a field can't be given twice" {
