@@ -1,0 +1,41 @@
+// Counts the steps that a hostile upload takes. Unlike a time, that's the same on every machine.
+
+import runtime
+import streamcheck { Schema, SchemaError, Validator }
+import streamcheck/shape { Shape, any_of, define, literal, named, null, tuple }
+import ./helpers { roomy, stream }
+
+// A tree whose every node could be any of `kinds` kinds until after its child.
+fn tagged_last(kinds: Int, child: Shape) -> List<Shape> {
+  List.filled_by(kinds, kind => tuple([child, literal("kind{kind}")]))
+}
+
+fn one_definition(kinds: Int) -> Schema {
+  Schema.new(named("node"), [define("node", any_of(tagged_last(kinds, named("node")) + [null()]))])
+}
+
+fn steps_so_far() -> Int {
+  runtime.read(:test_steps) else panic("a test's steps are counted")
+}
+
+// Returns the steps of each event, in an upload that keeps every kind alive at every depth.
+fn steps_by_event(schema: Schema, kinds: Int) -> List<Int> {
+  var validator = Validator.new(schema, roomy)
+  tag = "'kind{kinds - 1}"
+  stream("[ [ [ null {tag} ] {tag} ] {tag} ]").map(event => {
+    before = steps_so_far()
+    expect validator.feed(event)
+    steps_so_far() - before
+  })
+}
+
+// Eight times the alternatives make their sum 8 times as large, and their product 64 times.
+fn expect_work_adds_up(schema_for: fn(Int) -> Schema fails SchemaError) {
+  few = steps_by_event(schema_for(50), 50)
+  many = steps_by_event(schema_for(400), 400)
+  for at, steps in many { expect 0 < steps <= 16 * few[at] }
+}
+
+test "an event costs about the sum of the alternatives, and not their product" {
+  expect_work_adds_up(one_definition)
+}
