@@ -27,13 +27,17 @@ spec fn Level.is_within(self, tables: Tables) -> Bool {
   @alternatives.is_below(tables.nodes.size) and @progress.seen.is_below(tables.names.size)
 }
 
-spec fn Level.ids_held(self) -> Int { @alternatives.ids.size + @progress.seen.ids.size }
+spec fn Level.ids_held(self) -> Int {
+  Level { alternatives, progress } = self
+  alternatives.ids_held() + progress.ids_held()
+}
 
 pub spec fn Matcher.levels(self) -> Int { @outer.size + 1 }
 
 // Counts the ids in all of the levels, which are a level's only parts that vary in size.
 pub spec fn Matcher.ids_held(self) -> Int {
-  @innermost.ids_held() + @outer.sum(level => level.ids_held())
+  Matcher { innermost, outer, tables: _ } = self
+  innermost.ids_held() + outer.sum(level => level.ids_held())
 }
 
 pub proof fn ids_are_limited(matcher: Matcher) {

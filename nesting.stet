@@ -21,6 +21,11 @@ pub spec fn Nesting.open_values(self) -> Int {
   @open.size + if @due is :piece { 1 } else { 0 }
 }
 
+pub spec fn Nesting.ids_held(self) -> Int {
+  Nesting { open, due: _ } = self
+  open.size
+}
+
 // Says whether the events so far make one whole value.
 pub fn Nesting.is_complete(self) -> Bool { @due is :nothing }
 

@@ -34,6 +34,11 @@ pub data Progress {
   seen: IdSet = IdSet.new(),
 }
 
+pub spec fn Progress.ids_held(self) -> Int {
+  Progress { seen, length: _, bytes: _, key: _, is_repeat: _ } = self
+  seen.ids_held()
+}
+
 // Says whether a value of this node can begin with the event, which may be the whole value.
 pub fn Node.can_begin(self, event: Event) -> Bool {
   match self {

@@ -144,13 +144,21 @@ pub proof fn fed_in_two(start: Validator, events: [Event], pause: Int) {
   if pause < events.size { fed_in_two(start, events[..events.size - 1], pause) }
 }
 
+// Counts the items in all of a validator's lists. Each `ids_held` names every field of its type,
+// with no `..`, so a new field doesn't compile until it's counted or is seen to have a fixed size.
+spec fn Validator.ids_held(self) -> Int {
+  Validator { nesting, matcher, meter, position: _, refusal: _ } = self
+  Meter { budget: _, keys: _, text_bytes: _ } = meter
+  nesting.ids_held() + matcher.ids_held()
+}
+
 // All that a validator holds is limited by its schema and its budget's depth, whatever it was fed.
 // The two extra levels are the document's and an open text's.
 pub proof fn memory_is_limited(checker: Validator) {
   spec depth = checker.meter.budget.depth
   spec tables = checker.matcher.tables
   claim checker.nesting.depth() <= depth and checker.matcher.levels() <= depth + 2
-  claim checker.matcher.ids_held() <= (depth + 2) * (tables.nodes.size + tables.names.size)
+  claim checker.ids_held() <= depth + (depth + 2) * (tables.nodes.size + tables.names.size)
 
   ids_are_limited(checker.matcher)
 }
