@@ -23,6 +23,15 @@ pub proof fn size_is_limited(set: IdSet, limit: Size) {
 
 pub fn IdSet.new() -> IdSet { IdSet {} }
 
+// Sorting them once is quicker than adding each, which may move all of the others.
+pub fn IdSet.of(take ids: List<Size>) -> IdSet {
+  claim every id: Size { result.ids.has(id) == ids.has(id) }
+
+  if not ids.is_sorted() { ids.sort() }
+  ids.dedup()
+  IdSet { ids }
+}
+
 pub fn IdSet.is_empty(self) -> Bool { @ids.is_empty() }
 
 pub fn IdSet.has(self, id: Size) -> Bool { @ids.get(@place_of(id)) == id }

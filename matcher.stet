@@ -11,9 +11,9 @@ import ./node { NodeId, Progress }
 import ./tables { Tables }
 import ./verdict { Reason }
 
-// Many alternatives may want the same choice. One with more nodes than this is only gone through
-// once for each event, and a smaller one is quicker to repeat than to remember.
-const small_choice = 4
+// Many alternatives may want the same definition. One with more nodes than this is only gone
+// through once for each event, and a smaller one is quicker to repeat than to remember.
+const small_definition = 4
 
 // One open value, or the document around them all.
 type Level { alternatives: IdSet, progress: Progress = Progress {} }
@@ -95,29 +95,44 @@ pub fn Matcher.advance(edit self, event: Event) -> Reason? {
 
 // Returns the level for the value that an event opens.
 fn Level.inner_level(self, tables: Tables, opening: Event) -> Level {
-  var alternatives = IdSet.new(), gathered = IdSet.new()
-  for outer in @alternatives.ids {
-    choice = tables.node(outer).next_choice(@progress)
-    nodes = tables.choice(choice)
-    if nodes.size > small_choice and not gathered.add(choice) { continue }
+  claim result.is_within(tables)
 
-    for inner in nodes {
-      if tables.node(inner).can_begin(opening) { _ = alternatives.add(inner) }
+  var found = List<NodeId>(), gathered = IdSet.new()
+  for outer in @alternatives.ids {
+    invariant every inner in found { inner < tables.nodes.size }
+
+    choice = tables.choice(tables.node(outer).next_choice(@progress))
+    gather(edit found, tables, choice.nodes, opening)
+    for id in choice.definitions {
+      invariant every inner in found { inner < tables.nodes.size }
+
+      nodes = tables.definition(id)
+      if nodes.size <= small_definition or gathered.add(id) {
+        gather(edit found, tables, nodes, opening)
+      }
     }
   }
 
-  Level { alternatives }
+  Level { alternatives: IdSet.of(found) }
+}
+
+fn gather(edit found: List<NodeId>, tables: Tables, nodes: [NodeId], opening: Event) {
+  for id in nodes {
+    if tables.node(id).can_begin(opening) { found.push(id) }
+  }
 }
 
 // Moves past a whole value, which matches the nodes that `matches` is true of.
 fn Level.add_value(edit self, tables: Tables, matches: fn(NodeId) -> Bool) {
   var tried = IdSet.new(), matched = IdSet.new()
-  @alternatives.retain(id => {
-    choice = tables.node(id).next_choice(@progress)
-    nodes = tables.choice(choice)
-    if nodes.size <= small_choice { return nodes.any(matches) }
-    if tried.add(choice) and nodes.any(matches) { _ = matched.add(choice) }
-    matched.has(choice)
+  @alternatives.retain(outer => {
+    choice = tables.choice(tables.node(outer).next_choice(@progress))
+    choice.nodes.any(matches) or choice.definitions.any(id => {
+      nodes = tables.definition(id)
+      if nodes.size <= small_definition { return nodes.any(matches) }
+      if tried.add(id) and nodes.any(matches) { _ = matched.add(id) }
+      matched.has(id)
+    })
   })
 
   @progress.length += 1

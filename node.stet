@@ -8,6 +8,9 @@ import ./shape { Bounds, Leaf }
 pub type NodeId = Size
 pub type ChoiceId = Size
 
+// A definition's position among those that the schema was given.
+pub type DefinitionId = Size
+
 // A field name's position among all of the schema's field names.
 pub type NameId = Size
 

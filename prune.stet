@@ -4,12 +4,17 @@
 // rejection would come late. Once they're gone, every live alternative can still be completed.
 
 import ./node { ChoiceId, Node, NodeId }
-import ./tables { Tables }
+import ./tables { Choice, Tables }
 
 // Returns false if no document matches the schema.
 pub fn prune(edit tables: Tables) -> Bool {
   possible = possible_nodes(tables)
-  for edit choice in tables.choices { choice.retain(id => possible.has(id)) }
+  tables.definitions = tables.definitions.map(nodes => nodes.filter(id => possible.has(id)))
+  tables.choices = tables.choices.map(choice => Choice {
+    nodes: choice.nodes.filter(id => possible.has(id)),
+    definitions: choice.definitions.filter(id => not tables.definition(id).is_empty()),
+  })
+
   possible.has(tables.document)
 }
 
@@ -21,16 +26,19 @@ fn possible_nodes(tables: Tables) -> Set<NodeId> {
 
     before = doubtful.size
     doubtful.retain(id => {
-      found = is_possible(tables.node(id), choice => {
-        tables.choice(choice).any(inner => possible.has(inner))
-      })
-
+      found = is_possible(tables.node(id), choice => has_any(tables, choice, possible))
       if found { possible.add(id) }
       not found
     })
 
     if doubtful.size == before { return possible }
   }
+}
+
+fn has_any(tables: Tables, id: ChoiceId, nodes: Set<NodeId>) -> Bool {
+  choice = tables.choice(id)
+  choice.nodes.any(inner => nodes.has(inner))
+    or choice.definitions.any(shared => tables.definition(shared).any(inner => nodes.has(inner)))
 }
 
 // A leaf is always possible, since a schema with bad bounds is refused.

@@ -1,9 +1,9 @@
 // Checks a Shape, and flattens it into tables.
 
-import ./node { ChoiceId, Fields, NameId, Node, NodeId }
+import ./node { ChoiceId, DefinitionId, Fields, NameId, Node, NodeId }
 import ./prune { prune }
 import ./shape { Bounds, Definition, Field, Leaf, Shape }
-import ./tables { Tables }
+import ./tables { Choice, Tables }
 
 // Make one schema and use it for every document. Copies and validators share its tables.
 pub type Schema { internal readonly tables: Frozen<Tables> }
@@ -33,36 +33,38 @@ pub SchemaError is Shown {
 
 // The definitions are what `shape.named` refers to. They may refer to each other, in any order.
 pub fn Schema.new(root: Shape, definitions: [Definition] = []) -> Schema fails SchemaError {
-  var builder = Builder {}
-  for definition in definitions { builder.add_definition(definition) }
+  var builder = Builder { defined: names_of(definitions) }
+  drafts = definitions.map(definition => builder.choice_for(definition.value))
   top = builder.add_choice(root)
   document = builder.add_node(:tuple([top]))
 
-  // A misspelled name is reported even in a definition that nothing uses.
-  for _, draft in builder.definitions { _ = builder.resolve(draft) }
+  var tables = Tables {
+    nodes: builder.nodes,
+    choices: builder.choices,
+    definitions: List.filled_by(drafts.size, id => resolve(drafts, id)),
+    names: builder.names,
+    document,
+  }
 
-  choices = builder.drafts.map(draft => builder.resolve(draft))
-  var tables = Tables { nodes: builder.nodes, choices, names: builder.names, document }
   if not prune(edit tables) { fail :matches_nothing }
   Schema { tables: Frozen.of(tables) }
 }
 
-// A choice that also has the nodes of the definitions that it refers to.
-type Draft { nodes: List<NodeId> = [], references: List<Text> = [] }
-
 // It starts with the choices `nothing` and `any_value`.
 type Builder {
+  defined: Set<Text>,
   nodes: List<Node> = [:leaf(:anything)],
-  drafts: Set<Draft> = Set.of([Draft {}, Draft { nodes: [0] }]),
+  choices: List<Choice> = [Choice {}, Choice { nodes: [0] }],
   names: Set<Text> = Set(),
-  definitions: Map<Text, Draft> = Map(),
 }
 
-fn Builder.add_definition(edit self, definition: Definition) fails SchemaError {
-  if @definitions.has(definition.name) { fail :duplicate_definition(definition.name) }
-  var draft = Draft {}
-  @add_alternatives(definition.value, edit draft)
-  @definitions[definition.name] = draft
+fn names_of(definitions: [Definition]) -> Set<Text> fails SchemaError {
+  var names = Set<Text>()
+  for definition in definitions {
+    if not names.add(definition.name) { fail :duplicate_definition(definition.name) }
+  }
+
+  names
 }
 
 fn Builder.add_node(edit self, take node: Node) -> NodeId {
@@ -70,15 +72,20 @@ fn Builder.add_node(edit self, take node: Node) -> NodeId {
   @nodes.size - 1
 }
 
-// Places that refer to the same definitions share a choice, which the matcher then tries only once.
 fn Builder.add_choice(edit self, from: Shape) -> ChoiceId fails SchemaError {
-  var draft = Draft {}
-  @add_alternatives(from, edit draft)
-  position_in(edit @drafts, draft)
+  choice = @choice_for(from)
+  @choices.push(choice)
+  @choices.size - 1
+}
+
+fn Builder.choice_for(edit self, from: Shape) -> Choice fails SchemaError {
+  var choice = Choice {}
+  @add_alternatives(from, edit choice)
+  choice
 }
 
 // allow(deep-input): it only goes as deep as the caller's own Shape, and never sees a document.
-fn Builder.add_alternatives(edit self, from: Shape, edit into: Draft) fails SchemaError {
+fn Builder.add_alternatives(edit self, from: Shape, edit into: Choice) fails SchemaError {
   claim terminates
 
   node: Node = match from {
@@ -86,7 +93,10 @@ fn Builder.add_alternatives(edit self, from: Shape, edit into: Draft) fails Sche
       for alternative in alternatives { @add_alternatives(alternative, edit into) }
       return
     }
-    :named(name) => return into.references.push(name)
+    :named(name) => {
+      id = @defined.position(name) else fail :undefined_name(name)
+      return into.definitions.push(id)
+    }
     :leaf(leaf) => {
       check_leaf(leaf)
       :leaf(leaf)
@@ -120,20 +130,20 @@ fn position_in<K: Key + Copy + Owned>(edit set: Set<K>, key: read K) -> Size {
   set.position(key) else panic("the key was just added")
 }
 
-// Follows a draft's references. Each definition is taken once, so a cycle adds nothing.
-fn Builder.resolve(self, draft: Draft) -> List<NodeId> fails SchemaError {
+// Follows a definition's references. Each definition is taken once, so a cycle adds nothing.
+fn resolve(drafts: [Choice], start: DefinitionId) -> List<NodeId> {
   claim terminates
 
-  var nodes = copy draft.nodes, waiting = copy draft.references, taken = Set<Text>()
-  while waiting.pop() is some(name) {
-    invariant every other in taken { @definitions.has(other) }
-    decreases (@definitions.size - taken.size, waiting.size)
+  var nodes = List<NodeId>(), waiting: List<DefinitionId> = [start], taken = Set<DefinitionId>()
+  while waiting.pop() is some(id) {
+    invariant every other in taken { other < drafts.size }
+    decreases (drafts.size - taken.size, waiting.size)
 
-    definition = @definitions.get(name) else fail :undefined_name(name)
-    if taken.add(name) {
-      proof pigeonhole(taken.keys(), other => other, @definitions.keys())
-      nodes.extend(definition.nodes)
-      waiting.extend(definition.references)
+    draft = drafts.get(id) else panic("a definition's id is its position")
+    if taken.add(id) {
+      proof pigeonhole_in_range(taken.keys(), other => other, 0, drafts.size)
+      nodes.extend(draft.nodes)
+      waiting.extend(draft.definitions)
     }
   }
 

@@ -14,6 +14,18 @@ fn one_definition(kinds: Int) -> Schema {
   Schema.new(named("node"), [define("node", any_of(tagged_last(kinds, named("node")) + [null()]))])
 }
 
+// No two kinds have the same alternatives for their child, though they all share a definition.
+fn optional_children(kinds: Int) -> Schema {
+  child = any_of([named("node"), null()])
+  Schema.new(named("node"), [define("node", any_of(tagged_last(kinds, child)))])
+}
+
+fn definition_for_each_kind(kinds: Int) -> Schema {
+  shapes = tagged_last(kinds, named("node"))
+  node = define("node", any_of(List.filled_by(kinds, kind => named("kind{kind}")) + [null()]))
+  Schema.new(named("node"), List.filled_by(kinds, n => define("kind{n}", shapes[n])) + [node])
+}
+
 fn steps_so_far() -> Int {
   runtime.read(:test_steps) else panic("a test's steps are counted")
 }
@@ -38,4 +50,12 @@ fn expect_work_adds_up(schema_for: fn(Int) -> Schema fails SchemaError) {
 
 test "an event costs about the sum of the alternatives, and not their product" {
   expect_work_adds_up(one_definition)
+}
+
+test "so does one where a definition is only one of a place's alternatives" {
+  expect_work_adds_up(optional_children)
+}
+
+test "so does one where each alternative is a definition" {
+  expect_work_adds_up(definition_for_each_kind)
 }
