@@ -42,6 +42,22 @@ pub spec fn Progress.ids_held(self) -> Int {
   seen.ids_held()
 }
 
+// Says whether it only refers to the first so many choices and names.
+pub spec fn Node.is_within(self, choices: Int, names: Int) -> Bool {
+  match self {
+    :leaf(_) => true
+    :list(item, _) => item < choices
+    :tuple(items) => every item in items { item < choices }
+    :object(fields) => fields.is_within(choices, names)
+  }
+}
+
+pub spec fn Fields.is_within(self, choices: Int, names: Int) -> Bool {
+  @others < choices
+    and every name, value in @named { name < names and value < choices }
+    and every name in @required { @named.has(name) }
+}
+
 // Says whether a value of this node can begin with the event, which may be the whole value.
 pub fn Node.can_begin(self, event: Event) -> Bool {
   match self {

@@ -6,16 +6,18 @@
 import ./node { ChoiceId, Node, NodeId }
 import ./tables { Choice, Tables }
 
-// Returns false if no document matches the schema.
-pub fn prune(edit tables: Tables) -> Bool {
+// Returns none if no document matches the schema.
+pub fn pruned(tables: Tables) -> Tables? {
   possible = possible_nodes(tables)
-  tables.definitions = tables.definitions.map(nodes => nodes.filter(id => possible.has(id)))
-  tables.choices = tables.choices.map(choice => Choice {
+  if not possible.has(tables.document) { return none }
+
+  definitions = tables.definitions.map(nodes => nodes.filter(id => possible.has(id)))
+  choices = tables.choices.map(choice => Choice {
     nodes: choice.nodes.filter(id => possible.has(id)),
-    definitions: choice.definitions.filter(id => not tables.definition(id).is_empty()),
+    definitions: choice.definitions.filter(id => not definitions[id].is_empty()),
   })
 
-  possible.has(tables.document)
+  Tables.new(tables.nodes, choices, definitions, tables.names, tables.document)
 }
 
 // Works up from the leaves, so a shape that always has to contain itself is never reached.

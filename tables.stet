@@ -2,21 +2,53 @@
 
 import ./node { ChoiceId, DefinitionId, NameId, Node, NodeId }
 
-pub data Tables {
-  nodes: List<Node>,
-  choices: List<Choice>,
+pub type Tables {
+  pub readonly nodes: List<Node>,
+  pub readonly choices: List<Choice>,
   // Each definition's nodes, with those of the definitions that it leads to.
-  definitions: List<List<NodeId>>,
-  names: Set<Text>,
-  document: NodeId,
-} where document < nodes.size
+  pub readonly definitions: List<List<NodeId>>,
+  pub readonly names: Set<Text>,
+  pub readonly document: NodeId,
+}
+  claim are_linked(@nodes, @choices, @definitions, @names) and @document < @nodes.size
 
 // A choice has nodes of its own, and those of some definitions. It refers to a definition and
 // doesn't copy it, so that the matcher can go through that once for all of the choices that have
 // it.
 pub data Choice { nodes: List<NodeId> = [], definitions: List<DefinitionId> = [] }
 
+// Says that every id in these tables stands for something in them.
+pub spec fn are_linked(
+  nodes: [Node],
+  choices: [Choice],
+  definitions: [List<NodeId>],
+  names: Set<Text>,
+) -> Bool {
+  choices.size >= 2
+    and every node in nodes { node.is_within(choices.size, names.size) }
+    and every choice in choices { choice.is_within(nodes.size, definitions.size) }
+    and every ids in definitions {
+      every id in ids { id < nodes.size }
+    }
+}
+
+pub spec fn Choice.is_within(self, nodes: Int, definitions: Int) -> Bool {
+  every id in @nodes { id < nodes } and every id in @definitions { id < definitions }
+}
+
 pub fn Choice.is_empty(self) -> Bool { @nodes.is_empty() and @definitions.is_empty() }
+
+pub fn Tables.new(
+  take nodes: List<Node>,
+  take choices: List<Choice>,
+  take definitions: List<List<NodeId>>,
+  take names: Set<Text>,
+  document: NodeId,
+) -> Tables {
+  proved require are_linked(nodes, choices, definitions, names) and document < nodes.size
+
+  Tables { nodes, choices, definitions, names, document }
+}
 
 pub fn Tables.node(self, id: NodeId) -> read Node {
   @nodes.get(id) else panic("a node's id comes from its own tables")
