@@ -18,3 +18,7 @@ pub type Event =
   | open_text
   | piece(Str)
   | close_text
+
+// This is the only panic that a stream can reach, and it takes 2^56 events. At a billion events a
+// second, that's more than two years.
+pub fn count_is_full() -> never { panic("a document has too many events to count") }

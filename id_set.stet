@@ -44,6 +44,6 @@ pub fn IdSet.add(edit self, id: Size) -> Bool {
   true
 }
 
-pub fn IdSet.retain(edit self, keep: fn(Size) -> Bool) { @ids.retain(id => keep(id)) }
+pub inline fn IdSet.retain(edit self, keep: fn(Size) -> Bool) { @ids.retain(id => keep(id)) }
 
 fn IdSet.place_of(self, id: Size) -> Size { @ids.partition_point(other => other < id) }

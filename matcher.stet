@@ -5,7 +5,7 @@
 // all died. A node that several of them want is tracked once, so nested alternatives add up instead
 // of multiplying.
 
-import ./events { Event }
+import ./events { Event, count_is_full }
 import ./id_set { IdSet, size_is_limited }
 import ./node { NodeId, Progress }
 import ./tables { Tables }
@@ -33,6 +33,13 @@ spec fn Level.ids_held(self) -> Int {
 }
 
 pub spec fn Matcher.levels(self) -> Int { @outer.size + 1 }
+
+pub spec fn Matcher.has_alternative(self) -> Bool { not @innermost.alternatives.is_empty() }
+
+// Neither count of an open text is more than this.
+pub spec fn Matcher.text_so_far(self) -> Int {
+  max(@innermost.progress.length, @innermost.progress.bytes)
+}
 
 // Counts the ids in all of the levels, which are a level's only parts that vary in size.
 pub spec fn Matcher.ids_held(self) -> Int {
@@ -66,6 +73,10 @@ pub fn Matcher.new(take tables: Frozen<Tables>) -> Matcher {
 
 // Moves past an event that's in its place. If that eliminates the last alternative, says why.
 pub fn Matcher.advance(edit self, event: Event) -> Reason? {
+  proved require @has_alternative()
+  proved require if event is :close_list | :close_object | :close_text { @levels() > 1 }
+  proved require if event is :piece(piece) { @text_so_far() + piece.size <= 1 << 56 }
+  claim never panics except [count_is_full]
   claim if result is some(reason) { not reason.is_over_budget() and reason is not :truncated }
 
   match event {
@@ -95,7 +106,9 @@ pub fn Matcher.advance(edit self, event: Event) -> Reason? {
 
 // Returns the level for the value that an event opens.
 fn Level.inner_level(self, tables: Tables, opening: Event) -> Level {
+  proved require @is_within(tables)
   claim result.is_within(tables)
+  claim never panics
 
   var found = List<NodeId>(), gathered = IdSet.new()
   for outer in @alternatives.ids {
@@ -117,13 +130,16 @@ fn Level.inner_level(self, tables: Tables, opening: Event) -> Level {
 }
 
 fn gather(edit found: List<NodeId>, tables: Tables, nodes: [NodeId], opening: Event) {
+  proved require every id in nodes { id < tables.nodes.size }
+  claim never panics
+
   for id in nodes {
     if tables.node(id).can_begin(opening) { found.push(id) }
   }
 }
 
 // Moves past a whole value, which matches the nodes that `matches` is true of.
-fn Level.add_value(edit self, tables: Tables, matches: fn(NodeId) -> Bool) {
+inline fn Level.add_value(edit self, tables: Tables, matches: fn(NodeId) -> Bool) {
   var tried = IdSet.new(), matched = IdSet.new()
   @alternatives.retain(outer => {
     choice = tables.choice(tables.node(outer).next_choice(@progress))
@@ -135,16 +151,23 @@ fn Level.add_value(edit self, tables: Tables, matches: fn(NodeId) -> Bool) {
     })
   })
 
-  @progress.length += 1
+  @progress.length = Size.of(@progress.length + 1) else count_is_full()
 }
 
 fn Level.add_key(edit self, tables: Tables, name: Str) {
+  proved require @is_within(tables)
+  claim never panics
+
   @progress.key = tables.names.position(name)
   @progress.is_repeat = @progress.key is some(key) and not @progress.seen.add(key)
   @alternatives.retain(id => not tables.choice(tables.node(id).next_choice(@progress)).is_empty())
 }
 
 fn Level.add_piece(edit self, tables: Tables, piece: Str) {
+  proved require @is_within(tables)
+  proved require max(@progress.length, @progress.bytes) + piece.size <= 1 << 56
+  claim never panics
+
   @alternatives.retain(id => tables.node(id).can_extend(@progress, piece))
   @progress.length = add_text(@progress.length, piece.char_count())
   @progress.bytes = add_text(@progress.bytes, piece.size)
@@ -156,6 +179,9 @@ fn add_text(total: Size, more: Size) -> Size {
 
 // Keeps the alternatives that the value may end on. If there are none, says what it lacks.
 fn Level.close(edit self, tables: Tables, closing: Event) -> Reason? {
+  proved require @is_within(tables) and not @alternatives.is_empty()
+  claim never panics
+
   first = @alternatives.ids.first() else panic("an open value always has an alternative")
   @alternatives.retain(id => tables.node(id).can_close(@progress))
   if not @alternatives.is_empty() { return none }

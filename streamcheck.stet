@@ -6,7 +6,7 @@ pub module
 must only panic explicitly
 
 import ./budget { covers }
-import ./events
+import ./events { count_is_full }
 import ./schema
 import ./validator
 import ./verdict
@@ -23,6 +23,10 @@ pub type Reason = verdict.Reason
 // Returns the verdict on a stream that you already hold in full.
 pub fn validate(schema: Schema, budget: Budget, stream: [Event]) -> Verdict {
   spec passed = if result is :rejected(rejection) { rejection.position } else { stream.size }
+
+  // No stream, however broken, crashes the caller or keeps it waiting forever.
+  claim never panics except [count_is_full]
+  claim terminates
 
   // Nothing gets past a budget.
   claim 0 <= passed <= stream.size

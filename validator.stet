@@ -1,7 +1,7 @@
 // Takes one document's events in order, and keeps the first rejection.
 
 import ./budget { Budget, Meter, depth_after, keys_in, text_in }
-import ./events { Event }
+import ./events { Event, count_is_full }
 import ./matcher { Matcher, ids_are_limited }
 import ./nesting { Nesting }
 import ./schema { Schema }
@@ -18,9 +18,14 @@ pub type Validator {
   claim @nesting.depth() <= @meter.budget.depth
   claim @matcher.levels() <= @meter.budget.depth + 2
   claim if @refusal is none { @matcher.levels() == @nesting.open_values() + 1 }
+  claim if @refusal is none { @matcher.has_alternative() }
+  claim if @refusal is none and @nesting.is_in_text() {
+    @matcher.text_so_far() <= @meter.text_bytes
+  }
   claim @refusal is not some(:truncated)
 
 pub fn Validator.new(schema: Schema, budget: Budget) -> Validator {
+  claim never panics
   claim result.meter.budget == budget and identical(result.matcher.tables, schema.tables)
 
   Validator {
@@ -34,6 +39,9 @@ pub fn Validator.new(schema: Schema, budget: Budget) -> Validator {
 // one, so that you can stop reading it. True only means "so far": `finish` has the verdict.
 pub fn Validator.feed(edit self, event: Event) -> Bool {
   spec before = old self
+
+  claim never panics except [count_is_full]
+  claim terminates
 
   // A rejection is final.
   claim result == (@refusal is none)
@@ -55,13 +63,15 @@ pub fn Validator.feed(edit self, event: Event) -> Bool {
   if @refusal is not none { return false }
 
   @nesting.advance(event)
-  @position += 1
+  @position = @position.checked_add(1) else count_is_full()
   true
 }
 
 // Feeds a batch of events, and returns false if the document is rejected.
 pub fn Validator.feed_all(edit self, events: [Event]) -> Bool {
   spec before = old self
+  claim never panics except [count_is_full]
+  claim terminates
   claim result == (@refusal is none)
   claim if before.refusal is not none { identical(self, before) }
   claim identical(self, fed(before, events))
@@ -95,6 +105,8 @@ pub fn Validator.feed_all(edit self, events: [Event]) -> Bool {
 
 // Returns the verdict on a stream that ends here. It changes nothing, so you can feed more later.
 pub fn Validator.finish(self) -> Verdict {
+  claim never panics
+
   if @refusal is none and @nesting.is_complete() { return :accepted }
   :rejected(Rejection { position: @position, reason: @refusal else :truncated })
 }
