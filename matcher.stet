@@ -77,7 +77,9 @@ pub fn Matcher.advance(edit self, event: Event) -> Reason? {
   proved require if event is :close_list | :close_object | :close_text { @levels() > 1 }
   proved require if event is :piece(piece) { @text_so_far() + piece.size <= 1 << 56 }
   claim never panics except [count_is_full]
-  claim if result is some(reason) { not reason.is_over_budget() and reason is not :truncated }
+  claim if result is some(reason) {
+    not reason.is_over_budget() and reason is not :truncated | :out_of_place
+  }
 
   match event {
     :null | :bool(_) | :int(_) | :float(_) | :text(_) =>

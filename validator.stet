@@ -5,6 +5,7 @@ import ./events { Event, count_is_full }
 import ./matcher { Matcher, ids_are_limited }
 import ./nesting { Nesting }
 import ./schema { Schema }
+import ./spec/document { Draft, step_of }
 import ./verdict { Reason, Rejection, Verdict }
 
 pub type Validator {
@@ -14,7 +15,10 @@ pub type Validator {
   // How many events have passed, which is the position of the next one.
   pub readonly position: Int = 0,
   refusal: Reason? = none,
+  // The events that have passed, as a document. Only claims have this, and it's never built.
+  internal readonly draft: ProofOnly<Draft> = proof_only(:empty),
 }
+  claim @nesting.follows(@draft)
   claim @nesting.depth() <= @meter.budget.depth
   claim @matcher.levels() <= @meter.budget.depth + 2
   claim if @refusal is none { @matcher.levels() == @nesting.open_values() + 1 }
@@ -39,6 +43,7 @@ pub fn Validator.new(schema: Schema, budget: Budget) -> Validator {
 // one, so that you can stop reading it. True only means "so far": `finish` has the verdict.
 pub fn Validator.feed(edit self, event: Event) -> Bool {
   spec before = old self
+  spec next = before.draft.after(step_of(event))
 
   claim never panics except [count_is_full]
   claim terminates
@@ -46,6 +51,10 @@ pub fn Validator.feed(edit self, event: Event) -> Bool {
   // A rejection is final.
   claim result == (@refusal is none)
   claim if before.refusal is not none { identical(self, before) }
+
+  // An event is out of place just if no document could have it there.
+  claim if before.refusal is none { (@refusal is some(:out_of_place)) == (next is :broken) }
+  claim identical(@draft, if result { next } else { before.draft })
 
   claim @meter.budget == before.meter.budget and identical(@matcher.tables, before.matcher.tables)
   claim @position == before.position + if result { 1 } else { 0 }
@@ -63,6 +72,7 @@ pub fn Validator.feed(edit self, event: Event) -> Bool {
   if @refusal is not none { return false }
 
   @nesting.advance(event)
+  @draft = proof_only(@draft.after(step_of(event)))
   @position = @position.checked_add(1) else count_is_full()
   true
 }
@@ -159,7 +169,7 @@ pub proof fn fed_in_two(start: Validator, events: [Event], pause: Int) {
 // Counts the items in all of a validator's lists. Each `ids_held` names every field of its type,
 // with no `..`, so a new field doesn't compile until it's counted or is seen to have a fixed size.
 spec fn Validator.ids_held(self) -> Int {
-  Validator { nesting, matcher, meter, position: _, refusal: _ } = self
+  Validator { nesting, matcher, meter, position: _, refusal: _, draft: _ } = self
   Meter { budget: _, keys: _, text_bytes: _ } = meter
   nesting.ids_held() + matcher.ids_held()
 }
