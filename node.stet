@@ -3,6 +3,7 @@
 import ./events { Event }
 import ./id_set { IdSet }
 import ./shape { Bounds, Leaf }
+import ./spec/matching { has_fair_bounds, is_fair_length }
 
 // A node is one alternative for a value, and a choice is all of the nodes that may fill one place.
 pub type NodeId = Size
@@ -42,11 +43,11 @@ pub spec fn Progress.ids_held(self) -> Int {
   seen.ids_held()
 }
 
-// Says whether it only refers to the first so many choices and names.
-pub spec fn Node.is_within(self, choices: Int, names: Int) -> Bool {
+// Says whether it only refers to the first so many choices and names, and has fair bounds.
+pub spec fn Node.is_valid(self, choices: Int, names: Int) -> Bool {
   match self {
-    :leaf(_) => true
-    :list(item, _) => item < choices
+    :leaf(leaf) => has_fair_bounds(leaf)
+    :list(item, length) => item < choices and is_fair_length(length)
     :tuple(items) => every item in items { item < choices }
     :object(fields) => fields.is_within(choices, names)
   }

@@ -14,7 +14,9 @@ pub fn pruned(tables: Tables) -> Tables? {
   definitions = tables.definitions.map(nodes => nodes.filter(id => possible.has(id)))
   choices = tables.choices.map(choice => Choice {
     nodes: choice.nodes.filter(id => possible.has(id)),
-    definitions: choice.definitions.filter(id => not definitions[id].is_empty()),
+    definitions: choice.definitions.filter(
+      id => tables.definition(id).any(node => possible.has(node))
+    ),
   })
 
   Tables.new(tables.nodes, choices, definitions, tables.names, tables.document)
@@ -22,18 +24,44 @@ pub fn pruned(tables: Tables) -> Tables? {
 
 // Works up from the leaves, so a shape that always has to contain itself is never reached.
 fn possible_nodes(tables: Tables) -> Set<NodeId> {
+  claim every id in 0..tables.nodes.size {
+    result.has(id) or not is_possible(tables, tables.nodes[id], result)
+  }
+
   var possible = Set<NodeId>(), doubtful = List.filled_by(tables.nodes.size, id => NodeId(id))
   loop {
+    invariant every id in 0..tables.nodes.size { possible.has(id) or doubtful.has(id) }
     decreases doubtful.size
 
-    before = doubtful.size
-    doubtful.retain(id => {
-      found = is_possible(tables.node(id), choice => has_any(tables, choice, possible))
-      if found { possible.add(id) }
-      not found
-    })
+    spec before = possible
+    var left = List<NodeId>()
+    for at, id in doubtful {
+      invariant every other in before { possible.has(other) }
+      invariant every i in 0..at { possible.has(doubtful[i]) or left.has(doubtful[i]) }
+      invariant left.size <= at
+      invariant if left.size == at {
+        identical(possible, before)
+          and every other in left { not is_possible(tables, tables.node(other), before) }
+      }
 
-    if doubtful.size == before { return possible }
+      if is_possible(tables, tables.node(id), possible) { possible.add(id) } else { left.push(id) }
+    }
+
+    if left.size == doubtful.size { return possible }
+    doubtful = left
+  }
+}
+
+// Says whether a value of the node can be made from values of the `possible` ones. A leaf always
+// can, since a schema with bad bounds is refused.
+fn is_possible(tables: Tables, node: Node, possible: Set<NodeId>) -> Bool {
+  match node {
+    :leaf(_) => true
+    :list(item, length) => length.min == 0 or has_any(tables, item, possible)
+    :tuple(items) => items.all(item => has_any(tables, item, possible))
+    :object(fields) => fields.named.all(
+      (name, value) => has_any(tables, value, possible) or not fields.required.has(name)
+    )
   }
 }
 
@@ -41,15 +69,4 @@ fn has_any(tables: Tables, id: ChoiceId, nodes: Set<NodeId>) -> Bool {
   choice = tables.choice(id)
   choice.nodes.any(inner => nodes.has(inner))
     or choice.definitions.any(shared => tables.definition(shared).any(inner => nodes.has(inner)))
-}
-
-// A leaf is always possible, since a schema with bad bounds is refused.
-fn is_possible(node: Node, can_fill: fn(ChoiceId) -> Bool) -> Bool {
-  match node {
-    :leaf(_) => true
-    :list(item, length) => length.min == 0 or can_fill(item)
-    :tuple(items) => items.all(can_fill)
-    :object(fields) =>
-      fields.named.all((name, value) => can_fill(value) or not fields.required.has(name))
-  }
 }

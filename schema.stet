@@ -3,7 +3,8 @@
 import ./node { ChoiceId, DefinitionId, Fields, NameId, Node, NodeId }
 import ./prune { pruned }
 import ./shape { Bounds, Definition, Field, Leaf, Shape }
-import ./tables { Choice, Tables }
+import ./spec/matching { has_fair_bounds, is_fair_length }
+import ./tables { Choice, Tables, begins_as_usual }
 
 // Make one schema and use it for every document. Copies and validators share its tables.
 pub type Schema { internal readonly tables: Frozen<Tables> }
@@ -52,9 +53,9 @@ type Builder {
 }
 
 // Says that every id in it stands for something.
-spec fn Builder.is_linked(self) -> Bool {
-  @choices.size >= 2
-    and every node in @nodes { node.is_within(@choices.size, @names.size) }
+spec fn Builder.is_valid(self) -> Bool {
+  begins_as_usual(@nodes, @choices)
+    and every node in @nodes { node.is_valid(@choices.size, @names.size) }
     and every choice in @choices { @has_all_of(choice) }
 }
 
@@ -64,7 +65,7 @@ spec fn Builder.has_all_of(self, choice: Choice) -> Bool {
 
 // Says that it has only been added to.
 spec fn Builder.grew_from(self, before: Builder) -> Bool {
-  @is_linked()
+  @is_valid()
     and identical(@defined, before.defined)
     and @nodes.size >= before.nodes.size
     and @choices.size >= before.choices.size
@@ -86,7 +87,7 @@ fn names_of(definitions: [Definition]) -> Set<Text> fails SchemaError {
 
 // Returns each definition's choice.
 fn Builder.add_definitions(edit self, definitions: [Definition]) -> List<Choice> fails SchemaError {
-  proved require @is_linked()
+  proved require @is_valid()
   claim if succeeds {
     @grew_from(old self)
       and result.size == definitions.size
@@ -112,7 +113,7 @@ fn Builder.add_node(edit self, take node: Node) -> NodeId {
 }
 
 fn Builder.add_choice(edit self, from: Shape) -> ChoiceId fails SchemaError {
-  proved require @is_linked()
+  proved require @is_valid()
   claim if succeeds { @grew_from(old self) and result < @choices.size }
 
   var choice = Choice {}
@@ -123,7 +124,7 @@ fn Builder.add_choice(edit self, from: Shape) -> ChoiceId fails SchemaError {
 
 // allow(deep-input): it only goes as deep as the caller's own Shape, and never sees a document.
 fn Builder.add_alternatives(edit self, from: Shape, edit into: Choice) fails SchemaError {
-  proved require @is_linked() and @has_all_of(into)
+  proved require @is_valid() and @has_all_of(into)
   claim if succeeds { @grew_from(old self) and @has_all_of(into) }
   claim terminates
 
@@ -157,7 +158,7 @@ fn Builder.add_alternatives(edit self, from: Shape, edit into: Choice) fails Sch
 }
 
 fn Builder.add_items(edit self, items: [Shape]) -> List<ChoiceId> fails SchemaError {
-  proved require @is_linked()
+  proved require @is_valid()
   claim if succeeds {
     @grew_from(old self) and every id in result { id < @choices.size }
   }
@@ -173,7 +174,7 @@ fn Builder.add_items(edit self, items: [Shape]) -> List<ChoiceId> fails SchemaEr
 }
 
 fn Builder.add_fields(edit self, fields: [Field], others: Shape) -> Fields fails SchemaError {
-  proved require @is_linked()
+  proved require @is_valid()
   claim if succeeds {
     @grew_from(old self) and result.is_within(@choices.size, @names.size)
   }
@@ -228,6 +229,8 @@ fn resolve(drafts: [Choice], start: DefinitionId) -> List<NodeId> {
 }
 
 fn check_leaf(leaf: Leaf) fails SchemaError {
+  claim succeeds == has_fair_bounds(leaf)
+
   match leaf {
     :int(bounds) => if bounds.min > bounds.max { fail :bad_bounds }
     :number(low, high) => if low.is_nan() or high.is_nan() or low > high { fail :bad_bounds }
@@ -237,5 +240,7 @@ fn check_leaf(leaf: Leaf) fails SchemaError {
 }
 
 fn check_length(length: Bounds) fails SchemaError {
+  claim succeeds == is_fair_length(length)
+
   if length.min < 0 or length.min > length.max { fail :bad_bounds }
 }

@@ -1,6 +1,6 @@
 // A schema, flattened into the tables that a validator reads.
 
-import ./node { ChoiceId, DefinitionId, NameId, Node, NodeId }
+import ./node { ChoiceId, DefinitionId, NameId, Node, NodeId, any_value, nothing }
 
 pub type Tables {
   pub readonly nodes: List<Node>,
@@ -10,26 +10,38 @@ pub type Tables {
   pub readonly names: Set<Text>,
   pub readonly document: NodeId,
 }
-  claim are_linked(@nodes, @choices, @definitions, @names) and @document < @nodes.size
+  claim are_valid(@nodes, @choices, @definitions, @names) and is_document(@nodes, @document)
 
 // A choice has nodes of its own, and those of some definitions. It refers to a definition and
 // doesn't copy it, so that the matcher can go through that once for all of the choices that have
 // it.
 pub data Choice { nodes: List<NodeId> = [], definitions: List<DefinitionId> = [] }
 
-// Says that every id in these tables stands for something in them.
-pub spec fn are_linked(
+// Says that every id in these tables stands for something in them, and that their bounds are fair.
+pub spec fn are_valid(
   nodes: [Node],
   choices: [Choice],
   definitions: [List<NodeId>],
   names: Set<Text>,
 ) -> Bool {
-  choices.size >= 2
-    and every node in nodes { node.is_within(choices.size, names.size) }
+  begins_as_usual(nodes, choices)
+    and every node in nodes { node.is_valid(choices.size, names.size) }
     and every choice in choices { choice.is_within(nodes.size, definitions.size) }
     and every ids in definitions {
       every id in ids { id < nodes.size }
     }
+}
+
+// Says that the first two choices are `nothing` and `any_value`.
+pub spec fn begins_as_usual(nodes: [Node], choices: [Choice]) -> Bool {
+  choices.size >= 2
+    and choices[nothing].is_empty()
+    and choices[any_value].nodes.has(0)
+    and nodes.first() is some(:leaf(:anything))
+}
+
+pub spec fn is_document(nodes: [Node], id: NodeId) -> Bool {
+  nodes.get(id) is some(:tuple(items)) and items.size == 1
 }
 
 pub spec fn Choice.is_within(self, nodes: Int, definitions: Int) -> Bool {
@@ -45,7 +57,7 @@ pub fn Tables.new(
   take names: Set<Text>,
   document: NodeId,
 ) -> Tables {
-  proved require are_linked(nodes, choices, definitions, names) and document < nodes.size
+  proved require are_valid(nodes, choices, definitions, names) and is_document(nodes, document)
 
   Tables { nodes, choices, definitions, names, document }
 }
