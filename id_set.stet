@@ -34,10 +34,17 @@ pub fn IdSet.of(take ids: List<Size>) -> IdSet {
 
 pub fn IdSet.is_empty(self) -> Bool { @ids.is_empty() }
 
-pub fn IdSet.has(self, id: Size) -> Bool { @ids.get(@place_of(id)) == id }
+pub fn IdSet.has(self, id: Size) -> Bool {
+  claim result == @ids.has(id)
+
+  @ids.get(@place_of(id)) == id
+}
 
 // Returns false if the id was already there.
 pub fn IdSet.add(edit self, id: Size) -> Bool {
+  claim result == not (old @ids).has(id)
+  claim every other: Size { @ids.has(other) == (other == id or (old @ids).has(other)) }
+
   at = @place_of(id)
   if @ids.get(at) == id { return false }
   @ids.insert(at, id)
