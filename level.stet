@@ -2,7 +2,12 @@
 
 import ./events { Event, count_is_full }
 import ./id_set { IdSet, size_is_limited }
-import ./node { NodeId, Progress }
+import ./node { ChoiceId, NodeId, Progress }
+import ./proofs/fitting { defines, fills, node_matches, offers }
+import ./proofs/live { has_live, innermost, is_live, is_wanted, live_with_value, slot_of }
+import ./proofs/progress { chars_add_up, describes, scalar_is_tested, value_is_counted }
+import ./proofs/steps { key_keeps, opening_finds, piece_keeps, slots_are_found }
+import ./spec/document { Draft, Value, step_of }
 import ./tables { Tables }
 import ./verdict { Reason }
 
@@ -18,6 +23,13 @@ pub spec fn Level.is_within(self, tables: Tables) -> Bool {
   @alternatives.is_below(tables.nodes.size) and @progress.seen.is_below(tables.names.size)
 }
 
+// Says that it's the level of the draft's innermost value, with just the nodes that are alive
+// there.
+pub spec fn Level.tracks(self, tables: Tables, draft: Draft) -> Bool {
+  describes(tables, @progress, innermost(draft))
+    and every id in 0..tables.nodes.size { @alternatives.ids.has(id) == is_live(tables, draft, id) }
+}
+
 pub spec fn Level.ids_held(self) -> Int {
   Level { alternatives, progress } = self
   alternatives.ids_held() + progress.ids_held()
@@ -31,76 +43,308 @@ pub proof fn level_is_limited(level: Level, tables: Tables) {
   size_is_limited(level.progress.seen, tables.names.size)
 }
 
+pub proof fn emptiness_is_tracked(level: Level, tables: Tables, draft: Draft) {
+  require level.is_within(tables), level.tracks(tables, draft)
+  claim has_live(tables, draft) == (level.alternatives.ids.size > 0)
+
+  if level.alternatives.ids.first() is some(id) { prove is_live(tables, draft, id) }
+}
+
 // Returns the level around the whole document.
 pub fn Level.for_document(tables: Tables) -> Level {
+  claim result.is_within(tables) and result.tracks(tables, :empty)
+  claim result.alternatives.ids.has(tables.document)
+
   Level { alternatives: IdSet.of([tables.document]) }
 }
 
 // Returns the level for the value that an event opens.
-pub fn Level.inner_level(self, tables: Tables, opening: Event) -> Level {
-  proved require @is_within(tables)
-  claim result.is_within(tables)
+pub fn Level.inner_level(self, tables: Tables, opening: Event, draft: ProofOnly<Draft>) -> Level {
+  proved require @is_within(tables) and @tracks(tables, draft)
+  proved require draft.wants_value() and step_of(opening) is :open(_)
+  claim result.is_within(tables) and result.tracks(tables, draft.after(step_of(opening)))
   claim never panics
 
-  var found = List<NodeId>(), gathered = IdSet.new()
-  for outer in @alternatives.ids {
-    invariant every inner in found { inner < tables.nodes.size }
-
-    choice = tables.choice(tables.node(outer).next_choice(@progress))
-    gather(edit found, tables, choice.nodes, opening)
-    for id in choice.definitions {
-      invariant every inner in found { inner < tables.nodes.size }
-
-      nodes = tables.definition(id)
-      if nodes.size <= small_definition or gathered.add(id) {
-        gather(edit found, tables, nodes, opening)
-      }
+  found = @beginners(tables, opening)
+  proof slots_are_found(tables, draft, @progress)
+  proof if step_of(opening) is :open(kind) {
+    prove every id in 0..tables.nodes.size {
+      found.has(id) == is_live(tables, draft.after(:open(kind)), id)
+    } by {
+      opening_finds(tables, draft, opening, kind, id)
     }
   }
 
   Level { alternatives: IdSet.of(found) }
 }
 
-fn gather(edit found: List<NodeId>, tables: Tables, nodes: [NodeId], opening: Event) {
-  proved require every id in nodes { id < tables.nodes.size }
+// Lists the nodes that some alternative wants next, and that can begin with the event.
+fn Level.beginners(self, tables: Tables, opening: Event) -> List<NodeId> {
+  proved require @is_within(tables)
+  claim every id in result { id < tables.nodes.size }
+  claim every id in 0..tables.nodes.size {
+    result.has(id)
+      == (tables.nodes[id].can_begin(opening) and any outer in @alternatives.ids {
+        offers(tables, tables.nodes[outer].next_choice(@progress), id)
+      })
+  }
+
   claim never panics
 
-  for id in nodes {
+  var found = Gathering {}
+  for at, outer in @alternatives.ids {
+    invariant found.is_sound(tables, opening)
+    invariant every id in 0..tables.nodes.size {
+      found.nodes.has(id)
+        == (tables.nodes[id].can_begin(opening) and any earlier in @alternatives.ids[..at] {
+          offers(tables, tables.nodes[earlier].next_choice(@progress), id)
+        })
+    }
+
+    found.add_choice(tables, tables.node(outer).next_choice(@progress), opening)
+  }
+
+  found.nodes
+}
+
+// The nodes found so far, and the large definitions that have been gone through for them.
+type Gathering { nodes: List<NodeId> = [], done: IdSet = IdSet.new() }
+
+spec fn Gathering.is_sound(self, tables: Tables, opening: Event) -> Bool {
+  every id in @nodes { id < tables.nodes.size } and every shared in @done.ids {
+    every id in 0..tables.nodes.size {
+      if defines(tables, shared, id) and tables.nodes[id].can_begin(opening) { @nodes.has(id) }
+    }
+  }
+}
+
+fn Gathering.add_choice(edit self, tables: Tables, wanted: ChoiceId, opening: Event) {
+  proved require @is_sound(tables, opening) and wanted < tables.choices.size
+  claim @is_sound(tables, opening)
+  claim every id in 0..tables.nodes.size {
+    @nodes.has(id)
+      == ((old @nodes).has(id)
+        or (offers(tables, wanted, id) and tables.nodes[id].can_begin(opening)))
+  }
+
+  claim never panics
+
+  choice = tables.choice(wanted)
+  gather(edit @nodes, tables, choice.nodes, opening)
+  spec before = @nodes
+  for at, shared in choice.definitions {
+    invariant @is_sound(tables, opening)
+    invariant every id in 0..tables.nodes.size {
+      @nodes.has(id)
+        == (before.has(id)
+          or (tables.nodes[id].can_begin(opening)
+            and any i in 0..at { defines(tables, choice.definitions[i], id) }))
+    }
+
+    nodes = tables.definition(shared)
+    if nodes.size <= small_definition or @done.add(shared) {
+      gather(edit @nodes, tables, nodes, opening)
+    }
+  }
+}
+
+fn gather(edit found: List<NodeId>, tables: Tables, nodes: [NodeId], opening: Event) {
+  proved require every id in nodes { id < tables.nodes.size }
+  claim every id: Size {
+    found.has(id)
+      == ((old found).has(id) or (nodes.has(id) and tables.nodes[id].can_begin(opening)))
+  }
+
+  claim never panics
+
+  for at, id in nodes {
+    invariant every other: Size {
+      found.has(other)
+        == ((old found).has(other)
+          or (nodes[..at].has(other) and tables.nodes[other].can_begin(opening)))
+    }
+
     if tables.node(id).can_begin(opening) { found.push(id) }
   }
 }
 
-// Moves past a whole value, which matches the nodes that `matches` is true of.
-pub inline fn Level.add_value(edit self, tables: Tables, matches: fn(NodeId) -> Bool) {
-  var tried = IdSet.new(), matched = IdSet.new()
-  @alternatives.retain(outer => {
-    choice = tables.choice(tables.node(outer).next_choice(@progress))
-    choice.nodes.any(matches) or choice.definitions.any(id => {
-      nodes = tables.definition(id)
-      if nodes.size <= small_definition { return nodes.any(matches) }
-      if tried.add(id) and nodes.any(matches) { _ = matched.add(id) }
-      matched.has(id)
-    })
-  })
+// Moves past a value that's one event.
+pub fn Level.add_scalar(edit self, tables: Tables, event: Event, draft: ProofOnly<Draft>) {
+  proved require @is_within(tables) and @tracks(tables, draft)
+  proved require draft.wants_value() and step_of(event) is :value(_)
+  claim @is_within(tables) and @tracks(tables, draft.after(step_of(event)))
+  claim never panics except [count_is_full]
 
-  @progress.length = Size.of(@progress.length + 1) else count_is_full()
+  spec value = if step_of(event) is :value(given) { given } else { never }
+  prove every node in tables.nodes {
+    node.can_begin(event) == node_matches(tables, node, value)
+  } by {
+    scalar_is_tested(tables, node, event, value)
+  }
+
+  @add_value(tables, draft, proof_only(value), id => tables.node(id).can_begin(event))
 }
 
-pub fn Level.add_key(edit self, tables: Tables, name: Str) {
+// Moves past a value that has closed, as one of these nodes.
+pub fn Level.add_closed(
+  edit self,
+  tables: Tables,
+  closed_as: IdSet,
+  draft: ProofOnly<Draft>,
+  value: ProofOnly<Value>,
+) {
+  proved require @is_within(tables) and @tracks(tables, draft) and draft.wants_value()
+  proved require every id in 0..tables.nodes.size {
+    if is_wanted(tables, draft, id) {
+      closed_as.ids.has(id) == node_matches(tables, tables.nodes[id], value)
+    }
+  }
+
+  claim @is_within(tables) and @tracks(tables, draft.with_value(value))
+  claim never panics except [count_is_full]
+
+  @add_value(tables, draft, value, id => closed_as.has(id))
+}
+
+// Moves past a whole value, which matches the nodes that `matches` is true of.
+inline fn Level.add_value(
+  edit self,
+  tables: Tables,
+  draft: ProofOnly<Draft>,
+  value: ProofOnly<Value>,
+  matches: fn(NodeId) -> Bool,
+) {
+  proved require @is_within(tables) and @tracks(tables, draft) and draft.wants_value()
+  proved require every id in 0..tables.nodes.size {
+    if is_wanted(tables, draft, id) { matches(id) == node_matches(tables, tables.nodes[id], value) }
+  }
+
+  claim @is_within(tables) and @tracks(tables, draft.with_value(value))
+
+  spec before = old @progress
+  @keep_matches(tables, matches)
+  @progress.length = Size.of(@progress.length + 1) else count_is_full()
+
+  proof {
+    slots_are_found(tables, draft, before)
+    value_is_counted(
+      tables,
+      before,
+      @progress,
+      innermost(draft),
+      value,
+      innermost(draft.with_value(value)),
+    )
+    prove every id in 0..tables.nodes.size {
+      @alternatives.ids.has(id) == is_live(tables, draft.with_value(value), id)
+    } by {
+      live_with_value(tables, draft, value, id)
+      unfold fills(tables, slot_of(tables, draft, id), value)
+    }
+  }
+}
+
+inline fn Level.keep_matches(edit self, tables: Tables, matches: fn(NodeId) -> Bool) {
   proved require @is_within(tables)
+  claim @is_within(tables) and identical(@progress, old @progress)
+  claim every outer in 0..tables.nodes.size {
+    @alternatives.ids.has(outer)
+      == ((old @alternatives.ids).has(outer) and any id in 0..tables.nodes.size {
+        offers(tables, tables.nodes[outer].next_choice(@progress), id) and matches(id)
+      })
+  }
+
+  var answers = Answers {}
+  @alternatives.retain(outer => {
+    invariant answers.is_sound(tables, matches)
+
+    answers.has_match(tables, tables.node(outer).next_choice(@progress), matches)
+  })
+}
+
+// The large definitions that a value has been tried against, and those of them that it matched.
+type Answers { tried: IdSet = IdSet.new(), matched: IdSet = IdSet.new() }
+
+spec fn Answers.is_sound(self, tables: Tables, matches: fn(NodeId) -> Bool) -> Bool {
+  every shared: Size {
+    @matched.ids.has(shared) == (@tried.ids.has(shared) and has_match_in(tables, shared, matches))
+  }
+}
+
+spec fn has_match_in(tables: Tables, definition: Int, matches: fn(NodeId) -> Bool) -> Bool {
+  any id in 0..tables.nodes.size { defines(tables, definition, id) and matches(id) }
+}
+
+inline fn Answers.has_match(
+  edit self,
+  tables: Tables,
+  wanted: ChoiceId,
+  matches: fn(NodeId) -> Bool,
+) -> Bool {
+  spec was_sound = (old self).is_sound(tables, matches)
+  claim if was_sound { @is_sound(tables, matches) }
+  claim if was_sound {
+    result == any id in 0..tables.nodes.size { offers(tables, wanted, id) and matches(id) }
+  }
+
+  choice = tables.choice(wanted)
+  if choice.nodes.any(matches) { return true }
+
+  for at, shared in choice.definitions {
+    invariant if was_sound {
+      @is_sound(tables, matches)
+        and every i in 0..at { not has_match_in(tables, choice.definitions[i], matches) }
+    }
+
+    nodes = tables.definition(shared)
+    if nodes.size <= small_definition {
+      if nodes.any(matches) { return true }
+    } else {
+      if @tried.add(shared) and nodes.any(matches) { _ = @matched.add(shared) }
+      if @matched.has(shared) { return true }
+    }
+  }
+
+  false
+}
+
+pub fn Level.add_key(edit self, tables: Tables, name: Str, draft: ProofOnly<Draft>) {
+  proved require @is_within(tables) and @tracks(tables, draft) and draft is :inside(_, :object(_))
+  claim @is_within(tables) and @tracks(tables, draft.after(:key(name)))
   claim never panics
 
   @progress.key = tables.names.position(name)
   @progress.is_repeat = @progress.key is some(key) and not @progress.seen.add(key)
+  prove every id in @alternatives.ids {
+    tables.nodes[id].next_choice(@progress) < tables.choices.size
+  }
+
   @alternatives.retain(id => not tables.choice(tables.node(id).next_choice(@progress)).is_empty())
+  proof if draft is :inside(outer, :object(entries)) {
+    prove every id in 0..tables.nodes.size {
+      @alternatives.ids.has(id) == is_live(tables, draft.after(:key(name)), id)
+    } by {
+      key_keeps(tables, outer, entries, name, @progress, id)
+    }
+  }
 }
 
-pub fn Level.add_piece(edit self, tables: Tables, piece: Str) {
-  proved require @is_within(tables)
-  proved require max(@progress.length, @progress.bytes) + piece.size <= 1 << 56
+pub fn Level.add_piece(edit self, tables: Tables, piece: Str, draft: ProofOnly<Draft>) {
+  proved require @is_within(tables) and @tracks(tables, draft)
+  proved require draft is :inside(_, :text(text)) and text.size + piece.size <= 1 << 56
+  claim @is_within(tables) and @tracks(tables, draft.after(:piece(piece.bytes)))
   claim never panics
 
   @alternatives.retain(id => tables.node(id).can_extend(@progress, piece))
+  proof if draft is :inside(outer, :text(text)) {
+    chars_add_up(text, piece.bytes)
+    prove every id in 0..tables.nodes.size {
+      @alternatives.ids.has(id) == is_live(tables, draft.after(:piece(piece.bytes)), id)
+    } by {
+      piece_keeps(tables, outer, text, piece, @progress, id)
+    }
+  }
+
   @progress.length = add_text(@progress.length, piece.char_count())
   @progress.bytes = add_text(@progress.bytes, piece.size)
 }
@@ -112,6 +356,13 @@ fn add_text(total: Size, more: Size) -> Size {
 // Keeps the alternatives that the value may end on. If there are none, says what it lacks.
 pub fn Level.close(edit self, tables: Tables, closing: Event) -> Reason? {
   proved require @is_within(tables) and not @alternatives.is_empty()
+  claim @is_within(tables) and (result is none) == not @alternatives.is_empty()
+  claim every id in 0..tables.nodes.size {
+    @alternatives.ids.has(id)
+      == ((old @alternatives.ids).has(id) and tables.nodes[id].can_close(old @progress))
+  }
+
+  claim result is none | some(:missing_field(_) | :too_few_items | :unexpected_value)
   claim never panics
 
   first = @alternatives.ids.first() else panic("an open value always has an alternative")

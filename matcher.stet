@@ -6,7 +6,10 @@
 // of multiplying.
 
 import ./events { Event, count_is_full }
-import ./level { Level, level_is_limited }
+import ./level { Level, emptiness_is_tracked, level_is_limited }
+import ./proofs/live { has_live }
+import ./proofs/steps { close_finds, no_match_is_the_end }
+import ./spec/document { Draft, step_of }
 import ./tables { Tables }
 import ./verdict { Reason }
 
@@ -16,11 +19,18 @@ pub type Matcher { pub readonly tables: Frozen<Tables>, innermost: Level, outer:
 
 pub spec fn Matcher.levels(self) -> Int { @outer.size + 1 }
 
-pub spec fn Matcher.has_alternative(self) -> Bool { not @innermost.alternatives.is_empty() }
+// Says that it has a level for each of the draft's open values, with the nodes that are alive
+// there.
+pub spec fn Matcher.tracks(self, draft: Draft) -> Bool {
+  @innermost.tracks(@tables, draft) and are_around(@outer, @tables, draft)
+}
 
-// Neither count of an open text is more than this.
-pub spec fn Matcher.text_so_far(self) -> Int {
-  max(@innermost.progress.length, @innermost.progress.bytes)
+spec fn are_around(levels: [Level], tables: Tables, draft: Draft) -> Bool {
+  :inside(outer, _) = draft else return levels.size == 0
+  levels.last() is some(last)
+    and outer.wants_value()
+    and last.tracks(tables, outer)
+    and are_around(levels[..levels.size - 1], tables, outer)
 }
 
 // Counts the ids in all of the levels, which are a level's only parts that vary in size.
@@ -40,41 +50,77 @@ pub proof fn ids_are_limited(matcher: Matcher) {
 }
 
 pub fn Matcher.new(take tables: Frozen<Tables>) -> Matcher {
+  claim result.tracks(:empty) and has_live(tables, :empty)
+
   innermost = Level.for_document(tables)
   Matcher { tables, innermost }
 }
 
 // Moves past an event that's in its place. If that eliminates the last alternative, says why.
-pub fn Matcher.advance(edit self, event: Event) -> Reason? {
-  proved require @has_alternative()
-  proved require if event is :close_list | :close_object | :close_text { @levels() > 1 }
-  proved require if event is :piece(piece) { @text_so_far() + piece.size <= 1 << 56 }
+pub fn Matcher.advance(edit self, event: Event, draft: ProofOnly<Draft>) -> Reason? {
+  spec next = draft.after(step_of(event))
+  proved require @tracks(draft) and has_live(@tables, draft) and next is not :broken
+  proved require if next is :inside(_, :text(text)) { text.size <= 1 << 56 }
+  claim (result is none) == has_live(@tables, next)
+  claim if result is none { @tracks(next) }
+  claim if result is some(reason) { reason.is_mismatch() }
   claim never panics except [count_is_full]
-  claim if result is some(reason) {
-    not reason.is_over_budget() and reason is not :truncated | :out_of_place
-  }
 
   match event {
     :null | :bool(_) | :int(_) | :float(_) | :text(_) =>
-      @innermost.add_value(@tables, id => @tables.node(id).can_begin(event))
-    :open_list | :open_object | :open_text => {
-      inner = @innermost.inner_level(@tables, event)
-      @outer.push(replace(edit @innermost, inner))
-    }
+      @innermost.add_scalar(@tables, event, draft)
+    :open_list | :open_object | :open_text => @open(event, draft)
     :key(name) => {
-      @innermost.add_key(@tables, name)
+      @innermost.add_key(@tables, name, draft)
+      proof emptiness_is_tracked(@innermost, @tables, next)
       if @innermost.alternatives.is_empty() {
         return if @innermost.progress.is_repeat { :repeated_key } else { :unexpected_key }
       }
     }
-    :piece(piece) => @innermost.add_piece(@tables, piece)
+    :piece(piece) => @innermost.add_piece(@tables, piece, draft)
     :close_list | :close_object | :close_text => {
-      if @innermost.close(@tables, event) is some(reason) { return reason }
-      parent = @outer.pop() else panic("a close that's in its place has something to close")
-      closed = replace(edit @innermost, parent)
-      @innermost.add_value(@tables, id => closed.alternatives.has(id))
+      if @close(event, draft) is some(reason) { return reason }
     }
   }
 
+  proof emptiness_is_tracked(@innermost, @tables, next)
   if @innermost.alternatives.is_empty() { :unexpected_value } else { none }
+}
+
+fn Matcher.open(edit self, opening: Event, draft: ProofOnly<Draft>) {
+  proved require @tracks(draft) and draft.wants_value() and step_of(opening) is :open(_)
+  claim @tracks(draft.after(step_of(opening)))
+  claim never panics
+
+  inner = @innermost.inner_level(@tables, opening, draft)
+  @outer.push(replace(edit @innermost, inner))
+}
+
+// If the value can't end here, says what it lacks.
+fn Matcher.close(edit self, closing: Event, draft: ProofOnly<Draft>) -> Reason? {
+  spec next = draft.after(step_of(closing))
+  proved require @tracks(draft) and has_live(@tables, draft)
+  proved require step_of(closing) is :close(_) and next is not :broken
+  claim if result is some(reason) {
+    reason.is_mismatch() and not has_live(@tables, next)
+  } else {
+    @tracks(next)
+  }
+
+  claim never panics except [count_is_full]
+
+  spec (around, open) = if draft is :inside(a, b) { (a, b) } else { never }
+  spec kind = if step_of(closing) is :close(given) { given } else { never }
+  spec value = open.closed(kind) else never
+  proof close_finds(@tables, around, open, kind, value, @innermost.progress)
+
+  if @innermost.close(@tables, closing) is some(reason) {
+    proof no_match_is_the_end(@tables, around, value)
+    return reason
+  }
+
+  parent = @outer.pop() else panic("a close that's in its place has something to close")
+  closed = replace(edit @innermost, parent)
+  @innermost.add_closed(@tables, closed.alternatives, proof_only(around), proof_only(value))
+  none
 }

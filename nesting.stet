@@ -19,10 +19,8 @@ pub fn Nesting.depth(self) -> Size { @open.size }
 
 // Counts a text that's arriving in pieces too.
 pub spec fn Nesting.open_values(self) -> Int {
-  @open.size + if @is_in_text() { 1 } else { 0 }
+  @open.size + if @due is :piece { 1 } else { 0 }
 }
-
-pub spec fn Nesting.is_in_text(self) -> Bool { @due is :piece }
 
 pub spec fn Nesting.ids_held(self) -> Int {
   Nesting { open, due: _ } = self

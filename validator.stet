@@ -4,6 +4,7 @@ import ./budget { Budget, Meter, depth_after, keys_in, text_in }
 import ./events { Event, count_is_full }
 import ./matcher { Matcher, ids_are_limited }
 import ./nesting { Nesting }
+import ./proofs/live { has_live }
 import ./schema { Schema }
 import ./spec/document { Draft, step_of }
 import ./verdict { Reason, Rejection, Verdict }
@@ -22,10 +23,10 @@ pub type Validator {
   claim @nesting.depth() <= @meter.budget.depth
   claim @matcher.levels() <= @meter.budget.depth + 2
   claim if @refusal is none { @matcher.levels() == @nesting.open_values() + 1 }
-  claim if @refusal is none { @matcher.has_alternative() }
-  claim if @refusal is none and @nesting.is_in_text() {
-    @matcher.text_so_far() <= @meter.text_bytes
+  claim if @refusal is none {
+    @matcher.tracks(@draft) and has_live(@matcher.tables, @draft)
   }
+  claim if @draft is :inside(_, :text(text)) { text.size <= @meter.text_bytes }
   claim @refusal is not some(:truncated)
 
 pub fn Validator.new(schema: Schema, budget: Budget) -> Validator {
@@ -64,7 +65,7 @@ pub fn Validator.feed(edit self, event: Event) -> Bool {
   if @refusal is not none { return false }
 
   @refusal = if @nesting.allows(event) {
-    @meter.charge(event, @nesting.depth()) else @matcher.advance(event)
+    @meter.charge(event, @nesting.depth()) else @matcher.advance(event, @draft)
   } else {
     :out_of_place
   }

@@ -25,6 +25,11 @@ pub type Reason =
 
 pub fn Reason.is_over_budget(self) -> Bool { self is :too_deep | :too_many_keys | :too_much_text }
 
+// Says that the schema is why.
+internal spec fn Reason.is_mismatch(self) -> Bool {
+  not @is_over_budget() and self is not :out_of_place | :truncated
+}
+
 pub Verdict is Shown {
   fn text(self) -> Text {
     match self {
