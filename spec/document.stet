@@ -64,6 +64,22 @@ pub spec fn Draft.after(self, step: Step) -> Draft {
   }
 }
 
+pub spec fn Draft.after_all(self, steps: [Step]) -> Draft {
+  decreases steps.size
+
+  first = steps.first() else return self
+  @after(first).after_all(steps[1..])
+}
+
+pub spec data Ending { steps: List<Step> }
+
+// Says whether some further events would make it this whole value.
+pub spec fn Draft.can_become(self, value: Value) -> Bool {
+  opaque
+
+  any ending: Ending { identical(@after_all(ending.steps), :whole(value)) }
+}
+
 pub spec fn Draft.wants_value(self) -> Bool {
   self is :empty | :inside(_, :list(_)) | :inside(_, :keyed(_, _))
 }
