@@ -4,12 +4,33 @@
 // rejection would come late. Once they're gone, every live alternative can still be completed.
 
 import ./node { ChoiceId, Node, NodeId }
+import ./proofs/completing { accepts, is_pruned }
+import ./proofs/pruning {
+  are_all, are_completable, document_is_possible, is_made_of, keeps_only, made_is_completable,
+  offers_any, pruning_is_right,
+}
+import ./spec/document { Value }
 import ./tables { Choice, Tables }
 
 // Returns none if no document matches the schema.
 pub fn pruned(tables: Tables) -> Tables? {
+  claim (result is not none) == any value: Value { accepts(tables, value) }
+  claim if result is some(kept) {
+    is_pruned(kept) and every value: Value { accepts(kept, value) == accepts(tables, value) }
+  }
+
   possible = possible_nodes(tables)
+  proof document_is_possible(tables, possible)
   if not possible.has(tables.document) { return none }
+
+  kept = with_only(tables, possible)
+  proof pruning_is_right(kept, tables, possible)
+  kept
+}
+
+fn with_only(tables: Tables, possible: Set<NodeId>) -> Tables {
+  proved require possible.has(0)
+  claim keeps_only(result, tables, possible)
 
   definitions = tables.definitions.map(nodes => nodes.filter(id => possible.has(id)))
   choices = tables.choices.map(choice => Choice {
@@ -24,13 +45,12 @@ pub fn pruned(tables: Tables) -> Tables? {
 
 // Works up from the leaves, so a shape that always has to contain itself is never reached.
 fn possible_nodes(tables: Tables) -> Set<NodeId> {
-  claim every id in 0..tables.nodes.size {
-    result.has(id) or not is_possible(tables, tables.nodes[id], result)
-  }
+  claim are_all(tables, result) and are_completable(tables, result)
 
   var possible = Set<NodeId>(), doubtful = List.filled_by(tables.nodes.size, id => NodeId(id))
   loop {
     invariant every id in 0..tables.nodes.size { possible.has(id) or doubtful.has(id) }
+    invariant are_completable(tables, possible)
     decreases doubtful.size
 
     spec before = possible
@@ -38,13 +58,19 @@ fn possible_nodes(tables: Tables) -> Set<NodeId> {
     for at, id in doubtful {
       invariant every other in before { possible.has(other) }
       invariant every i in 0..at { possible.has(doubtful[i]) or left.has(doubtful[i]) }
-      invariant left.size <= at
+      invariant are_completable(tables, possible) and left.size <= at
       invariant if left.size == at {
-        identical(possible, before)
-          and every other in left { not is_possible(tables, tables.node(other), before) }
+        identical(possible, before) and every other in left {
+          other < tables.nodes.size and not is_made_of(tables, tables.nodes[other], before)
+        }
       }
 
-      if is_possible(tables, tables.node(id), possible) { possible.add(id) } else { left.push(id) }
+      if is_possible(tables, tables.node(id), possible) {
+        proof made_is_completable(tables, tables.nodes[id], possible)
+        possible.add(id)
+      } else {
+        left.push(id)
+      }
     }
 
     if left.size == doubtful.size { return possible }
@@ -55,6 +81,9 @@ fn possible_nodes(tables: Tables) -> Set<NodeId> {
 // Says whether a value of the node can be made from values of the `possible` ones. A leaf always
 // can, since a schema with bad bounds is refused.
 fn is_possible(tables: Tables, node: Node, possible: Set<NodeId>) -> Bool {
+  proved require node.is_valid(tables.choices.size, tables.names.size)
+  claim result == is_made_of(tables, node, possible)
+
   match node {
     :leaf(_) => true
     :list(item, length) => length.min == 0 or has_any(tables, item, possible)
@@ -66,6 +95,8 @@ fn is_possible(tables: Tables, node: Node, possible: Set<NodeId>) -> Bool {
 }
 
 fn has_any(tables: Tables, id: ChoiceId, nodes: Set<NodeId>) -> Bool {
+  claim result == offers_any(tables, id, nodes)
+
   choice = tables.choice(id)
   choice.nodes.any(inner => nodes.has(inner))
     or choice.definitions.any(shared => tables.definition(shared).any(inner => nodes.has(inner)))

@@ -1,6 +1,7 @@
 // Checks a Shape, and flattens it into tables.
 
 import ./node { ChoiceId, DefinitionId, Fields, NameId, Node, NodeId }
+import ./proofs/completing { is_pruned }
 import ./prune { pruned }
 import ./shape { Bounds, Definition, Field, Leaf, Shape }
 import ./spec/matching { has_fair_bounds, is_fair_length }
@@ -8,6 +9,7 @@ import ./tables { Choice, Tables, begins_as_usual }
 
 // Make one schema and use it for every document. Copies and validators share its tables.
 pub type Schema { internal readonly tables: Frozen<Tables> }
+  claim is_pruned(@tables)
 
 pub type SchemaError =
   // A min is above its max, a length is negative, or a bound is NaN.
