@@ -91,12 +91,12 @@ fn Builder.add_choice(edit self, from: Shape) -> ChoiceId fails SchemaError {
 
   var choice = Choice {}
 
-  // allow(deep-input): it only goes as deep as the caller's own Shape, and never sees a document.
   @add_alternatives(from, edit choice)
   @choices.push(choice)
   @choices.size - 1
 }
 
+// allow(deep-input): it only goes as deep as the caller's own Shape, and never sees a document.
 fn Builder.add_alternatives(edit self, from: Shape, edit into: Choice) fails SchemaError {
   proved require @is_valid() and @has_all_of(into)
   claim if succeeds { @grew_from(old self) and @has_all_of(into) }

@@ -4,6 +4,9 @@
 import ../shape { Bounds, Leaf }
 import ./document { Value }
 
+// A number of names to follow.
+pub spec data Hops { count: Int }
+
 pub spec fn leaf_matches(leaf: Leaf, value: Value) -> Bool {
   match leaf {
     :anything => true
