@@ -1,7 +1,7 @@
 // Which values, whole or open, fit a node of a schema's tables.
 
 import ../node { Fields, Node, any_value, nothing }
-import ../spec/document { Entry, Kind, Open, Value }
+import ../spec/document { Entry, Kind, Open, Value, size_of }
 import ../spec/matching { is_between, leaf_matches }
 import ../tables { Tables }
 
@@ -43,16 +43,6 @@ pub spec fn node_matches(tables: Tables, node: Node, value: Value) -> Bool {
       and every i in 0..entries.size {
         fills(tables, field_slot(tables, fields, entries[..i], entries[i].key), entries[i].value)
       }
-  }
-}
-
-pub spec fn size_of(value: Value) -> Int {
-  claim result >= 1
-
-  match value {
-    :list(items) => 1 + items.sum(item => size_of(item))
-    :object(entries) => 1 + entries.sum(entry => size_of(entry.value))
-    else => 1
   }
 }
 

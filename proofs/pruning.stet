@@ -1,11 +1,11 @@
 // Shows that pruning keeps every match, and leaves no dead ends.
 
 import ../node { Node, NodeId }
-import ../spec/document { Value }
+import ../spec/document { Value, size_of }
 import ../tables { Tables }
 import ./completing { accepts, is_pruned }
 import ./finishing { can_fill, has_an_example, is_completable }
-import ./fitting { field_slot, fills, has_alternatives, node_matches, offers, size_of }
+import ./fitting { field_slot, fills, has_alternatives, node_matches, offers }
 import ./live { slot_of }
 
 pub spec fn offers_any(tables: Tables, choice: Int, nodes: Set<NodeId>) -> Bool {

@@ -120,3 +120,14 @@ pub spec fn Open.closed(self, kind: Kind) -> Value? {
     else => none
   }
 }
+
+// Counts a value and those inside it, to show that a recursion ends.
+pub spec fn size_of(value: Value) -> Int {
+  claim result >= 1
+
+  match value {
+    :list(items) => 1 + items.sum(item => size_of(item))
+    :object(entries) => 1 + entries.sum(entry => size_of(entry.value))
+    else => 1
+  }
+}

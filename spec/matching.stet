@@ -1,11 +1,93 @@
 // Which values match a shape, for claims. It's written from README.md, and calls none of the
 // package's code.
 
-import ../shape { Bounds, Leaf }
-import ./document { Value }
+import ../shape { Bounds, Definition, Field, Leaf, Shape }
+import ./document { Draft, Entry, Value, size_of }
 
-// A number of names to follow.
+// What `Schema.new` was given.
+pub spec data Rules { root: Shape, definitions: List<Definition> }
+
+pub spec fn Rules.allow(self, document: Value) -> Bool { matches(@definitions, @root, document) }
+
+// Says whether a document that has begun like this could still turn out to match.
+pub spec fn Rules.may_yet_allow(self, draft: Draft) -> Bool {
+  any document: Value { @allow(document) and draft.can_become(document) }
+}
+
+// A shape stands for its own alternatives, and for those of each definition that it refers to.
+pub spec fn matches(definitions: [Definition], shape: Shape, value: Value) -> Bool {
+  opaque
+
+  decreases (size_of(value), 1, 0)
+
+  matches_directly(definitions, shape, value) or any definition in definitions {
+    refers_to(definitions, shape, definition.name)
+      and matches_directly(definitions, definition.value, value)
+  }
+}
+
+pub spec fn matches_directly(definitions: [Definition], shape: Shape, value: Value) -> Bool {
+  decreases (size_of(value), 0, width_of(shape))
+
+  match shape {
+    :leaf(leaf) => leaf_matches(leaf, value)
+    :list(item, length) => value is :list(items)
+      and is_between(items.size, length)
+      and every i in 0..items.size { matches(definitions, item, items[i]) }
+    :tuple(shapes) => value is :list(items)
+      and items.size == shapes.size
+      and every i in 0..items.size { matches(definitions, shapes[i], items[i]) }
+    :object(fields, others) => value is :object(entries)
+      and every field in fields { has_key(entries, field.name) or not field.is_required }
+      and every i, entry in entries {
+        if fields.first_where(field => field.name == entry.key) is some(field) {
+          matches(definitions, field.value, entry.value) and not has_key(entries[..i], entry.key)
+        } else {
+          matches(definitions, others, entry.value)
+        }
+      }
+    :any_of(alternatives) => any other in alternatives {
+      matches_directly(definitions, other, value)
+    }
+    :named(_) => false
+  }
+}
+
+// A number of definitions to pass through.
 pub spec data Hops { count: Int }
+
+// Says whether the name is one of the shape's alternatives, or of a definition that it refers to.
+pub spec fn refers_to(definitions: [Definition], shape: Shape, name: Text) -> Bool {
+  any hops: Hops { refers_within(definitions, shape, name, hops.count) }
+}
+
+pub spec fn refers_within(definitions: [Definition], shape: Shape, name: Text, hops: Int) -> Bool {
+  decreases max(hops, 0)
+
+  mentions(shape, name)
+    or (hops > 0 and any via in definitions {
+      mentions(shape, via.name) and refers_within(definitions, via.value, name, hops - 1)
+    })
+}
+
+pub spec fn mentions(shape: Shape, name: Text) -> Bool {
+  match shape {
+    :named(given) => given == name
+    :any_of(alternatives) => any other in alternatives { mentions(other, name) }
+    else => false
+  }
+}
+
+pub spec fn has_key(entries: [Entry], key: Text) -> Bool {
+  any entry in entries { entry.key == key }
+}
+
+// Counts a shape and its alternatives, to show that a recursion ends.
+spec fn width_of(shape: Shape) -> Int {
+  claim result >= 1
+
+  if shape is :any_of(others) { 1 + others.sum(other => width_of(other)) } else { 1 }
+}
 
 pub spec fn leaf_matches(leaf: Leaf, value: Value) -> Bool {
   match leaf {
