@@ -1,35 +1,65 @@
 // Checks a Shape, and flattens it into tables.
 
 import ./node { ChoiceId, Fields, NameId, Node, NodeId }
+import ./proofs/building { are_built_from, choice_is_right }
+import ./proofs/completing { accepts }
+import ./proofs/sources {
+  Sources, all_are_kept, are_fields_for, are_sources_of, choice_is_kept, gains, gains_all,
+  gains_alternatives, gains_more, gains_name, gains_node, gains_nothing, is_choice_for, is_kept,
+  is_node_for,
+}
 import ./resolve { resolve }
 import ./schema { SchemaError }
 import ./shape { Bounds, Definition, Field, Leaf, Shape }
-import ./spec/matching { has_fair_bounds, is_fair_length }
+import ./spec/document { Value }
+import ./spec/matching { has_fair_bounds, is_fair_length, matches }
 import ./tables { Choice, Tables, begins_as_usual }
 
 pub fn tables_for(root: Shape, definitions: [Definition]) -> Tables fails SchemaError {
-  var builder = Builder { defined: names_of(definitions) }
+  claim if succeeds {
+    every value: Value { accepts(result, value) == matches(definitions, root, value) }
+  }
+
+  var builder = Builder.new(definitions)
   drafts = builder.add_definitions(definitions)
+  spec with_drafts = builder.sources
   top = builder.add_choice(root)
-  document = builder.add_node(:tuple([top]))
+  document = builder.add_node(:tuple([top]), proof_only(:tuple([root])))
+
+  spec sources = builder.sources
+  prove every id, draft in drafts { is_choice_for(sources, draft, definitions[id].value) } by {
+    choice_is_kept(with_drafts, sources, draft, definitions[id].value)
+  }
+
+  proof unfold are_sources_of(sources, builder.names, builder.nodes, builder.choices)
 
   resolved = List.filled_by(drafts.size, id => resolve(drafts, id))
-  Tables.new(builder.nodes, builder.choices, resolved, builder.names, document)
+  tables = Tables.new(builder.nodes, builder.choices, resolved, builder.names, document)
+  prove are_built_from(tables, sources, drafts)
+  prove every value: Value { accepts(tables, value) == matches(definitions, root, value) } by {
+    choice_is_right(tables, sources, drafts, top, value)
+  }
+
+  tables
 }
 
-// It starts with the choices `nothing` and `any_value`.
 type Builder {
   defined: Set<Text>,
-  nodes: List<Node> = [:leaf(:anything)],
-  choices: List<Choice> = [Choice {}, Choice { nodes: [0] }],
-  names: Set<Text> = Set(),
+  nodes: List<Node>,
+  choices: List<Choice>,
+  names: Set<Text>,
+  sources: ProofOnly<Sources>,
 }
 
-// Says that every id in it stands for something.
+// Says that every id in it stands for something, and each node and choice for its source.
 spec fn Builder.is_valid(self) -> Bool {
   begins_as_usual(@nodes, @choices)
     and every node in @nodes { node.is_valid(@choices.size, @names.size) }
     and every choice in @choices { @has_all_of(choice) }
+    and @sources.nodes.size == @nodes.size
+    and @sources.choices.size == @choices.size
+    and are_names_of(@defined, @sources.definitions)
+    and are_sources_of(@sources, @names, @nodes, @choices)
 }
 
 spec fn Builder.has_all_of(self, choice: Choice) -> Bool {
@@ -40,81 +70,168 @@ spec fn Builder.has_all_of(self, choice: Choice) -> Bool {
 spec fn Builder.grew_from(self, before: Builder) -> Bool {
   @is_valid()
     and identical(@defined, before.defined)
-    and @nodes.size >= before.nodes.size
-    and @choices.size >= before.choices.size
     and @names.size >= before.names.size
+    and is_kept(before.sources, before.names, @sources, @names)
 }
 
-fn names_of(definitions: [Definition]) -> Set<Text> fails SchemaError {
-  claim if succeeds { result.size == definitions.size }
+spec fn are_names_of(names: Set<Text>, definitions: [Definition]) -> Bool {
+  names.size == definitions.size
+    and every id, definition in definitions { names.key_at(id) == definition.name }
+}
 
-  var names = Set<Text>()
-  for at, definition in definitions {
-    invariant names.size == at
-
-    if not names.add(definition.name) { fail :duplicate_definition(definition.name) }
+// It starts with the choices `nothing` and `any_value`.
+fn Builder.new(definitions: [Definition]) -> Builder fails SchemaError {
+  claim if succeeds {
+    result.is_valid() and identical(result.sources.definitions, definitions)
   }
 
-  names
+  var defined = Set<Text>()
+  for at, definition in definitions {
+    invariant are_names_of(defined, definitions[..at])
+
+    if not defined.add(definition.name) { fail :duplicate_definition(definition.name) }
+  }
+
+  builder = Builder {
+    defined,
+    nodes: [:leaf(:anything)],
+    choices: [Choice {}, Choice { nodes: [0] }],
+    names: Set(),
+    sources: proof_only(
+      Sources { definitions, nodes: [:leaf(:anything)], choices: [:any_of([]), :leaf(:anything)] }
+    ),
+  }
+
+  proof {
+    unfold is_choice_for(builder.sources, builder.choices[0], builder.sources.choices[0])
+    unfold is_choice_for(builder.sources, builder.choices[1], builder.sources.choices[1])
+    unfold are_sources_of(builder.sources, builder.names, builder.nodes, builder.choices)
+  }
+
+  builder
 }
 
 // Returns each definition's choice.
 fn Builder.add_definitions(edit self, definitions: [Definition]) -> List<Choice> fails SchemaError {
   proved require @is_valid()
   claim if succeeds {
-    @grew_from(old self)
-      and result.size == definitions.size
-      and every draft in result { @has_all_of(draft) }
+    @grew_from(old self) and @has_choices_for(result, definitions)
   }
 
   var drafts = List<Choice>()
   for at, definition in definitions {
-    invariant @grew_from(old self) and drafts.size == at
-    invariant every draft in drafts { @has_all_of(draft) }
+    invariant @grew_from(old self) and @has_choices_for(drafts, definitions[..at])
 
-    var draft = Choice {}
-    @add_alternatives(definition.value, edit draft)
+    spec before = @sources
+    draft = @choice_for(definition.value)
+    prove every id, earlier in drafts {
+      is_choice_for(@sources, earlier, definitions[id].value)
+    } by {
+      choice_is_kept(before, @sources, earlier, definitions[id].value)
+    }
+
     drafts.push(draft)
   }
 
   drafts
 }
 
-fn Builder.add_node(edit self, take node: Node) -> NodeId {
+spec fn Builder.has_choices_for(self, drafts: [Choice], definitions: [Definition]) -> Bool {
+  drafts.size == definitions.size and every id, draft in drafts {
+    @has_all_of(draft) and is_choice_for(@sources, draft, definitions[id].value)
+  }
+}
+
+fn Builder.add_node(edit self, take node: Node, from: ProofOnly<Shape>) -> NodeId {
+  proved require @is_valid() and node.is_valid(@choices.size, @names.size)
+  proved require is_node_for(@sources, @names, node, from)
+  claim @grew_from(old self) and result < @nodes.size
+  claim identical(@nodes[result], node) and identical(@sources.nodes[result], from)
+
+  spec before = old self
   @nodes.push(node)
+  @sources = proof_only(Sources { ..@sources, nodes: @sources.nodes + [from] })
+  proof {
+    all_are_kept(before.sources, @names, @sources, @names, before.nodes, @choices)
+    unfold are_sources_of(@sources, @names, @nodes, @choices)
+  }
+
   @nodes.size - 1
+}
+
+fn Builder.add_name(edit self, name: Str) -> NameId {
+  proved require @is_valid()
+  claim @grew_from(old self) and @names.position(name) == result
+
+  spec before = old self
+  @names.add(name)
+  proof {
+    all_are_kept(@sources, before.names, @sources, @names, @nodes, @choices)
+    unfold are_sources_of(@sources, @names, @nodes, @choices)
+  }
+
+  @names.position(name) else panic("the name was just added")
 }
 
 fn Builder.add_choice(edit self, from: Shape) -> ChoiceId fails SchemaError {
   proved require @is_valid()
-  claim if succeeds { @grew_from(old self) and result < @choices.size }
+  claim if succeeds { @grew_from(old self) and @sources.gave(result, from) }
+
+  choice = @choice_for(from)
+  spec before = self
+  @choices.push(choice)
+  @sources = proof_only(Sources { ..@sources, choices: @sources.choices + [from] })
+  proof {
+    all_are_kept(before.sources, @names, @sources, @names, @nodes, before.choices)
+    choice_is_kept(before.sources, @sources, @choices[@choices.size - 1], from)
+    unfold are_sources_of(@sources, @names, @nodes, @choices)
+  }
+
+  @choices.size - 1
+}
+
+fn Builder.choice_for(edit self, from: Shape) -> Choice fails SchemaError {
+  proved require @is_valid()
+  claim if succeeds {
+    @grew_from(old self) and @has_all_of(result) and is_choice_for(@sources, result, from)
+  }
 
   var choice = Choice {}
-
   @add_alternatives(from, edit choice)
-  @choices.push(choice)
-  @choices.size - 1
+  proof gains_all(@sources, choice, from)
+  choice
 }
 
 // allow(deep-input): it only goes as deep as the caller's own Shape, and never sees a document.
 fn Builder.add_alternatives(edit self, from: Shape, edit into: Choice) fails SchemaError {
   proved require @is_valid() and @has_all_of(into)
-  claim if succeeds { @grew_from(old self) and @has_all_of(into) }
+  claim if succeeds {
+    @grew_from(old self) and @has_all_of(into) and gains(@sources, old into, into, [from])
+  }
+
   claim terminates
 
   node: Node = match from {
     :any_of(alternatives) => {
-      for alternative in alternatives {
+      proof gains_nothing(@sources, into)
+      for at, alternative in alternatives {
         invariant @grew_from(old self) and @has_all_of(into)
+        invariant gains(@sources, old into, into, alternatives[..at])
 
+        spec (sources, so_far) = (@sources, into)
         @add_alternatives(alternative, edit into)
+        proof gains_more(sources, @sources, old into, so_far, into, alternatives[..at], alternative)
+        prove identical(alternatives[..at] + [alternative], alternatives[..at + 1])
       }
 
+      proof gains_alternatives(@sources, old into, into, from)
       return
     }
     :named(name) => {
       id = @defined.position(name) else fail :undefined_name(name)
-      return into.definitions.push(id)
+      into.definitions.push(id)
+      proof gains_name(@sources, old into, into, from, id)
+      return
     }
     :leaf(leaf) => {
       check_leaf(leaf)
@@ -128,18 +245,23 @@ fn Builder.add_alternatives(edit self, from: Shape, edit into: Choice) fails Sch
     :object(fields, others) => :object(@add_fields(fields, others))
   }
 
-  into.nodes.push(@add_node(node))
+  id = @add_node(node, proof_only(from))
+  into.nodes.push(id)
+  proof gains_node(@sources, old into, into, from, id)
 }
 
 fn Builder.add_items(edit self, items: [Shape]) -> List<ChoiceId> fails SchemaError {
   proved require @is_valid()
   claim if succeeds {
-    @grew_from(old self) and every id in result { id < @choices.size }
+    @grew_from(old self)
+      and result.size == items.size
+      and every i, id in result { @sources.gave(id, items[i]) }
   }
 
   var choices = List<ChoiceId>()
-  for item in items {
-    invariant @grew_from(old self) and every id in choices { id < @choices.size }
+  for at, item in items {
+    invariant @grew_from(old self) and choices.size == at
+    invariant every i, id in choices { @sources.gave(id, items[i]) }
 
     choices.push(@add_choice(item))
   }
@@ -150,28 +272,26 @@ fn Builder.add_items(edit self, items: [Shape]) -> List<ChoiceId> fails SchemaEr
 fn Builder.add_fields(edit self, fields: [Field], others: Shape) -> Fields fails SchemaError {
   proved require @is_valid()
   claim if succeeds {
-    @grew_from(old self) and result.is_within(@choices.size, @names.size)
+    @grew_from(old self)
+      and result.is_within(@choices.size, @names.size)
+      and are_fields_for(@sources, @names, result.named, result.required, fields)
+      and @sources.gave(result.others, others)
   }
 
   var named = Map<NameId, ChoiceId>(), required = List<NameId>()
-  for field in fields {
+  for at, field in fields {
     invariant @grew_from(old self)
     invariant every name, value in named { name < @names.size and value < @choices.size }
     invariant every name in required { named.has(name) }
+    invariant are_fields_for(@sources, @names, named, required, fields[..at])
 
-    name = position_in(edit @names, field.name)
+    name = @add_name(field.name)
     if named.has(name) { fail :duplicate_field(field.name) }
     named[name] = @add_choice(field.value)
     if field.is_required { required.push(name) }
   }
 
   Fields { named, required, others: @add_choice(others) }
-}
-
-// Adds the key if it's new.
-fn position_in<K: Key + Copy + Owned>(edit set: Set<K>, key: read K) -> Size {
-  set.add(key)
-  set.position(key) else panic("the key was just added")
 }
 
 fn check_leaf(leaf: Leaf) fails SchemaError {

@@ -1,14 +1,19 @@
 // A Shape that has been checked and prepared for validators.
 
 import ./builder { tables_for }
-import ./proofs/completing { is_pruned }
+import ./proofs/completing { are_tables_for }
 import ./prune { pruned }
 import ./shape { Definition, Shape }
+import ./spec/matching { Rules }
 import ./tables { Tables }
 
 // Make one schema and use it for every document. Copies and validators share its tables.
-pub type Schema { internal readonly tables: Frozen<Tables> }
-  claim is_pruned(@tables)
+pub type Schema {
+  internal readonly tables: Frozen<Tables>,
+  // Only claims have this, and it's never built.
+  internal readonly rules: ProofOnly<Rules>,
+}
+  claim are_tables_for(@tables, @rules)
 
 pub type SchemaError =
   // A min is above its max, a length is negative, or a bound is NaN.
@@ -35,6 +40,10 @@ pub SchemaError is Shown {
 
 // The definitions are what `shape.named` refers to. They may refer to each other, in any order.
 pub fn Schema.new(root: Shape, definitions: [Definition] = []) -> Schema fails SchemaError {
-  tables = tables_for(root, definitions)
-  Schema { tables: Frozen.of(pruned(tables) else fail :matches_nothing) }
+  spec rules = Rules { root, definitions }
+  claim if succeeds { identical(result.rules, rules) }
+
+  tables = pruned(tables_for(root, definitions)) else fail :matches_nothing
+  proof unfold are_tables_for(tables, rules)
+  Schema { tables: Frozen.of(tables), rules: proof_only(rules) }
 }

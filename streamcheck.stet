@@ -7,7 +7,9 @@ must only panic explicitly
 
 import ./budget { covers }
 import ./events { count_is_full }
+import ./proofs/completing { live_means_allowed, start_was_allowed }
 import ./schema
+import ./spec/document { draft_of }
 import ./validator
 import ./verdict
 
@@ -23,13 +25,29 @@ pub type Reason = verdict.Reason
 // Returns the verdict on a stream that you already hold in full.
 pub fn validate(schema: Schema, budget: Budget, stream: [Event]) -> Verdict {
   spec passed = if result is :rejected(rejection) { rejection.position } else { stream.size }
+  spec rules = schema.rules
+  claim 0 <= passed <= stream.size
+
+  // A stream is accepted just if it's one whole value that matches, and stays within the budget.
+  claim (result is :accepted)
+    == (draft_of(stream) is :whole(document)
+      and rules.allow(document)
+      and every count in 0..=stream.size { covers(budget, stream[..count]) })
+
+  // A rejection is never late: until then, the document could still have come to match.
+  claim every count in 0..=passed { rules.may_yet_allow(draft_of(stream[..count])) }
+
+  // Nor is it early: after its event, the document is over budget or nothing could make it match.
+  claim if passed < stream.size {
+    not covers(budget, stream[..passed + 1])
+      or not rules.may_yet_allow(draft_of(stream[..passed + 1]))
+  }
 
   // No stream, however broken, crashes the caller or keeps it waiting forever.
   claim never panics except [count_is_full]
   claim terminates
 
   // Nothing gets past a budget.
-  claim 0 <= passed <= stream.size
   claim every count in 0..=passed { covers(budget, stream[..count]) }
 
   // A budget is only blamed at the event that exceeds it, and truncation at the end.
@@ -43,5 +61,18 @@ pub fn validate(schema: Schema, budget: Budget, stream: [Event]) -> Verdict {
 
   var checker = Validator.new(schema, budget)
   _ = checker.feed_all(stream)
+
+  proof {
+    spec count = checker.position
+    live_means_allowed(schema.tables, rules, draft_of(stream))
+    prove every earlier in 0..=count { rules.may_yet_allow(draft_of(stream[..earlier])) } by {
+      start_was_allowed(rules, stream[..count], earlier)
+    }
+
+    if count < stream.size and rules.may_yet_allow(draft_of(stream)) {
+      start_was_allowed(rules, stream, count + 1)
+    }
+  }
+
   checker.finish()
 }

@@ -4,9 +4,11 @@ import ./budget { Budget, Meter, depth_after, keys_in, text_in }
 import ./events { Event, count_is_full }
 import ./matcher { Matcher, ids_are_limited }
 import ./nesting { Nesting }
+import ./proofs/completing { are_tables_for, live_means_allowed }
 import ./proofs/live { has_live }
 import ./schema { Schema }
 import ./spec/document { Draft, step_of }
+import ./spec/matching { Rules }
 import ./verdict { Reason, Rejection, Verdict }
 
 pub type Validator {
@@ -16,10 +18,12 @@ pub type Validator {
   // How many events have passed, which is the position of the next one.
   pub readonly position: Int = 0,
   refusal: Reason? = none,
-  // The events that have passed, as a document. Only claims have this, and it's never built.
+  // Only claims have these two, which are never built. The draft is the events that have passed.
+  internal readonly rules: ProofOnly<Rules>,
   internal readonly draft: ProofOnly<Draft> = proof_only(:empty),
 }
-  claim @nesting.follows(@draft)
+  claim are_tables_for(@matcher.tables, @rules)
+  claim @nesting.follows(@draft) and @rules.may_yet_allow(@draft)
   claim @nesting.depth() <= @meter.budget.depth
   claim @matcher.levels() <= @meter.budget.depth + 2
   claim if @refusal is none { @matcher.levels() == @nesting.open_values() + 1 }
@@ -32,11 +36,14 @@ pub type Validator {
 pub fn Validator.new(schema: Schema, budget: Budget) -> Validator {
   claim never panics
   claim result.meter.budget == budget and identical(result.matcher.tables, schema.tables)
+  claim identical(result.rules, schema.rules) and result.draft is :empty and result.refusal is none
 
+  proof live_means_allowed(schema.tables, schema.rules, :empty)
   Validator {
     nesting: Nesting.new(),
     meter: Meter.new(budget),
     matcher: Matcher.new(schema.tables),
+    rules: schema.rules,
   }
 }
 
@@ -49,6 +56,11 @@ pub fn Validator.feed(edit self, event: Event) -> Bool {
   claim never panics except [count_is_full]
   claim terminates
 
+  // An event passes just if it's within the budget, and the document could still come to match.
+  claim if before.refusal is none {
+    result == (before.can_afford([event]) and @rules.may_yet_allow(next))
+  }
+
   // A rejection is final.
   claim result == (@refusal is none)
   claim if before.refusal is not none { identical(self, before) }
@@ -58,12 +70,14 @@ pub fn Validator.feed(edit self, event: Event) -> Bool {
   claim identical(@draft, if result { next } else { before.draft })
 
   claim @meter.budget == before.meter.budget and identical(@matcher.tables, before.matcher.tables)
+  claim identical(@rules, before.rules)
   claim @position == before.position + if result { 1 } else { 0 }
   claim if result { @has_counted(before, [event]) }
   claim if before.refusal is none and @is_over_budget() { not before.can_afford([event]) }
 
   if @refusal is not none { return false }
 
+  proof live_means_allowed(@matcher.tables, @rules, next)
   @refusal = if @nesting.allows(event) {
     @meter.charge(event, @nesting.depth()) else @matcher.advance(event, @draft)
   } else {
@@ -93,6 +107,16 @@ pub fn Validator.feed_all(edit self, events: [Event]) -> Bool {
     not before.can_afford(events[..@position - before.position + 1])
   }
 
+  // It passes just the events after which the document could still come to match.
+  claim identical(@rules, before.rules)
+    and identical(@draft, before.draft.after_events(events[..@position - before.position]))
+  claim if before.refusal is none and not result {
+    not (before.can_afford(events[..@position - before.position + 1])
+      and @rules.may_yet_allow(
+        before.draft.after_events(events[..@position - before.position + 1])
+      ))
+  }
+
   for at, event in events {
     invariant @position == before.position + at and @meter.budget == before.meter.budget
     invariant if before.refusal is none {
@@ -102,6 +126,8 @@ pub fn Validator.feed_all(edit self, events: [Event]) -> Bool {
     }
 
     invariant identical(self, fed(before, events[..at]))
+    invariant identical(@rules, before.rules)
+      and identical(@draft, before.draft.after_events(events[..at]))
     invariant @has_counted(before, events[..at])
     invariant every count in 0..=at { before.can_afford(events[..count]) }
 
@@ -116,8 +142,11 @@ pub fn Validator.feed_all(edit self, events: [Event]) -> Bool {
 
 // Returns the verdict on a stream that ends here. It changes nothing, so you can feed more later.
 pub fn Validator.finish(self) -> Verdict {
+  claim (result is :accepted)
+    == (@refusal is none and @draft is :whole(document) and @rules.allow(document))
   claim never panics
 
+  proof live_means_allowed(@matcher.tables, @rules, @draft)
   if @refusal is none and @nesting.is_complete() { return :accepted }
   :rejected(Rejection { position: @position, reason: @refusal else :truncated })
 }
@@ -170,7 +199,7 @@ pub proof fn fed_in_two(start: Validator, events: [Event], pause: Int) {
 // Counts the items in all of a validator's lists. Each `ids_held` names every field of its type,
 // with no `..`, so a new field doesn't compile until it's counted or is seen to have a fixed size.
 spec fn Validator.ids_held(self) -> Int {
-  Validator { nesting, matcher, meter, position: _, refusal: _, draft: _ } = self
+  Validator { nesting, matcher, meter, position: _, refusal: _, rules: _, draft: _ } = self
   Meter { budget: _, keys: _, text_bytes: _ } = meter
   nesting.ids_held() + matcher.ids_held()
 }

@@ -1,6 +1,8 @@
 // Shows that a draft has a live alternative just if it can still become an accepted document.
 
-import ../spec/document { Draft, Ending, Open, Step, Value }
+import ../events { Event }
+import ../spec/matching { Rules }
+import ../spec/document { Draft, Ending, Open, Step, Value, step_of }
 import ../tables { Tables }
 import ./finishing { can_end_as, can_fill, is_completable, leads_to, step_leads_on, value_can_end }
 import ./fitting { fills, first_choices, fits, has_alternatives, node_matches, offers }
@@ -28,7 +30,7 @@ pub spec fn is_pruned(tables: Tables) -> Bool {
     }
 }
 
-pub proof fn whole_is_live(tables: Tables, value: Value) {
+proof fn whole_is_live(tables: Tables, value: Value) {
   claim has_live(tables, :whole(value)) == accepts(tables, value)
 
   unfold is_live(tables, :empty, tables.document)
@@ -167,7 +169,7 @@ proof fn empty_is_acceptable(tables: Tables) {
   }
 }
 
-pub proof fn live_means_acceptable(tables: Tables, draft: Draft) {
+proof fn live_means_acceptable(tables: Tables, draft: Draft) {
   require is_pruned(tables)
   claim has_live(tables, draft) == can_be_accepted(tables, draft)
 
@@ -181,5 +183,42 @@ pub proof fn live_means_acceptable(tables: Tables, draft: Draft) {
     if accepts(tables, value) and draft.can_become(value) { has_live(tables, draft) }
   } by {
     acceptable_is_live(tables, draft, value)
+  }
+}
+
+pub spec fn are_tables_for(tables: Tables, rules: Rules) -> Bool {
+  opaque
+
+  is_pruned(tables) and every value: Value { accepts(tables, value) == rules.allow(value) }
+}
+
+pub proof fn live_means_allowed(tables: Tables, rules: Rules, draft: Draft) {
+  require are_tables_for(tables, rules)
+  claim has_live(tables, draft) == rules.may_yet_allow(draft)
+  claim if draft is :whole(value) { has_live(tables, draft) == rules.allow(value) }
+  claim if draft is :broken { not has_live(tables, draft) }
+
+  unfold are_tables_for(tables, rules)
+  unfold rules.may_yet_allow(draft)
+  live_means_acceptable(tables, draft)
+  if draft is :whole(value) { whole_is_live(tables, value) }
+  prove every id in 0..tables.nodes.size {
+    if is_live(tables, draft, id) { draft is not :broken }
+  } by {
+    live_fits(tables, draft, id)
+  }
+}
+
+// If a stream may yet be allowed, so could each shorter one.
+pub proof fn start_was_allowed(rules: Rules, events: [Event], count: Int) {
+  require 0 <= count <= events.size, rules.may_yet_allow(Draft.empty.after_events(events))
+  claim rules.may_yet_allow(Draft.empty.after_events(events[..count]))
+
+  if count < events.size {
+    spec earlier = events[..events.size - 1]
+    step_leads_on(Draft.empty.after_events(earlier), step_of(events[events.size - 1]))
+    unfold rules.may_yet_allow(Draft.empty.after_events(events))
+    unfold rules.may_yet_allow(Draft.empty.after_events(earlier))
+    start_was_allowed(rules, earlier, count)
   }
 }

@@ -64,6 +64,13 @@ pub spec fn Draft.after(self, step: Step) -> Draft {
   }
 }
 
+pub spec fn draft_of(events: [Event]) -> Draft { Draft.empty.after_events(events) }
+
+pub spec fn Draft.after_events(self, events: [Event]) -> Draft {
+  last = events.last() else return self
+  @after_events(events[..events.size - 1]).after(step_of(last))
+}
+
 pub spec fn Draft.after_all(self, steps: [Step]) -> Draft {
   decreases steps.size
 

@@ -11,6 +11,8 @@ pub spec fn Rules.allow(self, document: Value) -> Bool { matches(@definitions, @
 
 // Says whether a document that has begun like this could still turn out to match.
 pub spec fn Rules.may_yet_allow(self, draft: Draft) -> Bool {
+  opaque
+
   any document: Value { @allow(document) and draft.can_become(document) }
 }
 
