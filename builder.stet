@@ -12,10 +12,12 @@ import ./resolve { resolve }
 import ./schema { SchemaError }
 import ./shape { Bounds, Definition, Field, Leaf, Shape }
 import ./spec/document { Value }
-import ./spec/matching { has_fair_bounds, is_fair_length, matches }
+import ./spec/matching { Rules, has_fair_bounds, is_fair_length, is_sound, matches }
 import ./tables { Choice, Tables, begins_as_usual }
 
 pub fn tables_for(root: Shape, definitions: [Definition]) -> Tables fails SchemaError {
+  claim succeeds == Rules { root, definitions }.are_sound()
+  claim never fails :matches_nothing
   claim if succeeds {
     every value: Value { accepts(result, value) == matches(definitions, root, value) }
   }
@@ -81,6 +83,11 @@ spec fn are_names_of(names: Set<Text>, definitions: [Definition]) -> Bool {
 
 // It starts with the choices `nothing` and `any_value`.
 fn Builder.new(definitions: [Definition]) -> Builder fails SchemaError {
+  claim succeeds == every at, definition in definitions {
+    every earlier in 0..at { definitions[earlier].name != definition.name }
+  }
+
+  claim never fails :matches_nothing
   claim if succeeds {
     result.is_valid() and identical(result.sources.definitions, definitions)
   }
@@ -114,6 +121,9 @@ fn Builder.new(definitions: [Definition]) -> Builder fails SchemaError {
 // Returns each definition's choice.
 fn Builder.add_definitions(edit self, definitions: [Definition]) -> List<Choice> fails SchemaError {
   proved require @is_valid()
+  claim succeeds
+    == every definition in definitions { is_sound(old @sources.definitions, definition.value) }
+  claim never fails :matches_nothing
   claim if succeeds {
     @grew_from(old self) and @has_choices_for(result, definitions)
   }
@@ -121,6 +131,7 @@ fn Builder.add_definitions(edit self, definitions: [Definition]) -> List<Choice>
   var drafts = List<Choice>()
   for at, definition in definitions {
     invariant @grew_from(old self) and @has_choices_for(drafts, definitions[..at])
+    invariant every i in 0..at { is_sound(@sources.definitions, definitions[i].value) }
 
     spec before = @sources
     draft = @choice_for(definition.value)
@@ -175,6 +186,8 @@ fn Builder.add_name(edit self, name: Str) -> NameId {
 
 fn Builder.add_choice(edit self, from: Shape) -> ChoiceId fails SchemaError {
   proved require @is_valid()
+  claim succeeds == is_sound(old @sources.definitions, from)
+  claim never fails :matches_nothing
   claim if succeeds { @grew_from(old self) and @sources.gave(result, from) }
 
   choice = @choice_for(from)
@@ -192,6 +205,8 @@ fn Builder.add_choice(edit self, from: Shape) -> ChoiceId fails SchemaError {
 
 fn Builder.choice_for(edit self, from: Shape) -> Choice fails SchemaError {
   proved require @is_valid()
+  claim succeeds == is_sound(old @sources.definitions, from)
+  claim never fails :matches_nothing
   claim if succeeds {
     @grew_from(old self) and @has_all_of(result) and is_choice_for(@sources, result, from)
   }
@@ -205,6 +220,8 @@ fn Builder.choice_for(edit self, from: Shape) -> Choice fails SchemaError {
 // allow(deep-input): it only goes as deep as the caller's own Shape, and never sees a document.
 fn Builder.add_alternatives(edit self, from: Shape, edit into: Choice) fails SchemaError {
   proved require @is_valid() and @has_all_of(into)
+  claim succeeds == is_sound(old @sources.definitions, from)
+  claim never fails :matches_nothing
   claim if succeeds {
     @grew_from(old self) and @has_all_of(into) and gains(@sources, old into, into, [from])
   }
@@ -217,6 +234,7 @@ fn Builder.add_alternatives(edit self, from: Shape, edit into: Choice) fails Sch
       for at, alternative in alternatives {
         invariant @grew_from(old self) and @has_all_of(into)
         invariant gains(@sources, old into, into, alternatives[..at])
+        invariant every i in 0..at { is_sound(@sources.definitions, alternatives[i]) }
 
         spec (sources, so_far) = (@sources, into)
         @add_alternatives(alternative, edit into)
@@ -252,6 +270,8 @@ fn Builder.add_alternatives(edit self, from: Shape, edit into: Choice) fails Sch
 
 fn Builder.add_items(edit self, items: [Shape]) -> List<ChoiceId> fails SchemaError {
   proved require @is_valid()
+  claim succeeds == every item in items { is_sound(old @sources.definitions, item) }
+  claim never fails :matches_nothing
   claim if succeeds {
     @grew_from(old self)
       and result.size == items.size
@@ -261,7 +281,9 @@ fn Builder.add_items(edit self, items: [Shape]) -> List<ChoiceId> fails SchemaEr
   var choices = List<ChoiceId>()
   for at, item in items {
     invariant @grew_from(old self) and choices.size == at
-    invariant every i, id in choices { @sources.gave(id, items[i]) }
+    invariant every i, id in choices {
+      @sources.gave(id, items[i]) and is_sound(@sources.definitions, items[i])
+    }
 
     choices.push(@add_choice(item))
   }
@@ -271,6 +293,10 @@ fn Builder.add_items(edit self, items: [Shape]) -> List<ChoiceId> fails SchemaEr
 
 fn Builder.add_fields(edit self, fields: [Field], others: Shape) -> Fields fails SchemaError {
   proved require @is_valid()
+  claim succeeds
+    == (is_sound(old @sources.definitions, others)
+      and are_sound_fields(old @sources.definitions, fields))
+  claim never fails :matches_nothing
   claim if succeeds {
     @grew_from(old self)
       and result.is_within(@choices.size, @names.size)
@@ -284,6 +310,7 @@ fn Builder.add_fields(edit self, fields: [Field], others: Shape) -> Fields fails
     invariant every name, value in named { name < @names.size and value < @choices.size }
     invariant every name in required { named.has(name) }
     invariant are_fields_for(@sources, @names, named, required, fields[..at])
+    invariant are_sound_fields(@sources.definitions, fields[..at])
 
     name = @add_name(field.name)
     if named.has(name) { fail :duplicate_field(field.name) }
@@ -292,6 +319,13 @@ fn Builder.add_fields(edit self, fields: [Field], others: Shape) -> Fields fails
   }
 
   Fields { named, required, others: @add_choice(others) }
+}
+
+spec fn are_sound_fields(definitions: [Definition], fields: [Field]) -> Bool {
+  every at, field in fields {
+    is_sound(definitions, field.value)
+      and every earlier in 0..at { fields[earlier].name != field.name }
+  }
 }
 
 fn check_leaf(leaf: Leaf) fails SchemaError {

@@ -4,6 +4,7 @@ import ./builder { tables_for }
 import ./proofs/completing { are_tables_for }
 import ./prune { pruned }
 import ./shape { Definition, Shape }
+import ./spec/document { Value }
 import ./spec/matching { Rules }
 import ./tables { Tables }
 
@@ -42,6 +43,10 @@ pub SchemaError is Shown {
 pub fn Schema.new(root: Shape, definitions: [Definition] = []) -> Schema fails SchemaError {
   spec rules = Rules { root, definitions }
   claim if succeeds { identical(result.rules, rules) }
+
+  // A schema is refused just if it's faulty, or if no document matches it.
+  claim succeeds == (rules.are_sound() and any document: Value { rules.allow(document) })
+  claim if fails :matches_nothing { rules.are_sound() }
 
   tables = pruned(tables_for(root, definitions)) else fail :matches_nothing
   proof unfold are_tables_for(tables, rules)

@@ -106,6 +106,28 @@ pub spec fn leaf_matches(leaf: Leaf, value: Value) -> Bool {
 
 pub spec fn is_between(number: Int, bounds: Bounds) -> Bool { bounds.min <= number <= bounds.max }
 
+// Says that `Schema.new` has nothing to complain of, unless it's that no document matches.
+pub spec fn Rules.are_sound(self) -> Bool {
+  is_sound(@definitions, @root) and every at, definition in @definitions {
+    is_sound(@definitions, definition.value)
+      and every earlier in 0..at { @definitions[earlier].name != definition.name }
+  }
+}
+
+// Says that its bounds are fair, its names are defined, and no object in it has a field twice.
+pub spec fn is_sound(definitions: [Definition], shape: Shape) -> Bool {
+  match shape {
+    :leaf(leaf) => has_fair_bounds(leaf)
+    :list(item, length) => is_fair_length(length) and is_sound(definitions, item)
+    :tuple(shapes) | :any_of(shapes) => every other in shapes { is_sound(definitions, other) }
+    :object(fields, others) => is_sound(definitions, others) and every at, field in fields {
+      is_sound(definitions, field.value)
+        and every earlier in 0..at { fields[earlier].name != field.name }
+    }
+    :named(name) => any definition in definitions { definition.name == name }
+  }
+}
+
 // Says that its min isn't above its max, and that neither is NaN or a negative length.
 pub spec fn has_fair_bounds(leaf: Leaf) -> Bool {
   match leaf {
