@@ -1,6 +1,11 @@
-// Laws about several calls. This file is only here for its proofs, and users can't import it.
+// Laws about several calls, and about what shapes mean. This file is only here for its proofs, and
+// users can't import it.
 
 import ./events { Event }
+import ./proofs/naming { match_has_hops, matches_within }
+import ./shape { Definition, Shape }
+import ./spec/document { Value }
+import ./spec/matching { Hops, matches }
 import ./validator { Validator, fed_in_two }
 
 // Wherever a stream is paused, the validator ends up just as it would have without the pause. This
@@ -16,4 +21,85 @@ pub fn pausing_changes_nothing(start: Validator, events: [Event], pause: Size) -
 
   proof fed_in_two(start, events, pause)
   proof_only(identical(paused, unpaused) and paused.finish() == unpaused.finish())
+}
+
+// The other claims are only as good as `matches`, so the rest of these check it from a user's side.
+
+// An alternative never hides or adds to another, whatever their order.
+pub proof fn alternatives_are_independent(definitions: [Definition], shape: Shape, value: Value) {
+  claim if shape is :any_of(alternatives) {
+    matches(definitions, shape, value)
+      == any other in alternatives { matches(definitions, other, value) }
+  }
+
+  match_has_hops(definitions, shape, value)
+  if shape is :any_of(alternatives) {
+    prove every other in alternatives {
+      matches(definitions, other, value)
+        == any hops: Hops { matches_within(definitions, other, value, hops.count) }
+    } by {
+      match_has_hops(definitions, other, value)
+    }
+
+    prove every hops: Hops {
+      matches_within(definitions, shape, value, hops.count)
+        == any other in alternatives { matches_within(definitions, other, value, hops.count) }
+    }
+  }
+}
+
+// Giving a shape a name neither lets a value in nor keeps one out.
+pub proof fn a_name_is_its_definition(definitions: [Definition], shape: Shape, value: Value) {
+  claim if shape is :named(name) {
+    matches(definitions, shape, value) == any definition in definitions {
+      definition.name == name and matches(definitions, definition.value, value)
+    }
+  }
+
+  match_has_hops(definitions, shape, value)
+  prove every definition in definitions {
+    matches(definitions, definition.value, value) == any hops: Hops {
+      matches_within(definitions, definition.value, value, hops.count)
+    }
+  } by {
+    match_has_hops(definitions, definition.value, value)
+  }
+
+  prove every definition in definitions {
+    every hops: Hops {
+      if shape is :named(name)
+          and definition.name == name
+          and matches_within(definitions, definition.value, value, hops.count) {
+        matches_within(definitions, shape, value, Hops { count: max(hops.count, 0) + 1 }.count)
+      }
+    }
+  }
+
+  prove every hops: Hops {
+    if shape is :named(name) and matches_within(definitions, shape, value, hops.count) {
+      any definition in definitions {
+        definition.name == name
+          and matches_within(
+            definitions,
+            definition.value,
+            value,
+            Hops { count: hops.count - 1 }.count,
+          )
+      }
+    }
+  }
+}
+
+// An upload can't give a field twice, to show one value to the validator and another to its reader.
+pub proof fn no_field_is_smuggled(definitions: [Definition], shape: Shape, value: Value) {
+  require matches(definitions, shape, value)
+  claim if shape is :object(fields, _) and value is :object(entries) {
+    every field in fields {
+      every j in 0..entries.size {
+        every i in 0..j { entries[i].key != field.name or entries[j].key != field.name }
+      }
+    }
+  }
+
+  match_has_hops(definitions, shape, value)
 }
