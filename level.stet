@@ -182,7 +182,14 @@ pub fn Level.add_scalar(edit self, tables: Tables, event: Event, draft: ProofOnl
     scalar_is_tested(tables, node, event, value)
   }
 
-  @add_value(tables, draft, proof_only(value), id => tables.node(id).can_begin(event))
+  // Claims call this closure too, so it doesn't use `tables.node`, which they'd have to assume
+  // returns.
+  @add_value(
+    tables,
+    draft,
+    proof_only(value),
+    id => tables.nodes.get(id) is some(node) and node.can_begin(event),
+  )
 }
 
 // Moves past a value that has closed, as one of these nodes.
