@@ -11,10 +11,6 @@ import ./spec/document { Draft, Value, step_of }
 import ./tables { Tables }
 import ./verdict { Reason }
 
-// Many alternatives may want the same definition. One with more nodes than this is only gone
-// through once for each event, and a smaller one is quicker to repeat than to remember.
-const small_definition = 4
-
 // One open value, or the document around them all.
 pub type Level { pub readonly alternatives: IdSet, pub readonly progress: Progress = Progress {} }
 
@@ -107,7 +103,7 @@ fn Level.beginners(self, tables: Tables, opening: Event) -> List<NodeId> {
   found.nodes
 }
 
-// The nodes found so far, and the large definitions that have been gone through for them.
+// The nodes found so far, and the definitions that have been gone through for them.
 type Gathering { nodes: List<NodeId> = [], done: IdSet = IdSet.new() }
 
 spec fn Gathering.is_sound(self, tables: Tables, opening: Event) -> Bool {
@@ -141,9 +137,8 @@ fn Gathering.add_choice(edit self, tables: Tables, wanted: ChoiceId, opening: Ev
             and any i in 0..at { defines(tables, choice.definitions[i], id) }))
     }
 
-    nodes = tables.definition(shared)
-    if nodes.size <= small_definition or @done.add(shared) {
-      gather(edit @nodes, tables, nodes, opening)
+    if @done.add(shared) {
+      gather(edit @nodes, tables, tables.definition(shared), opening)
     }
   }
 }
@@ -269,7 +264,7 @@ inline fn Level.keep_matches(edit self, tables: Tables, matches: fn(NodeId) -> B
   })
 }
 
-// The large definitions that a value has been tried against, and those of them that it matched.
+// The definitions that a value has been tried against, and those of them that it matched.
 type Answers { tried: IdSet = IdSet.new(), matched: IdSet = IdSet.new() }
 
 spec fn Answers.is_sound(self, tables: Tables, matches: fn(NodeId) -> Bool) -> Bool {
@@ -303,13 +298,8 @@ inline fn Answers.has_match(
         and every i in 0..at { not has_match_in(tables, choice.definitions[i], matches) }
     }
 
-    nodes = tables.definition(shared)
-    if nodes.size <= small_definition {
-      if nodes.any(matches) { return true }
-    } else {
-      if @tried.add(shared) and nodes.any(matches) { _ = @matched.add(shared) }
-      if @matched.has(shared) { return true }
-    }
+    if @tried.add(shared) and tables.definition(shared).any(matches) { _ = @matched.add(shared) }
+    if @matched.has(shared) { return true }
   }
 
   false

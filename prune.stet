@@ -5,12 +5,17 @@
 
 import ./node { ChoiceId, Node, NodeId }
 import ./proofs/completing { accepts, is_pruned }
+import ./proofs/fitting { offers }
 import ./proofs/pruning {
-  are_all, are_completable, document_is_possible, is_made_of, keeps_only, made_is_completable,
-  offers_any, pruning_is_right,
+  alternatives_are_offered, has_no_empty_definition, are_all, are_completable, document_is_possible,
+  is_made_of, keeps_only, made_is_completable, offers_any, pruning_is_right,
 }
 import ./spec/document { Value }
 import ./tables { Choice, Tables }
+
+// Many alternatives may want the same definition. The matcher goes through one with more nodes than
+// this once for each event. A smaller one is quicker to repeat, so each choice gets a copy of it.
+const small_definition = 4
 
 // Returns none if no document matches the schema.
 pub fn pruned(tables: Tables) -> Tables? {
@@ -33,14 +38,74 @@ fn with_only(tables: Tables, possible: Set<NodeId>) -> Tables {
   claim keeps_only(result, tables, possible)
 
   definitions = tables.definitions.map(nodes => nodes.filter(id => possible.has(id)))
-  choices = tables.choices.map(choice => Choice {
-    nodes: choice.nodes.filter(id => possible.has(id)),
-    definitions: choice.definitions.filter(
-      id => tables.definition(id).any(node => possible.has(node))
-    ),
-  })
+  choices = tables.choices.map(choice => choice_with_only(choice, definitions, possible))
+  kept = Tables.new(tables.nodes, choices, definitions, tables.names, tables.document)
 
-  Tables.new(tables.nodes, choices, definitions, tables.names, tables.document)
+  proof {
+    alternatives_are_offered(kept)
+    prove every shared in 0..kept.definitions.size {
+      every id: Size {
+        kept.definitions[shared].has(id)
+          == (tables.definitions[shared].has(id) and possible.has(id))
+      }
+    }
+
+    prove every choice in 0..kept.choices.size {
+      every id in 0..tables.nodes.size {
+        has_node(kept.choices[choice], kept.definitions, id)
+          == (offers(tables, choice, id) and possible.has(id))
+      }
+    }
+
+    prove every choice in 0..kept.choices.size {
+      every id in 0..tables.nodes.size {
+        offers(kept, choice, id) == has_node(kept.choices[choice], kept.definitions, id)
+      }
+    }
+  }
+
+  kept
+}
+
+// The definitions have been pruned already.
+fn choice_with_only(choice: Choice, definitions: [List<NodeId>], possible: Set<NodeId>) -> Choice {
+  claim has_no_empty_definition(result, definitions)
+  claim every node: Size {
+    has_node(result, definitions, node)
+      == ((choice.nodes.has(node) and possible.has(node))
+        or is_in_any(choice.definitions, definitions, node))
+  }
+
+  claim if choice.nodes.has(0) and possible.has(0) { result.nodes.has(0) }
+
+  var kept = Choice { nodes: choice.nodes.filter(id => possible.has(id)) }
+  for at, shared in choice.definitions {
+    invariant every id in kept.definitions { id < definitions.size and definitions[id].size > 0 }
+    invariant every node: Size {
+      has_node(kept, definitions, node)
+        == ((choice.nodes.has(node) and possible.has(node))
+          or is_in_any(choice.definitions[..at], definitions, node))
+    }
+
+    invariant if choice.nodes.has(0) and possible.has(0) { kept.nodes.has(0) }
+
+    nodes = definitions.get(shared) else panic("a definition's id comes from its own tables")
+    if nodes.size <= small_definition {
+      kept.nodes.extend(nodes)
+    } else {
+      kept.definitions.push(shared)
+    }
+  }
+
+  kept
+}
+
+spec fn has_node(choice: Choice, definitions: [List<NodeId>], node: Size) -> Bool {
+  choice.nodes.has(node) or is_in_any(choice.definitions, definitions, node)
+}
+
+spec fn is_in_any(ids: [Size], definitions: [List<NodeId>], node: Size) -> Bool {
+  any id in ids { id < definitions.size and definitions[id].has(node) }
 }
 
 // Works up from the leaves, so a shape that always has to contain itself is never reached.

@@ -2,7 +2,7 @@
 
 import ../node { Node, NodeId }
 import ../spec/document { Value, size_of }
-import ../tables { Tables }
+import ../tables { Choice, Tables }
 import ./completing { accepts, is_pruned }
 import ./finishing { can_fill, has_an_example, is_completable }
 import ./fitting { field_slot, fills, has_alternatives, node_matches, offers }
@@ -110,6 +110,26 @@ proof fn filled_is_possible(tables: Tables, possible: Set<NodeId>, choice: Int, 
     if node_matches(tables, tables.nodes[id], value) { possible.has(id) }
   } by {
     match_is_possible(tables, possible, id, value)
+  }
+}
+
+pub spec fn has_no_empty_definition(choice: Choice, definitions: [List<NodeId>]) -> Bool {
+  opaque
+
+  every id in choice.definitions { id < definitions.size and definitions[id].size > 0 }
+}
+
+pub proof fn alternatives_are_offered(tables: Tables) {
+  require every choice in tables.choices { has_no_empty_definition(choice, tables.definitions) }
+  claim every choice in 0..tables.choices.size {
+    has_alternatives(tables, choice)
+      == any id in 0..tables.nodes.size { offers(tables, choice, id) }
+  } by {
+    unfold has_no_empty_definition(tables.choices[choice], tables.definitions)
+    if tables.choices[choice].nodes.first() is some(own) { prove offers(tables, choice, own) }
+    if tables.choices[choice].definitions.first() is some(shared) {
+      prove offers(tables, choice, tables.definitions[shared][0])
+    }
   }
 }
 
