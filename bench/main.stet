@@ -1,7 +1,9 @@
 // Times long and hostile streams. Give it a number of records, and watch the process's memory too.
 
 import streamcheck { Budget, Event, Schema, Validator }
-import streamcheck/shape { any_of, define, int, list, literal, named, null, object, required, text }
+import streamcheck/shape {
+  Shape, any_of, define, int, list, literal, named, null, object, required, text,
+}
 
 const unlimited = Budget { depth: 1 << 56, keys: 1 << 56, text_bytes: 1 << 56 }
 
@@ -17,8 +19,8 @@ fn log_schema(kinds: Int) -> Schema {
 }
 
 // A tree whose every node could be any of `kinds` kinds until after its child.
-fn syntax_schema(kinds: Int) -> Schema {
-  nodes = List.filled_by(kinds, kind => shape.tuple([named("node"), literal("kind{kind}")]))
+fn syntax_schema(kinds: Int, child: Shape) -> Schema {
+  nodes = List.filled_by(kinds, kind => shape.tuple([copy child, literal("kind{kind}")]))
   Schema.new(named("node"), [define("node", any_of([null(), any_of(nodes)]))])
 }
 
@@ -81,11 +83,14 @@ fn main() -> u8 {
     (10_000, [:close_list]),
   ])
 
-  time("300 kinds in 300 kinds", syntax_schema(300), [
-    (1_000, [:open_list]),
-    (1, [:null]),
-    (1_000, [:text("kind299"), :close_list]),
-  ])
+  children = [("300 kinds", named("node")), ("300 kinds or null", any_of([named("node"), null()]))]
+  for (title, child) in children {
+    time("{title} in 300 kinds", syntax_schema(300, child), [
+      (1_000, [:open_list]),
+      (1, [:null]),
+      (1_000, [:text("kind299"), :close_list]),
+    ])
+  }
 
   0
 }
