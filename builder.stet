@@ -4,9 +4,8 @@ import ./node { ChoiceId, Fields, NameId, Node, NodeId }
 import ./proofs/building { are_built_from, choice_is_right }
 import ./proofs/completing { accepts }
 import ./proofs/sources {
-  Sources, all_are_kept, are_fields_for, are_sources_of, choice_is_kept, gains, gains_all,
-  gains_alternatives, gains_more, gains_name, gains_node, gains_nothing, is_choice_for, is_kept,
-  is_node_for,
+  Sources, are_fields_for, are_sources_of, choice_is_kept, gains, gains_alternatives, gains_more,
+  is_choice_for, is_kept, is_node_for,
 }
 import ./resolve { resolve }
 import ./schema { SchemaError }
@@ -109,12 +108,6 @@ fn Builder.new(definitions: [Definition]) -> Builder fails SchemaError {
     ),
   }
 
-  proof {
-    unfold is_choice_for(builder.sources, builder.choices[0], builder.sources.choices[0])
-    unfold is_choice_for(builder.sources, builder.choices[1], builder.sources.choices[1])
-    unfold are_sources_of(builder.sources, builder.names, builder.nodes, builder.choices)
-  }
-
   builder
 }
 
@@ -129,10 +122,7 @@ fn Builder.add_definitions(edit self, definitions: [Definition]) -> List<Choice>
   }
 
   var drafts = List<Choice>()
-  for at, definition in definitions {
-    invariant @grew_from(old self) and @has_choices_for(drafts, definitions[..at])
-    invariant every i in 0..at { is_sound(@sources.definitions, definitions[i].value) }
-
+  for definition in definitions {
     spec before = @sources
     draft = @choice_for(definition.value)
     prove every id, earlier in drafts {
@@ -159,13 +149,8 @@ fn Builder.add_node(edit self, take node: Node, from: ProofOnly<Shape>) -> NodeI
   claim @grew_from(old self) and result < @nodes.size
   claim identical(@nodes[result], node) and identical(@sources.nodes[result], from)
 
-  spec before = old self
   @nodes.push(node)
   @sources = proof_only(Sources { ..@sources, nodes: @sources.nodes + [from] })
-  proof {
-    all_are_kept(before.sources, @names, @sources, @names, before.nodes, @choices)
-    unfold are_sources_of(@sources, @names, @nodes, @choices)
-  }
 
   @nodes.size - 1
 }
@@ -174,12 +159,7 @@ fn Builder.add_name(edit self, name: Str) -> NameId {
   proved require @is_valid()
   claim @grew_from(old self) and @names.position(name) == result
 
-  spec before = old self
   @names.add(name)
-  proof {
-    all_are_kept(@sources, before.names, @sources, @names, @nodes, @choices)
-    unfold are_sources_of(@sources, @names, @nodes, @choices)
-  }
 
   @names.position(name) else panic("the name was just added")
 }
@@ -191,14 +171,8 @@ fn Builder.add_choice(edit self, from: Shape) -> ChoiceId fails SchemaError {
   claim if succeeds { @grew_from(old self) and @sources.gave(result, from) }
 
   choice = @choice_for(from)
-  spec before = self
   @choices.push(choice)
   @sources = proof_only(Sources { ..@sources, choices: @sources.choices + [from] })
-  proof {
-    all_are_kept(before.sources, @names, @sources, @names, @nodes, before.choices)
-    choice_is_kept(before.sources, @sources, @choices[@choices.size - 1], from)
-    unfold are_sources_of(@sources, @names, @nodes, @choices)
-  }
 
   @choices.size - 1
 }
@@ -213,7 +187,6 @@ fn Builder.choice_for(edit self, from: Shape) -> Choice fails SchemaError {
 
   var choice = Choice {}
   @add_alternatives(from, edit choice)
-  proof gains_all(@sources, choice, from)
   choice
 }
 
@@ -230,16 +203,10 @@ fn Builder.add_alternatives(edit self, from: Shape, edit into: Choice) fails Sch
 
   node: Node = match from {
     :any_of(alternatives) => {
-      proof gains_nothing(@sources, into)
       for at, alternative in alternatives {
-        invariant @grew_from(old self) and @has_all_of(into)
-        invariant gains(@sources, old into, into, alternatives[..at])
-        invariant every i in 0..at { is_sound(@sources.definitions, alternatives[i]) }
-
         spec (sources, so_far) = (@sources, into)
         @add_alternatives(alternative, edit into)
         proof gains_more(sources, @sources, old into, so_far, into, alternatives[..at], alternative)
-        prove identical(alternatives[..at] + [alternative], alternatives[..at + 1])
       }
 
       proof gains_alternatives(@sources, old into, into, from)
@@ -248,7 +215,6 @@ fn Builder.add_alternatives(edit self, from: Shape, edit into: Choice) fails Sch
     :named(name) => {
       id = @defined.position(name) else fail :undefined_name(name)
       into.definitions.push(id)
-      proof gains_name(@sources, old into, into, from, id)
       return
     }
     :leaf(leaf) => {
@@ -265,7 +231,6 @@ fn Builder.add_alternatives(edit self, from: Shape, edit into: Choice) fails Sch
 
   id = @add_node(node, proof_only(from))
   into.nodes.push(id)
-  proof gains_node(@sources, old into, into, from, id)
 }
 
 fn Builder.add_items(edit self, items: [Shape]) -> List<ChoiceId> fails SchemaError {
@@ -281,9 +246,6 @@ fn Builder.add_items(edit self, items: [Shape]) -> List<ChoiceId> fails SchemaEr
   var choices = List<ChoiceId>()
   for at, item in items {
     invariant @grew_from(old self) and choices.size == at
-    invariant every i, id in choices {
-      @sources.gave(id, items[i]) and is_sound(@sources.definitions, items[i])
-    }
 
     choices.push(@add_choice(item))
   }

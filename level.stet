@@ -3,9 +3,9 @@
 import ./events { Event, count_is_full }
 import ./id_set { IdSet, size_is_limited }
 import ./node { ChoiceId, NodeId, Progress }
-import ./proofs/fitting { defines, fills, node_matches, offers }
-import ./proofs/live { has_live, innermost, is_live, is_wanted, live_with_value, slot_of }
-import ./proofs/progress { chars_add_up, describes, scalar_is_tested, value_is_counted }
+import ./proofs/fitting { defines, node_matches, offers }
+import ./proofs/live { has_live, innermost, is_live, is_wanted, live_with_value }
+import ./proofs/progress { chars_add_up, describes, scalar_is_tested }
 import ./proofs/steps { key_keeps, opening_finds, piece_keeps, slots_are_found }
 import ./spec/document { Draft, Value, step_of }
 import ./tables { Tables }
@@ -36,7 +36,6 @@ pub proof fn level_is_limited(level: Level, tables: Tables) {
   claim level.ids_held() <= tables.nodes.size + tables.names.size
 
   size_is_limited(level.alternatives, tables.nodes.size)
-  size_is_limited(level.progress.seen, tables.names.size)
 }
 
 pub proof fn emptiness_is_tracked(level: Level, tables: Tables, draft: Draft) {
@@ -88,15 +87,7 @@ fn Level.beginners(self, tables: Tables, opening: Event) -> List<NodeId> {
   claim never panics
 
   var found = Gathering {}
-  for at, outer in @alternatives.ids {
-    invariant found.is_sound(tables, opening)
-    invariant every id in 0..tables.nodes.size {
-      found.nodes.has(id)
-        == (tables.nodes[id].can_begin(opening) and any earlier in @alternatives.ids[..at] {
-          offers(tables, tables.nodes[earlier].next_choice(@progress), id)
-        })
-    }
-
+  for outer in @alternatives.ids {
     found.add_choice(tables, tables.node(outer).next_choice(@progress), opening)
   }
 
@@ -127,15 +118,8 @@ fn Gathering.add_choice(edit self, tables: Tables, wanted: ChoiceId, opening: Ev
 
   choice = tables.choice(wanted)
   gather(edit @nodes, tables, choice.nodes, opening)
-  spec before = @nodes
-  for at, shared in choice.definitions {
+  for shared in choice.definitions {
     invariant @is_sound(tables, opening)
-    invariant every id in 0..tables.nodes.size {
-      @nodes.has(id)
-        == (before.has(id)
-          or (tables.nodes[id].can_begin(opening)
-            and any i in 0..at { defines(tables, choice.definitions[i], id) }))
-    }
 
     if @done.add(shared) {
       gather(edit @nodes, tables, tables.definition(shared), opening)
@@ -152,13 +136,7 @@ fn gather(edit found: List<NodeId>, tables: Tables, nodes: [NodeId], opening: Ev
 
   claim never panics
 
-  for at, id in nodes {
-    invariant every other: Size {
-      found.has(other)
-        == ((old found).has(other)
-          or (nodes[..at].has(other) and tables.nodes[other].can_begin(opening)))
-    }
-
+  for id in nodes {
     if tables.node(id).can_begin(opening) { found.push(id) }
   }
 }
@@ -223,25 +201,14 @@ inline fn Level.add_value(
 
   claim @is_within(tables) and @tracks(tables, draft.with_value(value))
 
-  spec before = old @progress
   @keep_matches(tables, matches)
   @progress.length = Size.of(@progress.length + 1) else count_is_full()
 
   proof {
-    slots_are_found(tables, draft, before)
-    value_is_counted(
-      tables,
-      before,
-      @progress,
-      innermost(draft),
-      value,
-      innermost(draft.with_value(value)),
-    )
     prove every id in 0..tables.nodes.size {
       @alternatives.ids.has(id) == is_live(tables, draft.with_value(value), id)
     } by {
       live_with_value(tables, draft, value, id)
-      unfold fills(tables, slot_of(tables, draft, id), value)
     }
   }
 }

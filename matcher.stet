@@ -83,7 +83,6 @@ pub fn Matcher.advance(edit self, event: Event, draft: ProofOnly<Draft>) -> Reas
     }
   }
 
-  proof emptiness_is_tracked(@innermost, @tables, next)
   if @innermost.alternatives.is_empty() { :unexpected_value } else { none }
 }
 

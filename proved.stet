@@ -31,21 +31,6 @@ pub proof fn alternatives_are_independent(definitions: [Definition], shape: Shap
     matches(definitions, shape, value)
       == any other in alternatives { matches(definitions, other, value) }
   }
-
-  match_has_hops(definitions, shape, value)
-  if shape is :any_of(alternatives) {
-    prove every other in alternatives {
-      matches(definitions, other, value)
-        == any hops: Hops { matches_within(definitions, other, value, hops.count) }
-    } by {
-      match_has_hops(definitions, other, value)
-    }
-
-    prove every hops: Hops {
-      matches_within(definitions, shape, value, hops.count)
-        == any other in alternatives { matches_within(definitions, other, value, hops.count) }
-    }
-  }
 }
 
 // Giving a shape a name neither lets a value in nor keeps one out.
@@ -61,8 +46,6 @@ pub proof fn a_name_is_its_definition(definitions: [Definition], shape: Shape, v
     matches(definitions, definition.value, value) == any hops: Hops {
       matches_within(definitions, definition.value, value, hops.count)
     }
-  } by {
-    match_has_hops(definitions, definition.value, value)
   }
 
   prove every definition in definitions {
@@ -71,20 +54,6 @@ pub proof fn a_name_is_its_definition(definitions: [Definition], shape: Shape, v
           and definition.name == name
           and matches_within(definitions, definition.value, value, hops.count) {
         matches_within(definitions, shape, value, Hops { count: max(hops.count, 0) + 1 }.count)
-      }
-    }
-  }
-
-  prove every hops: Hops {
-    if shape is :named(name) and matches_within(definitions, shape, value, hops.count) {
-      any definition in definitions {
-        definition.name == name
-          and matches_within(
-            definitions,
-            definition.value,
-            value,
-            Hops { count: hops.count - 1 }.count,
-          )
       }
     }
   }
@@ -100,6 +69,4 @@ pub proof fn no_field_is_smuggled(definitions: [Definition], shape: Shape, value
       }
     }
   }
-
-  match_has_hops(definitions, shape, value)
 }

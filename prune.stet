@@ -7,8 +7,8 @@ import ./node { ChoiceId, Node, NodeId }
 import ./proofs/completing { accepts, is_pruned }
 import ./proofs/fitting { offers }
 import ./proofs/pruning {
-  alternatives_are_offered, has_no_empty_definition, are_all, are_completable, document_is_possible,
-  is_made_of, keeps_only, made_is_completable, offers_any, pruning_is_right,
+  alternatives_are_offered, are_all, are_completable, has_no_empty_definition, is_made_of,
+  keeps_only, made_is_completable, offers_any, pruning_is_right,
 }
 import ./spec/document { Value }
 import ./tables { Choice, Tables }
@@ -25,7 +25,6 @@ pub fn pruned(tables: Tables) -> Tables? {
   }
 
   possible = possible_nodes(tables)
-  proof document_is_possible(tables, possible)
   if not possible.has(tables.document) { return none }
 
   kept = with_only(tables, possible)
@@ -79,16 +78,7 @@ fn choice_with_only(choice: Choice, definitions: [List<NodeId>], possible: Set<N
   claim if choice.nodes.has(0) and possible.has(0) { result.nodes.has(0) }
 
   var kept = Choice { nodes: choice.nodes.filter(id => possible.has(id)) }
-  for at, shared in choice.definitions {
-    invariant every id in kept.definitions { id < definitions.size and definitions[id].size > 0 }
-    invariant every node: Size {
-      has_node(kept, definitions, node)
-        == ((choice.nodes.has(node) and possible.has(node))
-          or is_in_any(choice.definitions[..at], definitions, node))
-    }
-
-    invariant if choice.nodes.has(0) and possible.has(0) { kept.nodes.has(0) }
-
+  for shared in choice.definitions {
     nodes = definitions.get(shared) else panic("a definition's id comes from its own tables")
     if nodes.size <= small_definition {
       kept.nodes.extend(nodes)

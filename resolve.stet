@@ -15,7 +15,6 @@ pub fn resolve(drafts: [Choice], start: DefinitionId) -> List<NodeId> {
 
   var nodes = List<NodeId>(), waiting: List<DefinitionId> = [start], taken = Set<DefinitionId>()
   while waiting.pop() is some(id) {
-    invariant every other in taken { other < drafts.size }
     invariant every node in nodes {
       reaches(drafts, start, node) and any draft in drafts { draft.nodes.has(node) }
     }
@@ -74,9 +73,7 @@ spec fn are_followed(
 
 proof fn parts_are_reached(drafts: [Choice], id: Int) {
   require 0 <= id < drafts.size
-  claim every node in drafts[id].nodes { reaches(drafts, id, node) } by {
-    prove reaches_within(drafts, id, node, Hops { count: 0 }.count)
-  }
+  claim every node in drafts[id].nodes { reaches(drafts, id, node) }
 
   claim every next in drafts[id].definitions { is_part_of(drafts, next, id) } by {
     prove every node: Size {
@@ -85,7 +82,6 @@ proof fn parts_are_reached(drafts: [Choice], id: Int) {
       }
     } by {
       one_hop_more(drafts, id, next, node, hops.count)
-      prove reaches_within(drafts, id, node, Hops { count: max(hops.count, 0) + 1 }.count)
     }
   }
 }

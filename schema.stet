@@ -49,6 +49,5 @@ pub fn Schema.new(root: Shape, definitions: [Definition] = []) -> Schema fails S
   claim if fails :matches_nothing { rules.are_sound() }
 
   tables = pruned(tables_for(root, definitions)) else fail :matches_nothing
-  proof unfold are_tables_for(tables, rules)
   Schema { tables: Frozen.of(tables), rules: proof_only(rules) }
 }

@@ -68,10 +68,6 @@ pub fn validate(schema: Schema, budget: Budget, stream: [Event]) -> Verdict {
     prove every earlier in 0..=count { rules.may_yet_allow(draft_of(stream[..earlier])) } by {
       start_was_allowed(rules, stream[..count], earlier)
     }
-
-    if count < stream.size and rules.may_yet_allow(draft_of(stream)) {
-      start_was_allowed(rules, stream, count + 1)
-    }
   }
 
   checker.finish()

@@ -146,7 +146,6 @@ pub fn Validator.finish(self) -> Verdict {
     == (@refusal is none and @draft is :whole(document) and @rules.allow(document))
   claim never panics
 
-  proof live_means_allowed(@matcher.tables, @rules, @draft)
   if @refusal is none and @nesting.is_complete() { return :accepted }
   :rejected(Rejection { position: @position, reason: @refusal else :truncated })
 }

@@ -1,14 +1,12 @@
 // Shows that tables which stand to their sources as they should match just what the shapes do.
 
-import ../resolve { reaches, reaches_within }
 import ../node { Fields }
+import ../resolve { reaches, reaches_within }
 import ../shape { Field, Shape }
 import ../spec/document { Entry, Value, size_of }
 import ../spec/matching { Hops, has_key, matches }
 import ../tables { Choice, Tables }
-import ./fitting {
-  defines, field_slot, fills, first_choices, has_name, has_required, node_matches, offers,
-}
+import ./fitting { defines, field_slot, fills, node_matches, offers }
 import ./naming { match_has_hops, matches_within }
 import ./sources { Sources, are_fields_for, choice_matches, is_choice_for, is_node_for }
 
@@ -37,10 +35,6 @@ proof fn choice_means(sources: Sources, choice: Choice, shape: Shape, value: Val
   require is_choice_for(sources, choice, shape)
   claim choice_matches(sources, choice, value, hops)
     == matches_within(sources.definitions, shape, value, hops)
-
-  unfold is_choice_for(sources, choice, shape)
-  prove choice_matches(sources, choice, value, Hops { count: hops }.count)
-    == matches_within(sources.definitions, shape, value, Hops { count: hops }.count)
 }
 
 proof fn definition_means(sources: Sources, drafts: [Choice], id: Int, value: Value, hops: Int) {
@@ -52,7 +46,6 @@ proof fn definition_means(sources: Sources, drafts: [Choice], id: Int, value: Va
       reaches_within(drafts, id, node, hops) and source_matches(sources, node, value)
     }
 
-  choice_means(sources, drafts[id], sources.definitions[id].value, value, hops)
   if hops > 0 {
     prove every next in 0..drafts.size {
       matches_within(sources.definitions, sources.definitions[next].value, value, hops - 1)
@@ -80,7 +73,6 @@ proof fn match_is_offered(
     offers(tables, choice, id) and source_matches(sources, id, value)
   }
 
-  choice_means(sources, tables.choices[choice], sources.choices[choice], value, hops)
   prove every shared in 0..drafts.size {
     if matches_within(sources.definitions, sources.definitions[shared].value, value, hops - 1) {
       any id in 0..tables.nodes.size {
@@ -89,11 +81,6 @@ proof fn match_is_offered(
     }
   } by {
     definition_means(sources, drafts, shared, value, hops - 1)
-    prove every node: Size {
-      if reaches_within(drafts, shared, node, Hops { count: hops - 1 }.count) {
-        reaches(drafts, shared, node)
-      }
-    }
   }
 }
 
@@ -112,21 +99,15 @@ proof fn offer_is_a_match(
   spec own = tables.choices[choice]
   spec shape = sources.choices[choice]
   match_has_hops(sources.definitions, shape, value)
-  if own.nodes.has(id) {
-    choice_means(sources, own, shape, value, 0)
-    prove matches_within(sources.definitions, shape, value, Hops { count: 0 }.count)
-  } else if own.definitions.first_where(shared => defines(tables, shared, id)) is some(shared) {
-    prove reaches(drafts, shared, id)
+  if own.definitions.first_where(shared => defines(tables, shared, id)) is some(shared) {
     prove every hops: Hops {
       if reaches_within(drafts, shared, id, hops.count) {
         matches(sources.definitions, shape, value)
       }
     } by {
       spec enough = max(hops.count, 0)
-      prove reaches_within(drafts, shared, id, enough)
       definition_means(sources, drafts, shared, value, enough)
       choice_means(sources, own, shape, value, enough + 1)
-      prove matches_within(sources.definitions, shape, value, Hops { count: enough + 1 }.count)
     }
   }
 }
@@ -148,7 +129,6 @@ pub proof fn choice_is_right(
     node_is_right(tables, sources, drafts, id, value)
   }
 
-  unfold fills(tables, choice, value)
   match_has_hops(sources.definitions, sources.choices[choice], value)
   prove every hops: Hops {
     if matches_within(sources.definitions, sources.choices[choice], value, hops.count) {
@@ -171,17 +151,6 @@ proof fn node_is_right(tables: Tables, sources: Sources, drafts: [Choice], id: I
   require are_built_from(tables, sources, drafts), 0 <= id < tables.nodes.size
   decreases (size_of(value), 0)
   claim node_matches(tables, tables.nodes[id], value) == source_matches(sources, id, value)
-
-  if value is :list(items) {
-    prove every i in 0..items.size { is_agreed(tables, sources, items[i]) } by {
-      prove every choice in 0..tables.choices.size {
-        fills(tables, choice, items[i])
-          == matches(sources.definitions, sources.choices[choice], items[i])
-      } by {
-        choice_is_right(tables, sources, drafts, choice, items[i])
-      }
-    }
-  }
 
   if value is :object(entries) {
     prove every i in 0..entries.size { is_agreed(tables, sources, entries[i].value) } by {
@@ -221,13 +190,6 @@ proof fn object_is_right(
   claim node_matches(tables, :object(fields), :object(entries))
     == matches_within(sources.definitions, :object(given, others), :object(entries), 0)
 
-  prove every field in given {
-    tables.names.position(field.name) is some(name)
-      and has_name(tables, entries, name) == has_key(entries, field.name)
-  }
-
-  prove has_required(tables, fields, entries)
-    == every field in given { has_key(entries, field.name) or not field.is_required }
   prove every i, entry in entries {
     fills(tables, field_slot(tables, fields, entries[..i], entry.key), entry.value)
       == if given.first_where(field => field.name == entry.key) is some(field) {
@@ -236,29 +198,5 @@ proof fn object_is_right(
       } else {
         matches(sources.definitions, others, entry.value)
       }
-  } by {
-    entry_is_right(tables, sources, fields, given, others, entries[..i], entry)
   }
-}
-
-proof fn entry_is_right(
-  tables: Tables,
-  sources: Sources,
-  fields: Fields,
-  given: [Field],
-  others: Shape,
-  earlier: [Entry],
-  entry: Entry,
-) {
-  require are_fields_for(sources, tables.names, fields.named, fields.required, given),
-    sources.gave(fields.others, others)
-  require is_agreed(tables, sources, entry.value)
-  claim fills(tables, field_slot(tables, fields, earlier, entry.key), entry.value)
-    == if given.first_where(field => field.name == entry.key) is some(field) {
-      matches(sources.definitions, field.value, entry.value) and not has_key(earlier, entry.key)
-    } else {
-      matches(sources.definitions, others, entry.value)
-    }
-
-  first_choices(tables, entry.value)
 }

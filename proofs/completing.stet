@@ -1,13 +1,12 @@
 // Shows that a draft has a live alternative just if it can still become an accepted document.
 
 import ../events { Event }
-import ../spec/matching { Rules }
 import ../spec/document { Draft, Ending, Open, Step, Value, step_of }
+import ../spec/matching { Rules }
 import ../tables { Tables }
 import ./finishing { can_end_as, can_fill, is_completable, leads_to, step_leads_on, value_can_end }
-import ./fitting { fills, first_choices, fits, has_alternatives, node_matches, offers }
-import ./live { has_live, is_live, live_fits, live_with_more, live_with_value, slot_of }
-import ./progress { match_fitted }
+import ./fitting { fills, fits, has_alternatives, node_matches, offers }
+import ./live { has_live, is_live, live_with_value, slot_of }
 
 pub spec fn accepts(tables: Tables, value: Value) -> Bool {
   fills(tables, slot_of(tables, :empty, tables.document), value)
@@ -30,44 +29,13 @@ pub spec fn is_pruned(tables: Tables) -> Bool {
     }
 }
 
-proof fn whole_is_live(tables: Tables, value: Value) {
-  claim has_live(tables, :whole(value)) == accepts(tables, value)
-
-  unfold is_live(tables, :empty, tables.document)
-  live_with_value(tables, :empty, value, tables.document)
-  prove every id in 0..tables.nodes.size {
-    if is_live(tables, :whole(value), id) { id == tables.document }
-  } by {
-    unfold is_live(tables, :whole(value), id)
-  }
-}
-
 // No step brings a draft back to life.
 proof fn was_live(tables: Tables, draft: Draft, step: Step, id: Int) {
   require is_live(tables, draft.after(step), id)
   claim has_live(tables, draft)
 
-  live_fits(tables, draft.after(step), id)
-  if step is :value(value) {
-    live_with_value(tables, draft, value, id)
-  } else if step is :open(_) {
-    unfold is_live(tables, draft.after(step), id)
-  } else if step is :close(kind) {
-    if draft is :inside(outer, open) and open.closed(kind) is some(value) {
-      live_with_value(tables, outer, value, id)
-      unfold fills(tables, slot_of(tables, outer, id), value)
-      prove every inner in 0..tables.nodes.size {
-        if offers(tables, slot_of(tables, outer, id), inner)
-            and node_matches(tables, tables.nodes[inner], value) {
-          is_live(tables, draft, inner)
-        }
-      } by {
-        match_fitted(tables, tables.nodes[inner], open, kind, value)
-        unfold is_live(tables, draft, inner)
-      }
-    }
-  } else if draft is :inside(outer, before) and draft.after(step) is :inside(_, after) {
-    live_with_more(tables, outer, before, after, id)
+  if step is :close(kind) and draft is :inside(outer, open) and open.closed(kind) is some(value) {
+    live_with_value(tables, outer, value, id)
   }
 }
 
@@ -91,8 +59,6 @@ proof fn acceptable_is_live(tables: Tables, draft: Draft, value: Value) {
   require accepts(tables, value), draft.can_become(value)
   claim has_live(tables, draft)
 
-  whole_is_live(tables, value)
-  unfold draft.can_become(value)
   prove every ending: Ending {
     if identical(draft.after_all(ending.steps), :whole(value)) { has_live(tables, draft) }
   } by {
@@ -106,24 +72,13 @@ spec fn depth_of(draft: Draft) -> Int {
   if draft is :inside(outer, _) { depth_of(outer) + 1 } else { 0 }
 }
 
-proof fn whole_stays(value: Value) {
-  claim Draft.whole(value).can_become(value)
-
-  unfold Draft.whole(value).can_become(value)
-  prove identical(Draft.whole(value).after_all(Ending { steps: [] }.steps), :whole(value))
-}
-
 // A rejection never comes too late.
 proof fn live_is_acceptable(tables: Tables, draft: Draft, id: Int) {
   require is_pruned(tables), is_live(tables, draft, id)
   decreases depth_of(draft)
   claim can_be_accepted(tables, draft)
 
-  unfold is_live(tables, draft, id)
-  if draft is :whole(value) {
-    whole_is_live(tables, value)
-    whole_stays(value)
-  } else if draft is :inside(outer, open) {
+  if draft is :inside(outer, open) {
     prove every parent in 0..tables.nodes.size {
       if is_live(tables, outer, parent) and offers(tables, slot_of(tables, outer, parent), id) {
         can_be_accepted(tables, draft)
@@ -137,11 +92,10 @@ proof fn live_is_acceptable(tables: Tables, draft: Draft, id: Int) {
         }
       } by {
         unfold fills(tables, slot_of(tables, outer, parent), value)
-        live_with_value(tables, outer, value, parent)
         live_is_acceptable(tables, outer.with_value(value), parent)
       }
     }
-  } else {
+  } else if draft is :empty {
     empty_is_acceptable(tables)
   }
 }
@@ -153,8 +107,6 @@ proof fn offered_can_end(tables: Tables, choice: Int, id: Int, outer: Draft, ope
     fits(tables, tables.nodes[id], open)
   claim can_end_as(tables, tables.nodes[id], outer, open)
 
-  unfold is_pruned(tables)
-  first_choices(tables, :list([]))
   value_can_end(tables, tables.nodes[id], outer, open)
 }
 
@@ -162,9 +114,7 @@ proof fn empty_is_acceptable(tables: Tables) {
   require is_pruned(tables)
   claim can_be_accepted(tables, :empty)
 
-  unfold is_pruned(tables)
   prove every value: Value { Draft.empty.can_become(value) } by {
-    whole_stays(value)
     step_leads_on(:empty, :value(value))
   }
 }
@@ -198,15 +148,7 @@ pub proof fn live_means_allowed(tables: Tables, rules: Rules, draft: Draft) {
   claim if draft is :whole(value) { has_live(tables, draft) == rules.allow(value) }
   claim if draft is :broken { not has_live(tables, draft) }
 
-  unfold are_tables_for(tables, rules)
-  unfold rules.may_yet_allow(draft)
   live_means_acceptable(tables, draft)
-  if draft is :whole(value) { whole_is_live(tables, value) }
-  prove every id in 0..tables.nodes.size {
-    if is_live(tables, draft, id) { draft is not :broken }
-  } by {
-    live_fits(tables, draft, id)
-  }
 }
 
 // If a stream may yet be allowed, so could each shorter one.
@@ -217,8 +159,6 @@ pub proof fn start_was_allowed(rules: Rules, events: [Event], count: Int) {
   if count < events.size {
     spec earlier = events[..events.size - 1]
     step_leads_on(Draft.empty.after_events(earlier), step_of(events[events.size - 1]))
-    unfold rules.may_yet_allow(Draft.empty.after_events(events))
-    unfold rules.may_yet_allow(Draft.empty.after_events(earlier))
     start_was_allowed(rules, earlier, count)
   }
 }

@@ -1,10 +1,10 @@
 // Shows that an open value which fits a node can be finished, if the node's parts can be filled.
 
-import ../node { Fields, Node }
+import ../node { Node }
 import ../spec/document { Draft, Ending, Entry, Kind, Open, Step, Value, opened }
 import ../tables { Tables }
-import ./fitting { fills, fits, fits_with_value, has_alternatives, has_name, node_matches, slot }
-import ./progress { chars_add_up, is_valid }
+import ./fitting { fills, fits, has_name, node_matches, slot }
+import ./progress { is_valid }
 
 pub spec fn can_fill(tables: Tables, choice: Int) -> Bool {
   any value: Value { fills(tables, choice, value) }
@@ -64,10 +64,8 @@ proof fn text_goes_on(tables: Tables, node: Node, outer: Draft, text: [u8]) {
   claim any step: Step { is_headway(tables, node, outer, :text(text), step) }
 
   if node is :leaf(:literal(wanted)) {
-    prove text + wanted.bytes[text.size..] == wanted.bytes
     prove is_headway(tables, node, outer, :text(text), :piece(wanted.bytes[text.size..]))
   } else {
-    chars_add_up(text, ['a'])
     prove is_headway(tables, node, outer, :text(text), :piece(['a']))
   }
 }
@@ -77,33 +75,10 @@ proof fn value_comes(tables: Tables, node: Node, outer: Draft, open: Open) {
   require open is :list(_) | :keyed(_, _)
   claim any step: Step { is_headway(tables, node, outer, open, step) }
 
-  prove can_fill(tables, slot(tables, node, open))
   prove every value: Value {
     if fills(tables, slot(tables, node, open), value) {
       is_headway(tables, node, outer, open, :value(value))
     }
-  } by {
-    if open.with_value(value) is some(next) { fits_with_value(tables, node, open, value, next) }
-    if node is :object(fields) and open is :keyed(entries, key) {
-      only_keys_count(tables, fields.required, entries, key, value, :list([]))
-    }
-  }
-}
-
-proof fn only_keys_count(
-  tables: Tables,
-  names: [Size],
-  entries: [Entry],
-  key: Text,
-  value: Value,
-  other: Value,
-) {
-  claim missing(tables, names, entries + [Entry { key, value }])
-    == missing(tables, names, entries + [Entry { key, value: other }])
-
-  prove every name in names {
-    has_name(tables, entries + [Entry { key, value }], name)
-      == has_name(tables, entries + [Entry { key, value: other }], name)
   }
 }
 
@@ -115,39 +90,7 @@ proof fn key_comes(tables: Tables, node: Node, outer: Draft, entries: [Entry]) {
       and fields.required.first_where(name => not has_name(tables, entries, name)) is some(name) {
     spec key = tables.names.key_at(name)
     prove tables.names.position(key) == name
-    one_less_missing(tables, fields.required, entries, Entry { key, value: :list([]) }, name)
-    prove can_fill(tables, slot(tables, node, :keyed(entries, key)))
-    filled_has_alternatives(tables, slot(tables, node, :keyed(entries, key)))
     prove is_headway(tables, node, outer, :object(entries), :key(key))
-  }
-}
-
-proof fn one_less_missing(
-  tables: Tables,
-  names: [Size],
-  entries: [Entry],
-  entry: Entry,
-  name: Int,
-) {
-  require tables.names.position(entry.key) == name, not has_name(tables, entries, name)
-  claim missing(tables, names, entries + [entry]) <= missing(tables, names, entries)
-  claim if names.has(name) {
-    missing(tables, names, entries + [entry]) < missing(tables, names, entries)
-  }
-
-  if names.size > 0 {
-    one_less_missing(tables, names[..names.size - 1], entries, entry, name)
-  }
-}
-
-proof fn filled_has_alternatives(tables: Tables, choice: Int) {
-  require can_fill(tables, choice)
-  claim has_alternatives(tables, choice)
-
-  prove every value: Value {
-    if fills(tables, choice, value) { has_alternatives(tables, choice) }
-  } by {
-    unfold fills(tables, choice, value)
   }
 }
 
@@ -164,8 +107,6 @@ pub proof fn step_leads_on(draft: Draft, step: Step) {
   prove every value: Value {
     if draft.after(step).can_become(value) { draft.can_become(value) }
   } by {
-    unfold draft.after(step).can_become(value)
-    unfold draft.can_become(value)
     prove every ending: Ending {
       identical(
         draft.after_all(Ending { steps: [step] + ending.steps }.steps),
@@ -218,7 +159,6 @@ proof fn value_closes(tables: Tables, node: Node, outer: Draft, open: Open) {
   }
 
   step_leads_on(:inside(outer, open), :close(kind))
-  prove open.closed(kind) is some(value) and node_matches(tables, node, value)
 }
 
 // Some value matches a node whose parts can be filled.

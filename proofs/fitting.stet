@@ -1,7 +1,7 @@
 // Which values, whole or open, fit a node of a schema's tables.
 
 import ../node { Fields, Node, any_value, nothing }
-import ../spec/document { Entry, Kind, Open, Value, size_of }
+import ../spec/document { Entry, Open, Value, size_of }
 import ../spec/matching { is_between, leaf_matches }
 import ../tables { Tables }
 
@@ -99,32 +99,8 @@ pub spec fn slot(tables: Tables, node: Node, open: Open) -> Int {
   }
 }
 
-pub proof fn first_choices(tables: Tables, value: Value) {
-  claim not fills(tables, nothing, value) and fills(tables, any_value, value)
-
-  unfold fills(tables, nothing, value)
-  unfold fills(tables, any_value, value)
-  prove offers(tables, any_value, 0) and node_matches(tables, tables.nodes[0], value)
-}
-
 pub proof fn fits_with_value(tables: Tables, node: Node, open: Open, value: Value, next: Open) {
   require open.with_value(value) is some(added) and identical(added, next)
   claim fits(tables, node, next)
     == (fits(tables, node, open) and fills(tables, slot(tables, node, open), value))
-
-  first_choices(tables, value)
-  if node is :object(fields) and open is :keyed(entries, key) {
-    entry_fits(tables, fields, entries, Entry { key, value })
-    unfold fills(tables, field_slot(tables, fields, entries, key), value)
-  }
-}
-
-proof fn entry_fits(tables: Tables, fields: Fields, entries: [Entry], entry: Entry) {
-  spec all = entries + [entry]
-  claim entries_fit(tables, fields, all)
-    == (entries_fit(tables, fields, entries)
-      and fills(tables, field_slot(tables, fields, entries, entry.key), entry.value))
-
-  prove every i in 0..=entries.size { identical(all[..i], entries[..i]) }
-  prove identical(all[entries.size], entry)
 }

@@ -2,7 +2,7 @@
 
 import ../shape { Definition, Shape }
 import ../spec/document { Value }
-import ../spec/matching { Hops, matches, matches_directly, mentions, refers_to, refers_within }
+import ../spec/matching { Hops, matches, matches_directly, mentions, refers_within }
 
 pub spec fn matches_within(
   definitions: [Definition],
@@ -44,22 +44,10 @@ pub proof fn match_has_hops(definitions: [Definition], shape: Shape, value: Valu
   claim matches(definitions, shape, value)
     == any hops: Hops { matches_within(definitions, shape, value, hops.count) }
 
-  unfold matches(definitions, shape, value)
-  prove if matches_directly(definitions, shape, value) {
-    matches_within(definitions, shape, value, Hops { count: 0 }.count)
-  }
-
   prove every hops: Hops {
     if matches_within(definitions, shape, value, hops.count) { matches(definitions, shape, value) }
   } by {
-    if hops.count > 0 {
-      hops_agree(definitions, shape, value, hops.count - 1)
-      prove every last in definitions {
-        if refers_within(definitions, shape, last.name, Hops { count: hops.count - 1 }.count) {
-          refers_to(definitions, shape, last.name)
-        }
-      }
-    }
+    if hops.count > 0 { hops_agree(definitions, shape, value, hops.count - 1) }
   }
 
   prove every last in definitions {

@@ -2,9 +2,9 @@
 
 import ../events { Event }
 import ../node { Node, Progress }
-import ../spec/document { Kind, Open, Value, opened, step_of }
+import ../spec/document { Open, Value, step_of }
 import ../tables { Tables }
-import ./fitting { fits, has_name, node_matches, slot }
+import ./fitting { has_name, node_matches }
 
 // Says that the progress sums up this open value.
 pub spec fn describes(tables: Tables, progress: Progress, open: Open) -> Bool {
@@ -31,65 +31,8 @@ pub proof fn scalar_is_tested(tables: Tables, node: Node, event: Event, value: V
   claim node.can_begin(event) == node_matches(tables, node, value)
 }
 
-pub proof fn opening_is_tested(tables: Tables, node: Node, event: Event, kind: Kind) {
-  require is_valid(tables, node), step_of(event) is :open(given) and given == kind
-  claim node.can_begin(event) == fits(tables, node, opened(kind))
-}
-
-pub proof fn slot_is_found(tables: Tables, node: Node, progress: Progress, open: Open) {
-  require describes(tables, progress, open), open is :list(_) | :keyed(_, _)
-  require fits(tables, node, if open is :keyed(entries, _) { :object(entries) } else { open })
-  claim node.next_choice(progress) == slot(tables, node, open)
-}
-
-pub proof fn piece_is_tested(
-  tables: Tables,
-  node: Node,
-  progress: Progress,
-  text: [u8],
-  piece: Str,
-) {
-  require describes(tables, progress, :text(text)), fits(tables, node, :text(text))
-  claim node.can_extend(progress, piece) == fits(tables, node, :text(text + piece.bytes))
-
-  chars_add_up(text, piece.bytes)
-}
-
-pub proof fn close_is_tested(
-  tables: Tables,
-  node: Node,
-  progress: Progress,
-  open: Open,
-  kind: Kind,
-  value: Value,
-) {
-  require describes(tables, progress, open), fits(tables, node, open)
-  require open.closed(kind) is some(closed) and identical(closed, value)
-  claim node.can_close(progress) == node_matches(tables, node, value)
-}
-
-pub proof fn match_fitted(tables: Tables, node: Node, open: Open, kind: Kind, value: Value) {
-  require open.closed(kind) is some(closed) and identical(closed, value)
-  require node_matches(tables, node, value)
-  claim fits(tables, node, open)
-}
-
 pub proof fn chars_add_up(text: [u8], piece: [u8]) {
   claim (text + piece).char_count() == text.char_count() + piece.char_count()
 
   if piece.size > 0 { chars_add_up(text, piece[..piece.size - 1]) }
-}
-
-pub proof fn value_is_counted(
-  tables: Tables,
-  before: Progress,
-  after: Progress,
-  open: Open,
-  value: Value,
-  next: Open,
-) {
-  require describes(tables, before, open)
-  require open.with_value(value) is some(added) and identical(added, next)
-  require after.length == before.length + 1 and identical(after.seen, before.seen)
-  claim describes(tables, after, next)
 }

@@ -6,7 +6,6 @@ import ../tables { Choice, Tables }
 import ./completing { accepts, is_pruned }
 import ./finishing { can_fill, has_an_example, is_completable }
 import ./fitting { field_slot, fills, has_alternatives, node_matches, offers }
-import ./live { slot_of }
 
 pub spec fn offers_any(tables: Tables, choice: Int, nodes: Set<NodeId>) -> Bool {
   any id in 0..tables.nodes.size { offers(tables, choice, id) and nodes.has(id) }
@@ -45,11 +44,6 @@ proof fn offer_can_be_filled(tables: Tables, choice: Int, nodes: Set<NodeId>) {
     if offers(tables, choice, id) and nodes.has(id) { can_fill(tables, choice) }
   } by {
     has_an_example(tables, tables.nodes[id])
-    prove every value: Value {
-      if node_matches(tables, tables.nodes[id], value) { fills(tables, choice, value) }
-    } by {
-      unfold fills(tables, choice, value)
-    }
   }
 }
 
@@ -105,7 +99,6 @@ proof fn filled_is_possible(tables: Tables, possible: Set<NodeId>, choice: Int, 
   decreases (size_of(value), 1)
   claim offers_any(tables, choice, possible)
 
-  unfold fills(tables, choice, value)
   prove every id in 0..tables.nodes.size {
     if node_matches(tables, tables.nodes[id], value) { possible.has(id) }
   } by {
@@ -158,8 +151,6 @@ proof fn same_fills(
   decreases (size_of(value), 1)
   claim fills(after, choice, value) == fills(before, choice, value)
 
-  unfold fills(after, choice, value)
-  unfold fills(before, choice, value)
   prove every id in 0..before.nodes.size {
     node_matches(after, before.nodes[id], value) == node_matches(before, before.nodes[id], value)
   } by {
@@ -216,18 +207,6 @@ proof fn same_matches(
   }
 }
 
-pub proof fn document_is_possible(tables: Tables, possible: Set<NodeId>) {
-  require are_all(tables, possible), are_completable(tables, possible)
-  claim possible.has(tables.document) == any value: Value { accepts(tables, value) }
-
-  spec top = slot_of(tables, :empty, tables.document)
-  prove every value: Value {
-    if accepts(tables, value) { offers_any(tables, top, possible) }
-  } by {
-    filled_is_possible(tables, possible, top, value)
-  }
-}
-
 pub proof fn pruning_is_right(after: Tables, before: Tables, possible: Set<NodeId>) {
   require keeps_only(after, before, possible), possible.has(before.document)
   require are_all(before, possible), are_completable(before, possible)
@@ -249,8 +228,4 @@ pub proof fn pruning_is_right(after: Tables, before: Tables, possible: Set<NodeI
   } by {
     offer_can_be_filled(before, choice, possible)
   }
-
-  prove are_completable(after, possible)
-
-  unfold is_pruned(after)
 }

@@ -1,6 +1,6 @@
 // Says how each node and choice has to stand to the shape that it was made from.
 
-import ../node { Fields, Node }
+import ../node { Node }
 import ../shape { Definition, Field, Shape }
 import ../spec/document { Value }
 import ../spec/matching { Hops }
@@ -122,70 +122,9 @@ pub spec fn is_kept_for(choice: Choice, before: Sources, after: Sources) -> Bool
   }
 }
 
-proof fn matches_are_kept(before: Sources, after: Sources, choice: Choice) {
-  require is_kept_for(choice, before, after)
-  claim every value: Value {
-    every hops: Hops {
-      choice_matches(after, choice, value, hops.count)
-        == choice_matches(before, choice, value, hops.count)
-    }
-  }
-}
-
 pub proof fn choice_is_kept(before: Sources, after: Sources, choice: Choice, shape: Shape) {
   require is_kept_for(choice, before, after), is_choice_for(before, choice, shape)
   claim is_choice_for(after, choice, shape)
-
-  matches_are_kept(before, after, choice)
-  unfold is_choice_for(before, choice, shape)
-  unfold is_choice_for(after, choice, shape)
-}
-
-pub proof fn all_are_kept(
-  before: Sources,
-  names_before: Set<Text>,
-  after: Sources,
-  names: Set<Text>,
-  nodes: [Node],
-  choices: [Choice],
-) {
-  require is_kept(before, names_before, after, names),
-    are_sources_of(before, names_before, nodes, choices)
-  require every choice in choices {
-    every id in choice.nodes { id < nodes.size }
-  }
-
-  claim before.nodes.size == nodes.size and before.choices.size == choices.size
-  claim every id, node in nodes { is_node_for(after, names, node, after.nodes[id]) }
-  claim every id, choice in choices { is_choice_for(after, choice, after.choices[id]) }
-
-  unfold are_sources_of(before, names_before, nodes, choices)
-  prove every id, node in nodes { is_node_for(after, names, node, before.nodes[id]) } by {
-    node_is_kept(before, names_before, after, names, node, before.nodes[id])
-  }
-
-  prove every id, choice in choices { is_choice_for(after, choice, before.choices[id]) } by {
-    choice_is_kept(before, after, choice, before.choices[id])
-  }
-}
-
-pub proof fn node_is_kept(
-  before: Sources,
-  names_before: Set<Text>,
-  after: Sources,
-  names: Set<Text>,
-  node: Node,
-  shape: Shape,
-) {
-  require is_kept(before, names_before, after, names),
-    is_node_for(before, names_before, node, shape)
-  claim is_node_for(after, names, node, shape)
-}
-
-pub proof fn gains_nothing(sources: Sources, choice: Choice) {
-  claim gains(sources, choice, choice, [])
-
-  unfold gains(sources, choice, choice, [])
 }
 
 pub proof fn gains_more(
@@ -200,64 +139,9 @@ pub proof fn gains_more(
   require is_kept_for(first, before, after), is_kept_for(second, before, after)
   require gains(before, first, second, shapes), gains(after, second, third, [shape])
   claim gains(after, first, third, shapes + [shape])
-
-  matches_are_kept(before, after, first)
-  matches_are_kept(before, after, second)
-  unfold gains(before, first, second, shapes)
-  unfold gains(after, second, third, [shape])
-  unfold gains(after, first, third, shapes + [shape])
 }
 
 pub proof fn gains_alternatives(sources: Sources, before: Choice, after: Choice, shape: Shape) {
   require shape is :any_of(alternatives) and gains(sources, before, after, alternatives)
   claim gains(sources, before, after, [shape])
-
-  if shape is :any_of(alternatives) {
-    unfold gains(sources, before, after, alternatives)
-    prove every value: Value {
-      every hops: Hops {
-        matches_within(sources.definitions, shape, value, hops.count) == any other in alternatives {
-          matches_within(sources.definitions, other, value, hops.count)
-        }
-      }
-    } by {
-      any_of_matches(sources.definitions, shape, value, hops.count)
-    }
-  }
-
-  unfold gains(sources, before, after, [shape])
-}
-
-proof fn any_of_matches(definitions: [Definition], shape: Shape, value: Value, hops: Int) {
-  claim if shape is :any_of(alternatives) {
-    matches_within(definitions, shape, value, hops)
-      == any other in alternatives { matches_within(definitions, other, value, hops) }
-  }
-}
-
-pub proof fn gains_name(sources: Sources, before: Choice, after: Choice, shape: Shape, id: Size) {
-  require id < sources.definitions.size
-  require shape is :named(name)
-    and every at, definition in sources.definitions { (definition.name == name) == (at == id) }
-  require after.nodes == before.nodes, after.definitions == before.definitions + [id]
-  claim gains(sources, before, after, [shape])
-
-  unfold gains(sources, before, after, [shape])
-}
-
-pub proof fn gains_node(sources: Sources, before: Choice, after: Choice, shape: Shape, id: Size) {
-  require id < sources.nodes.size and identical(sources.nodes[id], shape),
-    shape is not :named(_) | :any_of(_)
-  require after.nodes == before.nodes + [id], after.definitions == before.definitions
-  claim gains(sources, before, after, [shape])
-
-  unfold gains(sources, before, after, [shape])
-}
-
-pub proof fn gains_all(sources: Sources, choice: Choice, shape: Shape) {
-  require gains(sources, Choice {}, choice, [shape])
-  claim is_choice_for(sources, choice, shape)
-
-  unfold gains(sources, Choice {}, choice, [shape])
-  unfold is_choice_for(sources, choice, shape)
 }

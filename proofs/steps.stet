@@ -4,13 +4,9 @@ import ../events { Event }
 import ../node { Progress }
 import ../spec/document { Draft, Entry, Kind, Open, Value, opened, step_of }
 import ../tables { Tables }
-import ./fitting { fills, fits, has_alternatives, node_matches }
-import ./live {
-  has_live, innermost, is_live, is_wanted, live_fits, live_with_more, live_with_value, slot_of,
-}
-import ./progress {
-  close_is_tested, describes, match_fitted, opening_is_tested, piece_is_tested, slot_is_found,
-}
+import ./fitting { has_alternatives, node_matches }
+import ./live { has_live, innermost, is_live, is_wanted, live_with_value, slot_of }
+import ./progress { describes }
 
 pub proof fn slots_are_found(tables: Tables, draft: Draft, progress: Progress) {
   require draft.wants_value(), describes(tables, progress, innermost(draft))
@@ -18,9 +14,6 @@ pub proof fn slots_are_found(tables: Tables, draft: Draft, progress: Progress) {
     if is_live(tables, draft, id) {
       tables.nodes[id].next_choice(progress) == slot_of(tables, draft, id)
     }
-  } by {
-    live_fits(tables, draft, id)
-    slot_is_found(tables, tables.nodes[id], progress, innermost(draft))
   }
 }
 
@@ -36,12 +29,6 @@ pub proof fn key_keeps(
   claim is_live(tables, :inside(outer, :keyed(entries, key)), id)
     == (is_live(tables, :inside(outer, :object(entries)), id)
       and has_alternatives(tables, tables.nodes[id].next_choice(progress)))
-
-  live_with_more(tables, outer, :object(entries), :keyed(entries, key), id)
-  if is_live(tables, :inside(outer, :object(entries)), id) {
-    live_fits(tables, :inside(outer, :object(entries)), id)
-    slot_is_found(tables, tables.nodes[id], progress, :keyed(entries, key))
-  }
 }
 
 pub proof fn piece_keeps(
@@ -56,12 +43,6 @@ pub proof fn piece_keeps(
   claim is_live(tables, :inside(outer, :text(text + piece.bytes)), id)
     == (is_live(tables, :inside(outer, :text(text)), id)
       and tables.nodes[id].can_extend(progress, piece))
-
-  live_with_more(tables, outer, :text(text), :text(text + piece.bytes), id)
-  if is_live(tables, :inside(outer, :text(text)), id) {
-    live_fits(tables, :inside(outer, :text(text)), id)
-    piece_is_tested(tables, tables.nodes[id], progress, text, piece)
-  }
 }
 
 pub proof fn opening_finds(tables: Tables, draft: Draft, event: Event, kind: Kind, id: Int) {
@@ -69,9 +50,6 @@ pub proof fn opening_finds(tables: Tables, draft: Draft, event: Event, kind: Kin
   require 0 <= id < tables.nodes.size
   claim is_live(tables, :inside(draft, opened(kind)), id)
     == (tables.nodes[id].can_begin(event) and is_wanted(tables, draft, id))
-
-  unfold is_live(tables, :inside(draft, opened(kind)), id)
-  opening_is_tested(tables, tables.nodes[id], event, kind)
 }
 
 // Of the nodes that are wanted for a value, it matches just those that were alive and could close.
@@ -90,15 +68,6 @@ pub proof fn close_finds(
       node_matches(tables, tables.nodes[id], value)
         == (is_live(tables, :inside(outer, open), id) and tables.nodes[id].can_close(progress))
     }
-  } by {
-    unfold is_live(tables, :inside(outer, open), id)
-    if node_matches(tables, tables.nodes[id], value) {
-      match_fitted(tables, tables.nodes[id], open, kind, value)
-    }
-
-    if fits(tables, tables.nodes[id], open) {
-      close_is_tested(tables, tables.nodes[id], progress, open, kind, value)
-    }
   }
 }
 
@@ -112,6 +81,5 @@ pub proof fn no_match_is_the_end(tables: Tables, draft: Draft, value: Value) {
 
   prove every id in 0..tables.nodes.size { not is_live(tables, draft.with_value(value), id) } by {
     live_with_value(tables, draft, value, id)
-    unfold fills(tables, slot_of(tables, draft, id), value)
   }
 }

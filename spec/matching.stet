@@ -1,7 +1,7 @@
 // Which values match a shape, for claims. It's written from README.md, and calls none of the
 // package's code.
 
-import ../shape { Bounds, Definition, Field, Leaf, Shape }
+import ../shape { Bounds, Definition, Leaf, Shape }
 import ./document { Draft, Entry, Value, size_of }
 
 // What `Schema.new` was given.
