@@ -8,6 +8,9 @@
 - **Is a repeated key an error?** It is if the object's shape names that field. Other keys may
   repeat, and each of their values is checked. Catching those too would mean keeping the upload's
   keys, so memory would grow with the document.
+- **Does rule 8 have to hold for every schema?** It doesn't yet where many different definitions each
+  include the same large one, since each definition has its own list of all that it leads to. An
+  upload can't cause that unless the schema is written so.
 
 ## What must always hold
 1. A document is accepted exactly when it's one whole value that matches the schema and stays
@@ -19,6 +22,7 @@
 5. Pausing between any two events doesn't change the verdict.
 6. A rejection is final, whatever is fed afterward.
 7. No stream of events, however broken, crashes the caller.
+8. An event costs about the sum of the live alternatives, and not their product.
 
 ## Other rules
 - An alternative that no value could complete never counts as alive, so it doesn't put off a
@@ -31,3 +35,5 @@
 - A text that arrives in pieces doesn't count toward `depth`.
 - Keys and literals are compared byte for byte, with no Unicode normalization.
 - `number` compares an int as its nearest float. NaN only matches `anything`.
+- A schema with several faults is refused for one of them, and which one isn't promised.
+- A document of 2^56 events or more may overflow a count, which is a panic.

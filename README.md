@@ -81,22 +81,48 @@ Its other keys aren't remembered, so they may repeat, and each of their values i
 No budget limits a list's length, which costs no memory. Give the list a `max` if you want one.
 
 ## What's proved
-- No event that takes a document over a budget gets through. A budget is only blamed at the event
-  that exceeds it.
+For every schema, budget and stream:
+- A document is accepted exactly when it's one whole value that matches the schema and stays within
+  the budget.
+- An event is rejected exactly when it takes the document over a budget, or when no further events
+  could make the document match. The verdict gives that event's position.
+- A budget is only blamed at the event that exceeds it, `out_of_place` at one that no document could
+  have there, and `truncated` at the stream's end.
+- No stream makes a validator panic or loop forever, apart from the overflow below.
 - A validator holds at most `depth + 2` levels, and each has at most one number for each shape and
-  each field name in the schema, beside a few counters. So its memory doesn't grow with a list, a
+  each field name in the schema, beside a few counters. So what it holds doesn't grow with a list, a
   text or an object, and nested alternatives don't multiply it.
 - Pausing between any two events leaves the validator, and so the verdict, the same.
 - A rejection is final: later events change nothing.
+- `Schema.new` fails exactly when a bound is bad or NaN, a field or a definition is given twice, a
+  name is undefined, or no document matches.
 
-These cover the calls that return. That the package's own ids and counts are in range is checked at
-run time, and no test has found a stream that fails those checks.
+The main claims are on `validate`, `feed`, `finish` and `Schema.new`. spec/ says what they mean by a
+document and by a match, and proofs/ has the lemmas, which you needn't read.
+
+### Where the proofs stop
+- They start from a `Shape`. That `int`, `required` and the other functions in shape.stet build the
+  right one is only tested.
+- "Could still match" ignores the budget, and allows an ending of any size.
+- The memory claim counts the items in a validator's lists. It names every field, so a new one
+  doesn't compile until it's listed, but it can't see spare capacity or a list that's waved through.
+- Running out of memory isn't covered.
+
+## What's checked at run time
+- A count that overflows is a panic. That takes at least 2^56 events.
+- `Schema.new` checks its own ids, and panics if a Shape is nested too deep for the stack. No
+  document reaches that code.
 
 ## What's only tested
-Which documents match a schema, which events are out of place, and that a mismatch is rejected at
-exactly the event that eliminates the last alternative. The tests compare every verdict with a slow
-model (tests/model.tests), on random recursive schemas, trying each kind of event at each step.
+- **Which reason is given** among the budgets, or among the kinds of mismatch, and that a budget is
+  blamed before the schema. So is which `SchemaError` a faulty schema gets.
+- **That spec/ means what this page says.** The tests compare every verdict with a separate slow
+  model (tests/model.tests), on random recursive schemas, trying each kind of event at each step.
+- **Memory in bytes.** tests/memory.tests weighs whole validators, and test/memory.stet watches a
+  built program through lists of two million items.
+- **Work.** tests/work.tests counts steps, to check that an event costs about the sum of the live
+  alternatives and not their product. That holds when they name the same large definition. If each
+  names a definition of its own which includes the large one, an event goes through each of those.
 
 bench/main.stet times long and hostile streams. An event takes about 25 ns with one alternative, and
-about 10 ns more for each other one that's alive. Fed 110 million events, it uses no more memory than
-for 110,000.
+about 10 ns more for each other one that's alive.

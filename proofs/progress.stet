@@ -1,4 +1,4 @@
-// Shows that a node's tests of an event, which only see a Progress, agree with what fits it.
+// Relates what a node's tests see, an event and a Progress, to the value that they stand for.
 
 import ../events { Event }
 import ../node { Node, Progress }
