@@ -1,8 +1,10 @@
 // Counts the steps that a hostile upload takes. Unlike a time, that's the same on every machine.
 
 import runtime
-import streamcheck { Schema, SchemaError, Validator }
-import streamcheck/shape { Shape, any_of, define, literal, named, null, tuple }
+import streamcheck { Event, Schema, SchemaError, Validator }
+import streamcheck/shape {
+  Shape, any_of, define, int, literal, named, null, object, required, tuple,
+}
 import ./helpers { roomy, stream }
 
 // A tree whose every node could be any of `kinds` kinds until after its child.
@@ -58,4 +60,39 @@ test "so does one where a definition is only one of a place's alternatives" {
 
 test "so does one where each alternative is a definition" {
   expect_work_adds_up(definition_for_each_kind)
+}
+
+// Returns the steps that a whole document takes, which has to be accepted.
+fn steps_for(schema: Schema, events: [Event]) -> Int {
+  var validator = Validator.new(schema, roomy)
+  before = steps_so_far()
+  expect validator.feed_all(events) and validator.finish() == :accepted
+  steps_so_far() - before
+}
+
+fn in_order(count: Int) -> List<Int> { List.filled_by(count, n => n) }
+
+// Each alternative wants a definition of its own, and they want those in this order.
+fn steps_for_definitions(order: [Int]) -> Int {
+  digit = any_of(List.filled_by(5, n => int(n, n)) + [tuple([])])
+  definitions = List.filled_by(order.size, n => define("digit{n}", digit))
+  root = any_of(order.map(n => tuple([named("digit{n}"), named("digit{n}")])))
+  steps_for(Schema.new(root, definitions), stream("[ 0 [ ] ]"))
+}
+
+// An object has all of its fields, in this order.
+fn steps_for_keys(order: [Int]) -> Int {
+  root = object(List.filled_by(order.size, n => required("field{n}", null())))
+  entries = order.map(n => "field{n}: null").join(" ")
+  steps_for(Schema.new(root), stream("\{ {entries} }"))
+}
+
+test "definitions cost no more if they're wanted last to first" {
+  order = in_order(4_000)
+  expect steps_for_definitions(order.reversed()) <= 2 * steps_for_definitions(order)
+}
+
+test "keys cost no more if they come last to first" {
+  order = in_order(4_000)
+  expect steps_for_keys(order.reversed()) <= 2 * steps_for_keys(order)
 }
