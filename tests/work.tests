@@ -1,5 +1,6 @@
 // Counts the steps that a hostile upload takes. Unlike a time, that's the same on every machine.
 
+import random { Rng }
 import runtime
 import streamcheck { Event, Schema, SchemaError, Validator }
 import streamcheck/shape {
@@ -95,4 +96,21 @@ test "definitions cost no more if they're wanted last to first" {
 test "keys cost no more if they come last to first" {
   order = in_order(4_000)
   expect steps_for_keys(order.reversed()) <= 2 * steps_for_keys(order)
+}
+
+fn shuffled(edit rng: Rng, count: Int) -> List<Int> {
+  var order = in_order(count)
+  rng.shuffle(edit order)
+  order
+}
+
+test "in any order, 16 times the definitions or keys cost about 16 times as much" {
+  var rng = random.new(each(0..4))
+  few = shuffled(edit rng, 250)
+  many = shuffled(edit rng, 4_000)
+  if each(true, false) {
+    expect steps_for_definitions(many) <= 24 * steps_for_definitions(few)
+  } else {
+    expect steps_for_keys(many) <= 24 * steps_for_keys(few)
+  }
 }
