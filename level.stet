@@ -2,7 +2,7 @@
 
 import ./events { Event, count_is_full }
 import ./id_set { IdSet, size_is_limited }
-import ./node { ChoiceId, NodeId, Progress }
+import ./node { ChoiceId, DefinitionId, NodeId, Progress }
 import ./proofs/fitting { defines, node_matches, offers }
 import ./proofs/live { has_live, innermost, is_live, is_wanted, live_with_value }
 import ./proofs/progress { chars_add_up, describes, scalar_is_tested }
@@ -16,7 +16,8 @@ pub type Level { pub readonly alternatives: IdSet, pub readonly progress: Progre
 
 // A level only holds ids of the schema's own nodes and names.
 pub spec fn Level.is_within(self, tables: Tables) -> Bool {
-  @alternatives.is_below(tables.nodes.size) and @progress.seen.is_below(tables.names.size)
+  @alternatives.is_below(tables.nodes.size)
+    and every name in @progress.seen { name < tables.names.size }
 }
 
 // Says that it's the level of the draft's innermost value, with just the nodes that are alive
@@ -36,6 +37,7 @@ pub proof fn level_is_limited(level: Level, tables: Tables) {
   claim level.ids_held() <= tables.nodes.size + tables.names.size
 
   size_is_limited(level.alternatives, tables.nodes.size)
+  pigeonhole_in_range(level.progress.seen.keys(), name => name, 0, tables.names.size)
 }
 
 pub proof fn emptiness_is_tracked(level: Level, tables: Tables, draft: Draft) {
@@ -95,10 +97,10 @@ fn Level.beginners(self, tables: Tables, opening: Event) -> List<NodeId> {
 }
 
 // The nodes found so far, and the definitions that have been gone through for them.
-type Gathering { nodes: List<NodeId> = [], done: IdSet = IdSet.new() }
+type Gathering { nodes: List<NodeId> = [], done: Set<DefinitionId> = Set() }
 
 spec fn Gathering.is_sound(self, tables: Tables, opening: Event) -> Bool {
-  every id in @nodes { id < tables.nodes.size } and every shared in @done.ids {
+  every id in @nodes { id < tables.nodes.size } and every shared in @done {
     every id in 0..tables.nodes.size {
       if defines(tables, shared, id) and tables.nodes[id].can_begin(opening) { @nodes.has(id) }
     }
@@ -232,11 +234,11 @@ inline fn Level.keep_matches(edit self, tables: Tables, matches: fn(NodeId) -> B
 }
 
 // The definitions that a value has been tried against, and those of them that it matched.
-type Answers { tried: IdSet = IdSet.new(), matched: IdSet = IdSet.new() }
+type Answers { tried: Set<DefinitionId> = Set(), matched: Set<DefinitionId> = Set() }
 
 spec fn Answers.is_sound(self, tables: Tables, matches: fn(NodeId) -> Bool) -> Bool {
   every shared: Size {
-    @matched.ids.has(shared) == (@tried.ids.has(shared) and has_match_in(tables, shared, matches))
+    @matched.has(shared) == (@tried.has(shared) and has_match_in(tables, shared, matches))
   }
 }
 
@@ -265,7 +267,7 @@ inline fn Answers.has_match(
         and every i in 0..at { not has_match_in(tables, choice.definitions[i], matches) }
     }
 
-    if @tried.add(shared) and tables.definition(shared).any(matches) { _ = @matched.add(shared) }
+    if @tried.add(shared) and tables.definition(shared).any(matches) { @matched.add(shared) }
     if @matched.has(shared) { return true }
   }
 

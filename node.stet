@@ -1,7 +1,6 @@
 // What one alternative makes of one event.
 
 import ./events { Event }
-import ./id_set { IdSet }
 import ./shape { Bounds, Leaf }
 import ./spec/matching { has_fair_bounds, is_fair_length }
 
@@ -35,12 +34,12 @@ pub data Progress {
   // Whether the object had that key before.
   is_repeat: Bool = false,
   // Which of the schema's field names the object has had.
-  seen: IdSet = IdSet.new(),
+  seen: Set<NameId> = Set(),
 }
 
 pub spec fn Progress.ids_held(self) -> Int {
   Progress { seen, length: _, bytes: _, key: _, is_repeat: _ } = self
-  seen.ids_held()
+  seen.size
 }
 
 // Says whether it only refers to the first so many choices and names, and has fair bounds.

@@ -12,12 +12,12 @@ pub spec fn describes(tables: Tables, progress: Progress, open: Open) -> Bool {
     :text(text) => progress.bytes == text.size and progress.length == text.char_count()
     :list(items) => progress.length == items.size
     :object(entries) => every name: Size {
-      progress.seen.ids.has(name) == has_name(tables, entries, name)
+      progress.seen.has(name) == has_name(tables, entries, name)
     }
     :keyed(entries, key) => progress.key == tables.names.position(key)
       and progress.is_repeat == (progress.key is some(name) and has_name(tables, entries, name))
       and every name: Size {
-        progress.seen.ids.has(name) == (has_name(tables, entries, name) or progress.key == name)
+        progress.seen.has(name) == (has_name(tables, entries, name) or progress.key == name)
       }
   }
 }
