@@ -4,7 +4,7 @@ import random { Rng }
 import runtime
 import streamcheck { Event, Schema, SchemaError, Validator }
 import streamcheck/shape {
-  Shape, any_of, define, int, literal, named, null, object, required, tuple,
+  Shape, any_of, define, int, literal, named, null, object, required, text, tuple,
 }
 import ./helpers { roomy, stream }
 
@@ -113,4 +113,10 @@ test "in any order, 16 times the definitions or keys cost about 16 times as much
   } else {
     expect steps_for_keys(many) <= 24 * steps_for_keys(few)
   }
+}
+
+test "a long text isn't read again for each alternative" {
+  events: List<Event> = [:open_list, :text("é".repeat(50_000)), :text("kind0"), :close_list]
+  one = steps_for(Schema.new(any_of(tagged_last(1, text()))), events)
+  expect steps_for(Schema.new(any_of(tagged_last(100, text()))), events) <= 2 * one
 }
