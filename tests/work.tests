@@ -4,7 +4,7 @@ import random { Rng }
 import runtime
 import streamcheck { Event, Schema, SchemaError, Validator }
 import streamcheck/shape {
-  Shape, any_of, define, int, literal, named, null, object, required, text, tuple,
+  Shape, any_of, anything, define, int, literal, named, null, object, required, text, tuple,
 }
 import ./helpers { roomy, stream }
 
@@ -119,4 +119,30 @@ test "a long text isn't read again for each alternative" {
   events: List<Event> = [:open_list, :text("é".repeat(50_000)), :text("kind0"), :close_list]
   one = steps_for(Schema.new(any_of(tagged_last(1, text()))), events)
   expect steps_for(Schema.new(any_of(tagged_last(100, text()))), events) <= 2 * one
+}
+
+// Returns the events of a value that has a text in the nth of the ways that an event can.
+fn carrying(words: Str, way: Int) -> List<Event> {
+  match way {
+    0 => [:text(words)]
+    1 => [:open_text, :piece(words), :close_text]
+    else => [:open_object, :key(words), :null, :close_object]
+  }
+}
+
+// Returns what a text's length adds to a document's steps, when this many kinds want that shape.
+fn steps_for_length(kinds: Int, wanted: Shape, way: Int) -> Int {
+  schema = Schema.new(any_of(tagged_last(kinds, any_of([wanted, anything()]))))
+  steps = [100, 20_000].map(length => {
+    words = "é".repeat(length)
+    steps_for(schema, stream("[") + carrying(words, way) + stream("'kind0 ]"))
+  })
+
+  steps[1] - steps[0]
+}
+
+test "a text's length and the alternatives add up, whichever event has it and whatever is wanted" {
+  wanted = each(text(), text(1, 5), text(min: 50), literal("é"), int(), object([], others: null()))
+  way = each(0..3)
+  expect steps_for_length(50, wanted, way) <= 2 * steps_for_length(1, wanted, way)
 }
