@@ -150,11 +150,12 @@ pub fn Level.add_scalar(edit self, tables: Tables, event: Event, draft: ProofOnl
   claim @is_within(tables) and @tracks(tables, draft.after(step_of(event)))
   claim never panics except [count_is_full]
 
+  chars: Size = if event is :text(text) { text.char_count() } else { 0 }
   spec value = if step_of(event) is :value(given) { given } else { never }
   prove every node in tables.nodes {
-    node.can_begin(event) == node_matches(tables, node, value)
+    node.can_be(event, chars) == node_matches(tables, node, value)
   } by {
-    scalar_is_tested(tables, node, event, value)
+    scalar_is_tested(tables, node, event, chars, value)
   }
 
   // Claims call this closure too, so it doesn't use `tables.node`, which they'd have to assume
@@ -163,7 +164,7 @@ pub fn Level.add_scalar(edit self, tables: Tables, event: Event, draft: ProofOnl
     tables,
     draft,
     proof_only(value),
-    id => tables.nodes.get(id) is some(node) and node.can_begin(event),
+    id => tables.nodes.get(id) is some(node) and node.can_be(event, chars),
   )
 }
 
@@ -301,7 +302,8 @@ pub fn Level.add_piece(edit self, tables: Tables, piece: Str, draft: ProofOnly<D
   claim @is_within(tables) and @tracks(tables, draft.after(:piece(piece.bytes)))
   claim never panics
 
-  @alternatives.retain(id => tables.node(id).can_extend(@progress, piece))
+  chars = piece.char_count()
+  @alternatives.retain(id => tables.node(id).can_extend(@progress, piece, chars))
   proof if draft is :inside(outer, :text(text)) {
     chars_add_up(text, piece.bytes)
     prove every id in 0..tables.nodes.size {
@@ -311,7 +313,7 @@ pub fn Level.add_piece(edit self, tables: Tables, piece: Str, draft: ProofOnly<D
     }
   }
 
-  @progress.length = add_text(@progress.length, piece.char_count())
+  @progress.length = add_text(@progress.length, chars)
   @progress.bytes = add_text(@progress.bytes, piece.size)
 }
 

@@ -58,25 +58,28 @@ pub spec fn Fields.is_within(self, choices: Int, names: Int) -> Bool {
     and every name in @required { @named.has(name) }
 }
 
-// Says whether a value of this node can begin with the event, which may be the whole value.
-pub fn Node.can_begin(self, event: Event) -> Bool {
+// Says whether a value of this node can begin with an event that opens one.
+pub fn Node.can_begin(self, opening: Event) -> Bool {
   match self {
-    :leaf(leaf) => leaf_can_begin(leaf, event)
-    :list(_, _) | :tuple(_) => event is :open_list
-    :object(_) => event is :open_object
+    :leaf(:text(_) | :literal(_)) => opening is :open_text
+    :leaf(leaf) => leaf is :anything
+    :list(_, _) | :tuple(_) => opening is :open_list
+    :object(_) => opening is :open_object
   }
 }
 
-fn leaf_can_begin(leaf: Leaf, event: Event) -> Bool {
+// Says whether a value that's one event matches this node. If it's a text, it has `chars`
+// characters, which the caller counts once for all of the alternatives.
+pub fn Node.can_be(self, scalar: Event, chars: Size) -> Bool {
+  :leaf(leaf) = self else return false
   match leaf {
     :anything => true
-    :null => event is :null
-    :bool(wanted) => event is :bool(value) and value == wanted
-    :int(bounds) => event is :int(value) and is_within(value, bounds)
-    :number(low, high) => as_float(event) is some(value) and low <= value <= high
-    :text(length) =>
-      event is :open_text or (event is :text(text) and is_within(text.char_count(), length))
-    :literal(wanted) => event is :open_text or (event is :text(text) and text == wanted)
+    :null => scalar is :null
+    :bool(wanted) => scalar is :bool(value) and value == wanted
+    :int(bounds) => scalar is :int(value) and is_within(value, bounds)
+    :number(low, high) => as_float(scalar) is some(value) and low <= value <= high
+    :text(length) => scalar is :text(_) and is_within(chars, length)
+    :literal(wanted) => scalar is :text(text) and text == wanted
   }
 }
 
@@ -94,10 +97,10 @@ pub fn Node.next_choice(self, progress: Progress) -> ChoiceId {
   }
 }
 
-// Says whether an open text can go on with a piece.
-pub fn Node.can_extend(self, progress: Progress, piece: Str) -> Bool {
+// Says whether an open text can go on with a piece, which has `chars` characters.
+pub fn Node.can_extend(self, progress: Progress, piece: Str, chars: Size) -> Bool {
   match self {
-    :leaf(:text(length)) => progress.length + piece.char_count() <= length.max
+    :leaf(:text(length)) => progress.length + chars <= length.max
     :leaf(:literal(wanted)) =>
       wanted.bytes.slice(progress.bytes, progress.bytes + piece.size) == piece.bytes
     else => self is :leaf(:anything)

@@ -26,9 +26,10 @@ pub spec fn is_valid(tables: Tables, node: Node) -> Bool {
   node.is_valid(tables.choices.size, tables.names.size)
 }
 
-pub proof fn scalar_is_tested(tables: Tables, node: Node, event: Event, value: Value) {
+pub proof fn scalar_is_tested(tables: Tables, node: Node, event: Event, chars: Size, value: Value) {
   require step_of(event) is :value(given) and identical(given, value)
-  claim node.can_begin(event) == node_matches(tables, node, value)
+  require if event is :text(text) { chars == text.char_count() }
+  claim node.can_be(event, chars) == node_matches(tables, node, value)
 }
 
 pub proof fn chars_add_up(text: [u8], piece: [u8]) {

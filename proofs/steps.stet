@@ -42,7 +42,7 @@ pub proof fn piece_keeps(
   require describes(tables, progress, :text(text)), 0 <= id < tables.nodes.size
   claim is_live(tables, :inside(outer, :text(text + piece.bytes)), id)
     == (is_live(tables, :inside(outer, :text(text)), id)
-      and tables.nodes[id].can_extend(progress, piece))
+      and tables.nodes[id].can_extend(progress, piece, piece.char_count()))
 }
 
 pub proof fn opening_finds(tables: Tables, draft: Draft, event: Event, kind: Kind, id: Int) {
