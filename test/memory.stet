@@ -4,7 +4,9 @@
 import runtime
 import streamcheck { Budget, Event, Schema, Validator }
 import tasks
-import streamcheck/shape { any_of, anything, int, list, object, required, text }
+import streamcheck/shape {
+  any_of, anything, define, int, list, named, object, required, text, tuple,
+}
 
 const unlimited = Budget { depth: 1 << 56, keys: 1 << 56, text_bytes: 1 << 56 }
 
@@ -30,6 +32,21 @@ fn stays_flat(schema: Schema, opening: Event, item: [Event], closing: Event) -> 
   validator.finish() is :accepted and growth <= slack
 }
 
+// Opens lists 100 deep, with 300 kinds alive in each. Every kind wants its child by a definition
+// of its own, which includes all of the kinds. That's 30,000 ids of 8 bytes to hold.
+fn levels_stay_small() -> Bool {
+  kinds = List.filled_by(300, n => tuple([named("child{n}"), int(n, n)]))
+  children = List.filled_by(300, n => define("child{n}", any_of([named("node"), int()])))
+  schema = Schema.new(named("node"), children + [define("node", any_of(kinds))])
+  var validator = Validator.new(schema, unlimited)
+  before = resident_bytes()
+  for _ in 0..100 { _ = validator.feed(:open_list) }
+  growth = resident_bytes() - before
+
+  Console.print("{validator.position} levels took {growth} bytes")
+  validator.position == 100 and growth <= 100 * 300 * 8 + slack
+}
+
 fn main() -> u8 {
   record = object([required("tags", list(text()))])
   lists = Schema.new(any_of([list(any_of([int(), record])), list(anything())]))
@@ -51,6 +68,7 @@ fn main() -> u8 {
       :close_object,
     ),
     stays_flat(Schema.new(text()), :open_text, [:piece("é")], :close_text),
+    levels_stay_small(),
   ]
 
   if results.all(is_flat => is_flat) { 0 } else { 1 }

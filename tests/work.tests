@@ -29,6 +29,13 @@ fn definition_for_each_kind(kinds: Int) -> Schema {
   Schema.new(named("node"), List.filled_by(kinds, n => define("kind{n}", shapes[n])) + [node])
 }
 
+// Each kind names its child by a definition of its own, and those all include the large one.
+fn definition_for_each_child(kinds: Int) -> Schema {
+  shapes = List.filled_by(kinds, n => tuple([named("child{n}"), literal("kind{n}")]))
+  children = List.filled_by(kinds, n => define("child{n}", any_of([named("node"), null()])))
+  Schema.new(named("node"), children + [define("node", any_of(shapes))])
+}
+
 fn steps_so_far() -> Int {
   runtime.read(:test_steps) else panic("a test's steps are counted")
 }
@@ -61,6 +68,10 @@ test "so does one where a definition is only one of a place's alternatives" {
 
 test "so does one where each alternative is a definition" {
   expect_work_adds_up(definition_for_each_kind)
+}
+
+test "so does one where many definitions include the same large one" {
+  expect_work_adds_up(definition_for_each_child)
 }
 
 // Returns the steps that a whole document takes, which has to be accepted.
