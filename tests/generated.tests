@@ -95,9 +95,7 @@ fn expect_model_agrees(case: Case, events: [Event], verdict: Verdict) {
 
 // Random events would be rejected almost at once. So this tries every event at each step, and goes
 // on with one that passed.
-test "every verdict along a random walk is the model's" (seed: u32) {
-  var rng = random.new(seed)
-  case = random_case(edit rng)
+fn expect_walk_agrees(edit rng: Rng, case: Case) {
   is_possible = Model { definitions: case.definitions, events: [] }.is_possible(case.root)
   schema = Schema.new(case.root, case.definitions) catch e {
     expect e == :matches_nothing and not is_possible
@@ -123,6 +121,30 @@ test "every verdict along a random walk is the model's" (seed: u32) {
     expect validator.feed(next)
     events.push(next)
   }
+}
+
+test "every verdict along a random walk is the model's" (seed: u32) {
+  var rng = random.new(seed)
+  expect_walk_agrees(edit rng, random_case(edit rng))
+}
+
+// The definitions include each other, by chains, diamonds and cycles. Some have no match at all.
+fn tangled_case(edit rng: Rng) -> Case {
+  names = ["u", "v", "w", "x", "y"]
+  definitions = names.map(name => {
+    own = List.filled_by(rng.below(3) * rng.below(4), _ => random_shape(edit rng, 1))
+    included = rng.sample(names, rng.below(3)).map(other => shape.named(other))
+    shape.define(name, shape.any_of(own + included))
+  })
+
+  // The second item tells which definition the first has to have matched.
+  pairs = List.filled_by(3, n => shape.tuple([shape.named(names[rng.below(5)]), shape.int(n, n)]))
+  Case { root: shape.any_of(pairs), definitions, budget: roomy }
+}
+
+test "so is every verdict where definitions include each other" (seed: u32) {
+  var rng = random.new(seed)
+  expect_walk_agrees(edit rng, tangled_case(edit rng))
 }
 
 // The walk's few values can't show a slip that only some numbers or spellings meet.

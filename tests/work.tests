@@ -4,7 +4,8 @@ import random { Rng }
 import runtime
 import streamcheck { Event, Schema, SchemaError, Validator }
 import streamcheck/shape {
-  Shape, any_of, anything, define, int, literal, named, null, object, required, text, tuple,
+  Definition, Shape, any_of, anything, define, int, literal, named, null, object, required, text,
+  tuple,
 }
 import ./helpers { roomy, stream }
 
@@ -72,6 +73,39 @@ test "so does one where each alternative is a definition" {
 
 test "so does one where many definitions include the same large one" {
   expect_work_adds_up(definition_for_each_child)
+}
+
+// Each kind is a definition, whose child is a random one. It includes the next kind, so that all of
+// them are alive at every depth, and up to three random others, so there are diamonds and cycles.
+fn tangled(edit rng: Rng, kinds: Int) -> List<Definition> {
+  var definitions = List.filled_by(kinds, n => {
+    own = tuple([named("kind{rng.below(kinds)}"), literal("kind{n}")])
+    others = List.filled_by(rng.below(4), _ => named("kind{rng.below(kinds)}"))
+    next = if n + 1 < kinds { named("kind{n + 1}") } else { any_of([null(), named("kind0")]) }
+    define("kind{n}", any_of([own, next] + others))
+  })
+
+  rng.shuffle(edit definitions)
+  definitions
+}
+
+test "so does one where the definitions include each other at random" {
+  var rng = random.new(each(0..10))
+  few = steps_by_event(Schema.new(named("kind0"), tangled(edit rng, 50)), 50)
+  many = steps_by_event(Schema.new(named("kind0"), tangled(edit rng, 400)), 400)
+  expect many.sum() <= 16 * few.sum()
+}
+
+test "preparing such a schema costs about its size" {
+  var rng = random.new(each(0..10))
+  steps = [50, 400].map(kinds => {
+    definitions = tangled(edit rng, kinds)
+    before = steps_so_far()
+    _ = Schema.new(named("kind0"), definitions)
+    steps_so_far() - before
+  })
+
+  expect steps[1] <= 16 * steps[0]
 }
 
 // Returns the steps that a whole document takes, which has to be accepted.
