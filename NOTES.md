@@ -8,9 +8,6 @@
 - **Is a repeated key an error?** It is if the object's shape names that field. Other keys may
   repeat, and each of their values is checked. Catching those too would mean keeping the upload's
   keys, so memory would grow with the document.
-- **Does rule 8 have to hold for every schema?** It doesn't yet where many different definitions each
-  include the same large one, since each definition has its own list of all that it leads to. An
-  upload can't cause that unless the schema is written so.
 
 ## What must always hold
 1. A document is accepted exactly when it's one whole value that matches the schema and stays

@@ -121,8 +121,8 @@ document and by a match, and proofs/ has the lemmas, which you needn't read.
 - **Memory in bytes.** tests/memory.tests weighs whole validators, and test/memory.stet watches a
   built program through lists of two million items.
 - **Work.** tests/work.tests counts steps, to check that an event costs about the sum of the live
-  alternatives and not their product. That holds when they name the same large definition. If each
-  names a definition of its own which includes the large one, an event goes through each of those.
+  alternatives and not their product, however their definitions include each other. It also checks
+  that the order of keys doesn't matter, and that a text isn't read again for each alternative.
 
 bench/main.stet times long and hostile streams. An event takes about 25 ns with one alternative, and
 about 10 ns more for each other one that's alive.

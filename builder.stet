@@ -7,7 +7,6 @@ import ./proofs/sources {
   Sources, are_fields_for, are_sources_of, choice_is_kept, gains, gains_alternatives, gains_more,
   is_choice_for, is_kept, is_node_for,
 }
-import ./resolve { resolve }
 import ./schema { SchemaError }
 import ./shape { Bounds, Definition, Field, Leaf, Shape }
 import ./spec/document { Value }
@@ -34,11 +33,10 @@ pub fn tables_for(root: Shape, definitions: [Definition]) -> Tables fails Schema
 
   proof unfold are_sources_of(sources, builder.names, builder.nodes, builder.choices)
 
-  resolved = List.filled_by(drafts.size, id => resolve(drafts, id))
-  tables = Tables.new(builder.nodes, builder.choices, resolved, builder.names, document)
-  prove are_built_from(tables, sources, drafts)
+  tables = Tables.new(builder.nodes, builder.choices, drafts, builder.names, document)
+  prove are_built_from(tables, sources)
   prove every value: Value { accepts(tables, value) == matches(definitions, root, value) } by {
-    choice_is_right(tables, sources, drafts, top, value)
+    choice_is_right(tables, sources, top, value)
   }
 
   tables

@@ -3,10 +3,12 @@
 import ./events { Event, count_is_full }
 import ./id_set { IdSet, size_is_limited }
 import ./node { ChoiceId, DefinitionId, NodeId, Progress }
-import ./proofs/fitting { defines, node_matches, offers }
+import ./proofs/fitting { defines, definitions_are_valid, node_matches, offers }
 import ./proofs/live { has_live, innermost, is_live, is_wanted, live_with_value }
 import ./proofs/progress { chars_add_up, describes, scalar_is_tested }
+import ./proofs/reaching { has_match_in }
 import ./proofs/steps { key_keeps, opening_finds, piece_keeps, slots_are_found }
+import ./resolve { Answers, resolve }
 import ./spec/document { Draft, Value, step_of }
 import ./tables { Tables }
 import ./verdict { Reason }
@@ -89,30 +91,44 @@ fn Level.beginners(self, tables: Tables, opening: Event) -> List<NodeId> {
   claim never panics
 
   var found = Gathering {}
-  for outer in @alternatives.ids {
+  for at, outer in @alternatives.ids {
+    invariant found.is_within(tables)
+    invariant every id in 0..tables.nodes.size {
+      found.has(tables, opening, id)
+        == (tables.nodes[id].can_begin(opening) and any earlier in @alternatives.ids[..at] {
+          offers(tables, tables.nodes[earlier].next_choice(@progress), id)
+        })
+    }
+
     found.add_choice(tables, tables.node(outer).next_choice(@progress), opening)
   }
 
-  found.nodes
+  found.into_nodes(tables, opening)
 }
 
-// The nodes found so far, and the definitions that have been gone through for them.
-type Gathering { nodes: List<NodeId> = [], done: Set<DefinitionId> = Set() }
+// The nodes found so far, and the definitions that are left to go through together at the end.
+type Gathering { nodes: List<NodeId> = [], definitions: List<DefinitionId> = [] }
 
-spec fn Gathering.is_sound(self, tables: Tables, opening: Event) -> Bool {
-  every id in @nodes { id < tables.nodes.size } and every shared in @done {
-    every id in 0..tables.nodes.size {
-      if defines(tables, shared, id) and tables.nodes[id].can_begin(opening) { @nodes.has(id) }
-    }
-  }
+spec fn Gathering.is_within(self, tables: Tables) -> Bool {
+  every id in @nodes { id < tables.nodes.size }
+    and every id in @definitions { id < tables.definitions.size }
+}
+
+spec fn Gathering.has(self, tables: Tables, opening: Event, id: NodeId) -> Bool {
+  opaque
+
+  @nodes.has(id)
+    or (tables.nodes.get(id) is some(node)
+      and node.can_begin(opening)
+      and any shared in @definitions { defines(tables, shared, id) })
 }
 
 fn Gathering.add_choice(edit self, tables: Tables, wanted: ChoiceId, opening: Event) {
-  proved require @is_sound(tables, opening) and wanted < tables.choices.size
-  claim @is_sound(tables, opening)
+  proved require @is_within(tables) and wanted < tables.choices.size
+  claim @is_within(tables)
   claim every id in 0..tables.nodes.size {
-    @nodes.has(id)
-      == ((old @nodes).has(id)
+    @has(tables, opening, id)
+      == ((old self).has(tables, opening, id)
         or (offers(tables, wanted, id) and tables.nodes[id].can_begin(opening)))
   }
 
@@ -120,13 +136,17 @@ fn Gathering.add_choice(edit self, tables: Tables, wanted: ChoiceId, opening: Ev
 
   choice = tables.choice(wanted)
   gather(edit @nodes, tables, choice.nodes, opening)
-  for shared in choice.definitions {
-    invariant @is_sound(tables, opening)
+  @definitions.extend(choice.definitions)
+}
 
-    if @done.add(shared) {
-      gather(edit @nodes, tables, tables.definition(shared), opening)
-    }
-  }
+fn Gathering.into_nodes(take self, tables: Tables, opening: Event) -> List<NodeId> {
+  proved require @is_within(tables)
+  claim every id in result { id < tables.nodes.size }
+  claim every id in 0..tables.nodes.size { result.has(id) == (old self).has(tables, opening, id) }
+  claim never panics
+
+  gather(edit @nodes, tables, resolve(tables.definitions, @definitions), opening)
+  @nodes
 }
 
 fn gather(edit found: List<NodeId>, tables: Tables, nodes: [NodeId], opening: Event) {
@@ -226,50 +246,34 @@ inline fn Level.keep_matches(edit self, tables: Tables, matches: fn(NodeId) -> B
       })
   }
 
-  var answers = Answers {}
+  var answers = Answers.new()
   @alternatives.retain(outer => {
-    invariant answers.is_sound(tables, matches)
+    invariant answers.is_sound(tables.definitions, matches)
 
-    answers.has_match(tables, tables.node(outer).next_choice(@progress), matches)
+    offers_match(tables, tables.node(outer).next_choice(@progress), edit answers, matches)
   })
 }
 
-// The definitions that a value has been tried against, and those of them that it matched.
-type Answers { tried: Set<DefinitionId> = Set(), matched: Set<DefinitionId> = Set() }
-
-spec fn Answers.is_sound(self, tables: Tables, matches: fn(NodeId) -> Bool) -> Bool {
-  every shared: Size {
-    @matched.has(shared) == (@tried.has(shared) and has_match_in(tables, shared, matches))
-  }
-}
-
-spec fn has_match_in(tables: Tables, definition: Int, matches: fn(NodeId) -> Bool) -> Bool {
-  any id in 0..tables.nodes.size { defines(tables, definition, id) and matches(id) }
-}
-
-inline fn Answers.has_match(
-  edit self,
+inline fn offers_match(
   tables: Tables,
   wanted: ChoiceId,
+  edit answers: Answers,
   matches: fn(NodeId) -> Bool,
 ) -> Bool {
-  spec was_sound = (old self).is_sound(tables, matches)
-  claim if was_sound { @is_sound(tables, matches) }
-  claim if was_sound {
-    result == any id in 0..tables.nodes.size { offers(tables, wanted, id) and matches(id) }
-  }
+  proved require answers.is_sound(tables.definitions, matches)
+  claim answers.is_sound(tables.definitions, matches)
+  claim result == any id in 0..tables.nodes.size { offers(tables, wanted, id) and matches(id) }
 
+  proof definitions_are_valid(tables)
   choice = tables.choice(wanted)
   if choice.nodes.any(matches) { return true }
 
   for at, shared in choice.definitions {
-    invariant if was_sound {
-      @is_sound(tables, matches)
-        and every i in 0..at { not has_match_in(tables, choice.definitions[i], matches) }
+    invariant answers.is_sound(tables.definitions, matches) and every i in 0..at {
+      not has_match_in(tables.definitions, choice.definitions[i], matches)
     }
 
-    if @tried.add(shared) and tables.definition(shared).any(matches) { @matched.add(shared) }
-    if @matched.has(shared) { return true }
+    if answers.has_match(tables.definitions, shared, matches) { return true }
   }
 
   false

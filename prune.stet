@@ -4,17 +4,20 @@
 // rejection would come late. Once they're gone, every live alternative can still be completed.
 
 import ./node { ChoiceId, Node, NodeId }
+import ./possible { Possible }
 import ./proofs/completing { accepts, is_pruned }
-import ./proofs/fitting { offers }
+import ./proofs/fitting { definitions_are_valid }
 import ./proofs/pruning {
-  alternatives_are_offered, are_all, are_completable, has_no_empty_definition, is_made_of,
-  keeps_only, made_is_completable, offers_any, pruning_is_right,
+  are_all, are_completable, is_made_of, keeps_only, made_is_completable, offers_any,
+  pruning_is_right,
 }
+import ./proofs/trimming { is_trimmed, trimming_is_right }
 import ./spec/document { Value }
 import ./tables { Choice, Tables }
 
-// Many alternatives may want the same definition. The matcher goes through one with more nodes than
-// this once for each event. A smaller one is quicker to repeat, so each choice gets a copy of it.
+// Many alternatives may want the same definition. The matcher goes through it once for each event.
+// One that includes no others and has at most this many nodes is quicker to repeat, so each choice
+// gets a copy of it.
 const small_definition = 4
 
 // Returns none if no document matches the schema.
@@ -24,65 +27,43 @@ pub fn pruned(tables: Tables) -> Tables? {
     is_pruned(kept) and every value: Value { accepts(kept, value) == accepts(tables, value) }
   }
 
-  possible = possible_nodes(tables)
-  if not possible.has(tables.document) { return none }
+  possible = find_possible(tables)
+  if not possible.nodes.has(tables.document) { return none }
 
   kept = with_only(tables, possible)
-  proof pruning_is_right(kept, tables, possible)
+  proof pruning_is_right(kept, tables, possible.nodes)
   kept
 }
 
-fn with_only(tables: Tables, possible: Set<NodeId>) -> Tables {
-  proved require possible.has(0)
-  claim keeps_only(result, tables, possible)
+fn with_only(tables: Tables, possible: Possible) -> Tables {
+  proved require possible.is_for(tables.definitions) and possible.nodes.has(0)
+  claim keeps_only(result, tables, possible.nodes)
 
-  definitions = tables.definitions.map(nodes => nodes.filter(id => possible.has(id)))
+  definitions = tables.definitions.map(own => choice_with_only(own, tables.definitions, possible))
+  prove every own in definitions { own.is_within(tables.nodes.size, definitions.size) }
   choices = tables.choices.map(choice => choice_with_only(choice, definitions, possible))
   kept = Tables.new(tables.nodes, choices, definitions, tables.names, tables.document)
 
-  proof {
-    alternatives_are_offered(kept)
-    prove every shared in 0..kept.definitions.size {
-      every id: Size {
-        kept.definitions[shared].has(id)
-          == (tables.definitions[shared].has(id) and possible.has(id))
-      }
-    }
-
-    prove every choice in 0..kept.choices.size {
-      every id in 0..tables.nodes.size {
-        has_node(kept.choices[choice], kept.definitions, id)
-          == (offers(tables, choice, id) and possible.has(id))
-      }
-    }
-
-    prove every choice in 0..kept.choices.size {
-      every id in 0..tables.nodes.size {
-        offers(kept, choice, id) == has_node(kept.choices[choice], kept.definitions, id)
-      }
-    }
-  }
-
+  proof trimming_is_right(kept, tables, possible.nodes, possible.definitions)
   kept
 }
 
-// The definitions have been pruned already.
-fn choice_with_only(choice: Choice, definitions: [List<NodeId>], possible: Set<NodeId>) -> Choice {
-  claim has_no_empty_definition(result, definitions)
-  claim every node: Size {
-    has_node(result, definitions, node)
-      == ((choice.nodes.has(node) and possible.has(node))
-        or is_in_any(choice.definitions, definitions, node))
+fn choice_with_only(choice: Choice, definitions: [Choice], possible: Possible) -> Choice {
+  claim is_trimmed(result, choice, definitions, possible.nodes, possible.definitions)
+  claim if choice.is_empty() { result.is_empty() }
+  claim if choice.nodes.has(0) and possible.nodes.has(0) { result.nodes.has(0) }
+  claim every id in result.nodes {
+    choice.nodes.has(id) or any definition in definitions { definition.nodes.has(id) }
   }
 
-  claim if choice.nodes.has(0) and possible.has(0) { result.nodes.has(0) }
+  claim every shared in result.definitions { shared < definitions.size }
 
-  var kept = Choice { nodes: choice.nodes.filter(id => possible.has(id)) }
+  var kept = Choice { nodes: choice.nodes.filter(id => possible.nodes.has(id)) }
   for shared in choice.definitions {
-    nodes = definitions.get(shared) else panic("a definition's id comes from its own tables")
-    if nodes.size <= small_definition {
-      kept.nodes.extend(nodes)
-    } else {
+    definition = definitions.get(shared) else panic("a definition's id comes from its own tables")
+    if is_small(definition) {
+      kept.nodes.extend(definition.nodes.filter(id => possible.nodes.has(id)))
+    } else if possible.definitions.has(shared) {
       kept.definitions.push(shared)
     }
   }
@@ -90,39 +71,38 @@ fn choice_with_only(choice: Choice, definitions: [List<NodeId>], possible: Set<N
   kept
 }
 
-spec fn has_node(choice: Choice, definitions: [List<NodeId>], node: Size) -> Bool {
-  choice.nodes.has(node) or is_in_any(choice.definitions, definitions, node)
-}
-
-spec fn is_in_any(ids: [Size], definitions: [List<NodeId>], node: Size) -> Bool {
-  any id in ids { id < definitions.size and definitions[id].has(node) }
+pub fn is_small(definition: Choice) -> Bool {
+  definition.definitions.is_empty() and definition.nodes.size <= small_definition
 }
 
 // Works up from the leaves, so a shape that always has to contain itself is never reached.
-fn possible_nodes(tables: Tables) -> Set<NodeId> {
-  claim are_all(tables, result) and are_completable(tables, result)
+fn find_possible(tables: Tables) -> Possible {
+  claim result.is_for(tables.definitions)
+  claim are_all(tables, result.nodes) and are_completable(tables, result.nodes)
 
-  var possible = Set<NodeId>(), doubtful = List.filled_by(tables.nodes.size, id => NodeId(id))
+  var possible = Possible.new(tables.definitions)
+  var doubtful = List.filled_by(tables.nodes.size, id => NodeId(id))
   loop {
-    invariant every id in 0..tables.nodes.size { possible.has(id) or doubtful.has(id) }
-    invariant are_completable(tables, possible)
+    invariant every id in 0..tables.nodes.size { possible.nodes.has(id) or doubtful.has(id) }
+    invariant possible.is_for(tables.definitions) and are_completable(tables, possible.nodes)
     decreases doubtful.size
 
-    spec before = possible
+    spec before = possible.nodes
     var left = List<NodeId>()
     for at, id in doubtful {
-      invariant every other in before { possible.has(other) }
-      invariant every i in 0..at { possible.has(doubtful[i]) or left.has(doubtful[i]) }
-      invariant are_completable(tables, possible) and left.size <= at
+      invariant every other in before { possible.nodes.has(other) }
+      invariant every i in 0..at { possible.nodes.has(doubtful[i]) or left.has(doubtful[i]) }
+      invariant possible.is_for(tables.definitions)
+      invariant are_completable(tables, possible.nodes) and left.size <= at
       invariant if left.size == at {
-        identical(possible, before) and every other in left {
+        identical(possible.nodes, before) and every other in left {
           other < tables.nodes.size and not is_made_of(tables, tables.nodes[other], before)
         }
       }
 
       if is_possible(tables, tables.node(id), possible) {
-        proof made_is_completable(tables, tables.nodes[id], possible)
-        possible.add(id)
+        proof made_is_completable(tables, tables.nodes[id], possible.nodes)
+        possible.add(tables.definitions, id)
       } else {
         left.push(id)
       }
@@ -135,9 +115,10 @@ fn possible_nodes(tables: Tables) -> Set<NodeId> {
 
 // Says whether a value of the node can be made from values of the `possible` ones. A leaf always
 // can, since a schema with bad bounds is refused.
-fn is_possible(tables: Tables, node: Node, possible: Set<NodeId>) -> Bool {
+fn is_possible(tables: Tables, node: Node, possible: Possible) -> Bool {
   proved require node.is_valid(tables.choices.size, tables.names.size)
-  claim result == is_made_of(tables, node, possible)
+  proved require possible.is_for(tables.definitions)
+  claim result == is_made_of(tables, node, possible.nodes)
 
   match node {
     :leaf(_) => true
@@ -149,10 +130,12 @@ fn is_possible(tables: Tables, node: Node, possible: Set<NodeId>) -> Bool {
   }
 }
 
-fn has_any(tables: Tables, id: ChoiceId, nodes: Set<NodeId>) -> Bool {
-  claim result == offers_any(tables, id, nodes)
+fn has_any(tables: Tables, id: ChoiceId, possible: Possible) -> Bool {
+  proved require possible.is_for(tables.definitions)
+  claim result == offers_any(tables, id, possible.nodes)
 
+  proof definitions_are_valid(tables)
   choice = tables.choice(id)
-  choice.nodes.any(inner => nodes.has(inner))
-    or choice.definitions.any(shared => tables.definition(shared).any(inner => nodes.has(inner)))
+  choice.nodes.any(inner => possible.nodes.has(inner))
+    or choice.definitions.any(shared => possible.definitions.has(shared))
 }

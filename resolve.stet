@@ -1,128 +1,171 @@
-// Finds the nodes that a definition stands for.
+// Follows definitions to those that they include. Each is taken once, however many ways lead to it,
+// so the work is their sum and a cycle adds nothing.
 
+import ./links { Links }
 import ./node { DefinitionId, NodeId }
-import ./spec/matching { Hops }
+import ./proofs/reaching {
+  all_are_found, are_followed, are_linked, has_match_in, is_never_reached, is_part_of,
+  parts_are_reached, reaches,
+}
 import ./tables { Choice }
 
-// Follows a definition's references. Each definition is taken once, so a cycle adds nothing.
-pub fn resolve(drafts: [Choice], start: DefinitionId) -> List<NodeId> {
+// Returns the nodes that any of these definitions stands for.
+pub fn resolve(definitions: [Choice], starts: [DefinitionId]) -> List<NodeId> {
+  proved require are_linked(definitions) and every start in starts { start < definitions.size }
   claim every node in result {
-    any draft in drafts { draft.nodes.has(node) }
+    any definition in definitions { definition.nodes.has(node) }
   }
 
-  claim every node: Size { result.has(node) == reaches(drafts, start, node) }
+  claim every node: Size {
+    result.has(node) == any start in starts { reaches(definitions, start, node) }
+  }
+
+  claim never panics
   claim terminates
 
-  var nodes = List<NodeId>(), waiting: List<DefinitionId> = [start], taken = Set<DefinitionId>()
+  var nodes = List<NodeId>(), waiting = copy starts, taken = Set<DefinitionId>()
   while waiting.pop() is some(id) {
     invariant every node in nodes {
-      reaches(drafts, start, node) and any draft in drafts { draft.nodes.has(node) }
+      any start in starts { reaches(definitions, start, node) }
+        and any definition in definitions { definition.nodes.has(node) }
     }
 
-    invariant every other in waiting { is_part_of(drafts, other, start) }
-    invariant (taken.has(start) or waiting.has(start))
-      and are_followed(drafts, taken, waiting, nodes)
-    decreases (drafts.size - taken.size, waiting.size)
+    invariant every other in waiting {
+      other < definitions.size and any start in starts { is_part_of(definitions, other, start) }
+    }
 
-    draft = drafts.get(id) else panic("a definition's id is its position")
+    invariant every other in taken { other < definitions.size }
+    invariant every start in starts { taken.has(start) or waiting.has(start) }
+    invariant are_followed(definitions, taken, waiting, nodes)
+    decreases (definitions.size - taken.size, waiting.size)
+
     if taken.add(id) {
-      proof pigeonhole_in_range(taken.keys(), other => other, 0, drafts.size)
-      proof parts_are_reached(drafts, id)
-      nodes.extend(draft.nodes)
-      waiting.extend(draft.definitions)
+      proof pigeonhole_in_range(taken.keys(), other => other, 0, definitions.size)
+      proof parts_are_reached(definitions, id)
+      nodes.extend(definitions[id].nodes)
+      waiting.extend(definitions[id].definitions)
     }
   }
 
-  proof all_are_found(drafts, taken, nodes, start)
+  prove every start in starts {
+    every node: Size {
+      if reaches(definitions, start, node) { nodes.has(node) }
+    }
+  } by {
+    all_are_found(definitions, taken, nodes, start)
+  }
+
   nodes
 }
 
-// Says whether a definition has the node, or leads to one that does.
-pub spec fn reaches(drafts: [Choice], definition: Int, node: Size) -> Bool {
-  any hops: Hops { reaches_within(drafts, definition, node, hops.count) }
-}
+// The definitions that have been searched for a matching node, and those that stand for one. Give
+// every call on one Answers the same definitions and the same `matches`.
+pub type Answers { tried: Set<DefinitionId> = Set(), matched: Set<DefinitionId> = Set() }
 
-pub spec fn reaches_within(drafts: [Choice], definition: Int, node: Size, hops: Int) -> Bool {
-  decreases max(hops, 0)
+pub fn Answers.new() -> Answers { Answers {} }
 
-  draft = drafts.get(definition) else return false
-  draft.nodes.has(node)
-    or (hops > 0 and any next in draft.definitions { reaches_within(drafts, next, node, hops - 1) })
-}
+pub spec fn Answers.is_sound(self, definitions: [Choice], matches: fn(NodeId) -> Bool) -> Bool {
+  opaque
 
-spec fn is_part_of(drafts: [Choice], part: Int, whole: Int) -> Bool {
-  every node: Size {
-    if reaches(drafts, part, node) { reaches(drafts, whole, node) }
+  every id in @tried { id < definitions.size } and every id: Size {
+    @matched.has(id) == (@tried.has(id) and has_match_in(definitions, id, matches))
   }
 }
 
-// Says that each taken definition's nodes have been found, and its references taken or queued.
-spec fn are_followed(
-  drafts: [Choice],
-  taken: Set<DefinitionId>,
-  waiting: [DefinitionId],
-  found: [NodeId],
+// Says whether a definition stands for a node that `matches` is true of.
+pub fn Answers.has_match(
+  edit self,
+  definitions: [Choice],
+  id: DefinitionId,
+  matches: fn(NodeId) -> Bool,
 ) -> Bool {
-  every id in 0..drafts.size {
-    if taken.has(id) {
-      every node in drafts[id].nodes { found.has(node) }
-        and every next in drafts[id].definitions { taken.has(next) or waiting.has(next) }
-    }
-  }
-}
+  proved require are_linked(definitions) and id < definitions.size
+  proved require @is_sound(definitions, matches)
+  claim @is_sound(definitions, matches) and result == has_match_in(definitions, id, matches)
 
-proof fn parts_are_reached(drafts: [Choice], id: Int) {
-  require 0 <= id < drafts.size
-  claim every node in drafts[id].nodes { reaches(drafts, id, node) }
-
-  claim every next in drafts[id].definitions { is_part_of(drafts, next, id) } by {
+  if not @tried.has(id) {
+    search = @search_from(definitions, id, matches)
+    search.includers.spread(definitions, search.found, edit @matched)
     prove every node: Size {
-      every hops: Hops {
-        if reaches_within(drafts, next, node, hops.count) { reaches(drafts, id, node) }
+      if matches(node) {
+        every other in @tried { @matched.has(other) or not reaches(definitions, other, node) }
       }
     } by {
-      one_hop_more(drafts, id, next, node, hops.count)
+      is_never_reached(definitions, @tried, @matched, node)
     }
   }
+
+  @matched.has(id)
 }
 
-proof fn one_hop_more(drafts: [Choice], id: Int, next: Size, node: Size, hops: Int) {
-  require 0 <= id < drafts.size,
-    drafts[id].definitions.has(next),
-    reaches_within(drafts, next, node, hops)
-  claim reaches_within(drafts, id, node, max(hops, 0) + 1)
-}
+// A definition matches if one that it includes does. In a cycle that isn't known yet on the way
+// down, so a search only notes the matches that it finds, and the ways back up from them.
+type Search { found: List<DefinitionId> = [], includers: Links = Links.new() }
 
-proof fn all_are_found(drafts: [Choice], taken: Set<DefinitionId>, found: [NodeId], start: Size) {
-  require are_followed(drafts, taken, [], found), taken.has(start)
-  claim every node: Size {
-    every hops: Hops {
-      if reaches_within(drafts, start, node, hops.count) { found.has(node) }
-    }
-  } by {
-    is_found(drafts, taken, found, start, node, hops.count)
-  }
-}
+// Goes down through the definitions that haven't been tried, as far as those that match.
+fn Answers.search_from(
+  edit self,
+  definitions: [Choice],
+  start: DefinitionId,
+  matches: fn(NodeId) -> Bool,
+) -> Search {
+  proved require are_linked(definitions) and start < definitions.size
+  proved require @is_sound(definitions, matches)
+  claim @tried.has(start) and @is_under_way(definitions, result, [], matches)
+  claim terminates
 
-proof fn is_found(
-  drafts: [Choice],
-  taken: Set<DefinitionId>,
-  found: [NodeId],
-  id: Size,
-  node: Size,
-  hops: Int,
-) {
-  require are_followed(drafts, taken, [], found),
-    taken.has(id),
-    reaches_within(drafts, id, node, hops)
-  decreases max(hops, 0)
-  claim found.has(node)
+  var search = Search {}, waiting: List<DefinitionId> = [start]
+  while waiting.pop() is some(id) {
+    invariant @is_under_way(definitions, search, waiting, matches)
+    invariant (@tried.has(start) or waiting.has(start))
+      and every other in waiting { other < definitions.size }
+    decreases (definitions.size - @tried.size, waiting.size)
 
-  if hops > 0 {
-    prove every next in drafts[id].definitions {
-      if reaches_within(drafts, next, node, hops - 1) { found.has(node) }
-    } by {
-      is_found(drafts, taken, found, next, node, hops - 1)
+    if not @tried.add(id) { continue }
+    proof pigeonhole_in_range(@tried.keys(), other => other, 0, definitions.size)
+    proof parts_are_reached(definitions, id)
+
+    parts = definitions[id].definitions
+    if definitions[id].nodes.any(matches) or parts.any(part => @matched.has(part)) {
+      search.found.push(id)
+    } else {
+      search.includers.add(id, parts)
+      waiting.extend(parts)
     }
   }
+
+  search
+}
+
+// Says that every match so far is real, and that one can only be missing where the search has a way
+// to it still to follow.
+spec fn Answers.is_under_way(
+  self,
+  definitions: [Choice],
+  search: Search,
+  waiting: [DefinitionId],
+  matches: fn(NodeId) -> Bool,
+) -> Bool {
+  every id: Size {
+    if @matched.has(id) or search.found.has(id) {
+      @tried.has(id) and has_match_in(definitions, id, matches)
+    }
+  }
+    and every part: Size {
+      every id: Size {
+        if search.includers.has(part, id) { @tried.has(id) and is_part_of(definitions, part, id) }
+      }
+    }
+    and every id in @tried {
+      id < definitions.size
+        and (@matched.has(id)
+          or search.found.has(id)
+          or not has_match_in(definitions, id, matches)
+          or (every node in definitions[id].nodes { not matches(node) }
+            and every part in definitions[id].definitions {
+              search.includers.has(part, id)
+                and not @matched.has(part)
+                and (@tried.has(part) or waiting.has(part))
+            }))
+    }
 }

@@ -5,8 +5,7 @@ import ./node { ChoiceId, DefinitionId, NameId, Node, NodeId, any_value, nothing
 pub type Tables {
   pub readonly nodes: List<Node>,
   pub readonly choices: List<Choice>,
-  // Each definition's nodes, with those of the definitions that it leads to.
-  pub readonly definitions: List<List<NodeId>>,
+  pub readonly definitions: List<Choice>,
   pub readonly names: Set<Text>,
   pub readonly document: NodeId,
 }
@@ -14,22 +13,20 @@ pub type Tables {
 
 // A choice has nodes of its own, and those of some definitions. It refers to a definition and
 // doesn't copy it, so that the matcher can go through that once for all of the choices that have
-// it.
+// it. A definition is a choice too, so it may include others, or itself.
 pub data Choice { nodes: List<NodeId> = [], definitions: List<DefinitionId> = [] }
 
 // Says that every id in these tables stands for something in them, and that their bounds are fair.
 pub spec fn are_valid(
   nodes: [Node],
   choices: [Choice],
-  definitions: [List<NodeId>],
+  definitions: [Choice],
   names: Set<Text>,
 ) -> Bool {
   begins_as_usual(nodes, choices)
     and every node in nodes { node.is_valid(choices.size, names.size) }
     and every choice in choices { choice.is_within(nodes.size, definitions.size) }
-    and every ids in definitions {
-      every id in ids { id < nodes.size }
-    }
+    and every choice in definitions { choice.is_within(nodes.size, definitions.size) }
 }
 
 // Says that the first two choices are `nothing` and `any_value`.
@@ -53,7 +50,7 @@ pub fn Choice.is_empty(self) -> Bool { @nodes.is_empty() and @definitions.is_emp
 pub fn Tables.new(
   take nodes: List<Node>,
   take choices: List<Choice>,
-  take definitions: List<List<NodeId>>,
+  take definitions: List<Choice>,
   take names: Set<Text>,
   document: NodeId,
 ) -> Tables {
@@ -68,10 +65,6 @@ pub fn Tables.node(self, id: NodeId) -> read Node {
 
 pub fn Tables.choice(self, id: ChoiceId) -> read Choice {
   @choices.get(id) else panic("a choice's id comes from its own tables")
-}
-
-pub fn Tables.definition(self, id: DefinitionId) -> [NodeId] {
-  @definitions.get(id) else panic("a definition's id comes from its own tables")
 }
 
 pub fn Tables.name(self, id: NameId) -> Str {

@@ -1,29 +1,25 @@
 // Shows that tables which stand to their sources as they should match just what the shapes do.
 
 import ../node { Fields }
-import ../resolve { reaches, reaches_within }
 import ../shape { Field, Shape }
 import ../spec/document { Entry, Value, size_of }
 import ../spec/matching { Hops, has_key, matches }
 import ../tables { Choice, Tables }
 import ./fitting { defines, field_slot, fills, node_matches, offers }
 import ./naming { match_has_hops, matches_within }
+import ./reaching { reaches_within }
 import ./sources { Sources, are_fields_for, choice_matches, is_choice_for, is_node_for }
 
-// `drafts` has each definition's choice, before its names were followed.
-pub spec fn are_built_from(tables: Tables, sources: Sources, drafts: [Choice]) -> Bool {
+pub spec fn are_built_from(tables: Tables, sources: Sources) -> Bool {
   sources.nodes.size == tables.nodes.size
     and sources.choices.size == tables.choices.size
-    and sources.definitions.size == drafts.size
-    and tables.definitions.size == drafts.size
+    and sources.definitions.size == tables.definitions.size
     and every id, node in tables.nodes {
       is_node_for(sources, tables.names, node, sources.nodes[id])
     }
     and every id, choice in tables.choices { is_choice_for(sources, choice, sources.choices[id]) }
-    and every id, draft in drafts {
-      is_choice_for(sources, draft, sources.definitions[id].value) and every node: Size {
-        tables.definitions[id].has(node) == reaches(drafts, id, node)
-      }
+    and every id, draft in tables.definitions {
+      is_choice_for(sources, draft, sources.definitions[id].value)
     }
 }
 
@@ -59,40 +55,26 @@ proof fn definition_means(sources: Sources, drafts: [Choice], id: Int, value: Va
 }
 
 // A match of a choice's shape is a match of one of the nodes that it offers.
-proof fn match_is_offered(
-  tables: Tables,
-  sources: Sources,
-  drafts: [Choice],
-  choice: Int,
-  value: Value,
-  hops: Int,
-) {
-  require are_built_from(tables, sources, drafts), 0 <= choice < tables.choices.size
+proof fn match_is_offered(tables: Tables, sources: Sources, choice: Int, value: Value, hops: Int) {
+  require are_built_from(tables, sources), 0 <= choice < tables.choices.size
   require matches_within(sources.definitions, sources.choices[choice], value, hops)
   claim any id in 0..tables.nodes.size {
     offers(tables, choice, id) and source_matches(sources, id, value)
   }
 
-  prove every shared in 0..drafts.size {
+  prove every shared in 0..tables.definitions.size {
     if matches_within(sources.definitions, sources.definitions[shared].value, value, hops - 1) {
       any id in 0..tables.nodes.size {
         defines(tables, shared, id) and source_matches(sources, id, value)
       }
     }
   } by {
-    definition_means(sources, drafts, shared, value, hops - 1)
+    definition_means(sources, tables.definitions, shared, value, hops - 1)
   }
 }
 
-proof fn offer_is_a_match(
-  tables: Tables,
-  sources: Sources,
-  drafts: [Choice],
-  choice: Int,
-  id: Size,
-  value: Value,
-) {
-  require are_built_from(tables, sources, drafts), 0 <= choice < tables.choices.size
+proof fn offer_is_a_match(tables: Tables, sources: Sources, choice: Int, id: Size, value: Value) {
+  require are_built_from(tables, sources), 0 <= choice < tables.choices.size
   require offers(tables, choice, id), source_matches(sources, id, value)
   claim matches(sources.definitions, sources.choices[choice], value)
 
@@ -101,32 +83,26 @@ proof fn offer_is_a_match(
   match_has_hops(sources.definitions, shape, value)
   if own.definitions.first_where(shared => defines(tables, shared, id)) is some(shared) {
     prove every hops: Hops {
-      if reaches_within(drafts, shared, id, hops.count) {
+      if reaches_within(tables.definitions, shared, id, hops.count) {
         matches(sources.definitions, shape, value)
       }
     } by {
       spec enough = max(hops.count, 0)
-      definition_means(sources, drafts, shared, value, enough)
+      definition_means(sources, tables.definitions, shared, value, enough)
       choice_means(sources, own, shape, value, enough + 1)
     }
   }
 }
 
-pub proof fn choice_is_right(
-  tables: Tables,
-  sources: Sources,
-  drafts: [Choice],
-  choice: Int,
-  value: Value,
-) {
-  require are_built_from(tables, sources, drafts), 0 <= choice < tables.choices.size
+pub proof fn choice_is_right(tables: Tables, sources: Sources, choice: Int, value: Value) {
+  require are_built_from(tables, sources), 0 <= choice < tables.choices.size
   decreases (size_of(value), 1)
   claim fills(tables, choice, value) == matches(sources.definitions, sources.choices[choice], value)
 
   prove every id in 0..tables.nodes.size {
     node_matches(tables, tables.nodes[id], value) == source_matches(sources, id, value)
   } by {
-    node_is_right(tables, sources, drafts, id, value)
+    node_is_right(tables, sources, id, value)
   }
 
   match_has_hops(sources.definitions, sources.choices[choice], value)
@@ -135,7 +111,7 @@ pub proof fn choice_is_right(
       fills(tables, choice, value)
     }
   } by {
-    match_is_offered(tables, sources, drafts, choice, value, hops.count)
+    match_is_offered(tables, sources, choice, value, hops.count)
   }
 
   prove every id in 0..tables.nodes.size {
@@ -143,12 +119,12 @@ pub proof fn choice_is_right(
       matches(sources.definitions, sources.choices[choice], value)
     }
   } by {
-    offer_is_a_match(tables, sources, drafts, choice, id, value)
+    offer_is_a_match(tables, sources, choice, id, value)
   }
 }
 
-proof fn node_is_right(tables: Tables, sources: Sources, drafts: [Choice], id: Int, value: Value) {
-  require are_built_from(tables, sources, drafts), 0 <= id < tables.nodes.size
+proof fn node_is_right(tables: Tables, sources: Sources, id: Int, value: Value) {
+  require are_built_from(tables, sources), 0 <= id < tables.nodes.size
   decreases (size_of(value), 0)
   claim node_matches(tables, tables.nodes[id], value) == source_matches(sources, id, value)
 
@@ -158,7 +134,7 @@ proof fn node_is_right(tables: Tables, sources: Sources, drafts: [Choice], id: I
         fills(tables, choice, entries[i].value)
           == matches(sources.definitions, sources.choices[choice], entries[i].value)
       } by {
-        choice_is_right(tables, sources, drafts, choice, entries[i].value)
+        choice_is_right(tables, sources, choice, entries[i].value)
       }
     }
 

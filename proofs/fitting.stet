@@ -4,6 +4,7 @@ import ../node { Fields, Node, any_value, nothing }
 import ../spec/document { Entry, Open, Value, size_of }
 import ../spec/matching { is_between, leaf_matches }
 import ../tables { Tables }
+import ./reaching { are_linked, reaches }
 
 // Says whether the node is one of the choice's alternatives.
 pub spec fn offers(tables: Tables, choice: Int, id: Int) -> Bool {
@@ -13,8 +14,16 @@ pub spec fn offers(tables: Tables, choice: Int, id: Int) -> Bool {
 }
 
 pub spec fn defines(tables: Tables, definition: Int, id: Int) -> Bool {
-  0 <= definition < tables.definitions.size
-    and any own in tables.definitions[definition] { own == id }
+  Size.of(id) is some(node) and reaches(tables.definitions, definition, node)
+}
+
+pub proof fn definitions_are_valid(tables: Tables) {
+  claim are_linked(tables.definitions)
+  claim every definition: Size {
+    every id: Size {
+      if reaches(tables.definitions, definition, id) { id < tables.nodes.size }
+    }
+  }
 }
 
 pub spec fn fills(tables: Tables, choice: Int, value: Value) -> Bool {

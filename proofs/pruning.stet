@@ -106,26 +106,6 @@ proof fn filled_is_possible(tables: Tables, possible: Set<NodeId>, choice: Int, 
   }
 }
 
-pub spec fn has_no_empty_definition(choice: Choice, definitions: [List<NodeId>]) -> Bool {
-  opaque
-
-  every id in choice.definitions { id < definitions.size and definitions[id].size > 0 }
-}
-
-pub proof fn alternatives_are_offered(tables: Tables) {
-  require every choice in tables.choices { has_no_empty_definition(choice, tables.definitions) }
-  claim every choice in 0..tables.choices.size {
-    has_alternatives(tables, choice)
-      == any id in 0..tables.nodes.size { offers(tables, choice, id) }
-  } by {
-    unfold has_no_empty_definition(tables.choices[choice], tables.definitions)
-    if tables.choices[choice].nodes.first() is some(own) { prove offers(tables, choice, own) }
-    if tables.choices[choice].definitions.first() is some(shared) {
-      prove offers(tables, choice, tables.definitions[shared][0])
-    }
-  }
-}
-
 // Says that `after` is `before` with only the possible nodes in its choices.
 pub spec fn keeps_only(after: Tables, before: Tables, possible: Set<NodeId>) -> Bool {
   identical(after.nodes, before.nodes)
