@@ -3,10 +3,9 @@
 import ./events { Event, count_is_full }
 import ./id_set { IdSet, size_is_limited }
 import ./node { ChoiceId, DefinitionId, NodeId, Progress }
-import ./proofs/fitting { defines, definitions_are_valid, node_matches, offers }
+import ./proofs/fitting { defines, node_matches, offers }
 import ./proofs/live { has_live, innermost, is_live, is_wanted, live_with_value }
 import ./proofs/progress { chars_add_up, describes, scalar_is_tested }
-import ./proofs/reaching { has_match_in }
 import ./proofs/steps { key_keeps, opening_finds, piece_keeps, slots_are_found }
 import ./resolve { Answers, resolve }
 import ./spec/document { Draft, Value, step_of }
@@ -92,7 +91,6 @@ fn Level.beginners(self, tables: Tables, opening: Event) -> List<NodeId> {
 
   var found = Gathering {}
   for at, outer in @alternatives.ids {
-    invariant found.is_within(tables)
     invariant every id in 0..tables.nodes.size {
       found.has(tables, opening, id)
         == (tables.nodes[id].can_begin(opening) and any earlier in @alternatives.ids[..at] {
@@ -264,15 +262,10 @@ inline fn offers_match(
   claim answers.is_sound(tables.definitions, matches)
   claim result == any id in 0..tables.nodes.size { offers(tables, wanted, id) and matches(id) }
 
-  proof definitions_are_valid(tables)
   choice = tables.choice(wanted)
   if choice.nodes.any(matches) { return true }
 
-  for at, shared in choice.definitions {
-    invariant answers.is_sound(tables.definitions, matches) and every i in 0..at {
-      not has_match_in(tables.definitions, choice.definitions[i], matches)
-    }
-
+  for shared in choice.definitions {
     if answers.has_match(tables.definitions, shared, matches) { return true }
   }
 

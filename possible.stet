@@ -33,8 +33,6 @@ pub fn Possible.new(definitions: [Choice]) -> Possible {
 
   var owners = Links.new(), includers = Links.new()
   for id, definition in definitions {
-    invariant are_links_of(owners, includers, definitions[..id])
-
     owners.add(id, definition.nodes)
     includers.add(id, definition.definitions)
   }

@@ -6,7 +6,6 @@
 import ./node { ChoiceId, Node, NodeId }
 import ./possible { Possible }
 import ./proofs/completing { accepts, is_pruned }
-import ./proofs/fitting { definitions_are_valid }
 import ./proofs/pruning {
   are_all, are_completable, is_made_of, keeps_only, made_is_completable, offers_any,
   pruning_is_right,
@@ -134,7 +133,6 @@ fn has_any(tables: Tables, id: ChoiceId, possible: Possible) -> Bool {
   proved require possible.is_for(tables.definitions)
   claim result == offers_any(tables, id, possible.nodes)
 
-  proof definitions_are_valid(tables)
   choice = tables.choice(id)
   choice.nodes.any(inner => possible.nodes.has(inner))
     or choice.definitions.any(shared => possible.definitions.has(shared))

@@ -25,16 +25,10 @@ pub fn resolve(definitions: [Choice], starts: [DefinitionId]) -> List<NodeId> {
 
   var nodes = List<NodeId>(), waiting = copy starts, taken = Set<DefinitionId>()
   while waiting.pop() is some(id) {
-    invariant every node in nodes {
-      any start in starts { reaches(definitions, start, node) }
-        and any definition in definitions { definition.nodes.has(node) }
-    }
-
     invariant every other in waiting {
       other < definitions.size and any start in starts { is_part_of(definitions, other, start) }
     }
 
-    invariant every other in taken { other < definitions.size }
     invariant every start in starts { taken.has(start) or waiting.has(start) }
     invariant are_followed(definitions, taken, waiting, nodes)
     decreases (definitions.size - taken.size, waiting.size)

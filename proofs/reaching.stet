@@ -167,10 +167,6 @@ proof fn is_out_of_reach(
   decreases max(hops, 0)
   claim if tried.has(id) and not matched.has(id) { not reaches_within(definitions, id, node, hops) }
 
-  prove if reaches_within(definitions, id, node, Hops { count: hops }.count) {
-    reaches(definitions, id, node)
-  }
-
   if hops > 0 and id < definitions.size {
     prove every part in definitions[id].definitions {
       if tried.has(part) and not matched.has(part) {
