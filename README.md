@@ -86,8 +86,8 @@ For every schema, budget and stream:
   the budget.
 - An event is rejected exactly when it takes the document over a budget, or when no further events
   could make the document match. The verdict gives that event's position.
-- A budget is only blamed at the event that exceeds it, `out_of_place` at one that no document could
-  have there, and `truncated` at the stream's end.
+- The reason is `out_of_place` if no document could have that event there. Otherwise it's a budget
+  if the event exceeds one, and only then the schema. It's `truncated` just at the stream's end.
 - No stream makes a validator panic or loop forever, apart from the overflow below.
 - A validator holds at most `depth + 2` levels, and each has at most one number for each shape and
   each field name in the schema, beside a few counters. So what it holds doesn't grow with a list, a
@@ -114,8 +114,8 @@ document and by a match, and proofs/ has the lemmas, which you needn't read.
   document reaches that code.
 
 ## What's only tested
-- **Which reason is given** among the budgets, or among the kinds of mismatch, and that a budget is
-  blamed before the schema. So is which `SchemaError` a faulty schema gets.
+- **Which reason is given** among the budgets, or among the kinds of mismatch, and which
+  `SchemaError` a faulty schema gets.
 - **That spec/ means what this page says.** The tests compare every verdict with a separate slow
   model (tests/model.tests), on random recursive schemas, trying each kind of event at each step.
 - **Memory in bytes.** tests/memory.tests weighs whole validators, and test/memory.stet watches a

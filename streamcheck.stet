@@ -50,13 +50,18 @@ pub fn validate(schema: Schema, budget: Budget, stream: [Event]) -> Verdict {
   // Nothing gets past a budget.
   claim every count in 0..=passed { covers(budget, stream[..count]) }
 
-  // A budget is only blamed at the event that exceeds it, and truncation at the end.
+  // Truncation is blamed just at the end. Any other event is blamed for its place if no document
+  // could have it there, or else for the budget if it's over that, and only then for the schema.
   claim if result is :rejected(rejection) {
     (rejection.reason is :truncated) == (passed == stream.size)
   }
 
-  claim if result is :rejected(rejection) and rejection.reason.is_over_budget() {
-    not covers(budget, stream[..passed + 1])
+  claim if result is :rejected(Rejection { reason, position: _ }) and passed < stream.size {
+    spec is_misplaced = draft_of(stream[..passed + 1]) is :broken
+    spec is_over = not is_misplaced and not covers(budget, stream[..passed + 1])
+    (reason is :out_of_place) == is_misplaced
+      and (reason is :too_deep | :too_many_keys | :too_much_text) == is_over
+      and reason.is_over_budget() == is_over
   }
 
   var checker = Validator.new(schema, budget)

@@ -73,7 +73,9 @@ pub fn Validator.feed(edit self, event: Event) -> Bool {
   claim identical(@rules, before.rules)
   claim @position == before.position + if result { 1 } else { 0 }
   claim if result { @has_counted(before, [event]) }
-  claim if before.refusal is none and @is_over_budget() { not before.can_afford([event]) }
+  claim if before.refusal is none {
+    @is_over_budget() == (next is not :broken and not before.can_afford([event]))
+  }
 
   if @refusal is not none { return false }
 
@@ -103,8 +105,10 @@ pub fn Validator.feed_all(edit self, events: [Event]) -> Bool {
   claim 0 <= @position - before.position <= events.size
   claim if before.refusal is none { result == (@position - before.position == events.size) }
   claim every count in 0..=@position - before.position { before.can_afford(events[..count]) }
-  claim if before.refusal is none and @is_over_budget() {
-    not before.can_afford(events[..@position - before.position + 1])
+  claim if before.refusal is none and @refusal is some(reason) {
+    spec taken = events[..@position - before.position + 1]
+    (reason is :out_of_place) == (before.draft.after_events(taken) is :broken)
+      and reason.is_over_budget() == (reason is not :out_of_place and not before.can_afford(taken))
   }
 
   // It passes just the events after which the document could still come to match.
@@ -144,6 +148,10 @@ pub fn Validator.feed_all(edit self, events: [Event]) -> Bool {
 pub fn Validator.finish(self) -> Verdict {
   claim (result is :accepted)
     == (@refusal is none and @draft is :whole(document) and @rules.allow(document))
+  claim if result is :rejected(rejection) {
+    rejection.position == @position and rejection.reason == (@refusal else :truncated)
+  }
+
   claim never panics
 
   if @refusal is none and @nesting.is_complete() { return :accepted }
