@@ -101,8 +101,9 @@ The main claims are on `validate`, `feed`, `finish` and `Schema.new`. spec/ says
 document and by a match, and proofs/ has the lemmas, which you needn't read.
 
 ### Where the proofs stop
-- They start from a `Shape`. That `int`, `required` and the other functions in shape.stet build the
-  right one is only tested.
+- They start from a `Shape`. It's also proved that `int()`, `text()` and `list(item)` have no hidden
+  limit, that `number()` takes every finite float, and that names and literals keep their spelling.
+  Whatever else the functions in shape.stet do is only tested.
 - "Could still match" ignores the budget, and allows an ending of any size.
 - The memory claim counts the items in a validator's lists. It names every field, so a new one
   doesn't compile until it's listed, but it can't see spare capacity or a list that's waved through.

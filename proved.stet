@@ -3,7 +3,9 @@
 
 import ./events { Event }
 import ./proofs/naming { match_has_hops, matches_within }
-import ./shape { Definition, Shape }
+import ./shape {
+  Definition, Shape, define, int, list, literal, named, number, optional, required, text,
+}
 import ./spec/document { Value }
 import ./spec/matching { Hops, matches }
 import ./validator { Validator, fed_in_two }
@@ -69,4 +71,27 @@ pub proof fn no_field_is_smuggled(definitions: [Definition], shape: Shape, value
       }
     }
   }
+}
+
+// A bound that's left out never keeps a value out. Only a number has to be finite.
+pub proof fn no_limit_is_hidden(definitions: [Definition], item: Shape, value: Value) {
+  claim matches(definitions, int(), value) == (value is :scalar(:int(_)))
+  claim if value is :scalar(:float(given)) {
+    matches(definitions, number(), value) == given.is_finite()
+  }
+
+  // No stream can have a text or a list that's longer than this.
+  claim if value is :text(bytes) and bytes.size <= 1 << 56 { matches(definitions, text(), value) }
+  claim if value is :list(items) and items.size <= 1 << 56 {
+    matches(definitions, list(item), value)
+      == every inner in items { matches(definitions, item, inner) }
+  }
+}
+
+// A name or a literal is taken just as it's spelled.
+pub proof fn spellings_are_kept(definitions: [Definition], name: Text, shape: Shape, value: Value) {
+  claim matches(definitions, literal(name), value)
+    == (value is :text(given) and given == name.bytes)
+  claim required(name, shape).name == name and optional(name, shape).name == name
+  claim define(name, shape).name == name and named(name) is :named(given) and given == name
 }

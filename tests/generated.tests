@@ -159,6 +159,10 @@ test "any int matches a number that only allows its nearest float" (value: Int) 
   expect validate(schema, roomy, [:int(value)]) == :accepted
 }
 
+test "any int is a number" (value: Int) {
+  expect validate(Schema.new(shape.number()), roomy, [:int(value)]) == :accepted
+}
+
 test "a name only matches itself, as a key or a literal" (name: Text) {
   given = each(name, name.upper_ascii(), name.lower_ascii(), name.trim(), "{name} ")
   case = Case {
