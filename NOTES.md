@@ -8,6 +8,11 @@
 - **Is a repeated key an error?** It is if the object's shape names that field. Other keys may
   repeat, and each of their values is checked. Catching those too would mean keeping the upload's
   keys, so memory would grow with the document.
+- **Should there be a budget for events?** The spec names only depth, keys and text, so there's none.
+  An upload of endless nulls under `anything()`, or of endless empty pieces under any `text`, is
+  never rejected. It costs time but no memory, and the caller can watch `position`.
+- **Should `number` compare a large int exactly?** It takes the nearest float, as most readers of
+  JSON do, so `number(max: 2^53)` lets in 2^53 + 1. `int` is exact.
 
 ## What must always hold
 1. A document is accepted exactly when it's one whole value that matches the schema and stays
@@ -19,7 +24,7 @@
 5. Pausing between any two events doesn't change the verdict.
 6. A rejection is final, whatever is fed afterward.
 7. No stream of events, however broken, crashes the caller.
-8. An event costs about the sum of the live alternatives, and not their product.
+8. An event costs about the sum of the live alternatives and its text's length, never a product.
 
 ## Other rules
 - An alternative that no value could complete never counts as alive, so it doesn't put off a

@@ -79,6 +79,8 @@ Its other keys aren't remembered, so they may repeat, and each of their values i
 | `text_bytes` | The UTF-8 bytes of all the document's texts and keys |
 
 No budget limits a list's length, which costs no memory. Give the list a `max` if you want one.
+Nor does one limit empty pieces, so to bound a whole upload, stop once `validator.position` is past
+the number of events that you allow.
 
 ## What's proved
 For every schema, budget and stream:
@@ -89,9 +91,9 @@ For every schema, budget and stream:
 - The reason is `out_of_place` if no document could have that event there. Otherwise it's a budget
   if the event exceeds one, and only then the schema. It's `truncated` just at the stream's end.
 - No stream makes a validator panic or loop forever, apart from the overflow below.
-- A validator holds at most `depth + 2` levels, and each has at most one number for each shape and
-  each field name in the schema, beside a few counters. So what it holds doesn't grow with a list, a
-  text or an object, and nested alternatives don't multiply it.
+- A validator holds at most `depth + 2` levels, and each has at most one number for each entry in
+  the prepared schema, beside a few counters. So what it holds doesn't grow with a list, a text or
+  an object, and nested alternatives don't multiply it.
 - Pausing between any two events leaves the validator, and so the verdict, the same.
 - A rejection is final: later events change nothing.
 - `Schema.new` fails exactly when a bound is bad or NaN, a field or a definition is given twice, a
@@ -107,6 +109,7 @@ document and by a match, and proofs/ has the lemmas, which you needn't read.
 - "Could still match" ignores the budget, and allows an ending of any size.
 - The memory claim counts the items in a validator's lists. It names every field, so a new one
   doesn't compile until it's listed, but it can't see spare capacity or a list that's waved through.
+- That a prepared schema is about the size of its shapes is only tested.
 - Running out of memory isn't covered.
 
 ## What's checked at run time
@@ -120,10 +123,11 @@ document and by a match, and proofs/ has the lemmas, which you needn't read.
 - **That spec/ means what this page says.** The tests compare every verdict with a separate slow
   model (tests/model.tests), on random recursive schemas, trying each kind of event at each step.
 - **Memory in bytes.** tests/memory.tests weighs whole validators, and test/memory.stet watches a
-  built program through lists of two million items.
+  built program through lists of two million items, and through deeply nested alternatives.
 - **Work.** tests/work.tests counts steps, to check that an event costs about the sum of the live
   alternatives and not their product, however their definitions include each other. It also checks
   that the order of keys doesn't matter, and that a text isn't read again for each alternative.
 
-bench/main.stet times long and hostile streams. An event takes about 25 ns with one alternative, and
-about 10 ns more for each other one that's alive.
+bench/main.stet times long and hostile streams. An event takes about 45 ns with one alternative, and
+about 10 ns more for each other one that's alive. A definition that has more than four alternatives,
+or that includes another, adds up to 200 ns to an event that wants it.
