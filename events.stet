@@ -19,6 +19,6 @@ pub type Event =
   | piece(Str)
   | close_text
 
-// This is the only panic that a stream can reach, and it takes 2^56 events. At a billion events a
+// This is the only panic that a stream can reach, and it takes 2^56 events or bytes. At a billion a
 // second, that's more than two years.
-pub fn count_is_full() -> never { panic("a document has too many events to count") }
+pub fn count_is_full() -> never { panic("a document has too many events or bytes to count") }

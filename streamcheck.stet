@@ -1,4 +1,4 @@
-// Validates a document from its stream of events, without building the document.
+// Validates a document from its stream of events or its JSON bytes, without building the document.
 
 pub module
 
@@ -7,6 +7,9 @@ must only panic explicitly
 
 import ./budget { covers }
 import ./events { count_is_full }
+import ./json_reader
+import ./json_verdict
+import ./place
 import ./proofs/completing { live_means_allowed, start_was_allowed }
 import ./schema
 import ./spec/document { draft_of }
@@ -21,6 +24,12 @@ pub type Validator = validator.Validator
 pub type Verdict = verdict.Verdict
 pub type Rejection = verdict.Rejection
 pub type Reason = verdict.Reason
+
+pub type JsonReader = json_reader.JsonReader
+pub type JsonVerdict = json_verdict.JsonVerdict
+pub type JsonRejection = json_verdict.JsonRejection
+pub type JsonReason = json_verdict.JsonReason
+pub type Place = place.Place
 
 // Returns the verdict on a stream that you already hold in full.
 pub fn validate(schema: Schema, budget: Budget, stream: [Event]) -> Verdict {

@@ -12,12 +12,12 @@ import ./spec/matching { Rules }
 import ./verdict { Reason, Rejection, Verdict }
 
 pub type Validator {
-  nesting: Nesting,
+  internal readonly nesting: Nesting,
   meter: Meter,
   matcher: Matcher,
   // How many events have passed, which is the position of the next one.
   pub readonly position: Int = 0,
-  refusal: Reason? = none,
+  internal readonly refusal: Reason? = none,
   // Only claims have these two, which are never built. The draft is the events that have passed.
   internal readonly rules: ProofOnly<Rules>,
   internal readonly draft: ProofOnly<Draft> = proof_only(:empty),

@@ -1,0 +1,114 @@
+// Reads one upload of JSON, and gives its events to a validator.
+//
+// It takes a byte at a time, and does nothing at a chunk's end, so where the chunks are cut can't
+// matter. The validator knows which lists and objects are open, so only punctuation is kept here.
+
+import ./budget { Budget }
+import ./events { Event }
+import ./json_verdict { JsonReason, JsonRejection, JsonVerdict }
+import ./place { Place, first_place }
+import ./schema { Schema }
+import ./validator { Validator }
+
+// A token is a bracket, or a value that has no others in it.
+type State =
+  | between_tokens(Due)
+  // It has had this many of the word's letters.
+  | in_word(Word, Size)
+
+// What may come next, apart from whitespace. After the whole document, a comma or a close can't.
+type Due = value | value_or_close | comma_or_close
+
+table Word | spelling: Str {
+  yes      | "true"
+  no       | "false"
+  null     | "null"
+}
+
+pub type JsonReader {
+  validator: Validator,
+  state: State = :between_tokens(:value),
+  // The places of the next byte, and of the latest token's first byte.
+  next: Place = first_place,
+  token_start: Place = first_place,
+  rejection: JsonRejection? = none,
+}
+
+pub fn JsonReader.new(schema: Schema, budget: Budget) -> JsonReader {
+  JsonReader { validator: Validator.new(schema, budget) }
+}
+
+// Reads the next chunk, which may be empty or cut anywhere. Returns false if the upload is
+// rejected, by this chunk or an earlier one. True only means "so far": `finish` has the verdict.
+pub fn JsonReader.feed(edit self, chunk: [u8]) -> Bool {
+  for byte in chunk {
+    if @rejection is not none { break }
+    @feed_byte(byte)
+  }
+
+  @rejection is none
+}
+
+// Returns the verdict on an upload that ends here. It changes nothing, so you can feed more later.
+pub fn JsonReader.finish(self) -> JsonVerdict {
+  if @rejection is some(rejection) { return :rejected(rejection) }
+  if @validator.finish() is :accepted { return :accepted }
+  :rejected(@blame(:document(:truncated)))
+}
+
+fn JsonReader.feed_byte(edit self, byte: u8) {
+  refusal = match @state {
+    :between_tokens(due) => @read_between_tokens(due, byte)
+    :in_word(word, letters) => @read_word(word, letters, byte)
+  }
+
+  if refusal is some(reason) { @rejection = @blame(reason) } else { @next = @next.after(byte) }
+}
+
+fn JsonReader.blame(self, take reason: JsonReason) -> JsonRejection {
+  place = if reason is :not_json | :document(:truncated) { @next } else { @token_start }
+  JsonRejection { place, reason }
+}
+
+// Like the other `read` methods, this takes one byte, and says why if that rejects the upload.
+fn JsonReader.read_between_tokens(edit self, due: Due, byte: u8) -> JsonReason? {
+  if byte is ' ' | '\t' | '\n' | '\r' { return none }
+
+  @token_start = @next
+  match (byte, due) {
+    (']', :value_or_close | :comma_or_close) if @validator.nesting.allows(:close_list) =>
+      @end_token(:close_list, :comma_or_close)
+    (',', :comma_or_close) if @validator.nesting.allows(:close_list) =>
+      @move_to(:between_tokens(:value))
+    (_, :value | :value_or_close) => @begin_value(byte)
+    else => :not_json
+  }
+}
+
+fn JsonReader.begin_value(edit self, byte: u8) -> JsonReason? {
+  match byte {
+    '[' => @end_token(:open_list, :value_or_close)
+    't' => @move_to(:in_word(:yes, 1))
+    'f' => @move_to(:in_word(:no, 1))
+    'n' => @move_to(:in_word(:null, 1))
+    else => :not_json
+  }
+}
+
+fn JsonReader.read_word(edit self, word: Word, letters: Size, byte: u8) -> JsonReason? {
+  if word.spelling.get(letters) != byte { return :not_json }
+  if letters + 1 < word.spelling.size { return @move_to(:in_word(word, letters + 1)) }
+  @end_token(if word is :null { :null } else { :bool(word is :yes) }, :comma_or_close)
+}
+
+// Has the validator judge a token's event.
+fn JsonReader.end_token(edit self, event: Event, due: Due) -> JsonReason? {
+  _ = @validator.feed(event)
+  @move_to(:between_tokens(due))
+}
+
+// Goes on in a new state, unless the validator has just refused an event.
+fn JsonReader.move_to(edit self, state: State) -> JsonReason? {
+  @state = state
+  :document(try @validator.refusal)
+}
