@@ -5,6 +5,7 @@
 
 import ./budget { Budget }
 import ./events { Event }
+import ./json_number { NumberPart, next_part, number_event }
 import ./json_verdict { JsonReason, JsonRejection, JsonVerdict }
 import ./place { Place, first_place }
 import ./schema { Schema }
@@ -15,6 +16,7 @@ type State =
   | between_tokens(Due)
   // It has had this many of the word's letters.
   | in_word(Word, Size)
+  | in_number(NumberPart)
 
 // What may come next, apart from whitespace. After the whole document, a comma or a close can't.
 type Due = value | value_or_close | comma_or_close
@@ -27,15 +29,23 @@ table Word | spelling: Str {
 
 pub type JsonReader {
   validator: Validator,
+  max_key_or_number_bytes: Size,
   state: State = :between_tokens(:value),
+  // The number that it's in, so far.
+  token: Text = "",
   // The places of the next byte, and of the latest token's first byte.
   next: Place = first_place,
   token_start: Place = first_place,
   rejection: JsonRejection? = none,
 }
 
-pub fn JsonReader.new(schema: Schema, budget: Budget) -> JsonReader {
-  JsonReader { validator: Validator.new(schema, budget) }
+// The limit counts a key's or a number's bytes as they're written, without a key's quotes.
+pub fn JsonReader.new(
+  schema: Schema,
+  budget: Budget,
+  max_key_or_number_bytes: Size = 4_096,
+) -> JsonReader {
+  JsonReader { validator: Validator.new(schema, budget), max_key_or_number_bytes }
 }
 
 // Reads the next chunk, which may be empty or cut anywhere. Returns false if the upload is
@@ -52,14 +62,27 @@ pub fn JsonReader.feed(edit self, chunk: [u8]) -> Bool {
 // Returns the verdict on an upload that ends here. It changes nothing, so you can feed more later.
 pub fn JsonReader.finish(self) -> JsonVerdict {
   if @rejection is some(rejection) { return :rejected(rejection) }
-  if @validator.finish() is :accepted { return :accepted }
-  :rejected(@blame(:document(:truncated)))
+
+  verdict = if @state is :in_number(part) and part.can_end() and @validator.nesting.depth() == 0 {
+    // The end completes a number that's the whole document. More digits may yet be fed, though.
+    var ended = copy @validator
+    _ = ended.feed(number_event(@token))
+    ended.finish()
+  } else {
+    @validator.finish()
+  }
+
+  match verdict {
+    :accepted => :accepted
+    :rejected(rejection) => :rejected(@blame(:document(rejection.reason)))
+  }
 }
 
 fn JsonReader.feed_byte(edit self, byte: u8) {
   refusal = match @state {
     :between_tokens(due) => @read_between_tokens(due, byte)
     :in_word(word, letters) => @read_word(word, letters, byte)
+    :in_number(part) => @read_number(part, byte)
   }
 
   if refusal is some(reason) { @rejection = @blame(reason) } else { @next = @next.after(byte) }
@@ -75,6 +98,7 @@ fn JsonReader.read_between_tokens(edit self, due: Due, byte: u8) -> JsonReason? 
   if byte is ' ' | '\t' | '\n' | '\r' { return none }
 
   @token_start = @next
+  @token.clear()
   match (byte, due) {
     (']', :value_or_close | :comma_or_close) if @validator.nesting.allows(:close_list) =>
       @end_token(:close_list, :comma_or_close)
@@ -91,7 +115,7 @@ fn JsonReader.begin_value(edit self, byte: u8) -> JsonReason? {
     't' => @move_to(:in_word(:yes, 1))
     'f' => @move_to(:in_word(:no, 1))
     'n' => @move_to(:in_word(:null, 1))
-    else => :not_json
+    else => @extend_number(next_part(:start, byte) else return :not_json, byte)
   }
 }
 
@@ -99,6 +123,20 @@ fn JsonReader.read_word(edit self, word: Word, letters: Size, byte: u8) -> JsonR
   if word.spelling.get(letters) != byte { return :not_json }
   if letters + 1 < word.spelling.size { return @move_to(:in_word(word, letters + 1)) }
   @end_token(if word is :null { :null } else { :bool(word is :yes) }, :comma_or_close)
+}
+
+fn JsonReader.read_number(edit self, part: NumberPart, byte: u8) -> JsonReason? {
+  if next_part(part, byte) is some(next) { return @extend_number(next, byte) }
+  if not part.can_end() { return :not_json }
+
+  // This byte shows that the number is complete, so the number is judged first.
+  @end_token(number_event(@token), :comma_or_close) else @read_between_tokens(:comma_or_close, byte)
+}
+
+fn JsonReader.extend_number(edit self, part: NumberPart, byte: u8) -> JsonReason? {
+  if @token.size >= @max_key_or_number_bytes { return :too_long }
+  @token.push_char(Char(byte))
+  @move_to(:in_number(part))
 }
 
 // Has the validator judge a token's event.
