@@ -6,6 +6,7 @@
 import ./budget { Budget }
 import ./events { Event }
 import ./json_number { NumberPart, next_part, number_event }
+import ./json_string { PartialChar, decode }
 import ./json_verdict { JsonReason, JsonRejection, JsonVerdict }
 import ./place { Place, first_place }
 import ./schema { Schema }
@@ -17,6 +18,7 @@ type State =
   // It has had this many of the word's letters.
   | in_word(Word, Size)
   | in_number(NumberPart)
+  | in_text(PartialChar)
 
 // What may come next, apart from whitespace. After the whole document, a comma or a close can't.
 type Due = value | value_or_close | comma_or_close
@@ -83,6 +85,7 @@ fn JsonReader.feed_byte(edit self, byte: u8) {
     :between_tokens(due) => @read_between_tokens(due, byte)
     :in_word(word, letters) => @read_word(word, letters, byte)
     :in_number(part) => @read_number(part, byte)
+    :in_text(partial) => @read_text(partial, byte)
   }
 
   if refusal is some(reason) { @rejection = @blame(reason) } else { @next = @next.after(byte) }
@@ -101,7 +104,7 @@ fn JsonReader.read_between_tokens(edit self, due: Due, byte: u8) -> JsonReason? 
   @token.clear()
   match (byte, due) {
     (']', :value_or_close | :comma_or_close) if @validator.nesting.allows(:close_list) =>
-      @end_token(:close_list, :comma_or_close)
+      @end_value(:close_list)
     (',', :comma_or_close) if @validator.nesting.allows(:close_list) =>
       @move_to(:between_tokens(:value))
     (_, :value | :value_or_close) => @begin_value(byte)
@@ -111,7 +114,8 @@ fn JsonReader.read_between_tokens(edit self, due: Due, byte: u8) -> JsonReason? 
 
 fn JsonReader.begin_value(edit self, byte: u8) -> JsonReason? {
   match byte {
-    '[' => @end_token(:open_list, :value_or_close)
+    '[' => @judge(:open_list, :between_tokens(:value_or_close))
+    '"' => @judge(:open_text, :in_text(:nothing))
     't' => @move_to(:in_word(:yes, 1))
     'f' => @move_to(:in_word(:no, 1))
     'n' => @move_to(:in_word(:null, 1))
@@ -122,7 +126,7 @@ fn JsonReader.begin_value(edit self, byte: u8) -> JsonReason? {
 fn JsonReader.read_word(edit self, word: Word, letters: Size, byte: u8) -> JsonReason? {
   if word.spelling.get(letters) != byte { return :not_json }
   if letters + 1 < word.spelling.size { return @move_to(:in_word(word, letters + 1)) }
-  @end_token(if word is :null { :null } else { :bool(word is :yes) }, :comma_or_close)
+  @end_value(if word is :null { :null } else { :bool(word is :yes) })
 }
 
 fn JsonReader.read_number(edit self, part: NumberPart, byte: u8) -> JsonReason? {
@@ -130,7 +134,7 @@ fn JsonReader.read_number(edit self, part: NumberPart, byte: u8) -> JsonReason? 
   if not part.can_end() { return :not_json }
 
   // This byte shows that the number is complete, so the number is judged first.
-  @end_token(number_event(@token), :comma_or_close) else @read_between_tokens(:comma_or_close, byte)
+  @end_value(number_event(@token)) else @read_between_tokens(:comma_or_close, byte)
 }
 
 fn JsonReader.extend_number(edit self, part: NumberPart, byte: u8) -> JsonReason? {
@@ -139,10 +143,22 @@ fn JsonReader.extend_number(edit self, part: NumberPart, byte: u8) -> JsonReason
   @move_to(:in_number(part))
 }
 
-// Has the validator judge a token's event.
-fn JsonReader.end_token(edit self, event: Event, due: Due) -> JsonReason? {
+fn JsonReader.read_text(edit self, partial: PartialChar, byte: u8) -> JsonReason? {
+  match decode(partial, byte) {
+    :partial(more) => @move_to(:in_text(more))
+    :char(char) => @judge(:piece("{char}"), :in_text(:nothing))
+    :closing_quote => @end_value(:close_text)
+    :invalid => :not_json
+  }
+}
+
+fn JsonReader.end_value(edit self, event: Event) -> JsonReason? {
+  @judge(event, :between_tokens(:comma_or_close))
+}
+
+fn JsonReader.judge(edit self, event: Event, next: State) -> JsonReason? {
   _ = @validator.feed(event)
-  @move_to(:between_tokens(due))
+  @move_to(next)
 }
 
 // Goes on in a new state, unless the validator has just refused an event.

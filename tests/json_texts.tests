@@ -1,0 +1,83 @@
+import streamcheck { Budget, Reason }
+import streamcheck/shape { any_of, anything, int, list, literal, text }
+import ./json_helpers {
+  Outcome, expect_not_json, expect_truncated, judge_json, read, reader_for, rejected_at, usual,
+}
+
+fn text_budget(bytes: Size) -> Budget { Budget { ..usual, text_bytes: bytes } }
+
+// The upload is one text, which is rejected by the byte at `stop`.
+fn stopped(stop: Int, reason: Reason) -> Outcome {
+  Outcome { verdict: rejected_at(0, 1, 1, :document(reason)), stop }
+}
+
+test "a text is decoded before it's compared or counted" {
+  expect judge_json(literal("\"\\/\u{8}\u{c}\n\r\t"), `"\"\\\/\b\f\n\r\t"`) == :accepted
+  upload = each(`"aé€😀"`, `"\u0061\u00E9\u20ac\ud83d\uDE00"`)
+  expect judge_json(literal("aé€😀"), upload) == :accepted
+  expect read(reader_for(text(4, 4), text_budget(10)), upload).verdict == :accepted
+  expect judge_json(literal("\u{0}\u{7f}\u{ffff}\u{10ffff}"), `"\u0000\u007f\uffff\udbff\udfff"`)
+    == :accepted
+}
+
+test "a bad escape isn't JSON, from the first byte that can't be" {
+  expect_not_json(each(`"\x41"`, `"\'"`, `"\U0041"`), 2)
+  expect_not_json(each(`"\u00g0"`, `"\u00"`), 5)
+  expect_not_json(each(`"\udc00"`, `"\uDFFF"`), 4)
+  expect_not_json(each(`"\ud800"`, `"\udbffu"`), 7)
+  expect_not_json(`"\ud800\n"`, 8)
+  expect_not_json(each(`"\ud800\u0041"`, `"\ud800\ucfff"`, `"\ud800\ue000"`), 9)
+  expect_not_json(each(`"\ud800\ud800"`, `"\ud800\udbff"`), 10)
+}
+
+test "nor is a control character, or bad UTF-8" {
+  expect_not_json(['"', each(0x00, '\n', '\t', 0x1F, 0x80, 0xC0, 0xC1, 0xF5, 0xFF), '"'], 1)
+  expect_not_json([0x22, 0xC3, 0x28, 0x22], 2)
+  expect_not_json([0x22, 0xED, 0xA0, 0x80, 0x22], 2)
+  expect judge_json(anything(), "\"\u{7f}\u{feff}\"") == :accepted
+}
+
+test "a text that stops early is truncated" {
+  expect_truncated(each(`"`, `"a`, `"\`, `"\ud800`, `"\ud800\ud`))
+  expect_truncated([0x22, 0xC3])
+}
+
+test "a column counts the characters that were begun, as they're written" {
+  expect judge_json(anything(), `"é€😀\n"x`) == rejected_at(13, 1, 8, :not_json)
+  expect judge_json(anything(), [0x22, 0xE2, 0x82, 0x28]) == rejected_at(3, 1, 3, :not_json)
+  expect judge_json(anything(), [0x22, 0xE2, 0x82]) == rejected_at(3, 1, 3, :document(:truncated))
+}
+
+test "a text is blamed for what it breaks first, and for the budget on a tie" {
+  upload = `"abcdefgh"`
+  expect read(reader_for(text(max: 3), text_budget(3)), upload) == stopped(4, :too_much_text)
+  expect read(reader_for(text(max: 3), text_budget(4)), upload) == stopped(4, :unexpected_value)
+  expect read(reader_for(text(max: 3), text_budget(2)), upload) == stopped(3, :too_much_text)
+}
+
+test "a character is judged whole, at its last byte" {
+  pair = `"\ud83d\ude00"`
+  expect read(reader_for(text(max: 1), text_budget(4)), pair).verdict == :accepted
+  expect read(reader_for(text(max: 1), text_budget(3)), pair) == stopped(12, :too_much_text)
+  expect read(reader_for(text(max: 0)), `"€"`) == stopped(3, :unexpected_value)
+  expect judge_json(text(max: 0), [0x22, 0xE2, 0x82, 0x22]) == rejected_at(3, 1, 3, :not_json)
+}
+
+test "a quote or a character is judged before a later byte that isn't JSON" {
+  expect read(reader_for(int()), `"\x`) == stopped(0, :unexpected_value)
+  expect read(reader_for(literal("ab")), `"ac\x`) == stopped(2, :unexpected_value)
+  expect read(reader_for(text(min: 2)), `"a"x`) == stopped(2, :unexpected_value)
+}
+
+test "a text goes on for as long as any alternative does" {
+  reader = reader_for(any_of([literal("abcx"), text(1, 2), literal("abcde"), literal("abd")]))
+  expect read(reader, each(`"z"`, `"abd"`, `"abcx"`, `"abcde"`)).verdict == :accepted
+  expect read(reader, `"zzzz"`) == stopped(3, :unexpected_value)
+  expect read(reader, each(`"abc"`, `"abdx"`)) == stopped(4, :unexpected_value)
+  expect read(reader, `"abcdef"`) == stopped(6, :unexpected_value)
+}
+
+test "the text budget is for all of the texts" {
+  expect read(reader_for(list(text()), text_budget(4)), `["ab", "cde"]`)
+    == Outcome { verdict: rejected_at(7, 1, 8, :document(:too_much_text)), stop: 10 }
+}
