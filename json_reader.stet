@@ -12,16 +12,17 @@ import ./place { Place, first_place }
 import ./schema { Schema }
 import ./validator { Validator }
 
-// A token is a bracket, or a value that has no others in it.
+// A token is a bracket, a brace, a key, or a value that has no others in it.
 type State =
   | between_tokens(Due)
   // It has had this many of the word's letters.
   | in_word(Word, Size)
   | in_number(NumberPart)
   | in_text(PartialChar)
+  | in_key(PartialChar)
 
 // What may come next, apart from whitespace. After the whole document, a comma or a close can't.
-type Due = value | value_or_close | comma_or_close
+type Due = value | value_or_close | key | key_or_close | colon | comma_or_close
 
 table Word | spelling: Str {
   yes      | "true"
@@ -33,7 +34,7 @@ pub type JsonReader {
   validator: Validator,
   max_key_or_number_bytes: Size,
   state: State = :between_tokens(:value),
-  // The number that it's in, so far.
+  // The number or the decoded key that it's in, so far.
   token: Text = "",
   // The places of the next byte, and of the latest token's first byte.
   next: Place = first_place,
@@ -86,6 +87,7 @@ fn JsonReader.feed_byte(edit self, byte: u8) {
     :in_word(word, letters) => @read_word(word, letters, byte)
     :in_number(part) => @read_number(part, byte)
     :in_text(partial) => @read_text(partial, byte)
+    :in_key(partial) => @read_key(partial, byte)
   }
 
   if refusal is some(reason) { @rejection = @blame(reason) } else { @next = @next.after(byte) }
@@ -102,11 +104,15 @@ fn JsonReader.read_between_tokens(edit self, due: Due, byte: u8) -> JsonReason? 
 
   @token_start = @next
   @token.clear()
+  is_in_list = @validator.nesting.allows(:close_list)
+  is_in_object = @validator.nesting.allows(:close_object)
   match (byte, due) {
-    (']', :value_or_close | :comma_or_close) if @validator.nesting.allows(:close_list) =>
-      @end_value(:close_list)
-    (',', :comma_or_close) if @validator.nesting.allows(:close_list) =>
-      @move_to(:between_tokens(:value))
+    (']', :value_or_close | :comma_or_close) if is_in_list => @end_value(:close_list)
+    ('}', :key_or_close | :comma_or_close) if is_in_object => @end_value(:close_object)
+    (',', :comma_or_close) if is_in_list => @move_to(:between_tokens(:value))
+    (',', :comma_or_close) if is_in_object => @move_to(:between_tokens(:key))
+    (':', :colon) => @move_to(:between_tokens(:value))
+    ('"', :key | :key_or_close) => @move_to(:in_key(:nothing))
     (_, :value | :value_or_close) => @begin_value(byte)
     else => :not_json
   }
@@ -115,6 +121,7 @@ fn JsonReader.read_between_tokens(edit self, due: Due, byte: u8) -> JsonReason? 
 fn JsonReader.begin_value(edit self, byte: u8) -> JsonReason? {
   match byte {
     '[' => @judge(:open_list, :between_tokens(:value_or_close))
+    '{' => @judge(:open_object, :between_tokens(:key_or_close))
     '"' => @judge(:open_text, :in_text(:nothing))
     't' => @move_to(:in_word(:yes, 1))
     'f' => @move_to(:in_word(:no, 1))
@@ -149,6 +156,24 @@ fn JsonReader.read_text(edit self, partial: PartialChar, byte: u8) -> JsonReason
     :char(char) => @judge(:piece("{char}"), :in_text(:nothing))
     :closing_quote => @end_value(:close_text)
     :invalid => :not_json
+  }
+}
+
+fn JsonReader.read_key(edit self, partial: PartialChar, byte: u8) -> JsonReason? {
+  // This leaves out the opening quote, and counts this byte.
+  written = @next.byte - @token_start.byte
+  match decode(partial, byte) {
+    :invalid => :not_json
+    :closing_quote => {
+      _ = @validator.feed(:key(@token))
+      @move_to(:between_tokens(:colon))
+    }
+    _ if written > @max_key_or_number_bytes => :too_long
+    :partial(more) => @move_to(:in_key(more))
+    :char(char) => {
+      @token.push_char(char)
+      @move_to(:in_key(:nothing))
+    }
   }
 }
 

@@ -53,6 +53,10 @@ pub fn expect_not_json(upload: [u8], byte: Size) {
     == Outcome { verdict: rejected_at(byte, 1, byte + 1, :not_json), stop: byte }
 }
 
+pub fn expect_each_not_json(uploads: [Str], byte: Size) {
+  for upload in uploads { expect_not_json(upload, byte) }
+}
+
 pub fn expect_truncated(upload: [u8]) {
   verdict = rejected_at(upload.size, 1, upload.size + 1, :document(:truncated))
   expect read(reader_for(shape.anything()), upload) == Outcome { verdict, stop: none }

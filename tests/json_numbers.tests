@@ -1,7 +1,8 @@
 import streamcheck { JsonReader, JsonVerdict, Schema }
 import streamcheck/shape { anything, int, list, number }
 import ./json_helpers {
-  Outcome, expect_not_json, expect_truncated, judge_json, read, reader_for, rejected_at, usual,
+  Outcome, expect_each_not_json, expect_not_json, expect_truncated, judge_json, read, reader_for,
+  rejected_at, usual,
 }
 
 fn unexpected_at(byte: Size) -> JsonVerdict {
@@ -12,10 +13,10 @@ test "a number is written as RFC 8259 says" {
   expect judge_json(list(number()), "[0,-0,10,-19,0.5,-0.0,1e5,0E0,1.25e+03,2E-1 ]") == :accepted
   expect_not_json("[1,]", 3)
   expect_not_json("[1.]", 3)
-  expect_not_json(each("01", "-x", "--1", "-.5", "0x1", "1+1", "1,"), 1)
-  expect_not_json(each("-01", "1.e1", "1e.", "1 2", "1e "), 2)
-  expect_not_json(each("1.5.", "1e5e", "1e5.", "1e+-"), 3)
-  expect_not_json(each("+1", ".5", "NaN", "Infinity"), 0)
+  expect_each_not_json(["01", "-x", "--1", "-.5", "0x1", "1+1", "1,"], 1)
+  expect_each_not_json(["-01", "1.e1", "1e.", "1 2", "1e "], 2)
+  expect_each_not_json(["1.5.", "1e5e", "1e5.", "1e+-"], 3)
+  expect_each_not_json(["+1", ".5", "NaN", "Infinity"], 0)
   expect_truncated(each("-", "1.", "1e", "1e-", "[1"))
 }
 

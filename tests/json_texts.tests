@@ -1,7 +1,8 @@
 import streamcheck { Budget, Reason }
 import streamcheck/shape { any_of, anything, int, list, literal, text }
 import ./json_helpers {
-  Outcome, expect_not_json, expect_truncated, judge_json, read, reader_for, rejected_at, usual,
+  Outcome, expect_each_not_json, expect_not_json, expect_truncated, judge_json, read, reader_for,
+  rejected_at, usual,
 }
 
 fn text_budget(bytes: Size) -> Budget { Budget { ..usual, text_bytes: bytes } }
@@ -21,13 +22,13 @@ test "a text is decoded before it's compared or counted" {
 }
 
 test "a bad escape isn't JSON, from the first byte that can't be" {
-  expect_not_json(each(`"\x41"`, `"\'"`, `"\U0041"`), 2)
-  expect_not_json(each(`"\u00g0"`, `"\u00"`), 5)
-  expect_not_json(each(`"\udc00"`, `"\uDFFF"`), 4)
-  expect_not_json(each(`"\ud800"`, `"\udbffu"`), 7)
+  expect_each_not_json([`"\x41"`, `"\'"`, `"\U0041"`], 2)
+  expect_each_not_json([`"\u00g0"`, `"\u00"`], 5)
+  expect_each_not_json([`"\udc00"`, `"\uDFFF"`], 4)
+  expect_each_not_json([`"\ud800"`, `"\udbffu"`], 7)
   expect_not_json(`"\ud800\n"`, 8)
-  expect_not_json(each(`"\ud800\u0041"`, `"\ud800\ucfff"`, `"\ud800\ue000"`), 9)
-  expect_not_json(each(`"\ud800\ud800"`, `"\ud800\udbff"`), 10)
+  expect_each_not_json([`"\ud800\u0041"`, `"\ud800\ucfff"`, `"\ud800\ue000"`], 9)
+  expect_each_not_json([`"\ud800\ud800"`, `"\ud800\udbff"`], 10)
 }
 
 test "nor is a control character, or bad UTF-8" {
