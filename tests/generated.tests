@@ -9,9 +9,9 @@ import ./model { Model, first_overrun }
 // There are few names and values, so that alternatives often overlap.
 const words = `null true false 0 1 2 1.5 ' 'a 'aé ( ~ ~a ~é ) [ ] { a: b: c: }`
 
-data Case { root: Shape, definitions: List<Definition>, budget: Budget }
+pub data Case { root: Shape, definitions: List<Definition>, budget: Budget }
 
-fn random_case(edit rng: Rng) -> Case {
+pub fn random_case(edit rng: Rng) -> Case {
   tight = Budget { depth: rng.below(4), keys: rng.below(5), text_bytes: rng.below(9) }
   Case {
     root: shape.any_of(List.filled_by(rng.between(1, 4), _ => random_container(edit rng, 2))),
