@@ -47,6 +47,8 @@ pub type Meter {
 
 pub fn Meter.new(budget: Budget) -> Meter { Meter { budget } }
 
+pub fn Meter.text_bytes_left(self) -> Int { @budget.text_bytes - @text_bytes }
+
 // Counts an event that comes inside `depth` lists and objects. If the budget doesn't cover it, this
 // changes nothing and says what ran out.
 pub fn Meter.charge(edit self, event: Event, depth: Size) -> Reason? {

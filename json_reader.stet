@@ -4,13 +4,13 @@
 // matter. The validator knows which lists and objects are open, so only punctuation is kept here.
 
 import ./budget { Budget }
+import ./buffered { BufferedValidator }
 import ./events { Event }
 import ./json_number { NumberPart, next_part, number_event }
 import ./json_string { PartialChar, decode }
 import ./json_verdict { JsonReason, JsonRejection, JsonVerdict }
 import ./place { Place, first_place }
 import ./schema { Schema }
-import ./validator { Validator }
 
 // A token is a bracket, a brace, a key, or a value that has no others in it.
 type State =
@@ -31,7 +31,7 @@ table Word | spelling: Str {
 }
 
 pub type JsonReader {
-  validator: Validator,
+  buffered: BufferedValidator,
   max_key_or_number_bytes: Size,
   state: State = :between_tokens(:value),
   // The number or the decoded key that it's in, so far.
@@ -48,7 +48,7 @@ pub fn JsonReader.new(
   budget: Budget,
   max_key_or_number_bytes: Size = 4_096,
 ) -> JsonReader {
-  JsonReader { validator: Validator.new(schema, budget), max_key_or_number_bytes }
+  JsonReader { buffered: BufferedValidator.new(schema, budget), max_key_or_number_bytes }
 }
 
 // Reads the next chunk, which may be empty or cut anywhere. Returns false if the upload is
@@ -66,13 +66,15 @@ pub fn JsonReader.feed(edit self, chunk: [u8]) -> Bool {
 pub fn JsonReader.finish(self) -> JsonVerdict {
   if @rejection is some(rejection) { return :rejected(rejection) }
 
-  verdict = if @state is :in_number(part) and part.can_end() and @validator.nesting.depth() == 0 {
+  verdict = if @state is :in_number(part)
+      and part.can_end()
+      and @buffered.validator.nesting.depth() == 0 {
     // The end completes a number that's the whole document. More digits may yet be fed, though.
-    var ended = copy @validator
+    var ended = copy @buffered.validator
     _ = ended.feed(number_event(@token))
     ended.finish()
   } else {
-    @validator.finish()
+    @buffered.validator.finish()
   }
 
   match verdict {
@@ -104,8 +106,8 @@ fn JsonReader.read_between_tokens(edit self, due: Due, byte: u8) -> JsonReason? 
 
   @token_start = @next
   @token.clear()
-  is_in_list = @validator.nesting.allows(:close_list)
-  is_in_object = @validator.nesting.allows(:close_object)
+  is_in_list = @buffered.validator.nesting.allows(:close_list)
+  is_in_object = @buffered.validator.nesting.allows(:close_object)
   match (byte, due) {
     (']', :value_or_close | :comma_or_close) if is_in_list => @end_value(:close_list)
     ('}', :key_or_close | :comma_or_close) if is_in_object => @end_value(:close_object)
@@ -153,7 +155,10 @@ fn JsonReader.extend_number(edit self, part: NumberPart, byte: u8) -> JsonReason
 fn JsonReader.read_text(edit self, partial: PartialChar, byte: u8) -> JsonReason? {
   match decode(partial, byte) {
     :partial(more) => @move_to(:in_text(more))
-    :char(char) => @judge(:piece("{char}"), :in_text(:nothing))
+    :char(char) => {
+      @buffered.feed_char(char)
+      @move_to(:in_text(:nothing))
+    }
     :closing_quote => @end_value(:close_text)
     :invalid => :not_json
   }
@@ -165,7 +170,7 @@ fn JsonReader.read_key(edit self, partial: PartialChar, byte: u8) -> JsonReason?
   match decode(partial, byte) {
     :invalid => :not_json
     :closing_quote => {
-      _ = @validator.feed(:key(@token))
+      @buffered.feed(:key(@token))
       @move_to(:between_tokens(:colon))
     }
     _ if written > @max_key_or_number_bytes => :too_long
@@ -182,12 +187,12 @@ fn JsonReader.end_value(edit self, event: Event) -> JsonReason? {
 }
 
 fn JsonReader.judge(edit self, event: Event, next: State) -> JsonReason? {
-  _ = @validator.feed(event)
+  @buffered.feed(event)
   @move_to(next)
 }
 
 // Goes on in a new state, unless the validator has just refused an event.
 fn JsonReader.move_to(edit self, state: State) -> JsonReason? {
   @state = state
-  :document(try @validator.refusal)
+  :document(try @buffered.validator.refusal)
 }

@@ -318,6 +318,17 @@ fn add_text(total: Size, more: Size) -> Size {
   Size.of(total + more) else panic("the piece was within the budget, which is a Size")
 }
 
+// Guesses which alternative an open text will keep alive the longest. A bad guess only costs time.
+pub fn Level.likely_survivor(self, tables: Tables) -> NodeId {
+  ids = @alternatives.ids
+  roomiest = ids.max_by(id => tables.node(id).free_chars(@progress))
+    else panic("an open value always has an alternative")
+  if tables.node(roomiest).free_chars(@progress) > 0 { return roomiest }
+
+  // Only literals can go on. Where they part one by one, the middle one outlasts about half.
+  ids[ids.size / 2]
+}
+
 // Keeps the alternatives that the value may end on. If there are none, says what it lacks.
 pub fn Level.close(edit self, tables: Tables, closing: Event) -> Reason? {
   proved require @is_within(tables) and not @alternatives.is_empty()

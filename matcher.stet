@@ -13,7 +13,11 @@ import ./spec/document { Draft, step_of }
 import ./tables { Tables }
 import ./verdict { Reason }
 
-pub type Matcher { pub readonly tables: Frozen<Tables>, innermost: Level, outer: List<Level> = [] }
+pub type Matcher {
+  pub readonly tables: Frozen<Tables>,
+  pub readonly innermost: Level,
+  outer: List<Level> = [],
+}
   claim @innermost.is_within(@tables)
   claim every around in @outer { around.is_within(@tables) }
 

@@ -107,6 +107,15 @@ pub fn Node.can_extend(self, progress: Progress, piece: Str, chars: Size) -> Boo
   }
 }
 
+// Returns how many more characters an open text can go on with, whichever they are.
+pub fn Node.free_chars(self, progress: Progress) -> Int {
+  match self {
+    :leaf(:text(length)) => max(length.max, progress.length) - progress.length
+    :leaf(:anything) => Int.max_value()
+    else => 0
+  }
+}
+
 // Says whether an open value has all that the node asks for.
 pub fn Node.can_close(self, progress: Progress) -> Bool {
   match self {

@@ -13,8 +13,8 @@ import ./verdict { Reason, Rejection, Verdict }
 
 pub type Validator {
   internal readonly nesting: Nesting,
-  meter: Meter,
-  matcher: Matcher,
+  internal readonly meter: Meter,
+  internal readonly matcher: Matcher,
   // How many events have passed, which is the position of the next one.
   pub readonly position: Int = 0,
   internal readonly refusal: Reason? = none,

@@ -1,8 +1,8 @@
 import streamcheck { Budget, Reason }
 import streamcheck/shape { any_of, anything, int, list, literal, text }
 import ./json_helpers {
-  Outcome, expect_each_not_json, expect_not_json, expect_truncated, judge_json, read, reader_for,
-  rejected_at, usual,
+  Outcome, expect_each_not_json, expect_not_json, expect_truncated, judge_json, read, read_bytewise,
+  reader_for, rejected_at, usual,
 }
 
 fn text_budget(bytes: Size) -> Budget { Budget { ..usual, text_bytes: bytes } }
@@ -81,4 +81,19 @@ test "a text goes on for as long as any alternative does" {
 test "the text budget is for all of the texts" {
   expect read(reader_for(list(text()), text_budget(4)), `["ab", "cde"]`)
     == Outcome { verdict: rejected_at(7, 1, 8, :document(:too_much_text)), stop: 10 }
+}
+
+test "a long text is stopped at just the character that breaks its shape or the budget" {
+  length = each(250..270) * each(1, 4)
+  upload = `"` + "é".repeat(2_000)
+  ample = text_budget(4_000)
+  stop = 2 * length + 2
+  for root in [text(max: length), literal("é".repeat(length) + "è")] {
+    expect read_bytewise(reader_for(root, ample), upload) == stopped(stop, :unexpected_value)
+    expect read_bytewise(reader_for(root, text_budget(2 * length + 1)), upload)
+      == stopped(stop, :too_much_text)
+  }
+
+  exact = reader_for(any_of([text(length, length), text(max: 3)]), text_budget(2 * length))
+  expect read_bytewise(exact, `"` + "é".repeat(length) + `"`).verdict == :accepted
 }

@@ -37,7 +37,7 @@ fn definition_for_each_child(kinds: Int) -> Schema {
   Schema.new(named("node"), children + [define("node", any_of(shapes))])
 }
 
-fn steps_so_far() -> Int {
+pub fn steps_so_far() -> Int {
   runtime.read(:test_steps) else panic("a test's steps are counted")
 }
 

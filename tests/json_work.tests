@@ -1,0 +1,61 @@
+// Counts the steps that a text in JSON takes, as tests/work.tests does for events.
+
+import random
+import streamcheck/shape { Shape, any_of, anything, literal, text }
+import ./helpers { roomy }
+import ./json_helpers { reader_for }
+import ./work { steps_so_far }
+
+fn steps_for(alternatives: [Shape], written: Str, chunk_size: Int) -> Int {
+  var reader = reader_for(any_of(alternatives), roomy)
+  upload = `"` + written + `"`
+  before = steps_so_far()
+  for chunk in upload.bytes.chunks(chunk_size) { expect reader.feed(chunk) }
+  expect reader.finish() == :accepted
+  steps_so_far() - before
+}
+
+// Eight times the length and the alternatives make their sum 8 times as large, and their product 64
+// times. The text is `n` of the letter a, which is escaped or not, in chunks of any size.
+fn expect_work_adds_up(alternatives_for: fn(Int) -> List<Shape>) {
+  letter = each("a", `\u0061`)
+  chunk_size = each(1, 65_536)
+  few = steps_for(alternatives_for(50), letter.repeat(50), chunk_size)
+  many = steps_for(alternatives_for(400), letter.repeat(400), chunk_size)
+  expect many <= 16 * few
+}
+
+test "a text's length doesn't multiply with alternatives that all last" {
+  expect_work_adds_up(n => List.filled_by(n, least => text(least)))
+}
+
+test "nor with alternatives that run out one by one" {
+  expect_work_adds_up(n => List.filled_by(n + 1, most => text(max: most)))
+}
+
+test "nor with literals that begin alike" {
+  expect_work_adds_up(
+    n => List.filled_by(n, kind => literal("a".repeat(n) + "{kind}")) + [literal("a".repeat(n))]
+  )
+}
+
+test "nor with literals that part one by one, in any order" {
+  order = each(0..6)
+  expect_work_adds_up(n => {
+    var literals = List.filled_by(n + 1, at => literal("a".repeat(at) + "b".repeat(n - at)))
+    var rng = random.new(order)
+    if order == 1 { literals.reverse() }
+    if order > 1 { rng.shuffle(edit literals) }
+    literals
+  })
+}
+
+test "each further character costs about the same, however many alternatives there are" {
+  wanted = each(text(), anything(), literal("é".repeat(20_000)))
+  added = [1, 1_000].map(count => {
+    alternatives = List.filled_by(count, least => text(least)) + [copy wanted]
+    steps_for(alternatives, "é".repeat(20_000), 1) - steps_for(alternatives, "é".repeat(10_000), 1)
+  })
+
+  expect added[1] <= 2 * added[0]
+}
