@@ -1,6 +1,6 @@
 // Times long and hostile streams. Give it a number of records, and watch the process's memory too.
 
-import streamcheck { Budget, Event, Schema, Validator }
+import streamcheck { Budget, Event, JsonReader, Schema, Validator }
 import streamcheck/shape {
   Shape, any_of, define, int, list, literal, named, null, object, required, text,
 }
@@ -34,6 +34,32 @@ fn time(title: Str, schema: Schema, runs: [(Int, List<Event>)]) {
 
   elapsed = Clock.monotonic() - start
   Console.print("{title}: {validator.finish()}, {validator.position} events in {elapsed}")
+}
+
+// Reads an opening, a part so many times, and a closing, in chunks of about 64 KiB.
+fn time_json(title: Str, schema: Schema, opening: Str, part: Str, times: Int, closing: Str) {
+  per_chunk = 65_536 / part.size
+  chunk = part.repeat(per_chunk)
+  start = Clock.monotonic()
+  var reader = JsonReader.new(schema, unlimited)
+  _ = reader.feed(opening)
+  for _ in 0..times / per_chunk { _ = reader.feed(chunk) }
+  _ = reader.feed(part.repeat(times % per_chunk))
+  _ = reader.feed(closing)
+
+  elapsed = Clock.monotonic() - start
+  Console.print("JSON, {title}: {reader.finish()}, {times * part.size} bytes in {elapsed}")
+}
+
+fn time_json_uploads(records: Int) {
+  record = `{"id":7,"tags":["red","green"],"kind":"kind0"}`
+  time_json("records", log_schema(1), "[", "{record},", records, "{record}]")
+  time_json("numbers", Schema.new(list(shape.number())), "[", "12345,-0.5e3,", records, "0]")
+  time_json("whitespace", Schema.new(null()), "", " ", 100 * records, "null")
+  for kinds in [1, 1_000] {
+    texts = Schema.new(any_of(List.filled_by(kinds, least => text(least))))
+    time_json("a text of {kinds} kinds", texts, `"`, `abcdefé\n`, 10 * records, `"`)
+  }
 }
 
 fn main() -> u8 {
@@ -92,5 +118,6 @@ fn main() -> u8 {
     ])
   }
 
+  time_json_uploads(records)
   0
 }

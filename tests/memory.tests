@@ -1,7 +1,7 @@
 // Weighs the whole validator, so these notice a part that grows even if no claim counts it.
 
 import bytes
-import streamcheck { Budget, Schema, Validator }
+import streamcheck { Budget, JsonReader, Schema, Validator }
 import streamcheck/shape { Shape, any_of, anything, list, literal, number, object, optional, text }
 import ./helpers { roomy, stream }
 
@@ -45,4 +45,32 @@ test "memory doesn't grow after a rejection" {
   at_rejection = weight(validator)
   for _ in 0..2_000 { expect not validator.feed(:open_list) }
   expect weight(validator) == at_rejection
+}
+
+// Returns the most that a reader weighs while it's given a part so many times, a chunk for each.
+fn heaviest(root: Shape, opening: Str, part: Str, times: Int) -> Int {
+  var reader = JsonReader.new(Schema.new(root), roomy), most = 0
+  expect reader.feed(opening)
+  for _ in 0..times {
+    _ = reader.feed(part)
+    most = max(most, bytes.memory_size(reader) else panic("a reader is plain data"))
+  }
+
+  most
+}
+
+test "a reader's memory doesn't grow with a list, an object, a text or whitespace" {
+  (opening, part) =
+    each(("[", `1.5,"a",{"b":[null]},`), (`{`, `"key":1,`), (`"`, "a"), (`"`, `\n`), ("[", " \n"))
+
+  expect heaviest(anything(), opening, part, 10_000) <= heaviest(anything(), opening, part, 1_000)
+}
+
+test "nor with a key or a number that never ends" {
+  opening = each(`{"`, "[")
+  expect heaviest(anything(), opening, "1", 20_000) <= heaviest(anything(), opening, "1", 4_096)
+}
+
+test "nor with a chunk" {
+  expect heaviest(text(), `"`, `\n`.repeat(50_000), 1) <= heaviest(text(), `"`, `\n`, 1_000)
 }

@@ -1,0 +1,54 @@
+// Gives a built program long uploads of JSON, and watches the process's memory.
+
+import runtime
+import streamcheck { Budget, JsonReader, Schema }
+import tasks
+import streamcheck/shape { anything }
+
+const budget = Budget { depth: 8, keys: 100, text_bytes: 200_000_000 }
+
+// One byte for each item of the list would be ten times this.
+const slack = 1_000_000
+
+fn resident_bytes() -> Int {
+  _ = tasks.sleep(50ms)  // The runtime only samples it now and then.
+  runtime.read(:resident) else panic("the runtime reports its memory")
+}
+
+// An opening, many repeats of a part, and a closing.
+data Upload { opening: Str, part: Str, times: Int, closing: Str }
+
+// Returns the process's memory as the upload is about to close, or none if it isn't accepted.
+fn memory_for(upload: Upload, chunk: Str) -> Int? {
+  var reader = JsonReader.new(Schema.new(anything()), budget)
+  _ = reader.feed(upload.opening)
+  var left = upload.times * upload.part.size
+  while left > 0 {
+    _ = reader.feed(chunk.first_bytes(left))
+    left -= chunk.size
+  }
+
+  memory = resident_bytes()
+  if reader.feed(upload.closing) and reader.finish() is :accepted { memory } else { none }
+}
+
+fn stays_flat(upload: Upload, chunk_size: Int = 65_536) -> Bool {
+  chunk = upload.part.repeat(chunk_size / upload.part.size)
+  short = memory_for(Upload { ..upload, times: upload.times / 100 }, chunk) else return false
+  long = memory_for(upload, chunk) else return false
+
+  Console.print("{upload.times} of '{upload.part}' took {long - short} more bytes than a hundredth")
+  long - short <= slack
+}
+
+fn main() -> u8 {
+  results = [
+    stays_flat(Upload { opening: "[", part: "1,", times: 9_999_999, closing: "1]" }),
+    stays_flat(Upload { opening: `"`, part: "a", times: 100_000_000, closing: `"` }),
+    stays_flat(Upload { opening: "", part: " ", times: 100_000_000, closing: "null" }),
+    // Nothing that's decoded from one large chunk is kept either.
+    stays_flat(Upload { opening: `"`, part: `\n`, times: 10_000_000, closing: `"` }, 20_000_000),
+  ]
+
+  if results.all(is_flat => is_flat) { 0 } else { 1 }
+}
