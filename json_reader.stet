@@ -11,6 +11,7 @@ import ./json_string { PartialChar, decode }
 import ./json_verdict { JsonReason, JsonRejection, JsonVerdict }
 import ./place { Place, first_place }
 import ./schema { Schema }
+import ./verdict { Verdict }
 
 // A token is a bracket, a brace, a key, or a value that has no others in it.
 type State =
@@ -20,6 +21,9 @@ type State =
   | in_number(NumberPart)
   | in_text(PartialChar)
   | in_key(PartialChar)
+  // These two are final. Any other rejection is the validator's to keep.
+  | not_json
+  | too_long
 
 // What may come next, apart from whitespace. After the whole document, a comma or a close can't.
 type Due = value | value_or_close | key | key_or_close | colon | comma_or_close
@@ -34,12 +38,12 @@ pub type JsonReader {
   buffered: BufferedValidator,
   max_key_or_number_bytes: Size,
   state: State = :between_tokens(:value),
-  // The number or the decoded key that it's in, so far.
+  // The number or the decoded key that it's in, and how many bytes that was written with so far.
   token: Text = "",
-  // The places of the next byte, and of the latest token's first byte.
+  written: Size = 0,
+  // The places of the next byte, and of the latest token's first byte. A rejection freezes them.
   next: Place = first_place,
   token_start: Place = first_place,
-  rejection: JsonRejection? = none,
 }
 
 // The limit counts a key's or a number's bytes as they're written, without a key's quotes.
@@ -55,144 +59,154 @@ pub fn JsonReader.new(
 // rejected, by this chunk or an earlier one. True only means "so far": `finish` has the verdict.
 pub fn JsonReader.feed(edit self, chunk: [u8]) -> Bool {
   for byte in chunk {
-    if @rejection is not none { break }
-    @feed_byte(byte)
+    if @is_rejected() { break }
+    @read(byte)
   }
 
-  @rejection is none
+  not @is_rejected()
 }
 
 // Returns the verdict on an upload that ends here. It changes nothing, so you can feed more later.
 pub fn JsonReader.finish(self) -> JsonVerdict {
-  if @rejection is some(rejection) { return :rejected(rejection) }
-
-  verdict = if @state is :in_number(part)
-      and part.can_end()
-      and @buffered.validator.nesting.depth() == 0 {
-    // The end completes a number that's the whole document. More digits may yet be fed, though.
-    var ended = copy @buffered.validator
-    _ = ended.feed(number_event(@token))
-    ended.finish()
-  } else {
-    @buffered.validator.finish()
+  reason: JsonReason = match @state {
+    :not_json => :not_json
+    :too_long => :too_long
+    else => match @verdict_on_events() {
+      :accepted => return :accepted
+      :rejected(rejection) => :document(rejection.reason)
+    }
   }
 
-  match verdict {
-    :accepted => :accepted
-    :rejected(rejection) => :rejected(@blame(:document(rejection.reason)))
-  }
+  place = if reason is :not_json | :document(:truncated) { @next } else { @token_start }
+  :rejected(JsonRejection { place, reason })
 }
 
-fn JsonReader.feed_byte(edit self, byte: u8) {
-  refusal = match @state {
+fn JsonReader.verdict_on_events(self) -> Verdict {
+  validator = @buffered.validator
+  is_lone_number = @state is :in_number(part) and part.can_end() and validator.nesting.depth() == 0
+  if not is_lone_number { return validator.finish() }
+
+  // The end completes a number that's the whole document. More digits may yet be fed, though.
+  var ended = copy validator
+  _ = ended.feed(number_event(@token))
+  ended.finish()
+}
+
+fn JsonReader.is_rejected(self) -> Bool {
+  @state is :not_json | :too_long or @buffered.validator.refusal is not none
+}
+
+fn JsonReader.read(edit self, byte: u8) {
+  match @state {
     :between_tokens(due) => @read_between_tokens(due, byte)
     :in_word(word, letters) => @read_word(word, letters, byte)
     :in_number(part) => @read_number(part, byte)
     :in_text(partial) => @read_text(partial, byte)
     :in_key(partial) => @read_key(partial, byte)
+    :not_json | :too_long => {}
   }
 
-  if refusal is some(reason) { @rejection = @blame(reason) } else { @next = @next.after(byte) }
+  if not @is_rejected() { @next = @next.after(byte) }
 }
 
-fn JsonReader.blame(self, take reason: JsonReason) -> JsonRejection {
-  place = if reason is :not_json | :document(:truncated) { @next } else { @token_start }
-  JsonRejection { place, reason }
-}
-
-// Like the other `read` methods, this takes one byte, and says why if that rejects the upload.
-fn JsonReader.read_between_tokens(edit self, due: Due, byte: u8) -> JsonReason? {
-  if byte is ' ' | '\t' | '\n' | '\r' { return none }
+fn JsonReader.read_between_tokens(edit self, due: Due, byte: u8) {
+  if byte is ' ' | '\t' | '\n' | '\r' { return }
 
   @token_start = @next
   @token.clear()
+  @written = 0
+
   is_in_list = @buffered.validator.nesting.allows(:close_list)
   is_in_object = @buffered.validator.nesting.allows(:close_object)
   match (byte, due) {
     (']', :value_or_close | :comma_or_close) if is_in_list => @end_value(:close_list)
     ('}', :key_or_close | :comma_or_close) if is_in_object => @end_value(:close_object)
-    (',', :comma_or_close) if is_in_list => @move_to(:between_tokens(:value))
-    (',', :comma_or_close) if is_in_object => @move_to(:between_tokens(:key))
-    (':', :colon) => @move_to(:between_tokens(:value))
-    ('"', :key | :key_or_close) => @move_to(:in_key(:nothing))
+    (',', :comma_or_close) if is_in_list => @state = :between_tokens(:value)
+    (',', :comma_or_close) if is_in_object => @state = :between_tokens(:key)
+    (':', :colon) => @state = :between_tokens(:value)
+    ('"', :key | :key_or_close) => @state = :in_key(:nothing)
     (_, :value | :value_or_close) => @begin_value(byte)
-    else => :not_json
+    else => @state = :not_json
   }
 }
 
-fn JsonReader.begin_value(edit self, byte: u8) -> JsonReason? {
+fn JsonReader.begin_value(edit self, byte: u8) {
   match byte {
     '[' => @judge(:open_list, :between_tokens(:value_or_close))
     '{' => @judge(:open_object, :between_tokens(:key_or_close))
     '"' => @judge(:open_text, :in_text(:nothing))
-    't' => @move_to(:in_word(:yes, 1))
-    'f' => @move_to(:in_word(:no, 1))
-    'n' => @move_to(:in_word(:null, 1))
-    else => @extend_number(next_part(:start, byte) else return :not_json, byte)
+    't' => @state = :in_word(:yes, 1)
+    'f' => @state = :in_word(:no, 1)
+    'n' => @state = :in_word(:null, 1)
+    else => if next_part(:start, byte) is some(part) {
+      @extend_token(Char(byte), :in_number(part))
+    } else {
+      @state = :not_json
+    }
   }
 }
 
-fn JsonReader.read_word(edit self, word: Word, letters: Size, byte: u8) -> JsonReason? {
-  if word.spelling.get(letters) != byte { return :not_json }
-  if letters + 1 < word.spelling.size { return @move_to(:in_word(word, letters + 1)) }
-  @end_value(if word is :null { :null } else { :bool(word is :yes) })
+fn JsonReader.read_word(edit self, word: Word, letters: Size, byte: u8) {
+  if word.spelling.get(letters) != byte {
+    @state = :not_json
+  } else if letters + 1 < word.spelling.size {
+    @state = :in_word(word, letters + 1)
+  } else {
+    @end_value(if word is :null { :null } else { :bool(word is :yes) })
+  }
 }
 
-fn JsonReader.read_number(edit self, part: NumberPart, byte: u8) -> JsonReason? {
-  if next_part(part, byte) is some(next) { return @extend_number(next, byte) }
-  if not part.can_end() { return :not_json }
-
-  // This byte shows that the number is complete, so the number is judged first.
-  @end_value(number_event(@token)) else @read_between_tokens(:comma_or_close, byte)
+fn JsonReader.read_number(edit self, part: NumberPart, byte: u8) {
+  if next_part(part, byte) is some(next) {
+    @extend_token(Char(byte), :in_number(next))
+  } else if part.can_end() {
+    // This byte shows that the number is complete, so the number is judged first.
+    @end_value(number_event(@token))
+    if not @is_rejected() { @read_between_tokens(:comma_or_close, byte) }
+  } else {
+    @state = :not_json
+  }
 }
 
-fn JsonReader.extend_number(edit self, part: NumberPart, byte: u8) -> JsonReason? {
-  if @token.size >= @max_key_or_number_bytes { return :too_long }
-  @token.push_char(Char(byte))
-  @move_to(:in_number(part))
-}
-
-fn JsonReader.read_text(edit self, partial: PartialChar, byte: u8) -> JsonReason? {
+fn JsonReader.read_text(edit self, partial: PartialChar, byte: u8) {
   match decode(partial, byte) {
-    :partial(more) => @move_to(:in_text(more))
+    :partial(more) => @state = :in_text(more)
     :char(char) => {
       @buffered.feed_char(char)
-      @move_to(:in_text(:nothing))
+      @state = :in_text(:nothing)
     }
     :closing_quote => @end_value(:close_text)
-    :invalid => :not_json
+    :invalid => @state = :not_json
   }
 }
 
-fn JsonReader.read_key(edit self, partial: PartialChar, byte: u8) -> JsonReason? {
-  // This leaves out the opening quote, and counts this byte.
-  written = @next.byte - @token_start.byte
+fn JsonReader.read_key(edit self, partial: PartialChar, byte: u8) {
   match decode(partial, byte) {
-    :invalid => :not_json
+    :partial(more) => @extend_token(none, :in_key(more))
+    :char(char) => @extend_token(char, :in_key(:nothing))
     :closing_quote => {
       @buffered.feed(:key(@token))
-      @move_to(:between_tokens(:colon))
+      @state = :between_tokens(:colon)
     }
-    _ if written > @max_key_or_number_bytes => :too_long
-    :partial(more) => @move_to(:in_key(more))
-    :char(char) => {
-      @token.push_char(char)
-      @move_to(:in_key(:nothing))
-    }
+    :invalid => @state = :not_json
   }
 }
 
-fn JsonReader.end_value(edit self, event: Event) -> JsonReason? {
-  @judge(event, :between_tokens(:comma_or_close))
+// Counts a byte of a key or a number, and keeps the character that it completes, if any.
+fn JsonReader.extend_token(edit self, completed: Char?, next: State) {
+  if @written >= @max_key_or_number_bytes {
+    @state = :too_long
+    return
+  }
+
+  @written += 1
+  if completed is some(char) { @token.push_char(char) }
+  @state = next
 }
 
-fn JsonReader.judge(edit self, event: Event, next: State) -> JsonReason? {
+fn JsonReader.end_value(edit self, event: Event) { @judge(event, :between_tokens(:comma_or_close)) }
+
+fn JsonReader.judge(edit self, event: Event, next: State) {
   @buffered.feed(event)
-  @move_to(next)
-}
-
-// Goes on in a new state, unless the validator has just refused an event.
-fn JsonReader.move_to(edit self, state: State) -> JsonReason? {
-  @state = state
-  :document(try @buffered.validator.refusal)
+  @state = next
 }
