@@ -5,12 +5,13 @@
 
 import ./budget { Budget }
 import ./buffered { BufferedValidator }
-import ./events { Event }
+import ./events { Event, count_is_full }
 import ./json_number { NumberPart, next_part, number_event }
 import ./json_string { PartialChar, decode }
 import ./json_verdict { JsonReason, JsonRejection, JsonVerdict }
 import ./place { Place, first_place }
 import ./schema { Schema }
+import ./spec/document { Draft, step_of }
 import ./verdict { Verdict }
 
 // A token is a bracket, a brace, a key, or a value that has no others in it.
@@ -45,6 +46,21 @@ pub type JsonReader {
   next: Place = first_place,
   token_start: Place = first_place,
 }
+  claim if @buffered.validator.refusal is none { @state.fits(@buffered.draft()) }
+  claim @buffered.validator.refusal is not some(:out_of_place)
+
+// Says that the draft has a place for any event that the state can lead to.
+spec fn State.fits(self, draft: Draft) -> Bool {
+  match self {
+    :between_tokens(:value | :colon) | :in_word(_, _) | :in_number(_) => draft.wants_value()
+    :between_tokens(:value_or_close) => draft is :inside(_, :list(_))
+    :between_tokens(:key | :key_or_close) | :in_key(_) => draft is :inside(_, :object(_))
+    :in_text(_) => draft is :inside(_, :text(_))
+    :between_tokens(:comma_or_close) | :not_json | :too_long => true
+  }
+}
+
+spec fn JsonReader.is_at(self, state: State) -> Bool { @state == state and not @is_rejected() }
 
 // The limit counts a key's or a number's bytes as they're written, without a key's quotes.
 pub fn JsonReader.new(
@@ -52,12 +68,18 @@ pub fn JsonReader.new(
   budget: Budget,
   max_key_or_number_bytes: Size = 4_096,
 ) -> JsonReader {
+  claim never panics
+
   JsonReader { buffered: BufferedValidator.new(schema, budget), max_key_or_number_bytes }
 }
 
 // Reads the next chunk, which may be empty or cut anywhere. Returns false if the upload is
 // rejected, by this chunk or an earlier one. True only means "so far": `finish` has the verdict.
 pub fn JsonReader.feed(edit self, chunk: [u8]) -> Bool {
+  // No upload, however broken, crashes the caller or keeps it waiting forever.
+  claim never panics except [count_is_full]
+  claim terminates
+
   for byte in chunk {
     if @is_rejected() { break }
     @read(byte)
@@ -68,6 +90,11 @@ pub fn JsonReader.feed(edit self, chunk: [u8]) -> Bool {
 
 // Returns the verdict on an upload that ends here. It changes nothing, so you can feed more later.
 pub fn JsonReader.finish(self) -> JsonVerdict {
+  // An event that no document could have there is always found not to be JSON first.
+  claim result is not :rejected(JsonRejection { reason: :document(:out_of_place), place: _ })
+  claim never panics except [count_is_full]
+  claim terminates
+
   reason: JsonReason = match @state {
     :not_json => :not_json
     :too_long => :too_long
@@ -97,6 +124,8 @@ fn JsonReader.is_rejected(self) -> Bool {
 }
 
 fn JsonReader.read(edit self, byte: u8) {
+  proved require not @is_rejected()
+
   match @state {
     :between_tokens(due) => @read_between_tokens(due, byte)
     :in_word(word, letters) => @read_word(word, letters, byte)
@@ -110,6 +139,8 @@ fn JsonReader.read(edit self, byte: u8) {
 }
 
 fn JsonReader.read_between_tokens(edit self, due: Due, byte: u8) {
+  proved require @is_at(:between_tokens(due))
+
   if byte is ' ' | '\t' | '\n' | '\r' { return }
 
   @token_start = @next
@@ -131,6 +162,8 @@ fn JsonReader.read_between_tokens(edit self, due: Due, byte: u8) {
 }
 
 fn JsonReader.begin_value(edit self, byte: u8) {
+  proved require not @is_rejected() and @buffered.draft().wants_value()
+
   match byte {
     '[' => @judge(:open_list, :between_tokens(:value_or_close))
     '{' => @judge(:open_object, :between_tokens(:key_or_close))
@@ -147,6 +180,8 @@ fn JsonReader.begin_value(edit self, byte: u8) {
 }
 
 fn JsonReader.read_word(edit self, word: Word, letters: Size, byte: u8) {
+  proved require @is_at(:in_word(word, letters))
+
   if word.spelling.get(letters) != byte {
     @state = :not_json
   } else if letters + 1 < word.spelling.size {
@@ -157,6 +192,8 @@ fn JsonReader.read_word(edit self, word: Word, letters: Size, byte: u8) {
 }
 
 fn JsonReader.read_number(edit self, part: NumberPart, byte: u8) {
+  proved require @is_at(:in_number(part))
+
   if next_part(part, byte) is some(next) {
     @extend_token(Char(byte), :in_number(next))
   } else if part.can_end() {
@@ -169,6 +206,8 @@ fn JsonReader.read_number(edit self, part: NumberPart, byte: u8) {
 }
 
 fn JsonReader.read_text(edit self, partial: PartialChar, byte: u8) {
+  proved require @is_at(:in_text(partial))
+
   match decode(partial, byte) {
     :partial(more) => @state = :in_text(more)
     :char(char) => {
@@ -181,6 +220,8 @@ fn JsonReader.read_text(edit self, partial: PartialChar, byte: u8) {
 }
 
 fn JsonReader.read_key(edit self, partial: PartialChar, byte: u8) {
+  proved require @is_at(:in_key(partial))
+
   match decode(partial, byte) {
     :partial(more) => @extend_token(none, :in_key(more))
     :char(char) => @extend_token(char, :in_key(:nothing))
@@ -194,6 +235,8 @@ fn JsonReader.read_key(edit self, partial: PartialChar, byte: u8) {
 
 // Counts a byte of a key or a number, and keeps the character that it completes, if any.
 fn JsonReader.extend_token(edit self, completed: Char?, next: State) {
+  proved require next.fits(@buffered.draft())
+
   if @written >= @max_key_or_number_bytes {
     @state = :too_long
     return
@@ -204,9 +247,16 @@ fn JsonReader.extend_token(edit self, completed: Char?, next: State) {
   @state = next
 }
 
-fn JsonReader.end_value(edit self, event: Event) { @judge(event, :between_tokens(:comma_or_close)) }
+fn JsonReader.end_value(edit self, event: Event) {
+  proved require not @is_rejected() and @buffered.draft().after(step_of(event)) is not :broken
+
+  @judge(event, :between_tokens(:comma_or_close))
+}
 
 fn JsonReader.judge(edit self, event: Event, next: State) {
+  proved require not @is_rejected() and @buffered.draft().after(step_of(event)) is not :broken
+  proved require next.fits(@buffered.draft().after(step_of(event)))
+
   @buffered.feed(event)
   @state = next
 }

@@ -320,6 +320,10 @@ fn add_text(total: Size, more: Size) -> Size {
 
 // Guesses which alternative an open text will keep alive the longest. A bad guess only costs time.
 pub fn Level.likely_survivor(self, tables: Tables) -> NodeId {
+  proved require @is_within(tables) and not @alternatives.is_empty()
+  claim @alternatives.ids.has(result)
+  claim never panics
+
   ids = @alternatives.ids
   roomiest = ids.max_by(id => tables.node(id).free_chars(@progress))
     else panic("an open value always has an alternative")

@@ -158,6 +158,13 @@ pub fn Validator.finish(self) -> Verdict {
   :rejected(Rejection { position: @position, reason: @refusal else :truncated })
 }
 
+// Says that it has the same schema and budget as another.
+internal spec fn Validator.has_setup_of(self, other: Validator) -> Bool {
+  @meter.budget == other.meter.budget
+    and identical(@rules, other.rules)
+    and identical(@matcher.tables, other.matcher.tables)
+}
+
 spec fn Validator.is_over_budget(self) -> Bool {
   @refusal is some(reason) and reason.is_over_budget()
 }
