@@ -80,8 +80,20 @@ pub fn JsonReader.feed(edit self, chunk: [u8]) -> Bool {
   claim never panics except [count_is_full]
   claim terminates
 
-  for byte in chunk {
-    if @is_rejected() { break }
+  // A rejection is final.
+  claim result == not @is_rejected()
+  claim if (old self).is_rejected() { identical(self, old self) }
+  claim identical(self, fed(old self, chunk))
+
+  for at, byte in chunk {
+    invariant identical(self, fed(old self, chunk[..at]))
+    invariant if (old self).is_rejected() { at == 0 }
+
+    if @is_rejected() {
+      proof rejection_lasts(old self, chunk, at)
+      break
+    }
+
     @read(byte)
   }
 
@@ -90,6 +102,11 @@ pub fn JsonReader.feed(edit self, chunk: [u8]) -> Bool {
 
 // Returns the verdict on an upload that ends here. It changes nothing, so you can feed more later.
 pub fn JsonReader.finish(self) -> JsonVerdict {
+  // Once a call has said to stop, the verdict is a rejection, and not for stopping.
+  claim if @is_rejected() {
+    result is :rejected(rejection) and rejection.reason is not :document(:truncated)
+  }
+
   // An event that no document could have there is always found not to be JSON first.
   claim result is not :rejected(JsonRejection { reason: :document(:out_of_place), place: _ })
   claim never panics except [count_is_full]
@@ -259,4 +276,33 @@ fn JsonReader.judge(edit self, event: Event, next: State) {
 
   @buffered.feed(event)
   @state = next
+}
+
+// What a reader becomes when it's given these bytes, one call for each.
+pub spec fn fed(start: JsonReader, bytes: [u8]) -> JsonReader {
+  last = bytes.last() else return start
+  before = fed(start, bytes[..bytes.size - 1])
+  if before.is_rejected() { before } else { fed_byte(before, last) }
+}
+
+fn fed_byte(start: JsonReader, byte: u8) -> JsonReader {
+  proved require not start.is_rejected()
+
+  var next = copy start
+  next.read(byte)
+  next
+}
+
+proof fn rejection_lasts(start: JsonReader, bytes: [u8], count: Int) {
+  require 0 <= count <= bytes.size and fed(start, bytes[..count]).is_rejected()
+  claim identical(fed(start, bytes), fed(start, bytes[..count]))
+
+  if count < bytes.size { rejection_lasts(start, bytes[..bytes.size - 1], count) }
+}
+
+pub proof fn fed_in_two(start: JsonReader, bytes: [u8], cut: Int) {
+  require 0 <= cut <= bytes.size
+  claim identical(fed(fed(start, bytes[..cut]), bytes[cut..]), fed(start, bytes))
+
+  if cut < bytes.size { fed_in_two(start, bytes[..bytes.size - 1], cut) }
 }

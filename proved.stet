@@ -2,6 +2,7 @@
 // users can't import it.
 
 import ./events { Event }
+import ./json_reader { JsonReader }
 import ./proofs/naming { match_has_hops, matches_within }
 import ./shape {
   Definition, Shape, define, int, list, literal, named, number, optional, required, text,
@@ -23,6 +24,24 @@ pub fn pausing_changes_nothing(start: Validator, events: [Event], pause: Size) -
 
   proof fed_in_two(start, events, pause)
   proof_only(identical(paused, unpaused) and paused.finish() == unpaused.finish())
+}
+
+// Wherever an upload is cut, the reader ends up just as it would have without the cut. This starts
+// from any reader, so it covers any number of chunks, and empty ones.
+pub fn cutting_changes_nothing(start: JsonReader, upload: [u8], cut: Size) -> ProofOnly<Bool> {
+  proved require cut <= upload.size
+  claim result
+
+  var in_two = copy start, whole = copy start
+  _ = in_two.feed(upload[..cut])
+  goes_on = in_two.feed(upload[cut..])
+  whole_goes_on = whole.feed(upload)
+  verdict = in_two.finish()
+  whole_verdict = whole.finish()
+
+  proof json_reader.fed_in_two(start, upload, cut)
+  prove identical(in_two, whole)
+  proof_only(identical(in_two, whole) and goes_on == whole_goes_on and verdict == whole_verdict)
 }
 
 // The other claims are only as good as `matches`, so the rest of these check it from a user's side.
