@@ -12,6 +12,7 @@ import ./json_verdict { JsonReason, JsonRejection, JsonVerdict }
 import ./place { Place, first_place }
 import ./schema { Schema }
 import ./spec/document { Draft, step_of }
+import ./validator { memory_is_limited }
 import ./verdict { Verdict }
 
 // A token is a bracket, a brace, a key, or a value that has no others in it.
@@ -48,6 +49,8 @@ pub type JsonReader {
 }
   claim if @buffered.validator.refusal is none { @state.fits(@buffered.draft()) }
   claim @buffered.validator.refusal is not some(:out_of_place)
+  // A character takes at least one byte to write, and at most four to keep.
+  claim @written <= @max_key_or_number_bytes and @token.size <= 4 * @written
 
 // Says that the draft has a place for any event that the state can lead to.
 spec fn State.fits(self, draft: Draft) -> Bool {
@@ -69,6 +72,9 @@ pub fn JsonReader.new(
   max_key_or_number_bytes: Size = 4_096,
 ) -> JsonReader {
   claim never panics
+  claim result.max_key_or_number_bytes == max_key_or_number_bytes
+  claim result.buffered.validator.meter.budget == budget
+  claim identical(result.buffered.validator.matcher.tables, schema.tables)
 
   JsonReader { buffered: BufferedValidator.new(schema, budget), max_key_or_number_bytes }
 }
@@ -83,6 +89,12 @@ pub fn JsonReader.feed(edit self, chunk: [u8]) -> Bool {
   // A rejection is final.
   claim result == not @is_rejected()
   claim if (old self).is_rejected() { identical(self, old self) }
+
+  // No upload can raise a limit.
+  claim @max_key_or_number_bytes == old @max_key_or_number_bytes
+    and @buffered.validator.has_setup_of(old @buffered.validator)
+
+  // A chunk does just what its bytes would, one at a time.
   claim identical(self, fed(old self, chunk))
 
   for at, byte in chunk {
@@ -305,4 +317,34 @@ pub proof fn fed_in_two(start: JsonReader, bytes: [u8], cut: Int) {
   claim identical(fed(fed(start, bytes[..cut]), bytes[cut..]), fed(start, bytes))
 
   if cut < bytes.size { fed_in_two(start, bytes[..bytes.size - 1], cut) }
+}
+
+// Counts the items in all of a reader's lists and texts. It names every field, with no `..`, so a
+// new field doesn't compile until it's counted or is seen to have a fixed size.
+spec fn JsonReader.items_held(self) -> Int {
+  JsonReader {
+    buffered,
+    token,
+    max_key_or_number_bytes: _,
+    state: _,
+    written: _,
+    next: _,
+    token_start: _,
+  } = self
+
+  buffered.items_held() + token.size
+}
+
+// All that a reader holds is limited by its schema, its budget's depth and its limit on keys and
+// numbers, whatever it was fed. The three terms are its validator, a text and a key or a number.
+pub proof fn reader_memory_is_limited(reader: JsonReader) {
+  spec checker = reader.buffered.validator
+  spec depth = checker.meter.budget.depth
+  spec tables = checker.matcher.tables
+  claim reader.items_held()
+    <= (depth + (depth + 2) * (tables.nodes.size + tables.names.size))
+      + (tables.nodes.size + 256)
+      + 4 * reader.max_key_or_number_bytes
+
+  memory_is_limited(checker)
 }

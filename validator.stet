@@ -212,7 +212,7 @@ pub proof fn fed_in_two(start: Validator, events: [Event], pause: Int) {
 
 // Counts the items in all of a validator's lists. Each `ids_held` names every field of its type,
 // with no `..`, so a new field doesn't compile until it's counted or is seen to have a fixed size.
-spec fn Validator.ids_held(self) -> Int {
+internal spec fn Validator.ids_held(self) -> Int {
   Validator { nesting, matcher, meter, position: _, refusal: _, rules: _, draft: _ } = self
   Meter { budget: _, keys: _, text_bytes: _ } = meter
   nesting.ids_held() + matcher.ids_held()
