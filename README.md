@@ -1,7 +1,7 @@
 # streamcheck
 Validates a document from its stream of events, without building the document. Use it on an upload
-that's too large or too hostile to hold in memory. Your parser makes the events, from JSON, CBOR or
-any format like them.
+that's too large or too hostile to hold in memory. It reads JSON straight from its bytes (see
+[JSON](#json)). For CBOR or any format like it, your parser makes the events.
 
 Add it with `stet add DIR acme/streamcheck`, where DIR is this folder and `acme` is a scope of yours.
 
@@ -55,6 +55,41 @@ borrows nothing from your buffers. verdict.stet lists the reasons for a rejectio
 
 A key is always one event, so have your parser limit how much of one it buffers.
 
+## JSON
+```stet
+import acme/streamcheck { Budget, JsonReader, Schema }
+import acme/streamcheck/shape { int, object, required, text }
+
+fn main() {
+  schema = Schema.new(object([required("name", text()), required("qty", int(1, 999))]))
+  upload = "\{\"qty\":12,\n \"name\":7}"
+
+  var reader = JsonReader.new(schema, Budget { depth: 8, keys: 100, text_bytes: 1_000 })
+  for chunk in upload.bytes.chunks(5) {
+    if not reader.feed(chunk) { break }  // It's rejected, so stop reading.
+  }
+
+  // Prints "rejected at line 2, column 9 (byte 19): the schema doesn't allow this value here".
+  Console.print("{reader.finish()}")
+}
+```
+
+| Call | What it does |
+|-|-|
+| `JsonReader.new(schema, budget, max_key_or_number_bytes = 4_096)` | Starts one upload. The limit counts bytes as they're written, without a key's quotes. Texts and whitespace have no such limit. |
+| `feed(chunk)` | Takes bytes, which may be none, or cut inside a character. Returns false once the upload is rejected. True only means "so far". |
+| `finish()` | Returns `:accepted`, or `:rejected` with a `place` and a `reason`, for an upload that ends here. It changes nothing, and you can copy a reader too. |
+
+The reason is `:not_json`, `:too_long`, or `:document(reason)` with one of a validator's reasons, as
+in `:document(:truncated)`. The place has a `byte` from 0, and a `line` and a `column` from 1. It's
+the first byte of the offending key, value, bracket or brace. For `:not_json` it's the first byte
+that JSON can't have there, and for a truncated upload, its end.
+
+JSON means RFC 8259, strictly: one value in valid UTF-8, with no byte order mark or unpaired
+surrogate escape. Keys and texts are decoded before they're compared or counted. A number with no
+fraction or exponent is an int if it fits in 64 signed bits. Any other is its nearest float, or an
+infinity if it's too large. NOTES.md says just which byte decides each rejection.
+
 ## Shapes
 | Shape | Matches |
 |-|-|
@@ -80,7 +115,7 @@ Its other keys aren't remembered, so they may repeat, and each of their values i
 
 No budget limits a list's length, which costs no memory. Give the list a `max` if you want one.
 Nor does one limit empty pieces, so to bound a whole upload, stop once `validator.position` is past
-the number of events that you allow.
+the number of events that you allow. With JSON, where whitespace is free too, count the bytes.
 
 ## What's proved
 For every schema, budget and stream:
@@ -99,21 +134,35 @@ For every schema, budget and stream:
 - `Schema.new` fails exactly when a bound is bad or NaN, a field or a definition is given twice, a
   name is undefined, or no document matches.
 
-The main claims are on `validate`, `feed`, `finish` and `Schema.new`. spec/ says what they mean by a
-document and by a match, and proofs/ has the lemmas, which you needn't read.
+For every upload of JSON:
+- However it's cut into chunks, the reader ends up the same, and so do the verdict, its reason and
+  its place.
+- No upload makes a reader panic or loop forever, apart from the overflow below.
+- Once a call has said to stop, later chunks change nothing, and the verdict is a rejection.
+- A reader holds a validator, at most 4 bytes for each byte of its limit on keys and numbers, and a
+  text's latest bytes: at most 256, and one more for each entry in the prepared schema.
+- Holding those bytes back changes no answer. Each decoded character is refused just if it's over
+  the budget or the document could no longer match, and the budget is blamed on a tie.
+
+That the reader finds the right events and places in the bytes is only tested.
+
+The main claims are on `validate`, `feed`, `finish` and `Schema.new`, and in proved.stet and
+buffered.stet. spec/ says what they mean by a document and by a match, and proofs/ has the lemmas,
+which you needn't read.
 
 ### Where the proofs stop
 - They start from a `Shape`. It's also proved that `int()`, `text()` and `list(item)` have no hidden
   limit, that `number()` takes every finite float, and that names and literals keep their spelling.
   Whatever else the functions in shape.stet do is only tested.
 - "Could still match" ignores the budget, and allows an ending of any size.
-- The memory claim counts the items in a validator's lists. It names every field, so a new one
-  doesn't compile until it's listed, but it can't see spare capacity or a list that's waved through.
+- The memory claims count the items in a validator's or a reader's lists and texts. They name every
+  field, so a new one doesn't compile until it's listed. They can't see spare capacity, a list that's
+  waved through, or the name of a missing field that a rejection keeps.
 - That a prepared schema is about the size of its shapes is only tested.
 - Running out of memory isn't covered.
 
 ## What's checked at run time
-- A count that overflows is a panic. That takes at least 2^56 events.
+- A count that overflows is a panic. That takes at least 2^56 events or bytes.
 - `Schema.new` checks its own ids, and panics if a Shape is nested too deep for the stack. No
   document reaches that code.
 
@@ -122,12 +171,21 @@ document and by a match, and proofs/ has the lemmas, which you needn't read.
   `SchemaError` a faulty schema gets.
 - **That spec/ means what this page says.** The tests compare every verdict with a separate slow
   model (tests/model.tests), on random recursive schemas, trying each kind of event at each step.
-- **Memory in bytes.** tests/memory.tests weighs whole validators, and test/memory.stet watches a
-  built program through lists of two million items, and through deeply nested alternatives.
+- **Which uploads are JSON, and what they mean:** their events, when a key or a number is too long,
+  the place of a rejection, and which call says to stop. The tests compare all of that with a slow
+  parser (tests/json_model.tests), on random schemas and damaged documents, and with every byte at
+  each point of some samples. They also compare which uploads are JSON with Stet's own parser.
+- **Memory in bytes.** tests/memory.tests weighs whole validators and readers. test/memory.stet
+  watches a built program through lists of two million items, and through deeply nested
+  alternatives, and test/json_memory.stet through uploads of 100 MB.
 - **Work.** tests/work.tests counts steps, to check that an event costs about the sum of the live
   alternatives and not their product, however their definitions include each other. It also checks
   that the order of keys doesn't matter, and that a text isn't read again for each alternative.
+  tests/json_work.tests checks that of a text in JSON, with escapes and in chunks of one byte.
 
 bench/main.stet times long and hostile streams. An event takes about 45 ns with one alternative, and
 about 10 ns more for each other one that's alive. A definition that has more than four alternatives,
 or that includes another, adds up to 200 ns to an event that wants it.
+
+The JSON reader takes about 6 ns for a byte of whitespace, 16 ns for a byte of a long text, with one
+alternative or a thousand, and 30 ns for a byte of small records.
