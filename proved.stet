@@ -40,7 +40,6 @@ pub fn cutting_changes_nothing(start: JsonReader, upload: [u8], cut: Size) -> Pr
   whole_verdict = whole.finish()
 
   proof json_reader.fed_in_two(start, upload, cut)
-  prove identical(in_two, whole)
   proof_only(identical(in_two, whole) and goes_on == whole_goes_on and verdict == whole_verdict)
 }
 
