@@ -141,8 +141,8 @@ For every upload of JSON:
 - Once a call has said to stop, later chunks change nothing, and the verdict is a rejection.
 - A reader holds a validator, at most 4 bytes for each byte of its limit on keys and numbers, and a
   text's latest bytes: at most 256, and one more for each entry in the prepared schema.
-- Holding those bytes back changes no answer. Each decoded character is refused just if it's over
-  the budget or the document could no longer match, and the budget is blamed on a tie.
+- Holding those bytes back changes no answer. Once decoded, a text's character is refused just if
+  it's over the budget or the document could no longer match, and the budget is blamed on a tie.
 
 That the reader finds the right events and places in the bytes is only tested.
 
@@ -182,6 +182,7 @@ which you needn't read.
   alternatives and not their product, however their definitions include each other. It also checks
   that the order of keys doesn't matter, and that a text isn't read again for each alternative.
   tests/json_work.tests checks that of a text in JSON, with escapes and in chunks of one byte.
+  As with events, each `literal` is still compared with a text for as long as the two agree.
 
 bench/main.stet times long and hostile streams. An event takes about 45 ns with one alternative, and
 about 10 ns more for each other one that's alive. A definition that has more than four alternatives,
