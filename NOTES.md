@@ -1,7 +1,10 @@
 # Notes
 
 ## Open questions about the spec
-None.
+- Are a long text's first 4,096 bytes enough for its excerpt? The ticket has an excerpt run through
+  the deciding byte, but that can be any distance into a text, and rule 11 says that a reader never
+  grows with one. Rule 11 is kept, so such an excerpt is cut short, and may not show the character
+  at fault. The ticket gives no number, so this one is the usual limit on a key.
 
 ## What must always hold
 1. A document is accepted exactly when it's one whole value that matches the schema and stays
@@ -16,11 +19,14 @@ None.
 7. No stream of events or bytes, however broken, crashes the caller.
 8. An event costs about the sum of the live alternatives and its text's length, never a product.
    So does a text in a JSON upload, however it's escaped or cut into chunks.
-9. However an upload is cut into chunks, the verdict, its reason and its place are the same.
+9. However an upload is cut into chunks, the verdict, its reason, its place and its excerpt are the
+   same.
 10. An upload is accepted exactly when it's JSON, no key or number is too long, and its events would
     be accepted.
 11. What a reader holds is limited by the schema, the depth budget and the limit on keys and
     numbers. It never grows with a list, a text, whitespace or a chunk.
+12. An excerpt is always the upload's own bytes, from the rejection's place on, and never ends inside
+    a character, an escape or a pair of escapes.
 
 ## Other rules
 - A pause is in memory. A validator or a reader can't be saved to disk.
@@ -60,3 +66,8 @@ None.
 - A place is a byte offset from 0, and a line and a column from 1. Only a line feed ends a line, and
   the column is one more than the characters begun earlier on it. Except for not JSON and truncated,
   it's the first byte of the offending key, value, bracket or brace.
+- A rejection has an excerpt just if the schema or a budget is the reason. It runs from the place
+  through the deciding byte, without the byte that showed a number to be complete. It's partial if
+  it stops before the end of its key or value. A bracket or a brace is shown alone, and is whole.
+- An excerpt of a text stops at the last character that's within its first 4,096 bytes as written,
+  not counting quotes, whatever the limit on keys and numbers is. A key or a number is never cut.
