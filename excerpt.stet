@@ -1,0 +1,61 @@
+// Keeps the latest token of a JSON upload as it was written, so that a rejection can show it.
+
+// The upload's own bytes, from a rejection's place on. It's partial if it stops before the end of
+// its key or value.
+pub data Excerpt { text: Text, is_partial: Bool }
+
+pub Excerpt is Shown {
+  fn text(self) -> Text {
+    if @is_partial { "{@text}..." } else { @text }
+  }
+}
+
+// A text may be any length, and a reader mustn't grow with it, so only its start is kept. This
+// counts bytes as they're written, without the quotes.
+const most_of_a_text = 4_096
+
+pub type Transcript {
+  // A text's room is set aside at the start. Only a key or a number that's longer can add to it.
+  pub readonly room: List<u8>,
+  // How much of the room is in use, and where a text's last whole character ends.
+  pub readonly size: Size = 0,
+  char_end: Size = 0,
+  // A text has outgrown its room, so no more of it is kept.
+  pub readonly is_cut: Bool = false,
+}
+  claim @char_end <= @size <= @room.size
+
+pub fn Transcript.new() -> Transcript {
+  Transcript { room: List.filled(most_of_a_text + 2, u8(0)) }
+}
+
+// Forgets the token before, and keeps the next one's first byte.
+pub fn Transcript.begin(edit self, byte: u8) {
+  @char_end = 0
+  @size = 0
+  @is_cut = false
+  @add(byte)
+}
+
+// Keeps a byte that isn't between a text's quotes. It's for the caller to limit these.
+pub fn Transcript.add(edit self, byte: u8) {
+  if @is_cut { return }
+  if @size < @room.size { @room[@size] = byte } else { @room.push(byte) }
+  @size += 1
+}
+
+// Keeps a byte of a text's character. If it doesn't fit, none of that character is kept.
+pub fn Transcript.add_to_text(edit self, byte: u8, begins_char: Bool) {
+  if begins_char { @char_end = @size }
+  if @size <= most_of_a_text {
+    @add(byte)
+  } else {
+    @size = @char_end
+    @is_cut = true
+  }
+}
+
+pub fn Transcript.excerpt(self, is_unfinished: Bool) -> Excerpt {
+  // Nothing is lost here, since a token is only judged at the end of a valid character.
+  Excerpt { text: @room[..@size].utf8_lossy(), is_partial: is_unfinished or @is_cut }
+}
