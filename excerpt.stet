@@ -25,6 +25,12 @@ pub type Transcript {
 }
   claim @char_end <= @size <= @room.size
 
+// Like each `items_held`, this names every field.
+pub spec fn Transcript.items_held(self) -> Int {
+  Transcript { room, size: _, char_end: _, is_cut: _ } = self
+  room.size
+}
+
 pub fn Transcript.new() -> Transcript {
   Transcript { room: List.filled(most_of_a_text + 2, u8(0)) }
 }

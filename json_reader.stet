@@ -6,6 +6,7 @@
 import ./budget { Budget }
 import ./buffered { BufferedValidator }
 import ./events { Event, count_is_full }
+import ./excerpt { Transcript }
 import ./json_number { NumberPart, next_part, number_event }
 import ./json_string { PartialChar, decode }
 import ./json_verdict { JsonReason, JsonRejection, JsonVerdict }
@@ -43,6 +44,7 @@ pub type JsonReader {
   // The number or the decoded key that it's in, and how many bytes that was written with so far.
   token: Text = "",
   written: Size = 0,
+  transcript: Transcript,
   // The places of the next byte, and of the latest token's first byte. A rejection freezes them.
   next: Place = first_place,
   token_start: Place = first_place,
@@ -76,7 +78,11 @@ pub fn JsonReader.new(
   claim result.buffered.validator.meter.budget == budget
   claim identical(result.buffered.validator.matcher.tables, schema.tables)
 
-  JsonReader { buffered: BufferedValidator.new(schema, budget), max_key_or_number_bytes }
+  JsonReader {
+    buffered: BufferedValidator.new(schema, budget),
+    max_key_or_number_bytes,
+    transcript: Transcript.new(),
+  }
 }
 
 // Reads the next chunk, which may be empty or cut anywhere. Returns false if the upload is
@@ -120,7 +126,7 @@ pub fn JsonReader.finish(self) -> JsonVerdict {
   }
 
   // An event that no document could have there is always found not to be JSON first.
-  claim result is not :rejected(JsonRejection { reason: :document(:out_of_place), place: _ })
+  claim result is not :rejected(JsonRejection { reason: :document(:out_of_place), .. })
   claim never panics except [count_is_full]
   claim terminates
 
@@ -134,7 +140,13 @@ pub fn JsonReader.finish(self) -> JsonVerdict {
   }
 
   place = if reason is :not_json | :document(:truncated) { @next } else { @token_start }
-  :rejected(JsonRejection { place, reason })
+  if reason is :not_json | :too_long | :document(:truncated) {
+    return :rejected(JsonRejection { place, reason })
+  }
+
+  // Only a text is judged before its end.
+  excerpt = @transcript.excerpt(is_unfinished: @state is :in_text(_))
+  :rejected(JsonRejection { place, reason, excerpt })
 }
 
 fn JsonReader.verdict_on_events(self) -> Verdict {
@@ -175,6 +187,7 @@ fn JsonReader.read_between_tokens(edit self, due: Due, byte: u8) {
   @token_start = @next
   @token.clear()
   @written = 0
+  @transcript.begin(byte)
 
   is_in_list = @buffered.validator.nesting.allows(:close_list)
   is_in_object = @buffered.validator.nesting.allows(:close_object)
@@ -211,6 +224,7 @@ fn JsonReader.begin_value(edit self, byte: u8) {
 fn JsonReader.read_word(edit self, word: Word, letters: Size, byte: u8) {
   proved require @is_at(:in_word(word, letters))
 
+  @transcript.add(byte)
   if word.spelling.get(letters) != byte {
     @state = :not_json
   } else if letters + 1 < word.spelling.size {
@@ -224,6 +238,7 @@ fn JsonReader.read_number(edit self, part: NumberPart, byte: u8) {
   proved require @is_at(:in_number(part))
 
   if next_part(part, byte) is some(next) {
+    @transcript.add(byte)
     @extend_token(Char(byte), :in_number(next))
   } else if part.can_end() {
     // This byte shows that the number is complete, so the number is judged first.
@@ -237,7 +252,14 @@ fn JsonReader.read_number(edit self, part: NumberPart, byte: u8) {
 fn JsonReader.read_text(edit self, partial: PartialChar, byte: u8) {
   proved require @is_at(:in_text(partial))
 
-  match decode(partial, byte) {
+  decoded = decode(partial, byte)
+  if decoded is :closing_quote {
+    @transcript.add(byte)
+  } else {
+    @transcript.add_to_text(byte, begins_char: partial is :nothing)
+  }
+
+  match decoded {
     :partial(more) => @state = :in_text(more)
     :char(char) => {
       @buffered.feed_char(char)
@@ -251,6 +273,7 @@ fn JsonReader.read_text(edit self, partial: PartialChar, byte: u8) {
 fn JsonReader.read_key(edit self, partial: PartialChar, byte: u8) {
   proved require @is_at(:in_key(partial))
 
+  @transcript.add(byte)
   match decode(partial, byte) {
     :partial(more) => @extend_token(none, :in_key(more))
     :char(char) => @extend_token(char, :in_key(:nothing))
@@ -325,6 +348,7 @@ spec fn JsonReader.items_held(self) -> Int {
   JsonReader {
     buffered,
     token,
+    transcript,
     max_key_or_number_bytes: _,
     state: _,
     written: _,
@@ -332,11 +356,12 @@ spec fn JsonReader.items_held(self) -> Int {
     token_start: _,
   } = self
 
-  buffered.items_held() + token.size
+  buffered.items_held() + token.size + transcript.items_held()
 }
 
 // All that a reader holds is limited by its schema, its budget's depth and its limit on keys and
-// numbers, whatever it was fed. The three terms are its validator, a text and a key or a number.
+// numbers, whatever it was fed. The four terms are its validator, a text's latest bytes, a text's
+// first bytes with their quotes, and a key or a number.
 pub proof fn reader_memory_is_limited(reader: JsonReader) {
   spec checker = reader.buffered.validator
   spec depth = checker.meter.budget.depth
@@ -344,6 +369,7 @@ pub proof fn reader_memory_is_limited(reader: JsonReader) {
   claim reader.items_held()
     <= (depth + (depth + 2) * (tables.nodes.size + tables.names.size))
       + (tables.nodes.size + 256)
+      + 4_098
       + 4 * reader.max_key_or_number_bytes
 
   memory_is_limited(checker)

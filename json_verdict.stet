@@ -1,5 +1,6 @@
 // What a JSON reader says about an upload.
 
+import ./excerpt { Excerpt }
 import ./place { Place }
 import ./verdict { Reason }
 
@@ -7,7 +8,8 @@ pub type JsonVerdict = accepted | rejected(JsonRejection)
 
 // The place is the first byte of the offending key, value, bracket or brace. For an upload that
 // isn't JSON, it's the first byte that JSON can't have there, and for a truncated one, its end.
-pub data JsonRejection { place: Place, reason: JsonReason }
+// There's an excerpt just if the schema or a budget is the reason.
+pub data JsonRejection { place: Place, reason: JsonReason, excerpt: Excerpt? = none }
 
 // These aren't cases of Reason, since a program that feeds events would then have to match them.
 pub type JsonReason =
@@ -21,7 +23,10 @@ pub JsonVerdict is Shown {
   fn text(self) -> Text {
     match self {
       :accepted => "accepted"
-      :rejected(rejection) => "rejected at {rejection.place}: {rejection.reason}"
+      :rejected(rejection) => {
+        found = if rejection.excerpt is some(excerpt) { " (found {excerpt})" } else { "" }
+        "rejected at {rejection.place}: {rejection.reason}{found}"
+      }
     }
   }
 }

@@ -7,6 +7,7 @@ must only panic explicitly
 
 import ./budget { covers }
 import ./events { count_is_full }
+import ./excerpt
 import ./json_reader
 import ./json_verdict
 import ./place
@@ -30,6 +31,7 @@ pub type JsonVerdict = json_verdict.JsonVerdict
 pub type JsonRejection = json_verdict.JsonRejection
 pub type JsonReason = json_verdict.JsonReason
 pub type Place = place.Place
+pub type Excerpt = excerpt.Excerpt
 
 // Returns the verdict on a stream that you already hold in full.
 pub fn validate(schema: Schema, budget: Budget, stream: [Event]) -> Verdict {

@@ -1,4 +1,6 @@
-import streamcheck { Budget, JsonReader, JsonReason, JsonRejection, JsonVerdict, Place, Schema }
+import streamcheck {
+  Budget, Excerpt, JsonReader, JsonReason, JsonRejection, JsonVerdict, Place, Schema,
+}
 import streamcheck/shape { Shape }
 
 pub const usual = Budget { depth: 8, keys: 100, text_bytes: 1_000 }
@@ -10,9 +12,19 @@ pub fn reader_for(root: Shape, budget: Budget = usual) -> JsonReader {
   JsonReader.new(Schema.new(root), budget)
 }
 
-pub fn rejected_at(byte: Size, line: Size, column: Size, reason: JsonReason) -> JsonVerdict {
-  :rejected(JsonRejection { place: Place { byte, line, column }, reason })
+pub fn rejected_at(
+  byte: Size,
+  line: Size,
+  column: Size,
+  reason: JsonReason,
+  excerpt: Excerpt? = none,
+) -> JsonVerdict {
+  :rejected(JsonRejection { place: Place { byte, line, column }, reason, excerpt })
 }
+
+pub fn whole(text: Str) -> Excerpt { Excerpt { text, is_partial: false } }
+
+pub fn partial(text: Str) -> Excerpt { Excerpt { text, is_partial: true } }
 
 pub fn read_bytewise(start: JsonReader, upload: [u8]) -> Outcome {
   var reader = copy start, stop: Int? = none
@@ -29,8 +41,8 @@ pub fn read_bytewise(start: JsonReader, upload: [u8]) -> Outcome {
 // the verdict and on which calls say to stop.
 pub fn read(start: JsonReader, upload: [u8]) -> Outcome {
   outcome = read_bytewise(start, upload)
-  var whole = copy start
-  expect whole.feed(upload) == (outcome.stop is none) and whole.finish() == outcome.verdict
+  var uncut = copy start
+  expect uncut.feed(upload) == (outcome.stop is none) and uncut.finish() == outcome.verdict
 
   for cut in 0..=upload.size {
     var reader = copy start

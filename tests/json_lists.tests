@@ -2,7 +2,7 @@
 
 import streamcheck/shape { anything, exact_bool, list, null, tuple }
 import ./json_helpers {
-  Outcome, expect_not_json, expect_truncated, judge_json, read, reader_for, rejected_at,
+  Outcome, expect_not_json, expect_truncated, judge_json, read, reader_for, rejected_at, whole,
 }
 
 test "words and lists are read, with any whitespace around them" {
@@ -31,16 +31,21 @@ test "an upload that stops early is truncated at its end" {
 }
 
 test "a word or a bracket is judged at its last byte, and blamed at its first" {
-  expect read(reader_for(list(null())), "[ false]")
-    == Outcome { verdict: rejected_at(2, 1, 3, :document(:unexpected_value)), stop: 6 }
+  expect read(reader_for(list(null())), "[ false]") == Outcome {
+    verdict: rejected_at(2, 1, 3, :document(:unexpected_value), whole("false")),
+    stop: 6,
+  }
+
   expect judge_json(list(null()), "[ falsy]") == rejected_at(6, 1, 7, :not_json)
   expect read(reader_for(list(null(), min: 2)), "[null ] ")
-    == Outcome { verdict: rejected_at(6, 1, 7, :document(:too_few_items)), stop: 6 }
+    == Outcome { verdict: rejected_at(6, 1, 7, :document(:too_few_items), whole("]")), stop: 6 }
 }
 
 test "one item too many is blamed on the item, and not on its comma" {
-  expect read(reader_for(tuple([null()])), "[null, null]")
-    == Outcome { verdict: rejected_at(7, 1, 8, :document(:unexpected_value)), stop: 10 }
+  expect read(reader_for(tuple([null()])), "[null, null]") == Outcome {
+    verdict: rejected_at(7, 1, 8, :document(:unexpected_value), whole("null")),
+    stop: 10,
+  }
 }
 
 test "only a line feed ends a line" {
@@ -50,7 +55,7 @@ test "only a line feed ends a line" {
 }
 
 test "nesting is rejected at the bracket that's too deep, and that's final" {
-  too_deep = rejected_at(8, 1, 9, :document(:too_deep))
+  too_deep = rejected_at(8, 1, 9, :document(:too_deep), whole("["))
   expect read(reader_for(anything()), "[".repeat(20)) == Outcome { verdict: too_deep, stop: 8 }
 
   var reader = reader_for(anything())

@@ -1,7 +1,7 @@
 // A slow JSON reader, written from the spec's words. It holds the whole upload, parses it by
 // recursive descent, and then gives the events to `validate`. It calls none of the reader's code.
 
-import streamcheck { Budget, Event, JsonReason, JsonVerdict, Schema, validate }
+import streamcheck { Budget, Event, Excerpt, JsonReason, JsonVerdict, Schema, validate }
 import ./json_helpers { Outcome, rejected_at }
 
 // An event that owns its text.
@@ -16,12 +16,13 @@ data Fault { reason: JsonReason, blamed: Int, judged_at: Int }
 type Parser { upload: [u8], limit: Int, at: Int = 0, found: List<Found> = [] }
 
 pub fn model_outcome(schema: Schema, budget: Budget, limit: Int, upload: [u8]) -> Outcome {
-  var parser = Parser { upload, limit }, fault: Fault? = none
+  var parser = Parser { upload, limit }, fault: Fault? = none, excerpt: Excerpt? = none
   parser.document() catch e { fault = e }
 
   events = parser.found.map(found => event_for(found.token))
   if validate(schema, budget, events) is :rejected(rejection)
       and parser.found.get(rejection.position) is some(found) {
+    excerpt = parser.excerpt_of(found)
     fault = Fault {
       reason: :document(rejection.reason),
       blamed: found.first,
@@ -31,17 +32,32 @@ pub fn model_outcome(schema: Schema, budget: Budget, limit: Int, upload: [u8]) -
 
   first = fault else return Outcome { verdict: :accepted, stop: none }
   Outcome {
-    verdict: verdict_after(upload[..first.blamed], first.reason),
+    verdict: verdict_after(upload[..first.blamed], first.reason, excerpt),
     stop: if first.judged_at < upload.size { first.judged_at } else { none },
   }
 }
 
-fn verdict_after(before: [u8], reason: JsonReason) -> JsonVerdict {
+fn verdict_after(before: [u8], reason: JsonReason, excerpt: Excerpt?) -> JsonVerdict {
   line = before[(before.find_last('\n') else -1) + 1..]
 
   // A character that's cut off becomes one replacement character.
   column = line.utf8_lossy().char_count() + 1
-  rejected_at(before.size, before.count(byte => byte == '\n') + 1, column, reason)
+  rejected_at(before.size, before.count(byte => byte == '\n') + 1, column, reason, excerpt)
+}
+
+fn Parser.excerpt_of(self, found: Found) -> Excerpt {
+  // A text is cut before the first of its characters that ends past 4,096 bytes.
+  chars = @found.filter(other => {
+    other.token is :char(_) and other.first == found.first and other.judged_at <= found.judged_at
+  })
+
+  cut = chars.find_where(char => char.judged_at - found.first > 4_096)
+  last = if cut is some(at) { chars[at - 1].judged_at } else { found.judged_at }
+  end = if found.token is :number(_) { last } else { last + 1 }
+  Excerpt {
+    text: @upload[found.first..end].utf8() else panic("an excerpt has only whole characters"),
+    is_partial: cut is not none or found.token is :open_text | :char(_),
+  }
 }
 
 fn event_for(token: Token) -> Event {

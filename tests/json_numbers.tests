@@ -2,11 +2,11 @@ import streamcheck { JsonReader, JsonVerdict, Schema }
 import streamcheck/shape { anything, int, list, number }
 import ./json_helpers {
   Outcome, expect_each_not_json, expect_not_json, expect_truncated, judge_json, read, reader_for,
-  rejected_at, usual,
+  rejected_at, usual, whole,
 }
 
-fn unexpected_at(byte: Size) -> JsonVerdict {
-  rejected_at(byte, 1, byte + 1, :document(:unexpected_value))
+fn unexpected_at(byte: Size, written: Str) -> JsonVerdict {
+  rejected_at(byte, 1, byte + 1, :document(:unexpected_value), whole(written))
 }
 
 test "a number is written as RFC 8259 says" {
@@ -22,20 +22,20 @@ test "a number is written as RFC 8259 says" {
 
 test "asking for the verdict doesn't end a number" {
   var reader = reader_for(int(10, 99))
-  expect reader.feed("1") and reader.finish() == unexpected_at(0)
+  expect reader.feed("1") and reader.finish() == unexpected_at(0, "1")
   var fork = copy reader
   expect reader.feed("2") and reader.finish() == :accepted
-  expect not fork.feed(" ") and fork.finish() == unexpected_at(0)
-  expect judge_json(int(10, 99), "1") == unexpected_at(0)
+  expect not fork.feed(" ") and fork.finish() == unexpected_at(0, "1")
+  expect judge_json(int(10, 99), "1") == unexpected_at(0, "1")
   expect judge_json(int(10, 99), "12") == :accepted
 }
 
 test "a number is judged before the byte that shows it's complete" {
   ints = reader_for(list(int(10, 99)))
   expect read(ints, "[1").verdict == rejected_at(2, 1, 3, :document(:truncated))
-  expect read(ints, "[1x") == Outcome { verdict: unexpected_at(1), stop: 2 }
+  expect read(ints, "[1x") == Outcome { verdict: unexpected_at(1, "1"), stop: 2 }
   expect read(ints, "[12x") == Outcome { verdict: rejected_at(3, 1, 4, :not_json), stop: 3 }
-  expect read(ints, "[01") == Outcome { verdict: unexpected_at(1), stop: 2 }
+  expect read(ints, "[01") == Outcome { verdict: unexpected_at(1, "0"), stop: 2 }
   expect read(ints, "[1.x").verdict == rejected_at(3, 1, 4, :not_json)
 }
 
@@ -45,15 +45,15 @@ test "a number is an int if it's written as one and fits" {
   }
 
   for upload in ["9223372036854775808", "-9223372036854775809", "1.0", "1e2"] {
-    expect judge_json(int(), upload) == unexpected_at(0)
+    expect judge_json(int(), upload) == unexpected_at(0, upload)
     expect judge_json(number(), upload) == :accepted
   }
 }
 
 test "a number that's too large is an infinity of its sign" {
   huge = each("1e999", "1e99999999999999999999", "9".repeat(310), "1.797693134862315808e308")
-  expect judge_json(int(), huge) == unexpected_at(0)
-    and judge_json(number(), huge) == unexpected_at(0)
+  expect judge_json(int(), huge) == unexpected_at(0, huge)
+    and judge_json(number(), huge) == unexpected_at(0, huge)
   expect judge_json(anything(), huge) == :accepted
   expect judge_json(number(F64.infinity(), F64.infinity()), huge) == :accepted
   expect judge_json(number(-F64.infinity(), -F64.infinity()), "-{huge}") == :accepted

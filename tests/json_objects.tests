@@ -3,6 +3,7 @@ import tasks
 import streamcheck/shape { Shape, anything, int, object, required, text }
 import ./json_helpers {
   Outcome, expect_each_not_json, expect_truncated, judge_json, read, reader_for, rejected_at, usual,
+  whole,
 }
 
 fn order() -> Shape {
@@ -12,29 +13,33 @@ fn order() -> Shape {
 test "an object's faults are placed by byte, line and column" {
   expect judge_json(order(), "\{\"name\":\"Zoë\",\n \"qty\":12}\n") == :accepted
   expect "{judge_json(order(), "\{\"qty\":12,\n \"name\":7}")}"
-    == "rejected at line 2, column 9 (byte 19): the schema doesn't allow this value here"
+    == "rejected at line 2, column 9 (byte 19): the schema doesn't allow this value here (found 7)"
   expect judge_json(order(), "\{\n\"name\":\"Zoë\",\"qty\":0}")
-    == rejected_at(22, 2, 20, :document(:unexpected_value))
+    == rejected_at(22, 2, 20, :document(:unexpected_value), whole("0"))
   expect judge_json(order(), `{"name":"Zoë"}`)
-    == rejected_at(14, 1, 14, :document(:missing_field("qty")))
+    == rejected_at(14, 1, 14, :document(:missing_field("qty")), whole("}"))
 }
 
 test "a key is decoded before it's compared or counted" {
   expect judge_json(order(), `{"qty":1,"\u0071ty":2}`)
-    == rejected_at(9, 1, 10, :document(:repeated_key))
+    == rejected_at(9, 1, 10, :document(:repeated_key), whole(`"\u0071ty"`))
 
   reader = reader_for(anything(), Budget { ..usual, text_bytes: 3 })
   expect read(reader, `{"\u00e9\n":1}`).verdict == :accepted
-  expect read(reader, `{"\u00e9é":1}`).verdict == rejected_at(1, 1, 2, :document(:too_much_text))
+  expect read(reader, `{"\u00e9é":1}`).verdict
+    == rejected_at(1, 1, 2, :document(:too_much_text), whole(`"\u00e9é"`))
 }
 
 test "a key is judged at its closing quote" {
-  expect read(reader_for(order()), `{"color":`)
-    == Outcome { verdict: rejected_at(1, 1, 2, :document(:unexpected_key)), stop: 7 }
+  expect read(reader_for(order()), `{"color":`) == Outcome {
+    verdict: rejected_at(1, 1, 2, :document(:unexpected_key), whole(`"color"`)),
+    stop: 7,
+  }
+
   expect read(reader_for(anything(), Budget { ..usual, keys: 1 }), `{"a":1,"a":2}`)
-    == Outcome { verdict: rejected_at(7, 1, 8, :document(:too_many_keys)), stop: 9 }
+    == Outcome { verdict: rejected_at(7, 1, 8, :document(:too_many_keys), whole(`"a"`)), stop: 9 }
   expect read(reader_for(anything(), Budget { ..usual, text_bytes: 1 }), `{"abc":1}`)
-    == Outcome { verdict: rejected_at(1, 1, 2, :document(:too_much_text)), stop: 5 }
+    == Outcome { verdict: rejected_at(1, 1, 2, :document(:too_much_text), whole(`"abc"`)), stop: 5 }
 }
 
 test "an object is punctuated as RFC 8259 says" {
@@ -80,7 +85,7 @@ test "uploads of JSON that share a schema can be read at the same time" {
 
     expect verdicts == [
       :accepted,
-      rejected_at(7, 1, 8, :document(:unexpected_value)),
+      rejected_at(7, 1, 8, :document(:unexpected_value), whole("1000")),
       rejected_at(11, 1, 12, :document(:truncated)),
     ]
   })

@@ -1,15 +1,15 @@
-import streamcheck { Budget, Reason }
+import streamcheck { Budget, Excerpt, Reason }
 import streamcheck/shape { any_of, anything, int, list, literal, text }
 import ./json_helpers {
-  Outcome, expect_each_not_json, expect_not_json, expect_truncated, judge_json, read, read_bytewise,
-  reader_for, rejected_at, usual,
+  Outcome, expect_each_not_json, expect_not_json, expect_truncated, judge_json, partial, read,
+  read_bytewise, reader_for, rejected_at, usual, whole,
 }
 
 fn text_budget(bytes: Size) -> Budget { Budget { ..usual, text_bytes: bytes } }
 
 // The upload is one text, which is rejected by the byte at `stop`.
-fn stopped(stop: Int, reason: Reason) -> Outcome {
-  Outcome { verdict: rejected_at(0, 1, 1, :document(reason)), stop }
+fn stopped(stop: Int, reason: Reason, excerpt: Excerpt) -> Outcome {
+  Outcome { verdict: rejected_at(0, 1, 1, :document(reason), excerpt), stop }
 }
 
 test "a text is decoded before it's compared or counted" {
@@ -51,36 +51,43 @@ test "a column counts the characters that were begun, as they're written" {
 
 test "a text is blamed for what it breaks first, and for the budget on a tie" {
   upload = `"abcdefgh"`
-  expect read(reader_for(text(max: 3), text_budget(3)), upload) == stopped(4, :too_much_text)
-  expect read(reader_for(text(max: 3), text_budget(4)), upload) == stopped(4, :unexpected_value)
-  expect read(reader_for(text(max: 3), text_budget(2)), upload) == stopped(3, :too_much_text)
+  expect read(reader_for(text(max: 3), text_budget(3)), upload)
+    == stopped(4, :too_much_text, partial(`"abcd`))
+  expect read(reader_for(text(max: 3), text_budget(4)), upload)
+    == stopped(4, :unexpected_value, partial(`"abcd`))
+  expect read(reader_for(text(max: 3), text_budget(2)), upload)
+    == stopped(3, :too_much_text, partial(`"abc`))
 }
 
 test "a character is judged whole, at its last byte" {
   pair = `"\ud83d\ude00"`
   expect read(reader_for(text(max: 1), text_budget(4)), pair).verdict == :accepted
-  expect read(reader_for(text(max: 1), text_budget(3)), pair) == stopped(12, :too_much_text)
-  expect read(reader_for(text(max: 0)), `"€"`) == stopped(3, :unexpected_value)
+  expect read(reader_for(text(max: 1), text_budget(3)), pair)
+    == stopped(12, :too_much_text, partial(`"\ud83d\ude00`))
+  expect read(reader_for(text(max: 0)), `"€"`) == stopped(3, :unexpected_value, partial(`"€`))
   expect judge_json(text(max: 0), [0x22, 0xE2, 0x82, 0x22]) == rejected_at(3, 1, 3, :not_json)
 }
 
 test "a quote or a character is judged before a later byte that isn't JSON" {
-  expect read(reader_for(int()), `"\x`) == stopped(0, :unexpected_value)
-  expect read(reader_for(literal("ab")), `"ac\x`) == stopped(2, :unexpected_value)
-  expect read(reader_for(text(min: 2)), `"a"x`) == stopped(2, :unexpected_value)
+  expect read(reader_for(int()), `"\x`) == stopped(0, :unexpected_value, partial(`"`))
+  expect read(reader_for(literal("ab")), `"ac\x`) == stopped(2, :unexpected_value, partial(`"ac`))
+  expect read(reader_for(text(min: 2)), `"a"x`) == stopped(2, :unexpected_value, whole(`"a"`))
 }
 
 test "a text goes on for as long as any alternative does" {
   reader = reader_for(any_of([literal("abcx"), text(1, 2), literal("abcde"), literal("abd")]))
   expect read(reader, each(`"z"`, `"abd"`, `"abcx"`, `"abcde"`)).verdict == :accepted
-  expect read(reader, `"zzzz"`) == stopped(3, :unexpected_value)
-  expect read(reader, each(`"abc"`, `"abdx"`)) == stopped(4, :unexpected_value)
-  expect read(reader, `"abcdef"`) == stopped(6, :unexpected_value)
+  expect read(reader, `"zzzz"`) == stopped(3, :unexpected_value, partial(`"zzz`))
+  expect read(reader, `"abc"`) == stopped(4, :unexpected_value, whole(`"abc"`))
+  expect read(reader, `"abdx"`) == stopped(4, :unexpected_value, partial(`"abdx`))
+  expect read(reader, `"abcdef"`) == stopped(6, :unexpected_value, partial(`"abcdef`))
 }
 
 test "the text budget is for all of the texts" {
-  expect read(reader_for(list(text()), text_budget(4)), `["ab", "cde"]`)
-    == Outcome { verdict: rejected_at(7, 1, 8, :document(:too_much_text)), stop: 10 }
+  expect read(reader_for(list(text()), text_budget(4)), `["ab", "cde"]`) == Outcome {
+    verdict: rejected_at(7, 1, 8, :document(:too_much_text), partial(`"cde`)),
+    stop: 10,
+  }
 }
 
 test "a long text is stopped at just the character that breaks its shape or the budget" {
@@ -88,10 +95,11 @@ test "a long text is stopped at just the character that breaks its shape or the 
   upload = `"` + "é".repeat(2_000)
   ample = text_budget(4_000)
   stop = 2 * length + 2
+  found = partial(`"` + "é".repeat(length + 1))
   for root in [text(max: length), literal("é".repeat(length) + "è")] {
-    expect read_bytewise(reader_for(root, ample), upload) == stopped(stop, :unexpected_value)
+    expect read_bytewise(reader_for(root, ample), upload) == stopped(stop, :unexpected_value, found)
     expect read_bytewise(reader_for(root, text_budget(2 * length + 1)), upload)
-      == stopped(stop, :too_much_text)
+      == stopped(stop, :too_much_text, found)
   }
 
   exact = reader_for(any_of([text(length, length), text(max: 3)]), text_budget(2 * length))
