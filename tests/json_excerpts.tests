@@ -1,8 +1,12 @@
 // What a rejection shows of the upload.
 
 import streamcheck { Budget, Excerpt, JsonReader, JsonVerdict, Schema }
-import streamcheck/shape { Shape, any_of, anything, int, literal, object, required, text }
-import ./json_helpers { judge_json, partial, read, reader_for, rejected_at, usual, whole }
+import streamcheck/shape { Shape, any_of, anything, int, list, literal, object, required, text }
+import ./helpers { roomy }
+import ./json_helpers {
+  Outcome, judge_json, partial, read, read_bytewise, reader_for, rejected_at, usual, whole,
+}
+import ./json_model { model_outcome }
 
 fn order() -> Shape {
   object([required("name", text()), required("qty", int(1, 999))])
@@ -85,4 +89,49 @@ test "an upload that isn't JSON, is too long or is truncated has no excerpt" {
   verdict = read(JsonReader.new(Schema.new(anything()), usual, 4), upload).verdict
   expect "{verdict}" == message
   expect verdict is :rejected(rejection) and rejection.excerpt is none
+}
+
+// Every cut would take too long, so this reads a byte at a time and whole, and asks the model too.
+fn read_long(root: Shape, upload: Str, limit: Size = 4_096) -> Outcome {
+  schema = Schema.new(root)
+  var reader = JsonReader.new(schema, roomy, limit)
+  outcome = read_bytewise(reader, upload)
+  expect reader.feed(upload) == (outcome.stop is none) and reader.finish() == outcome.verdict
+  expect outcome == model_outcome(schema, roomy, limit, upload)
+  outcome
+}
+
+test "a text is shown in full up to 4,096 bytes, whatever the limit on keys and numbers" {
+  limit = each(0, 4_096, 1 << 56)
+  start = `"` + "a".repeat(4_096)
+  expect read_long(text(min: 5_000), start + `"`, limit)
+    == Outcome { verdict: unexpected(whole(start + `"`)), stop: 4_097 }
+  expect read_long(text(min: 5_000), start + `a"`, limit)
+    == Outcome { verdict: unexpected(partial(start)), stop: 4_098 }
+  expect read_long(text(max: 5_000), start + "b".repeat(1_000), limit)
+    == Outcome { verdict: unexpected(partial(start)), stop: 5_001 }
+}
+
+test "a longer one is never cut inside a character, an escape or a pair of escapes" {
+  char = each("é", "€", "😀", `\"`, `\\`, `\u00e9`, `\ud83d\ude00`)
+  for room in 0..=char.size {
+    start = `"` + "a".repeat(4_096 - room)
+    shown = if room == char.size { start + char } else { start }
+    expect read_long(text(min: 5_000), start + char + `bc"`).verdict == unexpected(partial(shown))
+  }
+}
+
+test "a long text leaves no mark on a later excerpt" {
+  expect read_long(list(text(min: 2)), `["` + "a".repeat(5_000) + `","b"]`).verdict
+    == rejected_at(5_004, 1, 5_005, :document(:unexpected_value), whole(`"b"`))
+}
+
+test "a key or a number is shown whole, however long its limit lets it be" {
+  limit = each(2, 4_096, 10_000)
+  key = `"` + `\n`.repeat(limit / 2) + `"`
+  expect read_long(order(), `{` + key, limit).verdict
+    == rejected_at(1, 1, 2, :document(:unexpected_key), whole(key))
+
+  number = "1".repeat(limit)
+  expect read_long(text(), number + each("", " "), limit).verdict == unexpected(whole(number))
 }

@@ -74,3 +74,11 @@ test "nor with a key or a number that never ends" {
 test "nor with a chunk" {
   expect heaviest(text(), `"`, `\n`.repeat(50_000), 1) <= heaviest(text(), `"`, `\n`, 1_000)
 }
+
+test "nor with a text that's kept for an excerpt, even if keys and numbers have no limit" {
+  var reader = JsonReader.new(Schema.new(text(max: 20_000)), roomy, 1 << 56)
+  expect reader.feed(`"a`)
+  at_first = bytes.memory_size(reader) else panic("a reader is plain data")
+  expect not reader.feed("a".repeat(20_000))
+  expect bytes.memory_size(reader) is some(at_last) and at_last <= at_first
+}
