@@ -24,6 +24,7 @@ pub type Transcript {
   pub readonly is_cut: Bool = false,
 }
   claim @char_end <= @size <= @room.size
+  claim @room.size >= most_of_a_text + 2
 
 // Like each `items_held`, this names every field.
 pub spec fn Transcript.items_held(self) -> Int {
@@ -37,10 +38,10 @@ pub fn Transcript.new() -> Transcript {
 
 // Forgets the token before, and keeps the next one's first byte.
 pub fn Transcript.begin(edit self, byte: u8) {
-  @char_end = 0
-  @size = 0
+  @room[0] = byte
+  @size = 1
+  @char_end = 1
   @is_cut = false
-  @add(byte)
 }
 
 // Keeps a byte that isn't between a text's quotes. It's for the caller to limit these.
@@ -51,10 +52,12 @@ pub fn Transcript.add(edit self, byte: u8) {
 }
 
 // Keeps a byte of a text's character. If it doesn't fit, none of that character is kept.
-pub fn Transcript.add_to_text(edit self, byte: u8, begins_char: Bool) {
-  if begins_char { @char_end = @size }
+pub inline fn Transcript.add_to_text(edit self, byte: u8, ends_char: Bool) {
+  if @is_cut { return }
   if @size <= most_of_a_text {
-    @add(byte)
+    @room[@size] = byte
+    @size += 1
+    if ends_char { @char_end = @size }
   } else {
     @size = @char_end
     @is_cut = true

@@ -2,7 +2,7 @@
 fn Transcript.add_text(edit self, chars: [Text]) {
   @begin('"')
   for char in chars {
-    for at, byte in char.bytes { @add_to_text(byte, at == 0) }
+    for at, byte in char.bytes { @add_to_text(byte, at == char.size - 1) }
   }
 
   @add('"')

@@ -249,23 +249,23 @@ fn JsonReader.read_number(edit self, part: NumberPart, byte: u8) {
   }
 }
 
-fn JsonReader.read_text(edit self, partial: PartialChar, byte: u8) {
+inline fn JsonReader.read_text(edit self, partial: PartialChar, byte: u8) {
   proved require @is_at(:in_text(partial))
 
-  decoded = decode(partial, byte)
-  if decoded is :closing_quote {
-    @transcript.add(byte)
-  } else {
-    @transcript.add_to_text(byte, begins_char: partial is :nothing)
-  }
-
-  match decoded {
-    :partial(more) => @state = :in_text(more)
+  match decode(partial, byte) {
+    :partial(more) => {
+      @transcript.add_to_text(byte, ends_char: false)
+      @state = :in_text(more)
+    }
     :char(char) => {
+      @transcript.add_to_text(byte, ends_char: true)
       @buffered.feed_char(char)
       @state = :in_text(:nothing)
     }
-    :closing_quote => @end_value(:close_text)
+    :closing_quote => {
+      @transcript.add(byte)
+      @end_value(:close_text)
+    }
     :invalid => @state = :not_json
   }
 }
