@@ -51,8 +51,20 @@ pub type JsonReader {
 }
   claim if @buffered.validator.refusal is none { @state.fits(@buffered.draft()) }
   claim @buffered.validator.refusal is not some(:out_of_place)
-  // A character takes at least one byte to write, and at most four to keep.
-  claim @written <= @max_key_or_number_bytes and @token.size <= 4 * @written
+  claim @written <= @max_key_or_number_bytes and @has_sizes_for(@state)
+  claim @transcript.room.size <= max(4_096, @max_key_or_number_bytes) + 2
+
+// Limits what's kept of a token by how much of it has been counted.
+spec fn JsonReader.has_sizes_for(self, state: State) -> Bool {
+  // A character takes at most four bytes to keep, and just one if it was written with one.
+  is_in_char = state is :in_key(partial) and partial is not :nothing
+  @token.size + Int(is_in_char) <= 3 * @written and match state {
+    :in_word(_, letters) => @transcript.size <= letters
+    :in_number(_) | :in_key(_) => @transcript.size <= @written + 1
+    :in_text(_) => @transcript.size <= 4_096 + 1
+    :between_tokens(_) | :not_json | :too_long => true
+  }
+}
 
 // Says that the draft has a place for any event that the state can lead to.
 spec fn State.fits(self, draft: Draft) -> Bool {
@@ -205,6 +217,7 @@ fn JsonReader.read_between_tokens(edit self, due: Due, byte: u8) {
 
 fn JsonReader.begin_value(edit self, byte: u8) {
   proved require not @is_rejected() and @buffered.draft().wants_value()
+  proved require @transcript.size == 1 and @token.size == 0
 
   match byte {
     '[' => @judge(:open_list, :between_tokens(:value_or_close))
@@ -224,13 +237,14 @@ fn JsonReader.begin_value(edit self, byte: u8) {
 fn JsonReader.read_word(edit self, word: Word, letters: Size, byte: u8) {
   proved require @is_at(:in_word(word, letters))
 
-  @transcript.add(byte)
   if word.spelling.get(letters) != byte {
     @state = :not_json
   } else if letters + 1 < word.spelling.size {
     @state = :in_word(word, letters + 1)
+    @transcript.add(byte)
   } else {
     @end_value(if word is :null { :null } else { :bool(word is :yes) })
+    @transcript.add(byte)
   }
 }
 
@@ -238,8 +252,8 @@ fn JsonReader.read_number(edit self, part: NumberPart, byte: u8) {
   proved require @is_at(:in_number(part))
 
   if next_part(part, byte) is some(next) {
-    @transcript.add(byte)
     @extend_token(Char(byte), :in_number(next))
+    @transcript.add(byte)
   } else if part.can_end() {
     // This byte shows that the number is complete, so the number is judged first.
     @end_value(number_event(@token))
@@ -263,8 +277,8 @@ inline fn JsonReader.read_text(edit self, partial: PartialChar, byte: u8) {
       @state = :in_text(:nothing)
     }
     :closing_quote => {
-      @transcript.add(byte)
       @end_value(:close_text)
+      @transcript.add(byte)
     }
     :invalid => @state = :not_json
   }
@@ -273,7 +287,6 @@ inline fn JsonReader.read_text(edit self, partial: PartialChar, byte: u8) {
 fn JsonReader.read_key(edit self, partial: PartialChar, byte: u8) {
   proved require @is_at(:in_key(partial))
 
-  @transcript.add(byte)
   match decode(partial, byte) {
     :partial(more) => @extend_token(none, :in_key(more))
     :char(char) => @extend_token(char, :in_key(:nothing))
@@ -283,11 +296,17 @@ fn JsonReader.read_key(edit self, partial: PartialChar, byte: u8) {
     }
     :invalid => @state = :not_json
   }
+
+  @transcript.add(byte)
 }
 
 // Counts a byte of a key or a number, and keeps the character that it completes, if any.
 fn JsonReader.extend_token(edit self, completed: Char?, next: State) {
-  proved require next.fits(@buffered.draft())
+  proved require next is :in_number(_) | :in_key(_) and next.fits(@buffered.draft())
+  proved require @transcript.size <= @written + 1
+  proved require if completed is some(char) {
+    next is :in_number(_) | :in_key(:nothing) and @token.size + char.utf8_size() <= 3 * @written + 3
+  }
 
   if @written >= @max_key_or_number_bytes {
     @state = :too_long
@@ -307,7 +326,7 @@ fn JsonReader.end_value(edit self, event: Event) {
 
 fn JsonReader.judge(edit self, event: Event, next: State) {
   proved require not @is_rejected() and @buffered.draft().after(step_of(event)) is not :broken
-  proved require next.fits(@buffered.draft().after(step_of(event)))
+  proved require next.fits(@buffered.draft().after(step_of(event))) and @has_sizes_for(next)
 
   @buffered.feed(event)
   @state = next
