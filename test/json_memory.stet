@@ -1,7 +1,7 @@
 // Gives a built program long uploads of JSON, and watches the process's memory.
 
 import runtime
-import streamcheck { Budget, JsonReader, Schema }
+import streamcheck { Budget, Excerpt, JsonReader, Schema }
 import tasks
 import streamcheck/shape { anything }
 
@@ -41,6 +41,21 @@ fn stays_flat(upload: Upload, chunk_size: Int = 65_536) -> Bool {
   long - short <= slack
 }
 
+// The deciding byte is 200 MB into the text, and the excerpt is still just its start.
+fn late_rejection_stays_flat() -> Bool {
+  chunk = "a".repeat(65_536)
+  var reader = JsonReader.new(Schema.new(anything()), budget)
+  _ = reader.feed(`"`)
+  before = resident_bytes()
+  for _ in 0..=budget.text_bytes / chunk.size { _ = reader.feed(chunk) }
+  growth = resident_bytes() - before
+
+  Console.print("a text that's rejected late took {growth} more bytes than its quote")
+  :rejected(rejection) = reader.finish() else return false
+  start = Excerpt { text: `"` + "a".repeat(4_096), is_partial: true }
+  growth <= slack and rejection.excerpt == start
+}
+
 fn main() -> u8 {
   results = [
     stays_flat(Upload { opening: "[", part: "1,", times: 9_999_999, closing: "1]" }),
@@ -48,6 +63,7 @@ fn main() -> u8 {
     stays_flat(Upload { opening: "", part: " ", times: 100_000_000, closing: "null" }),
     // Nothing that's decoded from one large chunk is kept either.
     stays_flat(Upload { opening: `"`, part: `\n`, times: 10_000_000, closing: `"` }, 20_000_000),
+    late_rejection_stays_flat(),
   ]
 
   if results.all(is_flat => is_flat) { 0 } else { 1 }
