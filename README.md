@@ -69,8 +69,14 @@ fn main() {
     if not reader.feed(chunk) { break }  // It's rejected, so stop reading.
   }
 
-  // Prints "rejected at line 2, column 9 (byte 19): the schema doesn't allow this value here".
-  Console.print("{reader.finish()}")
+  // rejected at line 2, column 9 (byte 19): the schema doesn't allow this value here (found 7)
+  verdict = reader.finish()
+  Console.print("{verdict}")
+
+  // Or word your own reply. This prints "Please check 7".
+  if verdict is :rejected(rejection) and rejection.excerpt is some(excerpt) {
+    Console.print("Please check {excerpt.text}{if excerpt.is_partial { "…" } else { "" }}")
+  }
 }
 ```
 
@@ -78,12 +84,19 @@ fn main() {
 |-|-|
 | `JsonReader.new(schema, budget, max_key_or_number_bytes = 4_096)` | Starts one upload. The limit counts bytes as they're written, without a key's quotes. Texts and whitespace have no such limit. |
 | `feed(chunk)` | Takes bytes, which may be none, or cut inside a character. Returns false once the upload is rejected. True only means "so far". |
-| `finish()` | Returns `:accepted`, or `:rejected` with a `place` and a `reason`, for an upload that ends here. It changes nothing, and you can copy a reader too. |
+| `finish()` | Returns `:accepted`, or `:rejected` with a `place`, a `reason` and perhaps an `excerpt`, for an upload that ends here. It changes nothing, and you can copy a reader too. |
 
 The reason is `:not_json`, `:too_long`, or `:document(reason)` with one of a validator's reasons, as
 in `:document(:truncated)`. The place has a `byte` from 0, and a `line` and a `column` from 1. It's
 the first byte of the offending key, value, bracket or brace. For `:not_json` it's the first byte
 that JSON can't have there, and for a truncated upload, its end.
+
+When the schema or a budget is the reason, the `excerpt` has the offending key, value, bracket or
+brace. Its `text` is as the uploader wrote it, quotes and escapes included, from the place through
+the deciding byte, or to a number's last digit. It `is_partial` if it stops before the end of its key
+or value, and then prints with dots, as in `(found "abcd...)`. So that a reader doesn't grow with a
+text, an excerpt has only the characters in a text's first 4,096 bytes, as written. An excerpt is
+untrusted input, so escape it, and a printed verdict too, before you put it in HTML or JSON.
 
 JSON means RFC 8259, strictly: one value in valid UTF-8, with no byte order mark or unpaired
 surrogate escape. Keys and texts are decoded before they're compared or counted. A number with no
@@ -135,13 +148,14 @@ For every schema, budget and stream:
   name is undefined, or no document matches.
 
 For every upload of JSON:
-- However it's cut into chunks, the reader ends up the same, and so do the verdict, its reason and
-  its place.
+- However it's cut into chunks, the reader ends up the same, and so do the verdict, its reason, its
+  place and its excerpt.
 - No upload makes a reader panic or loop forever, apart from the overflow below.
 - Once a call has said to stop, later chunks change nothing, and the verdict is a rejection.
-- A reader holds a validator, at most 4 bytes for each byte of its limit on keys and numbers, and a
-  text's latest bytes: at most 256, and one more for each entry in the prepared schema.
-- Holding those bytes back changes no answer. Once decoded, a text's character is refused just if
+- A reader holds a validator, at most 4 bytes for each byte of its limit on keys and numbers, 4,098
+  bytes for an excerpt, and a text's latest bytes: at most 256, and one more for each entry in the
+  prepared schema.
+- Holding the latest back changes no answer. Once decoded, a text's character is refused just if
   it's over the budget or the document could no longer match, and the budget is blamed on a tie.
 
 That the reader finds the right events and places in the bytes is only tested.
@@ -175,9 +189,12 @@ which you needn't read.
   the place of a rejection, and which call says to stop. The tests compare all of that with a slow
   parser (tests/json_model.tests), on random schemas and damaged documents, and with every byte at
   each point of some samples. They also compare which uploads are JSON with Stet's own parser.
+- **Where an excerpt ends,** that this is never inside a character or an escape, whether it's
+  partial, and how it prints. The slow parser works out excerpts too, and tests/json_excerpts.tests
+  tries each kind of character across the point where a long text is cut.
 - **Memory in bytes.** tests/memory.tests weighs whole validators and readers. test/memory.stet
   watches a built program through lists of two million items, and through deeply nested
-  alternatives, and test/json_memory.stet through uploads of 100 MB.
+  alternatives, and test/json_memory.stet through uploads of up to 200 MB.
 - **Work.** tests/work.tests counts steps, to check that an event costs about the sum of the live
   alternatives and not their product, however their definitions include each other. It also checks
   that the order of keys doesn't matter, and that a text isn't read again for each alternative.
