@@ -157,8 +157,11 @@ For every upload of JSON:
   prepared schema.
 - Holding the latest back changes no answer. Once decoded, a text's character is refused just if
   it's over the budget or the document could no longer match, and the budget is blamed on a tie.
+- A rejection has an excerpt exactly when the schema or a budget is the reason.
+- An excerpt is made from a run of the upload's own bytes, which begins at the rejection's place.
 
-That the reader finds the right events and places in the bytes is only tested.
+That the reader finds the right events and places in the bytes is only tested. So is where an
+excerpt ends, and that its bytes are whole characters, which its `text` then has unchanged.
 
 The main claims are on `validate`, `feed`, `finish` and `Schema.new`, and in proved.stet and
 buffered.stet. spec/ says what they mean by a document and by a match, and proofs/ has the lemmas,

@@ -26,6 +26,8 @@ pub type Transcript {
   claim @char_end <= @size <= @room.size
   claim @room.size >= most_of_a_text + 2
 
+pub spec fn Transcript.kept(self) -> [u8] { @room[..@size] }
+
 // Like each `items_held`, this names every field.
 pub spec fn Transcript.items_held(self) -> Int {
   Transcript { room, size: _, char_end: _, is_cut: _ } = self

@@ -86,6 +86,7 @@ pub fn JsonReader.new(
   max_key_or_number_bytes: Size = 4_096,
 ) -> JsonReader {
   claim never panics
+  claim result.has_read([])
   claim result.max_key_or_number_bytes == max_key_or_number_bytes
   claim result.buffered.validator.meter.budget == budget
   claim identical(result.buffered.validator.matcher.tables, schema.tables)
@@ -115,16 +116,23 @@ pub fn JsonReader.feed(edit self, chunk: [u8]) -> Bool {
   // A chunk does just what its bytes would, one at a time.
   claim identical(self, fed(old self, chunk))
 
+  // What's kept for an excerpt is the upload's own bytes.
+  spec was_new = (old self).has_read([])
+  claim if was_new { @has_read(chunk) }
+
   for at, byte in chunk {
     invariant identical(self, fed(old self, chunk[..at]))
     invariant if (old self).is_rejected() { at == 0 }
+    invariant if was_new { @has_read(chunk[..at]) }
 
     if @is_rejected() {
       proof rejection_lasts(old self, chunk, at)
       break
     }
 
+    spec before = self
     @read(byte)
+    proof if was_new { byte_is_read(before, self, chunk[..at + 1]) }
   }
 
   not @is_rejected()
@@ -135,6 +143,16 @@ pub fn JsonReader.finish(self) -> JsonVerdict {
   // Once a call has said to stop, the verdict is a rejection, and not for stopping.
   claim if @is_rejected() {
     result is :rejected(rejection) and rejection.reason is not :document(:truncated)
+  }
+
+  // There's an excerpt just if the schema or a budget is the reason, and it's of the latest token.
+  claim if result is :rejected(rejection) {
+    (rejection.excerpt is not none)
+      == (rejection.reason is :document(why) and (why.is_mismatch() or why.is_over_budget()))
+  }
+
+  claim if result is :rejected(rejection) and rejection.excerpt is some(found) {
+    rejection.place == @token_start and found.text == @transcript.kept().utf8_lossy()
   }
 
   // An event that no document could have there is always found not to be JSON first.
@@ -178,6 +196,8 @@ fn JsonReader.is_rejected(self) -> Bool {
 
 fn JsonReader.read(edit self, byte: u8) {
   proved require not @is_rejected()
+  claim @took_down(old self, byte)
+  claim @is_rejected() or @next.byte == old @next.byte + 1
 
   match @state {
     :between_tokens(due) => @read_between_tokens(due, byte)
@@ -359,6 +379,42 @@ pub proof fn fed_in_two(start: JsonReader, bytes: [u8], cut: Int) {
   claim identical(fed(fed(start, bytes[..cut]), bytes[cut..]), fed(start, bytes))
 
   if cut < bytes.size { fed_in_two(start, bytes[..bytes.size - 1], cut) }
+}
+
+// Says that the transcript could still be added to.
+spec fn JsonReader.is_transcribing(self) -> Bool {
+  @state is not :between_tokens(_) and not @transcript.is_cut and not @is_rejected()
+}
+
+// Says that a byte began a new transcript or went on the old one's end, unless that one is over.
+spec fn JsonReader.took_down(self, before: JsonReader, byte: u8) -> Bool {
+  kept = @transcript.kept()
+  earlier = before.transcript.kept()
+  is_new = @token_start == before.next and kept == [byte]
+  is_longer = before.is_transcribing() and kept == earlier + [byte]
+  is_over = not @is_transcribing() and earlier.starts_with(kept)
+  is_new or (@token_start == before.token_start and (is_longer or is_over))
+}
+
+// Says that the transcript is a part of this upload, from the latest token's first byte, and that
+// it's up to date wherever it could be added to.
+pub spec fn JsonReader.has_read(self, upload: [u8]) -> Bool {
+  start = @token_start.byte
+  end = start + @transcript.size
+  end <= upload.size
+    and @transcript.kept() == upload[start..end]
+    and (@is_rejected() or @next.byte == upload.size)
+    and (end == upload.size or not @is_transcribing())
+}
+
+pub spec fn JsonReader.excerpt_size(self) -> Int { @transcript.size }
+
+proof fn byte_is_read(before: JsonReader, after: JsonReader, upload: [u8]) {
+  require upload.size > 0 and not before.is_rejected()
+  require before.has_read(upload[..upload.size - 1])
+  require after.took_down(before, upload[upload.size - 1])
+  require after.is_rejected() or after.next.byte == before.next.byte + 1
+  claim after.has_read(upload)
 }
 
 // Counts the items in all of a reader's lists and texts. It names every field, with no `..`, so a

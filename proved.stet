@@ -1,9 +1,12 @@
 // Laws about several calls, and about what shapes mean. This file is only here for its proofs, and
 // users can't import it.
 
+import ./budget { Budget }
 import ./events { Event }
 import ./json_reader { JsonReader }
+import ./json_verdict { JsonVerdict }
 import ./proofs/naming { match_has_hops, matches_within }
+import ./schema { Schema }
 import ./shape {
   Definition, Shape, define, int, list, literal, named, number, optional, required, text,
 }
@@ -41,6 +44,31 @@ pub fn cutting_changes_nothing(start: JsonReader, upload: [u8], cut: Size) -> Pr
 
   proof json_reader.fed_in_two(start, upload, cut)
   proof_only(identical(in_two, whole) and goes_on == whole_goes_on and verdict == whole_verdict)
+}
+
+// An excerpt is made from the upload's own bytes, from the rejection's place on, with none skipped.
+// By the law above, that goes for an upload in any chunks. That they're whole characters, so that
+// `utf8_lossy` changes none of them, is only tested.
+pub fn excerpt_is_from_the_upload(
+  schema: Schema,
+  budget: Budget,
+  limit: Size,
+  upload: [u8],
+) -> JsonVerdict {
+  claim if result is :rejected(rejection) and rejection.excerpt is some(excerpt) {
+    spec start = rejection.place.byte
+    any end in start..=upload.size { excerpt.text == upload[start..end].utf8_lossy() }
+  }
+
+  var reader = JsonReader.new(schema, budget, limit)
+  _ = reader.feed(upload)
+  verdict = reader.finish()
+  prove if verdict is :rejected(rejection) and rejection.excerpt is some(excerpt) {
+    spec start = rejection.place.byte
+    excerpt.text == upload[start..start + reader.excerpt_size()].utf8_lossy()
+  }
+
+  verdict
 }
 
 // The other claims are only as good as `matches`, so the rest of these check it from a user's side.
