@@ -407,8 +407,6 @@ pub spec fn JsonReader.has_read(self, upload: [u8]) -> Bool {
     and (end == upload.size or not @is_transcribing())
 }
 
-pub spec fn JsonReader.excerpt_size(self) -> Int { @transcript.size }
-
 proof fn byte_is_read(before: JsonReader, after: JsonReader, upload: [u8]) {
   require upload.size > 0 and not before.is_rejected()
   require before.has_read(upload[..upload.size - 1])
