@@ -131,7 +131,7 @@ Nor does one limit empty pieces, so to bound a whole upload, stop once `validato
 the number of events that you allow. With JSON, where whitespace is free too, count the bytes.
 
 ## What's proved
-For every schema, budget and stream:
+For every schema, budget and stream of events:
 - A document is accepted exactly when it's one whole value that matches the schema and stays within
   the budget.
 - An event is rejected exactly when it takes the document over a budget, or when no further events
@@ -139,42 +139,41 @@ For every schema, budget and stream:
 - The reason is `out_of_place` if no document could have that event there. Otherwise it's a budget
   if the event exceeds one, and only then the schema. It's `truncated` just at the stream's end.
 - No stream makes a validator panic or loop forever, apart from the overflow below.
-- A validator holds at most `depth + 2` levels, and each has at most one number for each entry in
-  the prepared schema, beside a few counters. So what it holds doesn't grow with a list, a text or
-  an object, and nested alternatives don't multiply it.
+- What a validator holds doesn't grow with a list, a text or an object, and nested alternatives
+  don't multiply it. It's at most `depth + 2` times this: a few counters, and one number for each
+  alternative and field name in the whole prepared schema.
 - Pausing between any two events leaves the validator, and so the verdict, the same.
 - A rejection is final: later events change nothing.
 - `Schema.new` fails exactly when a bound is bad or NaN, a field or a definition is given twice, a
   name is undefined, or no document matches.
 
-For every upload of JSON:
+Less is proved of JSON. **That a reader accepts just the right uploads is only tested,** and so are
+the reason and the place that it gives. These hold for every upload:
 - However it's cut into chunks, the reader ends up the same, and so do the verdict, its reason, its
   place and its excerpt.
 - No upload makes a reader panic or loop forever, apart from the overflow below.
 - Once a call has said to stop, later chunks change nothing, and the verdict is a rejection.
-- A reader holds a validator, at most 4 bytes for each byte of its limit on keys and numbers, 4,098
-  bytes for an excerpt, and a text's latest bytes: at most 256, and one more for each entry in the
+- However long the upload, a reader holds just a validator and a limited number of bytes: 4,354,
+  plus 4 for each byte of `max_key_or_number_bytes`, plus 1 for each alternative in the whole
   prepared schema.
-- Holding the latest back changes no answer. Once decoded, a text's character is refused just if
-  it's over the budget or the document could no longer match, and the budget is blamed on a tie.
+- A decoded character of a text is refused exactly when it's over the budget, or the document could
+  no longer match. If it's both, the budget is blamed. Decoding it and handing it to that check are
+  only tested.
 - A rejection has an excerpt exactly when the schema or a budget is the reason.
-- An excerpt is made from a run of the upload's own bytes, which begins at the rejection's place.
+- An excerpt is made from the upload's own bytes, from the place's `byte` on, with none skipped.
+  Where it ends is only tested.
 
-That the reader finds the right events and places in the bytes is only tested. So is where an
-excerpt ends, and that its bytes are whole characters, which its `text` then has unchanged.
-
-The main claims are on `validate`, `feed`, `finish` and `Schema.new`, and in proved.stet and
-buffered.stet. spec/ says what they mean by a document and by a match, and proofs/ has the lemmas,
-which you needn't read.
+The main claims are on `validate`, `feed`, `finish` and `Schema.new`, and in proved.stet,
+json_reader.stet and buffered.stet. spec/ says what they mean by a document and by a match, and
+proofs/ has the lemmas, which you needn't read.
 
 ### Where the proofs stop
 - They start from a `Shape`. It's also proved that `int()`, `text()` and `list(item)` have no hidden
   limit, that `number()` takes every finite float, and that names and literals keep their spelling.
   Whatever else the functions in shape.stet do is only tested.
 - "Could still match" ignores the budget, and allows an ending of any size.
-- The memory claims count the items in a validator's or a reader's lists and texts. They name every
-  field, so a new one doesn't compile until it's listed. They can't see spare capacity, a list that's
-  waved through, or the name of a missing field that a rejection keeps.
+- The memory limits count the items that a validator or a reader keeps between calls. They leave out
+  what a call uses while it runs, spare capacity, and the name of a missing field in a rejection.
 - That a prepared schema is about the size of its shapes is only tested.
 - Running out of memory isn't covered.
 
@@ -184,17 +183,18 @@ which you needn't read.
   document reaches that code.
 
 ## What's only tested
-- **Which reason is given** among the budgets, or among the kinds of mismatch, and which
-  `SchemaError` a faulty schema gets.
+- **Which reason is given** among the budgets, or among the kinds of mismatch, which missing field
+  is named, and which `SchemaError` a faulty schema gets.
 - **That spec/ means what this page says.** The tests compare every verdict with a separate slow
   model (tests/model.tests), on random recursive schemas, trying each kind of event at each step.
-- **Which uploads are JSON, and what they mean:** their events, when a key or a number is too long,
-  the place of a rejection, and which call says to stop. The tests compare all of that with a slow
-  parser (tests/json_model.tests), on random schemas and damaged documents, and with every byte at
-  each point of some samples. They also compare which uploads are JSON with Stet's own parser.
-- **Where an excerpt ends,** that this is never inside a character or an escape, whether it's
-  partial, and how it prints. The slow parser works out excerpts too, and tests/json_excerpts.tests
-  tries each kind of character across the point where a long text is cut.
+- **A reader's verdict:** which uploads are JSON, which events they stand for, when a key or a number
+  is too long, a rejection's reason and place, and which call says to stop. The tests compare all of
+  that with a slow parser (tests/json_model.tests), on random schemas and damaged documents, and with
+  every byte at each point of some samples. They also compare which uploads are JSON with Stet's own
+  parser.
+- **Where an excerpt ends,** that it has only whole characters and escapes, whether it's partial,
+  and how it prints. The slow parser works out excerpts too, and tests/json_excerpts.tests tries each
+  kind of character across the point where a long text is cut.
 - **Memory in bytes.** tests/memory.tests weighs whole validators and readers. test/memory.stet
   watches a built program through lists of two million items, and through deeply nested
   alternatives, and test/json_memory.stet through uploads of up to 200 MB.
