@@ -43,3 +43,67 @@ NOTES.md says. The likeliest to hurt comes first.
 7. **`Schema.new` can take time that's the square of the definitions.** Where each is an object that
    requires the next, 4,000 took 0.1 s, 16,000 took 1.8 s and 64,000 took 39 s. Given last to first,
    the 64,000 took 49 ms. That only matters if schemas come from strangers.
+
+## 2027-01-07, at 7514bd8
+One bug was found. This review looked where the one above didn't.
+
+### Bug: nested alternatives multiply when each lists the same definitions
+**Input.** A tree has `kinds` kinds of node, each a definition, and a child may be any of them.
+```stet
+fn node(kinds: Int) -> Shape { any_of(List.filled_by(kinds, n => named("k{n}")) + [null()]) }
+
+definitions = List.filled_by(kinds, n => {
+  define("k{n}", object([required("c", node(kinds)), required("t", literal("k{n}"))]))
+})
+
+schema = Schema.new(list(node(kinds)), definitions)
+```
+- For time, the upload is a list of 20,000 trees, each `{"c":` 7 times, `null`, and `,"t":"k0"}`
+  7 times. That's 2.2 MB, with a `depth` of 8 and room for its keys and text.
+- For memory, it's `[` and then `{"c":` 100 times. That's 501 bytes, with a `depth` of 101.
+
+**The right answer.** Only `kinds` objects are alive at each depth. Rule 8 in NOTES.md has an event
+cost their sum, "never a product", and README.md says of memory that "nested alternatives don't
+multiply it". So it should cost about what it does when `node(kinds)` is given a name by `define`,
+and each child is `named("node")`. That schema accepts the same documents.
+
+**What it did.** The verdicts are right, but time and memory both grow as the square of `kinds`.
+
+| Kinds | Time | With `named("node")` | Memory that the 501 bytes add | With `named("node")` |
+|-|-|-|-|-|
+| 100 | 9.2 s | 1.0 s | | |
+| 200 | 38 s | 2.0 s | 37 MB | 0.2 MB |
+| 400 | 222 s | 3.7 s | 180 MB | 0.2 MB |
+| 1,000 | | | 770 MB | 0.2 MB |
+
+The memory is the program's resident size once `feed` has returned, less what it was with the schema
+built. So each paused upload keeps that much. A `Validator` that's fed the same events does too.
+The uploader chooses whether it happens: with `"t"` before `"c"`, the 222 s is 2 s.
+
+No claim is false, since work isn't proved and the memory limit leaves out spare capacity. It's also
+true that this schema, written out, mentions `kinds` × `kinds` names. It's counted as a bug because
+the schema is a natural one for a syntax tree, and nothing warns against it.
+
+### What else was tried
+All of it went through a built caller that got the package by `stet add`, and none of it went wrong.
+- 4.4 million streams of events on 16,000 random schemas, against a new model in Python. It tries
+  every kind of event at each step, and checks the exact reason, including a repeated key against an
+  unexpected one, and that a field that's named as missing is so. Each event went to a copy of the
+  validator, while the original was fed something else. 50,000 uploads did the same with readers.
+- 60,000 numbers at or beside a tie between two floats, exponents near 2^32 and 2^64, numbers of seven
+  million digits with the limit raised, and ints around 2^63 and 2^64, against Python's.
+- Every code point, raw and escaped, in a key, a literal and a text's count, with places and excerpts.
+- 1.2 million short uploads against Python's parser: all runs of up to five of 15 tokens, each pair
+  of bytes in a text, and each `\u` escape alone and in a pair.
+- Uploads of over 4 GB, with a line, a column and a text's length past 2^32.
+- `stet prove deps` in the caller, and `stet release` in a copy of the package.
+
+### For the owner to decide
+1. **The order of literals can make a JSON text 140 times as slow.** Take a list of `any_of` the
+   1,600 literals `b`, `ab`, `aab` and so on, and 1 MB of the longest. Sorted, they took 39 ms.
+   Arranged so that the shortest that's left is always in the middle, they took 5.5 s. That's
+   README.md's gap on literals, and it takes a contrived schema.
+2. **With alternatives, a message can point the uploader at the wrong thing.** If a `circle` has an
+   int `size` and a `label` has a text one, `{"size":"3","kind":"circle"}` is blamed on `"c...`, and
+   not on `"3"`. If either `radius` or `side` would do, `{}` is told only that it has no `radius`.
+   The first is what SPEC.md asks for, and verdict.stet allows the second.
