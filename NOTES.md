@@ -1,10 +1,7 @@
 # Notes
 
 ## Open questions about the spec
-- Are a long text's first 4,096 bytes enough for its excerpt? The ticket has an excerpt run through
-  the deciding byte, but that can be any distance into a text, and rule 11 says that a reader never
-  grows with one. Rule 11 is kept, so such an excerpt is cut short, and may not show the character
-  at fault. The ticket gives no number, so this one is the usual limit on a key.
+None.
 
 ## What must always hold
 1. A document is accepted exactly when it's one whole value that matches the schema and stays
@@ -27,6 +24,8 @@
     numbers. It never grows with a list, a text, whitespace or a chunk.
 12. An excerpt is always the upload's own bytes, from the rejection's place on, and never ends inside
     a character, an escape or a pair of escapes.
+13. A printed verdict or excerpt never has one of these characters from the upload: U+007F to U+009F,
+    U+061C, U+200E, U+200F, U+2028 to U+202E, and U+2066 to U+2069.
 
 ## Other rules
 - A pause is in memory. A validator or a reader can't be saved to disk.
@@ -44,6 +43,7 @@
 - Keys and literals are compared byte for byte, with no Unicode normalization.
 - `number` compares an int as its nearest float, so `number(max: 2^53)` lets in 2^53 + 1. NaN only
   matches `anything`.
+- A missing field's name is printed with the same escapes as an excerpt, though it's the schema's.
 - A schema with several faults is refused for one of them, and which one isn't promised.
 - A document of 2^56 events or bytes, or more, may overflow a count, which is a panic.
 

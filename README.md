@@ -75,7 +75,7 @@ fn main() {
 
   // Or word your own reply. This prints "Please check 7".
   if verdict is :rejected(rejection) and rejection.excerpt is some(excerpt) {
-    Console.print("Please check {excerpt.text}{if excerpt.is_partial { "…" } else { "" }}")
+    Console.print("Please check {excerpt}")
   }
 }
 ```
@@ -95,8 +95,13 @@ When the schema or a budget is the reason, the `excerpt` has the offending key, 
 brace. Its `text` is as the uploader wrote it, quotes and escapes included, from the place through
 the deciding byte, or to a number's last digit. It `is_partial` if it stops before the end of its key
 or value, and then prints with dots, as in `(found "abcd...)`. So that a reader doesn't grow with a
-text, an excerpt has only the characters in a text's first 4,096 bytes, as written. An excerpt is
-untrusted input, so escape it, and a printed verdict too, before you put it in HTML or JSON.
+text, an excerpt has only the characters in a text's first 4,096 bytes, as written.
+
+**An excerpt is untrusted input.** Its `text` may have characters that steer a terminal, or that
+break or reorder a line of a log, so print the excerpt itself there, and not its `text`. A printed
+excerpt or verdict shows each of these as `\u` and four lowercase hex digits: U+007F to U+009F,
+U+061C, U+200E, U+200F, U+2028 to U+202E, and U+2066 to U+2069. You still have to escape either one
+before you put it in HTML or JSON.
 
 JSON means RFC 8259, strictly: one value in valid UTF-8, with no byte order mark or unpaired
 surrogate escape. Keys and texts are decoded before they're compared or counted. A number with no
@@ -194,7 +199,8 @@ proofs/ has the lemmas, which you needn't read.
   parser.
 - **Where an excerpt ends,** that it has only whole characters and escapes, whether it's partial,
   and how it prints. The slow parser works out excerpts too, and tests/json_excerpts.tests tries each
-  kind of character across the point where a long text is cut.
+  kind of character across the point where a long text is cut. tests/printing.tests prints every
+  character that an upload can have.
 - **Memory in bytes.** tests/memory.tests weighs whole validators and readers. test/memory.stet
   watches a built program through lists of two million items, and through deeply nested
   alternatives, and test/json_memory.stet through uploads of up to 200 MB.

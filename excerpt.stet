@@ -1,12 +1,14 @@
 // Keeps the latest token of a JSON upload as it was written, so that a rejection can show it.
 
+import ./printable { printable }
+
 // The upload's own bytes, from a rejection's place on. It's partial if it stops before the end of
-// its key or value.
+// its key or value. Printing the excerpt escapes control characters, but printing its text doesn't.
 pub data Excerpt { text: Text, is_partial: Bool }
 
 pub Excerpt is Shown {
   fn text(self) -> Text {
-    if @is_partial { "{@text}..." } else { @text }
+    if @is_partial { "{printable(@text)}..." } else { printable(@text) }
   }
 }
 

@@ -1,5 +1,7 @@
 // What a validator says about a document.
 
+import ./printable { printable }
+
 pub type Verdict = accepted | rejected(Rejection)
 
 // The position is the offending event's, counting from 0. For a truncated document, it's where the
@@ -51,7 +53,7 @@ pub Reason is Shown {
       :too_few_items => "the list has too few items"
       :unexpected_key => "the schema doesn't allow this key here"
       :repeated_key => "the object already has this key"
-      :missing_field(name) => "the object has no field named {name}"
+      :missing_field(name) => "the object has no field named {printable(name)}"
     }
   }
 }
