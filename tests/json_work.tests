@@ -1,7 +1,7 @@
 // Counts the steps that a text in JSON takes, as tests/work.tests does for events.
 
 import random
-import streamcheck/shape { Shape, any_of, anything, literal, text }
+import streamcheck/shape { Shape, any_of, anything, list, literal, text }
 import ./helpers { roomy }
 import ./json_helpers { reader_for }
 import ./work { steps_so_far }
@@ -58,4 +58,39 @@ test "each further character costs about the same, however many alternatives the
   })
 
   expect added[1] <= 2 * added[0]
+}
+
+// Takes them last to first, and puts each after the first half of those that are placed. So the
+// first of any that are left is always in the middle.
+fn middle_first(words: [Text]) -> List<Text> {
+  var placed = List<Text>()
+  for word in words.reversed() { placed.insert(placed.size.ceil_div(2), word) }
+  placed
+}
+
+fn arranged(words: [Text], order: Int) -> List<Text> {
+  match order {
+    0 => words.reversed()
+    1 => middle_first(words)
+    2 => middle_first(words.reversed())
+    else => random.new(order).sample(words, words.size)
+  }
+}
+
+// Returns the steps for a list of one text, whose items may be any of these alternatives.
+fn steps_for_item(alternatives: [Shape], word: Str) -> Int {
+  var reader = reader_for(list(any_of(alternatives)), roomy)
+  upload = "[\"{word}\"]"
+  before = steps_so_far()
+  expect reader.feed(upload) and reader.finish() == :accepted
+  steps_so_far() - before
+}
+
+test "1,600 literals cost about as much in any order as with the shortest first" {
+  words = List.filled_by(1_600, n => "a".repeat(n) + "b")
+  steps = [words, arranged(words, each(0..4))].map(order => {
+    steps_for_item(order.map(word => literal(word)), words[1_599])
+  })
+
+  expect steps[1] <= 3 * steps[0]
 }
