@@ -1,6 +1,6 @@
 // Counts the steps that a text in JSON takes, as tests/work.tests does for events.
 
-import random
+import random { Rng }
 import streamcheck/shape { Shape, any_of, anything, list, literal, text }
 import ./helpers { roomy }
 import ./json_helpers { reader_for }
@@ -93,4 +93,32 @@ test "1,600 literals cost about as much in any order as with the shortest first"
   })
 
   expect steps[1] <= 3 * steps[0]
+}
+
+// Returns a word, and others that part from it one by one. Each is put at the same fraction of the
+// way through those that outlast it, which is the worst order for a reader that looks just there.
+fn parting_from(edit rng: Rng, word: Str, quarters: Int) -> List<Text> {
+  var words: List<Text> = [word]
+  for at in reverse 0..word.size {
+    ending = match rng.below(3) {
+      0 => ""
+      1 => "a".repeat(1 + rng.below(word.size))
+      else => "z".repeat(1 + rng.below(word.size))
+    }
+
+    words.insert((words.size * quarters).ceil_div(4), word[..at] + ending)
+  }
+
+  words
+}
+
+test "however literals part and are listed, a text costs about its length and their sum" (
+  seed: u32,
+) {
+  var rng = random.new(seed)
+  word = List.filled_by(400, _ => ["l", "m", "n"][rng.below(3)]).join("")
+  literals = parting_from(edit rng, word, each(0..=4)).map(other => literal(other))
+  length = steps_for_item([text()], word)
+  sum = steps_for_item(literals + [text()], "")
+  expect steps_for_item(literals, word) <= 3 * (length + sum)
 }
