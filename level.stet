@@ -329,8 +329,8 @@ pub fn Level.likely_survivor(self, tables: Tables) -> NodeId {
     else panic("an open value always has an alternative")
   if tables.node(roomiest).free_chars(@progress) > 0 { return roomiest }
 
-  // Only literals can go on. Where they part one by one, the middle one outlasts about half.
-  ids[ids.size / 2]
+  // Only literals can go on.
+  tables.literals.middle(ids) else panic("an open value always has an alternative")
 }
 
 // Keeps the alternatives that the value may end on. If there are none, says what it lacks.

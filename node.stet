@@ -58,6 +58,11 @@ pub spec fn Fields.is_within(self, choices: Int, names: Int) -> Bool {
     and every name in @required { @named.has(name) }
 }
 
+pub fn Node.literal(self) -> Str? {
+  :leaf(:literal(text)) = self else return none
+  text
+}
+
 // Says whether a value of this node can begin with an event that opens one.
 pub fn Node.can_begin(self, opening: Event) -> Bool {
   match self {

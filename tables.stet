@@ -1,5 +1,6 @@
 // A schema, flattened into the tables that a validator reads.
 
+import ./literals { Literals }
 import ./node { ChoiceId, DefinitionId, NameId, Node, NodeId, any_value, nothing }
 
 pub type Tables {
@@ -8,6 +9,7 @@ pub type Tables {
   pub readonly definitions: List<Choice>,
   pub readonly names: Set<Text>,
   pub readonly document: NodeId,
+  pub readonly literals: Literals,
 }
   claim are_valid(@nodes, @choices, @definitions, @names) and is_document(@nodes, @document)
 
@@ -56,7 +58,8 @@ pub fn Tables.new(
 ) -> Tables {
   proved require are_valid(nodes, choices, definitions, names) and is_document(nodes, document)
 
-  Tables { nodes, choices, definitions, names, document }
+  literals = Literals.of(nodes)
+  Tables { nodes, choices, definitions, names, document, literals }
 }
 
 pub fn Tables.node(self, id: NodeId) -> read Node {
