@@ -4,8 +4,8 @@ import random { Rng }
 import runtime
 import streamcheck { Event, Schema, SchemaError, Validator }
 import streamcheck/shape {
-  Definition, Shape, any_of, anything, define, int, literal, named, null, object, required, text,
-  tuple,
+  Definition, Shape, any_of, anything, define, int, list, literal, named, null, object, required,
+  text, tuple,
 }
 import ./helpers { roomy, stream }
 
@@ -190,4 +190,21 @@ test "a text's length and the alternatives add up, whichever event has it and wh
   wanted = each(text(), text(1, 5), text(min: 50), literal("é"), int(), object([], others: null()))
   way = each(0..3)
   expect steps_for_length(50, wanted, way) <= 2 * steps_for_length(1, wanted, way)
+}
+
+// Returns the steps for three texts of this length, each of which that many alternatives name.
+fn steps_for_named_literal(kinds: Int, length: Int) -> Int {
+  long = "x".repeat(length)
+  root = list(any_of(List.filled_by(kinds, n => tuple([any_of([named("long"), int(n, n)])]))))
+  item: List<Event> = [:open_list, :text(long), :close_list]
+  events = stream("[") + item.repeat(3) + stream("]")
+  steps_for(Schema.new(root, [define("long", literal(long))]), events)
+}
+
+test "a long literal adds as much when 1,000 alternatives name it as when one does" {
+  added = [1, 1_000].map(kinds => {
+    steps_for_named_literal(kinds, 100_000) - steps_for_named_literal(kinds, 1)
+  })
+
+  expect added[1] <= 3 * added[0]
 }
