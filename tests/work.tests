@@ -208,3 +208,35 @@ test "a long literal adds as much when 1,000 alternatives name it as when one do
 
   expect added[1] <= 3 * added[0]
 }
+
+// The ways that the nth of many alternatives can lead to the one definition `word`.
+type Route = directly | by_another_name | among_many | by_a_shared_list | by_its_own_list
+
+fn shape_by(route: Route, n: Int) -> Shape {
+  match route {
+    :directly => named("word")
+    :by_another_name => named("other name")
+    :among_many => any_of([named("word")] + List.filled_by(9, more => int(n + more, n + more)))
+    :by_a_shared_list => any_of([named("list0"), int(n, n)])
+    :by_its_own_list => named("list{n}")
+  }
+}
+
+// Returns the steps for a text that agrees with `word` as far as its last letter, or to the end.
+fn steps_by_route(route: Route, kinds: Int, length: Int, last: Str, way: Int) -> Int {
+  start = "x".repeat(length)
+  words = [define("word", literal(start + "x")), define("other name", named("word"))]
+  lists = List.filled_by(kinds, n => define("list{n}", shape_by(:among_many, n)))
+  shapes = List.filled_by(kinds, n => tuple([shape_by(route, n), int(n, n)]))
+  schema = Schema.new(any_of(shapes + [anything()]), lists + words)
+  steps_for(schema, stream("[") + carrying(start + last, way) + stream("0 ]"))
+}
+
+test "a text's length adds the same, however many alternatives lead to a literal, by any route" {
+  (route, last, way) = (each(Route.all), each("x", "y"), each(0..2))
+  added = [1, 1_000].map(kinds => {
+    steps_by_route(route, kinds, 20_000, last, way) - steps_by_route(route, kinds, 0, last, way)
+  })
+
+  expect added[1] <= 3 * added[0]
+}
