@@ -206,10 +206,11 @@ proofs/ has the lemmas, which you needn't read.
   alternatives, and test/json_memory.stet through uploads of up to 200 MB.
 - **Work.** tests/work.tests counts steps, to check that an event costs about the sum of the live
   alternatives and not their product, however their definitions include each other. It also checks
-  that the order of keys doesn't matter, and that a text isn't read again for each alternative.
+  that the order of keys doesn't matter, and that a text isn't read again for each alternative,
+  however many of them name one literal.
   tests/json_work.tests checks that of a text in JSON, with escapes, in chunks of one byte, and with
   literals in hostile orders.
-  As with events, each `literal` is still compared with a text for as long as the two agree.
+  In JSON or in pieces, each `literal` is still compared with a text for as long as the two agree.
 
 bench/main.stet times long and hostile streams. An event takes about 45 ns with one alternative, and
 about 10 ns more for each other one that's alive. A definition that has more than four alternatives,

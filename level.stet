@@ -169,11 +169,12 @@ pub fn Level.add_scalar(edit self, tables: Tables, event: Event, draft: ProofOnl
   claim never panics except [count_is_full]
 
   chars: Size = if event is :text(text) { text.char_count() } else { 0 }
+  rank = if event is :text(text) { tables.literals.find(text) } else { none }
   spec value = if step_of(event) is :value(given) { given } else { never }
-  prove every node in tables.nodes {
-    node.can_be(event, chars) == node_matches(tables, node, value)
+  prove every id, node in tables.nodes {
+    node.can_be(event, chars, tables.literals.rank(id) == rank) == node_matches(tables, node, value)
   } by {
-    scalar_is_tested(tables, node, event, chars, value)
+    scalar_is_tested(tables, node, event, chars, tables.literals.rank(id) == rank, value)
   }
 
   // Claims call this closure too, so it doesn't use `tables.node`, which they'd have to assume
@@ -182,7 +183,8 @@ pub fn Level.add_scalar(edit self, tables: Tables, event: Event, draft: ProofOnl
     tables,
     draft,
     proof_only(value),
-    id => tables.nodes.get(id) is some(node) and node.can_be(event, chars),
+    id => tables.nodes.get(id) is some(node)
+      and node.can_be(event, chars, tables.literals.rank(id) == rank),
   )
 }
 

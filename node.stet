@@ -73,9 +73,9 @@ pub fn Node.can_begin(self, opening: Event) -> Bool {
   }
 }
 
-// Says whether a value that's one event matches this node. If it's a text, it has `chars`
-// characters, which the caller counts once for all of the alternatives.
-pub fn Node.can_be(self, scalar: Event, chars: Size) -> Bool {
+// Says whether a value that's one event matches this node. The caller reads a text once for all of
+// the alternatives, and says how many characters it has, and whether it's this node's literal.
+pub fn Node.can_be(self, scalar: Event, chars: Size, is_its_literal: Bool) -> Bool {
   :leaf(leaf) = self else return false
   match leaf {
     :anything => true
@@ -84,7 +84,7 @@ pub fn Node.can_be(self, scalar: Event, chars: Size) -> Bool {
     :int(bounds) => scalar is :int(value) and is_within(value, bounds)
     :number(low, high) => as_float(scalar) is some(value) and low <= value <= high
     :text(length) => scalar is :text(_) and is_within(chars, length)
-    :literal(wanted) => scalar is :text(text) and text == wanted
+    :literal(_) => is_its_literal
   }
 }
 

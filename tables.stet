@@ -12,6 +12,7 @@ pub type Tables {
   pub readonly literals: Literals,
 }
   claim are_valid(@nodes, @choices, @definitions, @names) and is_document(@nodes, @document)
+  claim @literals.are_of(@nodes)
 
 // A choice has nodes of its own, and those of some definitions. It refers to a definition and
 // doesn't copy it, so that the matcher can go through that once for all of the choices that have

@@ -26,10 +26,21 @@ pub spec fn is_valid(tables: Tables, node: Node) -> Bool {
   node.is_valid(tables.choices.size, tables.names.size)
 }
 
-pub proof fn scalar_is_tested(tables: Tables, node: Node, event: Event, chars: Size, value: Value) {
+pub proof fn scalar_is_tested(
+  tables: Tables,
+  node: Node,
+  event: Event,
+  chars: Size,
+  is_its_literal: Bool,
+  value: Value,
+) {
   require step_of(event) is :value(given) and identical(given, value)
   require if event is :text(text) { chars == text.char_count() }
-  claim node.can_be(event, chars) == node_matches(tables, node, value)
+  require if node is :leaf(:literal(wanted)) {
+    is_its_literal == (event is :text(text) and text == wanted)
+  }
+
+  claim node.can_be(event, chars, is_its_literal) == node_matches(tables, node, value)
 }
 
 pub proof fn chars_add_up(text: [u8], piece: [u8]) {
