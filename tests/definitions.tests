@@ -1,8 +1,9 @@
-import streamcheck { Budget, Schema, Validator, Verdict, validate }
+import streamcheck { Budget, JsonReader, Schema, Validator, Verdict, validate }
 import streamcheck/shape {
   Definition, any_of, define, int, list, literal, named, null, object, required, tuple,
 }
 import ./helpers { rejected, roomy, stream }
+import ./json_helpers { read, rejected_at, whole }
 
 fn judge(definitions: [Definition], words: Str) -> Verdict {
   validate(Schema.new(named("a"), definitions), roomy, stream(words))
@@ -24,6 +25,14 @@ test "names that only refer to each other add no alternatives" {
   expect judge(cycle, each("1", "null")) == :accepted
   expect judge(cycle, "'x") == rejected(0, :unexpected_value)
   expect Schema.new(named("a"), [define("a", named("a"))]) fails :matches_nothing
+}
+
+test "a long circle of names matches nothing" {
+  circle = List.filled_by(1_001, n => define("d{n}", named("d{(n + 1) % 1_001}")))
+  reader = JsonReader.new(Schema.new(list(named("d0")), circle), roomy)
+  expect read(reader, "[]").verdict == :accepted
+  expect read(reader, "[1]").verdict
+    == rejected_at(1, 1, 2, :document(:unexpected_value), whole("1"))
 }
 
 test "a shape that always has to contain itself matches nothing" {

@@ -240,3 +240,19 @@ test "a text's length adds the same, however many alternatives lead to a literal
 
   expect added[1] <= 3 * added[0]
 }
+
+// Each definition up to the last is a link to the next.
+fn chain(links: Int, link: fn(Int) -> Shape, last: Shape) -> List<Definition> {
+  List.filled_by(links, n => define("d{n}", link(n))) + [define("d{links}", last)]
+}
+
+test "a name for a name costs nothing, whichever is defined first" {
+  is_reversed = each(false, true)
+  steps = [1, 1_000].map(links => {
+    var definitions = chain(links, n => named("d{n + 1}"), int())
+    if is_reversed { definitions.reverse() }
+    steps_for(Schema.new(list(named("d0")), definitions), stream("[ {"1 ".repeat(100)}]"))
+  })
+
+  expect steps[1] <= 3 * steps[0]
+}
