@@ -256,3 +256,32 @@ test "a name for a name costs nothing, whichever is defined first" {
 
   expect steps[1] <= 3 * steps[0]
 }
+
+// Returns a shape that adds no alternative to the next link's, though it may seem to.
+fn idle_link(n: Int, way: Int) -> Shape {
+  next = named("d{n + 1}")
+  match way {
+    0 => any_of([any_of([next]), shape.nothing()])
+    1 => any_of([next, next])
+    2 => any_of([named("d{n}"), next])
+    3 => any_of([next, named("endless"), tuple([shape.nothing()])])
+    else => next
+  }
+}
+
+test "links that add no alternative cost nothing, in any order, and whatever they lead to" (
+  seed: u32,
+) {
+  var rng = random.new(seed)
+  ending = [named("d0"), named("d1")] + List.filled_by(6, n => text(n))
+  last = any_of([int(), list(int())] + rng.sample(ending, rng.below(ending.size)))
+  steps = [1, 200].map(links => {
+    var definitions = chain(links, n => idle_link(n, rng.below(8)), last)
+    definitions.push(define("endless", tuple([named("endless")])))
+    rng.shuffle(edit definitions)
+    schema = Schema.new(list(named("d{rng.below(links)}")), definitions)
+    steps_for(schema, stream("[ 1 [ 2 ] ]"))
+  })
+
+  expect steps[1] <= 3 * steps[0]
+}
