@@ -16,7 +16,7 @@ None.
 7. No stream of events or bytes, however broken, crashes the caller.
 8. An event costs about the sum of the live alternatives and its text's length, never a product.
    So does a text in a JSON upload, however it's escaped or cut into chunks, and whatever order
-   the literals are listed in.
+   the literals are listed in. A definition that only names another costs an event nothing.
 9. However an upload is cut into chunks, the verdict, its reason, its place and its excerpt are the
    same.
 10. An upload is accepted exactly when it's JSON, no key or number is too long, and its events would

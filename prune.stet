@@ -11,13 +11,9 @@ import ./proofs/pruning {
   pruning_is_right,
 }
 import ./proofs/trimming { is_trimmed, trimming_is_right }
+import ./shorten { shortened }
 import ./spec/document { Value }
 import ./tables { Choice, Tables }
-
-// Many alternatives may want the same definition. The matcher goes through it once for each event.
-// One that includes no others and has at most this many nodes is quicker to repeat, so each choice
-// gets a copy of it.
-const small_definition = 4
 
 // Returns none if no document matches the schema.
 pub fn pruned(tables: Tables) -> Tables? {
@@ -29,7 +25,7 @@ pub fn pruned(tables: Tables) -> Tables? {
   possible = find_possible(tables)
   if not possible.nodes.has(tables.document) { return none }
 
-  kept = with_only(tables, possible)
+  kept = shortened(with_only(tables, possible))
   proof pruning_is_right(kept, tables, possible.nodes)
   kept
 }
@@ -38,40 +34,21 @@ fn with_only(tables: Tables, possible: Possible) -> Tables {
   proved require possible.is_for(tables.definitions) and possible.nodes.has(0)
   claim keeps_only(result, tables, possible.nodes)
 
-  definitions = tables.definitions.map(own => choice_with_only(own, tables.definitions, possible))
-  prove every own in definitions { own.is_within(tables.nodes.size, definitions.size) }
-  choices = tables.choices.map(choice => choice_with_only(choice, definitions, possible))
+  definitions = tables.definitions.map(own => choice_with_only(own, possible))
+  choices = tables.choices.map(choice => choice_with_only(choice, possible))
   kept = Tables.new(tables.nodes, choices, definitions, tables.names, tables.document)
 
   proof trimming_is_right(kept, tables, possible.nodes, possible.definitions)
   kept
 }
 
-fn choice_with_only(choice: Choice, definitions: [Choice], possible: Possible) -> Choice {
-  claim is_trimmed(result, choice, definitions, possible.nodes, possible.definitions)
-  claim if choice.is_empty() { result.is_empty() }
-  claim if choice.nodes.has(0) and possible.nodes.has(0) { result.nodes.has(0) }
-  claim every id in result.nodes {
-    choice.nodes.has(id) or any definition in definitions { definition.nodes.has(id) }
+fn choice_with_only(choice: Choice, possible: Possible) -> Choice {
+  claim is_trimmed(result, choice, possible.nodes, possible.definitions)
+
+  Choice {
+    nodes: choice.nodes.filter(id => possible.nodes.has(id)),
+    definitions: choice.definitions.filter(shared => possible.definitions.has(shared)),
   }
-
-  claim every shared in result.definitions { shared < definitions.size }
-
-  var kept = Choice { nodes: choice.nodes.filter(id => possible.nodes.has(id)) }
-  for shared in choice.definitions {
-    definition = definitions.get(shared) else panic("a definition's id comes from its own tables")
-    if is_small(definition) {
-      kept.nodes.extend(definition.nodes.filter(id => possible.nodes.has(id)))
-    } else if possible.definitions.has(shared) {
-      kept.definitions.push(shared)
-    }
-  }
-
-  kept
-}
-
-pub fn is_small(definition: Choice) -> Bool {
-  definition.definitions.is_empty() and definition.nodes.size <= small_definition
 }
 
 // Works up from the leaves, so a shape that always has to contain itself is never reached.

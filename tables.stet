@@ -1,5 +1,6 @@
 // A schema, flattened into the tables that a validator reads.
 
+import ./id_set { IdSet }
 import ./literals { Literals }
 import ./node { ChoiceId, DefinitionId, NameId, Node, NodeId, any_value, nothing }
 
@@ -46,6 +47,11 @@ pub spec fn is_document(nodes: [Node], id: NodeId) -> Bool {
 
 pub spec fn Choice.is_within(self, nodes: Int, definitions: Int) -> Bool {
   every id in @nodes { id < nodes } and every id in @definitions { id < definitions }
+}
+
+// Sorts the ids, and leaves out repeats.
+pub fn Choice.of(take nodes: List<NodeId>, take definitions: List<DefinitionId>) -> Choice {
+  Choice { nodes: IdSet.of(nodes).ids, definitions: IdSet.of(definitions).ids }
 }
 
 pub fn Choice.is_empty(self) -> Bool { @nodes.is_empty() and @definitions.is_empty() }

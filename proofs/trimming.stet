@@ -1,35 +1,26 @@
 // Shows that a trimmed choice stands for just the possible nodes that it stood for before.
 
 import ../node { DefinitionId, NodeId }
-import ../prune { is_small }
 import ../spec/matching { Hops }
 import ../tables { Choice, Tables }
 import ./fitting { definitions_are_valid, has_alternatives, offers }
 import ./pruning { keeps_only, offers_any }
-import ./reaching { are_those_with, has_its_parts, parts_are_reached, reaches, reaches_within }
+import ./reaching { are_those_with, parts_are_reached, reaches, reaches_within }
 
-// Says that `after` is `before` with its small definitions copied in, and nothing that's
-// impossible.
+// Says that `after` is `before` with nothing that's impossible.
 pub spec fn is_trimmed(
   after: Choice,
   before: Choice,
-  definitions: [Choice],
   possible: Set<NodeId>,
   filled: Set<DefinitionId>,
 ) -> Bool {
   opaque
 
-  every part in before.definitions { part < definitions.size }
-    and every node: Size {
-      after.nodes.has(node)
-        == (possible.has(node)
-          and (before.nodes.has(node) or any part in before.definitions {
-            is_small(definitions[part]) and definitions[part].nodes.has(node)
-          }))
-    }
+  every node: Size {
+    after.nodes.has(node) == (before.nodes.has(node) and possible.has(node))
+  }
     and every part: Size {
-      after.definitions.has(part)
-        == (before.definitions.has(part) and not is_small(definitions[part]) and filled.has(part))
+      after.definitions.has(part) == (before.definitions.has(part) and filled.has(part))
     }
 }
 
@@ -41,7 +32,7 @@ spec fn are_trimmed(
 ) -> Bool {
   after.size == before.size
     and are_those_with(before, possible, filled)
-    and every id in 0..before.size { is_trimmed(after[id], before[id], before, possible, filled) }
+    and every id in 0..before.size { is_trimmed(after[id], before[id], possible, filled) }
 }
 
 proof fn none_is_gained(
@@ -58,9 +49,6 @@ proof fn none_is_gained(
   claim possible.has(node) and reaches(before, id, node)
 
   parts_are_reached(before, id)
-  prove every part in before[id].definitions { has_its_parts(before, part) } by {
-    parts_are_reached(before, part)
-  }
 
   if hops > 0 {
     prove every part in after[id].definitions {
@@ -128,7 +116,6 @@ proof fn same_reach(
   }
 }
 
-// Says that the definitions were trimmed first, and then the choices against those.
 pub spec fn are_trimmed_tables(
   after: Tables,
   before: Tables,
@@ -141,7 +128,7 @@ pub spec fn are_trimmed_tables(
     and after.choices.size == before.choices.size
     and are_trimmed(after.definitions, before.definitions, possible, filled)
     and every id in 0..before.choices.size {
-      is_trimmed(after.choices[id], before.choices[id], after.definitions, possible, filled)
+      is_trimmed(after.choices[id], before.choices[id], possible, filled)
     }
 }
 
@@ -161,12 +148,6 @@ proof fn same_offers(
       == (possible.has(node) and reaches(before.definitions, part, node))
   } by {
     same_reach(after.definitions, before.definitions, possible, filled, part, node)
-  }
-
-  prove every part in before.choices[choice].definitions {
-    has_its_parts(after.definitions, part)
-  } by {
-    parts_are_reached(after.definitions, part)
   }
 }
 
