@@ -1,7 +1,10 @@
 // Syntax trees, where each kind of node is a definition, and lists the kinds that its child may be.
 
+import random { Rng }
 import streamcheck { JsonReader, Schema }
-import streamcheck/shape { Shape, any_of, define, list, literal, named, null, object, required }
+import streamcheck/shape {
+  Definition, Shape, any_of, define, int, list, literal, named, null, object, required, tuple,
+}
 import ./helpers { roomy }
 import ./json_helpers { read }
 import ./work { steps_so_far }
@@ -48,8 +51,8 @@ test "a kind may have any child that it lists" {
 }
 
 // Returns the steps for a list of two trees, which keep every kind alive seven deep.
-fn steps_for(schema: Schema) -> Int {
-  item = `{"c":`.repeat(7) + "null" + `,"t":"k0"}`.repeat(7)
+fn steps_for(schema: Schema, tags: Str = "0000000") -> Int {
+  item = `{"c":`.repeat(7) + "null" + tags.char_list().map(tag => ",\"t\":\"k{tag}\"}").join("")
   var reader = JsonReader.new(schema, roomy)
   before = steps_so_far()
   expect reader.feed("[{item},{item}]") and reader.finish() == :accepted
@@ -58,4 +61,62 @@ fn steps_for(schema: Schema) -> Int {
 
 test "listing the kinds in each place costs about as much as naming one list" {
   expect steps_for(tree(200, :in_place)) <= 3 * steps_for(tree(200, :by_name))
+}
+
+// Returns a few alternatives that aren't kinds, which are spelled out wherever they're listed.
+fn extras(edit rng: Rng) -> List<Shape> {
+  var pair: List<Shape> = [int(), literal("a")]
+  rng.shuffle(edit pair)
+  [null(), literal("none"), list(any_of(pair)), object([required("at", tuple([int(), int()]))])]
+}
+
+// Lists every kind and the extras in a new way. They're in any order, and some are given twice, are
+// grouped, or go by another name.
+fn respelled(edit rng: Rng, kinds: Int) -> Shape {
+  var all = List.filled_by(kinds, n => named(if rng.chance(0.8) { "k{n}" } else { "also k{n}" }))
+  all.append(extras(edit rng))
+  all.append(rng.sample(all, rng.below(3)))
+  rng.shuffle(edit all)
+  group = all.split_off(rng.below(all.size))
+  any_of(all + [any_of(group)])
+}
+
+// Where a kind's child is listed.
+type Listing = once | in_each_field | in_a_definition_for_each
+
+// A kind may have other alternatives of its own, and may include whatever its child can be.
+fn drawn_tree(seed: u32, kinds: Int, listing: Listing) -> Schema {
+  var rng = random.new(seed), definitions = List<Definition>()
+  others = rng.below(2) * 5
+  is_cyclic = rng.chance(0.25) and listing is not :in_each_field
+  for n in 0..kinds {
+    child = match listing {
+      :once => named("node")
+      :in_each_field => respelled(edit rng, kinds)
+      :in_a_definition_for_each => {
+        definitions.push(define("child{n}", respelled(edit rng, kinds)))
+        named("child{n}")
+      }
+    }
+
+    var own = List.filled_by(others, more => int(n, n + more)) + [kind(n, child)]
+    if is_cyclic { own.push(child) }
+    definitions.push(define("k{n}", any_of(own)))
+    definitions.push(define("also k{n}", named("k{n}")))
+  }
+
+  definitions.push(define("node", respelled(edit rng, kinds)))
+  rng.shuffle(edit definitions)
+  Schema.new(list(named("node")), definitions)
+}
+
+test "places with the same alternatives cost about what one list does, however they're spelled" {
+  seed = u32(each(0..12))
+  listing = each(Listing.in_each_field, :in_a_definition_for_each)
+  expect steps_for(drawn_tree(seed, 150, listing)) <= 3 * steps_for(drawn_tree(seed, 150, :once))
+}
+
+// Four times the kinds make the lists 16 times as long in all.
+test "where the lists differ, an event costs about their total length" {
+  expect steps_for(tree(200, :unlike), "0101010") <= 20 * steps_for(tree(50, :unlike), "0101010")
 }
