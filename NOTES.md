@@ -10,7 +10,9 @@ None.
    sooner nor later, and the verdict gives that event's position. A JSON reader says to stop in the
    call that brings the deciding byte, and its verdict gives a place.
 3. Nothing gets past a budget.
-4. Memory never grows with the length of a list.
+4. Memory never grows with the length of a list. For each level of depth, a paused validator or
+   reader keeps at most a few words for each of the schema's alternatives and field names, however
+   the schema is written.
 5. Pausing between any two events doesn't change the verdict.
 6. A rejection is final, whatever is fed afterward.
 7. No stream of events or bytes, however broken, crashes the caller.

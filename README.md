@@ -203,7 +203,9 @@ proofs/ has the lemmas, which you needn't read.
   character that an upload can have.
 - **Memory in bytes.** tests/memory.tests weighs whole validators and readers. test/memory.stet
   watches a built program through lists of two million items, and through deeply nested
-  alternatives, and test/json_memory.stet through uploads of up to 200 MB.
+  alternatives, and test/json_memory.stet through uploads of up to 200 MB. test/tree_memory.stet
+  checks that a paused upload keeps a few words for each alternative at each depth, spare capacity
+  included, in syntax trees of 1,000 kinds that are written in five ways.
 - **Work.** tests/work.tests counts steps, to check that an event costs about the sum of the live
   alternatives and not their product, however their definitions include each other. It also checks
   that the order of keys doesn't matter, and that a text isn't read again for each alternative,

@@ -25,8 +25,12 @@ pub proof fn size_is_limited(set: IdSet, limit: Size) {
 pub fn IdSet.of(take ids: List<Size>) -> IdSet {
   claim every id: Size { result.ids.has(id) == ids.has(id) }
 
+  given = ids.size
   if not ids.is_sorted() { ids.sort() }
   ids.dedup()
+
+  // A set may be kept for as long as an upload is paused, so it mustn't keep the repeats' room.
+  if given > 2 * ids.size { ids.shrink_to_fit() }
   IdSet { ids }
 }
 
@@ -39,3 +43,25 @@ pub fn IdSet.has(self, id: Size) -> Bool {
 }
 
 pub inline fn IdSet.retain(edit self, keep: fn(Size) -> Bool) { @ids.retain(id => keep(id)) }
+
+// Keeps a list of ids, which are all below `count`, from growing much longer than that. It waits
+// until most are repeats, so that dropping them costs less than adding them did.
+pub inline fn limit_repeats(edit ids: List<Size>, count: Size) {
+  proved require every id in ids { id < count }
+  claim every id: Size { ids.has(id) == (old ids).has(id) }
+
+  if ids.size > 2 * count + 64 { drop_repeats(edit ids, count) }
+}
+
+fn drop_repeats(edit ids: List<Size>, count: Size) {
+  proved require every id in ids { id < count }
+  claim every id: Size { ids.has(id) == (old ids).has(id) }
+
+  var is_listed = List.filled(count, false)
+  for id in ids { is_listed[id] = true }
+
+  ids.clear()
+  for id in 0..count {
+    if is_listed[id] { ids.push(id) }
+  }
+}

@@ -1,7 +1,7 @@
 // The alternatives that one open value might still be, and what each event does to them.
 
 import ./events { Event, count_is_full }
-import ./id_set { IdSet, size_is_limited }
+import ./id_set { IdSet, limit_repeats, size_is_limited }
 import ./node { ChoiceId, DefinitionId, NodeId, Progress }
 import ./proofs/fitting { defines, node_matches, offers }
 import ./proofs/live { has_live, innermost, is_live, is_wanted, live_with_value }
@@ -135,6 +135,8 @@ fn Gathering.add_choice(edit self, tables: Tables, wanted: ChoiceId, opening: Ev
   choice = tables.choice(wanted)
   gather(edit @nodes, tables, choice.nodes, opening)
   @definitions.extend(choice.definitions)
+  limit_repeats(edit @nodes, tables.nodes.size)
+  limit_repeats(edit @definitions, tables.definitions.size)
 }
 
 fn Gathering.into_nodes(take self, tables: Tables, opening: Event) -> List<NodeId> {
