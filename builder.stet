@@ -1,4 +1,5 @@
-// Checks a Shape, and flattens it into tables.
+// Checks a Shape, and flattens it into tables. A shape that's written in several places gets just
+// one node, so places that list the same alternatives end up with the same ids.
 
 import ./node { ChoiceId, Fields, NameId, Node, NodeId }
 import ./proofs/building { are_built_from, choice_is_right }
@@ -47,6 +48,9 @@ type Builder {
   nodes: List<Node>,
   choices: List<Choice>,
   names: Set<Text>,
+  // A node can't be a key, since it may have floats or a Map, so it's found by how it prints.
+  node_ids: Map<Text, NodeId> = Map(),
+  choice_ids: Map<Choice, ChoiceId> = Map(),
   sources: ProofOnly<Sources>,
 }
 
@@ -55,6 +59,8 @@ spec fn Builder.is_valid(self) -> Bool {
   begins_as_usual(@nodes, @choices)
     and every node in @nodes { node.is_valid(@choices.size, @names.size) }
     and every choice in @choices { @has_all_of(choice) }
+    and every _, id in @node_ids { id < @nodes.size }
+    and every choice, id in @choice_ids { @choices.get(id) == choice }
     and @sources.nodes.size == @nodes.size
     and @sources.choices.size == @choices.size
     and are_names_of(@defined, @sources.definitions)
@@ -145,7 +151,10 @@ fn Builder.add_node(edit self, take node: Node, from: ProofOnly<Shape>) -> NodeI
   proved require @is_valid() and node.is_valid(@choices.size, @names.size)
   proved require is_node_for(@sources, @names, node, from)
   claim @grew_from(old self) and result < @nodes.size
-  claim identical(@nodes[result], node) and identical(@sources.nodes[result], from)
+  claim @nodes[result] == node and @sources.gave_node(result, from)
+
+  id = @node_ids.get_or_insert("{node}", @nodes.size)
+  if id < @nodes.size and @nodes[id] == node { return id }
 
   @nodes.push(node)
   @sources = proof_only(Sources { ..@sources, nodes: @sources.nodes + [from] })
@@ -169,6 +178,9 @@ fn Builder.add_choice(edit self, from: Shape) -> ChoiceId fails SchemaError {
   claim if succeeds { @grew_from(old self) and @sources.gave(result, from) }
 
   choice = @choice_for(from)
+  if @choice_ids.get(choice) is some(id) { return id }
+
+  @choice_ids[choice] = @choices.size
   @choices.push(choice)
   @sources = proof_only(Sources { ..@sources, choices: @sources.choices + [from] })
 
@@ -185,7 +197,7 @@ fn Builder.choice_for(edit self, from: Shape) -> Choice fails SchemaError {
 
   var choice = Choice {}
   @add_alternatives(from, edit choice)
-  choice
+  Choice.of(choice.nodes, choice.definitions)
 }
 
 // allow(deep-input): it only goes as deep as the caller's own Shape, and never sees a document.

@@ -3,7 +3,7 @@
 import ../node { Node }
 import ../shape { Definition, Field, Shape }
 import ../spec/document { Value }
-import ../spec/matching { Hops }
+import ../spec/matching { Hops, matches }
 import ../tables { Choice }
 import ./naming { matches_within }
 
@@ -27,8 +27,18 @@ pub spec fn is_kept(
     }
 }
 
+// Says that the choice was made from this shape, or from one that matches the same values.
 pub spec fn Sources.gave(self, choice: Int, shape: Shape) -> Bool {
-  0 <= choice < @choices.size and identical(@choices[choice], shape)
+  0 <= choice < @choices.size and every value: Value {
+    matches(@definitions, @choices[choice], value) == matches(@definitions, shape, value)
+  }
+}
+
+pub spec fn Sources.gave_node(self, id: Int, shape: Shape) -> Bool {
+  0 <= id < @nodes.size and every value: Value {
+    matches_within(@definitions, @nodes[id], value, 0)
+      == matches_within(@definitions, shape, value, 0)
+  }
 }
 
 pub spec fn is_node_for(sources: Sources, names: Set<Text>, node: Node, shape: Shape) -> Bool {

@@ -121,7 +121,7 @@ fn in_order(count: Int) -> List<Int> { List.filled_by(count, n => n) }
 // Each alternative wants a definition of its own, and they want those in this order.
 fn steps_for_definitions(order: [Int]) -> Int {
   digit = any_of(List.filled_by(5, n => int(n, n)) + [tuple([])])
-  definitions = List.filled_by(order.size, n => define("digit{n}", digit))
+  definitions = List.filled_by(order.size, n => define("digit{n}", any_of([digit, literal("{n}")])))
   root = any_of(order.map(n => tuple([named("digit{n}"), named("digit{n}")])))
   steps_for(Schema.new(root, definitions), stream("[ 0 [ ] ]"))
 }
@@ -284,4 +284,13 @@ test "links that add no alternative cost nothing, in any order, and whatever the
   })
 
   expect steps[1] <= 3 * steps[0]
+}
+
+test "a shape that's written many times is one alternative" {
+  item = object([required("a", list(any_of([int(), shape.number(0.5, 1.5), literal("b")])))])
+  steps = [1, 1_000].map(times => {
+    steps_for(Schema.new(any_of(List.filled(times, item))), stream(`{ a: [ 1 'b ] }`))
+  })
+
+  expect steps[1] <= 2 * steps[0]
 }
