@@ -19,6 +19,9 @@ None.
 8. An event costs about the sum of the live alternatives and its text's length, never a product.
    So does a text in a JSON upload, however it's escaped or cut into chunks, and whatever order
    the literals are listed in. A definition that only names another costs an event nothing.
+   Places that list the same alternatives cost about what one named list does. There are two limits:
+   where places list different alternatives, an event may go through each list once, and a text may
+   cost a step for each literal that's allowed there, and be compared with it for as long as they agree.
 9. However an upload is cut into chunks, the verdict, its reason, its place and its excerpt are the
    same.
 10. An upload is accepted exactly when it's JSON, no key or number is too long, and its events would

@@ -89,7 +89,8 @@ fn Level.beginners(self, tables: Tables, opening: Event) -> List<NodeId> {
 
   claim never panics
 
-  var found = Gathering {}
+  var found = Gathering {}, taken = Set<ChoiceId>()
+  is_alone = @alternatives.ids.size == 1
   for at, outer in @alternatives.ids {
     invariant every id in 0..tables.nodes.size {
       found.has(tables, opening, id)
@@ -98,7 +99,12 @@ fn Level.beginners(self, tables: Tables, opening: Event) -> List<NodeId> {
         })
     }
 
-    found.add_choice(tables, tables.node(outer).next_choice(@progress), opening)
+    wanted = tables.node(outer).next_choice(@progress)
+    if not is_alone and tables.shared.twin(wanted) is some(twin) and not taken.add(twin) {
+      continue
+    }
+
+    found.add_choice(tables, wanted, opening)
   }
 
   found.into_nodes(tables, opening)
@@ -248,11 +254,17 @@ inline fn Level.keep_matches(edit self, tables: Tables, matches: fn(NodeId) -> B
       })
   }
 
-  var answers = Answers.new()
+  var answers = Answers.new(), known = Map<ChoiceId, Bool>()
+  is_alone = @alternatives.ids.size == 1
   @alternatives.retain(outer => {
     invariant answers.is_sound(tables.definitions, matches)
 
-    offers_match(tables, tables.node(outer).next_choice(@progress), edit answers, matches)
+    wanted = tables.node(outer).next_choice(@progress)
+    if not is_alone and tables.shared.twin(wanted) is some(twin) {
+      known.get_or_insert_by(twin, () => offers_match(tables, twin, edit answers, matches))
+    } else {
+      offers_match(tables, wanted, edit answers, matches)
+    }
   })
 }
 

@@ -58,6 +58,16 @@ pub spec fn Fields.is_within(self, choices: Int, names: Int) -> Bool {
     and every name in @required { @named.has(name) }
 }
 
+// Lists the choices for all of the values that it may have inside it.
+pub fn Node.choices(self) -> List<ChoiceId> {
+  match self {
+    :leaf(_) => []
+    :list(item, _) => [item]
+    :tuple(items) => items
+    :object(fields) => fields.named.values() + [fields.others]
+  }
+}
+
 pub fn Node.literal(self) -> Str? {
   :leaf(:literal(text)) = self else return none
   text

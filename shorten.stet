@@ -2,31 +2,35 @@
 
 import ./node { DefinitionId }
 import ./tables { Choice, Tables }
+import ./twins { first_twins }
 
 pub fn shortened(tables: Tables) -> Tables {
   var definitions = copy tables.definitions
 
-  // In a cycle, some definition has to come before its part, so it's finished in a second round.
+  // Names go first, so that lists are seen to be alike before a cycle can copy different parts into
+  // them. In a cycle, some definition comes before its part, so it takes two rounds to finish.
+  unfold_all(edit definitions, :names)
   for _ in 0..2 {
-    for id in parts_first(definitions) { unfold_definition(edit definitions, id) }
+    merge_twins(edit definitions)
+    unfold_all(edit definitions, :small)
   }
 
-  choices = tables.choices.map(choice => unfolded(choice, definitions))
+  choices = tables.choices.map(choice => unfolded(choice, definitions, :small))
   Tables.new(tables.nodes, choices, definitions, tables.names, tables.document)
 }
 
-// Many alternatives may want the same definition, and the matcher goes through it once for each
-// event. A small one is quicker to repeat, so whatever names it gets a copy. That includes a name
-// for a name, so a chain of those comes to nothing.
-pub fn is_small(definition: Choice) -> Bool {
-  definition.nodes.size <= 4 and definition.definitions.size <= 1
+// Which definitions to copy: those that only name another, or all that are small.
+type Copied = names | small
+
+fn Copied.includes(self, definition: Choice) -> Bool {
+  definition.is_small() and (self is :small or definition.nodes.is_empty())
 }
 
-// Returns the choice with its small definitions copied in.
-fn unfolded(choice: Choice, definitions: [Choice]) -> Choice {
+// Returns the choice with what some of its definitions have, in place of those.
+fn unfolded(choice: Choice, definitions: [Choice], copied: Copied) -> Choice {
   var nodes = copy choice.nodes, parts = List<DefinitionId>()
   for id in choice.definitions {
-    if is_small(definitions[id]) {
+    if copied.includes(definitions[id]) {
       nodes.extend(definitions[id].nodes)
       parts.extend(definitions[id].definitions)
     } else {
@@ -37,10 +41,20 @@ fn unfolded(choice: Choice, definitions: [Choice]) -> Choice {
   Choice.of(nodes, parts)
 }
 
-fn unfold_definition(edit definitions: List<Choice>, id: DefinitionId) {
-  var own = unfolded(definitions[id], definitions)
-  own.definitions.retain(part => part != id)
-  definitions[id] = own
+// Parts come first, so a chain of names collapses from its far end.
+fn unfold_all(edit definitions: List<Choice>, copied: Copied) {
+  for id in parts_first(definitions) {
+    var own = unfolded(definitions[id], definitions, copied)
+    own.definitions.retain(part => part != id)
+    definitions[id] = own
+  }
+}
+
+// Makes each definition that's the same as an earlier one a name for that one.
+fn merge_twins(edit definitions: List<Choice>) {
+  for id, first in first_twins(definitions) {
+    if first != id { definitions[id] = Choice { definitions: [first] } }
+  }
 }
 
 type Visit = enter(DefinitionId) | leave(DefinitionId)

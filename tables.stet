@@ -3,6 +3,7 @@
 import ./id_set { IdSet }
 import ./literals { Literals }
 import ./node { ChoiceId, DefinitionId, NameId, Node, NodeId, any_value, nothing }
+import ./twins { SharedLists }
 
 pub type Tables {
   pub readonly nodes: List<Node>,
@@ -11,9 +12,10 @@ pub type Tables {
   pub readonly names: Set<Text>,
   pub readonly document: NodeId,
   pub readonly literals: Literals,
+  pub readonly shared: SharedLists,
 }
   claim are_valid(@nodes, @choices, @definitions, @names) and is_document(@nodes, @document)
-  claim @literals.are_of(@nodes)
+  claim @literals.are_of(@nodes) and @shared.are_of(@choices)
 
 // A choice has nodes of its own, and those of some definitions. It refers to a definition and
 // doesn't copy it, so that the matcher can go through that once for all of the choices that have
@@ -56,6 +58,10 @@ pub fn Choice.of(take nodes: List<NodeId>, take definitions: List<DefinitionId>)
 
 pub fn Choice.is_empty(self) -> Bool { @nodes.is_empty() and @definitions.is_empty() }
 
+// Many alternatives may want the same choice or definition, and the matcher remembers which it has
+// been through for an event. A small one is quicker to repeat.
+pub fn Choice.is_small(self) -> Bool { @nodes.size <= 4 and @definitions.size <= 1 }
+
 pub fn Tables.new(
   take nodes: List<Node>,
   take choices: List<Choice>,
@@ -66,7 +72,8 @@ pub fn Tables.new(
   proved require are_valid(nodes, choices, definitions, names) and is_document(nodes, document)
 
   literals = Literals.of(nodes)
-  Tables { nodes, choices, definitions, names, document, literals }
+  shared = SharedLists.of(nodes, choices)
+  Tables { nodes, choices, definitions, names, document, literals, shared }
 }
 
 pub fn Tables.node(self, id: NodeId) -> read Node {

@@ -147,6 +147,37 @@ test "so is every verdict where definitions include each other" (seed: u32) {
   expect_walk_agrees(edit rng, tangled_case(edit rng))
 }
 
+// A few long lists are each written in several places, in any order. Some of their alternatives go
+// by a name, or by a name for that name, and the last definition leads back to a list.
+fn repeating_case(edit rng: Rng) -> Case {
+  pool = List.filled_by(9, n => if n < 3 {
+    shape.named(["x", "y", "z"][n])
+  } else {
+    random_shape(edit rng, 1)
+  })
+
+  lists = List.filled_by(2, _ => rng.sample(pool, rng.between(4, 8)))
+  places = List.filled_by(7, _ => {
+    listed = lists[rng.below(2)]
+    shape.any_of(rng.sample(listed, listed.size))
+  })
+
+  definitions = [
+    shape.define("x", shape.named(["y", "z"][rng.below(2)])),
+    shape.define("y", if rng.chance(0.5) { pool[3] } else { places[4] }),
+    shape.define("z", if rng.chance(0.5) { shape.list(places[5]) } else { places[6] }),
+  ]
+
+  // The second item tells which list the first has to have matched.
+  pairs = List.filled_by(4, n => shape.tuple([places[n], shape.int(n % 3, n % 3)]))
+  Case { root: shape.any_of(pairs), definitions, budget: roomy }
+}
+
+test "so is every verdict where places list the same alternatives" (seed: u32) {
+  var rng = random.new(seed)
+  expect_walk_agrees(edit rng, repeating_case(edit rng))
+}
+
 // The walk's few values can't show a slip that only some numbers or spellings meet.
 test "any leaf and any value get the model's verdict" (leaf: Leaf, event: Event) {
   case = Case { root: :leaf(leaf), definitions: [], budget: roomy }

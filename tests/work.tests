@@ -37,6 +37,19 @@ fn definition_for_each_child(kinds: Int) -> Schema {
   Schema.new(named("node"), children + [define("node", any_of(shapes))])
 }
 
+// The same, where each child's definition has too many alternatives of its own to be copied.
+fn large_definition_for_each_child(kinds: Int) -> Schema {
+  shapes = List.filled_by(kinds, n => tuple([named("child{n}"), literal("kind{n}")]))
+  children = List.filled_by(kinds, n => {
+    define(
+      "child{n}",
+      any_of([named("node"), null()] + List.filled_by(4, more => int(n, n + more))),
+    )
+  })
+
+  Schema.new(named("node"), children + [define("node", any_of(shapes))])
+}
+
 pub fn steps_so_far() -> Int {
   runtime.read(:test_steps) else panic("a test's steps are counted")
 }
@@ -73,6 +86,7 @@ test "so does one where each alternative is a definition" {
 
 test "so does one where many definitions include the same large one" {
   expect_work_adds_up(definition_for_each_child)
+  expect_work_adds_up(large_definition_for_each_child)
 }
 
 // Each kind is a definition, whose child is a random one. It includes the next kind, so that all of

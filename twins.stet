@@ -1,0 +1,43 @@
+// Finds the places that list the same alternatives.
+
+import ./node { ChoiceId, Node }
+import ./tables { Choice }
+
+// Returns the position of the first choice that's equal to each of these.
+pub fn first_twins(choices: [Choice]) -> List<Size> {
+  claim result.size == choices.size and every id, first in result {
+    first <= id and result[first] == first and choices[first] == choices[id]
+  }
+
+  var firsts = Map<Choice, Size>(), twins = List<Size>()
+  for id, choice in choices { twins.push(firsts.get_or_insert(choice, id)) }
+  twins
+}
+
+// The lists that an event might otherwise go through many times: those that several places have,
+// unless they're small. Remembering any other would cost more than it saves.
+pub type SharedLists { twins: List<ChoiceId?> }
+
+pub spec fn SharedLists.are_of(self, choices: [Choice]) -> Bool {
+  @twins.size == choices.size and every id, twin in @twins {
+    if twin is some(first) { choices.get(first) == choices[id] }
+  }
+}
+
+pub fn SharedLists.of(nodes: [Node], choices: [Choice]) -> SharedLists {
+  claim result.are_of(choices)
+
+  firsts = first_twins(choices)
+  var wanted = Set<ChoiceId>(), shared = Set<ChoiceId>()
+  for node in nodes {
+    for id in node.choices() {
+      first = firsts.get(id) else panic("a choice's id comes from its own tables")
+      if not choices[first].is_small() and not wanted.add(first) { shared.add(first) }
+    }
+  }
+
+  SharedLists { twins: firsts.map(first => if shared.has(first) { first } else { none }) }
+}
+
+// If the choice is a shared list, returns the one that stands for all that are the same.
+pub fn SharedLists.twin(self, id: ChoiceId) -> ChoiceId? { try @twins.get(id) }
