@@ -2,6 +2,7 @@
 
 import ./events { Event, count_is_full }
 import ./id_set { IdSet, limit_repeats, size_is_limited }
+import ./literals { Rank }
 import ./node { ChoiceId, DefinitionId, NodeId, Progress }
 import ./proofs/fitting { defines, node_matches, offers }
 import ./proofs/live { has_live, innermost, is_live, is_wanted, live_with_value }
@@ -340,13 +341,19 @@ pub fn Level.likely_survivor(self, tables: Tables) -> NodeId {
   claim @alternatives.ids.has(result)
   claim never panics
 
-  ids = @alternatives.ids
-  roomiest = ids.max_by(id => tables.node(id).free_chars(@progress))
+  halfway = tables.literals.halfway(@alternatives.ids)
+  @alternatives.ids.max_by(id => @outlook(tables, id, halfway))
     else panic("an open value always has an alternative")
-  if tables.node(roomiest).free_chars(@progress) > 0 { return roomiest }
+}
 
-  // Only literals can go on.
-  tables.literals.middle(ids) else panic("an open value always has an alternative")
+// The best is one with the most room for any characters. Next is the literal that's nearest halfway
+// in alphabetical order. If a text parts from that, those that are left are all on one side of it.
+// So however they were listed, they span at most half as many ranks.
+fn Level.outlook(self, tables: Tables, id: NodeId, halfway: Rank) -> Int {
+  if tables.literals.rank(id) is some(rank) { return -(rank - halfway).abs() }
+
+  room = tables.node(id).free_chars(@progress)
+  if room > 0 { room } else { Int.min_value() }
 }
 
 // Keeps the alternatives that the value may end on. If there are none, says what it lacks.

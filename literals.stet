@@ -38,12 +38,8 @@ pub fn Literals.find(self, text: Str) -> Rank? {
 // Returns none for a node that isn't a literal.
 pub fn Literals.rank(self, id: NodeId) -> Rank? { try @ranks.get(id) }
 
-// Returns the literal that's nearest to halfway between the first and the last of these nodes, in
-// alphabetical order. If a text parts from it, those that are left are all on one side of it. So
-// however they were listed, they span at most half as many ranks.
-pub fn Literals.middle(self, ids: [NodeId]) -> NodeId? {
-  claim if result is some(id) { ids.has(id) }
-
+// Returns the rank that's halfway between the first and the last of the literals among these nodes.
+pub fn Literals.halfway(self, ids: [NodeId]) -> Rank {
   var first: Rank = 1 << 56, last: Rank = 0
   for id in ids {
     rank = @rank(id) else continue
@@ -51,6 +47,5 @@ pub fn Literals.middle(self, ids: [NodeId]) -> NodeId? {
     last = max(last, rank)
   }
 
-  halfway = (first + last) / 2
-  ids.min_by(id => if @rank(id) is some(rank) { (rank - halfway).abs() } else { Int.max_value() })
+  (first + last) / 2
 }
