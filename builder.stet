@@ -5,8 +5,8 @@ import ./node { ChoiceId, Fields, NameId, Node, NodeId }
 import ./proofs/building { are_built_from, choice_is_right }
 import ./proofs/completing { accepts }
 import ./proofs/sources {
-  Sources, are_fields_for, are_sources_of, choice_is_kept, gains, gains_alternatives, gains_more,
-  is_choice_for, is_kept, is_node_for,
+  Sources, are_fields_for, are_sources_of, choice_is_kept, choice_is_shared, node_is_shared,
+  order_is_ignored, gains, gains_alternatives, gains_more, is_choice_for, is_kept, is_node_for,
 }
 import ./schema { SchemaError }
 import ./shape { Bounds, Definition, Field, Leaf, Shape }
@@ -154,7 +154,10 @@ fn Builder.add_node(edit self, take node: Node, from: ProofOnly<Shape>) -> NodeI
   claim @nodes[result] == node and @sources.gave_node(result, from)
 
   id = @node_ids.get_or_insert("{node}", @nodes.size)
-  if id < @nodes.size and @nodes[id] == node { return id }
+  if id < @nodes.size and @nodes[id] == node {
+    proof node_is_shared(@sources, @names, @nodes[id], id, node, from)
+    return id
+  }
 
   @nodes.push(node)
   @sources = proof_only(Sources { ..@sources, nodes: @sources.nodes + [from] })
@@ -178,7 +181,10 @@ fn Builder.add_choice(edit self, from: Shape) -> ChoiceId fails SchemaError {
   claim if succeeds { @grew_from(old self) and @sources.gave(result, from) }
 
   choice = @choice_for(from)
-  if @choice_ids.get(choice) is some(id) { return id }
+  if @choice_ids.get(choice) is some(id) {
+    proof choice_is_shared(@sources, choice, id, from)
+    return id
+  }
 
   @choice_ids[choice] = @choices.size
   @choices.push(choice)
@@ -197,7 +203,10 @@ fn Builder.choice_for(edit self, from: Shape) -> Choice fails SchemaError {
 
   var choice = Choice {}
   @add_alternatives(from, edit choice)
-  Choice.of(choice.nodes, choice.definitions)
+  spec listed = choice
+  sorted = Choice.of(choice.nodes, choice.definitions)
+  proof order_is_ignored(@sources, listed, sorted, from)
+  sorted
 }
 
 // allow(deep-input): it only goes as deep as the caller's own Shape, and never sees a document.

@@ -58,10 +58,16 @@ fn drop_repeats(edit ids: List<Size>, count: Size) {
   claim every id: Size { ids.has(id) == (old ids).has(id) }
 
   var is_listed = List.filled(count, false)
-  for id in ids { is_listed[id] = true }
+  for at, id in ids {
+    invariant every other in 0..count { is_listed[other] == ids[..at].has(other) }
+
+    is_listed[id] = true
+  }
 
   ids.clear()
   for id in 0..count {
+    invariant every other: Size { ids.has(other) == (other < id and is_listed[other]) }
+
     if is_listed[id] { ids.push(id) }
   }
 }

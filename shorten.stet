@@ -1,35 +1,104 @@
 // Shortens the way from each choice to its nodes, without changing which nodes those are.
 
 import ./node { DefinitionId }
+import ./proofs/fitting { definitions_are_valid, offers }
+import ./proofs/reaching { are_linked, reaches }
+import ./proofs/shortening {
+  definition_is_its_choice, is_unfolded, merging_keeps_reach, reach_alike, stands_for,
+  unfolding_is_right, unfolding_keeps_reach,
+}
 import ./tables { Choice, Tables }
 import ./twins { first_twins }
 
 pub fn shortened(tables: Tables) -> Tables {
+  claim identical(result.nodes, tables.nodes) and identical(result.names, tables.names)
+  claim result.document == tables.document and result.choices.size == tables.choices.size
+  claim every choice in 0..tables.choices.size {
+    every id in 0..tables.nodes.size { offers(result, choice, id) == offers(tables, choice, id) }
+  }
+
+  claim every id, choice in tables.choices {
+    if choice.is_empty() { result.choices[id].is_empty() }
+  }
+
   var definitions = copy tables.definitions
 
   // Names go first, so that lists are seen to be alike before a cycle can copy different parts into
   // them. In a cycle, some definition comes before its part, so it takes two rounds to finish.
   unfold_all(edit definitions, :names)
   for _ in 0..2 {
+    invariant reach_alike(definitions, tables.definitions)
+
     merge_twins(edit definitions)
     unfold_all(edit definitions, :small)
   }
 
   choices = tables.choices.map(choice => unfolded(choice, definitions, :small))
+  proof definitions_are_valid(tables)
+  prove every id in 0..definitions.size {
+    definitions[id].is_within(tables.nodes.size, definitions.size)
+  } by {
+    definition_is_its_choice(definitions, id)
+  }
+
+  prove every id in 0..choices.size {
+    every node: Size {
+      stands_for(definitions, choices[id], node)
+        == stands_for(tables.definitions, tables.choices[id], node)
+    }
+  } by {
+    unfolding_is_right(choices[id], tables.choices[id], definitions, :small)
+  }
+
   Tables.new(tables.nodes, choices, definitions, tables.names, tables.document)
 }
 
 // Which definitions to copy: those that only name another, or all that are small.
-type Copied = names | small
+pub type Copied = names | small
 
 fn Copied.includes(self, definition: Choice) -> Bool {
   definition.is_small() and (self is :small or definition.nodes.is_empty())
 }
 
+// These two say what a choice ends up with, for having a definition.
+pub spec fn Copied.gives_node(self, definitions: [Choice], id: Size, node: Size) -> Bool {
+  definitions.get(id) is some(own) and @includes(own) and own.nodes.has(node)
+}
+
+pub spec fn Copied.gives_part(self, definitions: [Choice], id: Size, part: Size) -> Bool {
+  if definitions.get(id) is some(own) and @includes(own) {
+    own.definitions.has(part)
+  } else {
+    part == id
+  }
+}
+
 // Returns the choice with what some of its definitions have, in place of those.
 fn unfolded(choice: Choice, definitions: [Choice], copied: Copied) -> Choice {
+  proved require are_linked(definitions)
+    and every id in choice.definitions { id < definitions.size }
+  claim is_unfolded(result, choice, definitions, copied)
+  claim every id in result.definitions { id < definitions.size }
+  claim every node in result.nodes {
+    choice.nodes.has(node) or any definition in definitions { definition.nodes.has(node) }
+  }
+
+  claim every node in choice.nodes { result.nodes.has(node) }
+  claim if choice.is_empty() { result.is_empty() }
+
   var nodes = copy choice.nodes, parts = List<DefinitionId>()
-  for id in choice.definitions {
+  for at, id in choice.definitions {
+    invariant every node: Size {
+      nodes.has(node)
+        == (choice.nodes.has(node)
+          or any part in choice.definitions[..at] { copied.gives_node(definitions, part, node) })
+    }
+
+    invariant every other: Size {
+      parts.has(other)
+        == any part in choice.definitions[..at] { copied.gives_part(definitions, part, other) }
+    }
+
     if copied.includes(definitions[id]) {
       nodes.extend(definitions[id].nodes)
       parts.extend(definitions[id].definitions)
@@ -43,17 +112,38 @@ fn unfolded(choice: Choice, definitions: [Choice], copied: Copied) -> Choice {
 
 // Parts come first, so a chain of names collapses from its far end.
 fn unfold_all(edit definitions: List<Choice>, copied: Copied) {
+  proved require are_linked(definitions)
+  claim reach_alike(definitions, old definitions)
+
   for id in parts_first(definitions) {
+    invariant reach_alike(definitions, old definitions)
+
+    spec before = definitions
     var own = unfolded(definitions[id], definitions, copied)
+    spec with_itself = own
     own.definitions.retain(part => part != id)
     definitions[id] = own
+    proof unfolding_keeps_reach(definitions, before, id, with_itself, copied)
   }
 }
 
 // Makes each definition that's the same as an earlier one a name for that one.
 fn merge_twins(edit definitions: List<Choice>) {
-  for id, first in first_twins(definitions) {
-    if first != id { definitions[id] = Choice { definitions: [first] } }
+  proved require are_linked(definitions)
+  claim reach_alike(definitions, old definitions)
+
+  twins = first_twins(definitions)
+  for id, first in twins {
+    invariant reach_alike(definitions, old definitions)
+    invariant every other in 0..twins.size {
+      if other >= id or twins[other] == other { definitions[other] == (old definitions)[other] }
+    }
+
+    if first != id {
+      spec before = definitions
+      definitions[id] = Choice { definitions: [first] }
+      proof merging_keeps_reach(definitions, before, id, first)
+    }
   }
 }
 
@@ -61,12 +151,22 @@ type Visit = enter(DefinitionId) | leave(DefinitionId)
 
 // Lists each definition after those that it includes, unless they're in a cycle with it.
 fn parts_first(definitions: [Choice]) -> List<DefinitionId> {
+  proved require are_linked(definitions)
+  claim every id in result { id < definitions.size }
+  claim terminates
+
   var order = List<DefinitionId>(), entered = Set<DefinitionId>()
   var waiting = List.filled_by(definitions.size, id => Visit.enter(id))
   while waiting.pop() is some(visit) {
+    invariant every other in waiting { other is :enter(id) | :leave(id) and id < definitions.size }
+    invariant every id in order { id < definitions.size }
+      and every id in entered { id < definitions.size }
+    decreases (definitions.size - entered.size, waiting.size)
+
     match visit {
       :leave(id) => order.push(id)
       :enter(id) => if entered.add(id) {
+        proof pigeonhole_in_range(entered.keys(), other => other, 0, definitions.size)
         waiting.push(:leave(id))
         for part in definitions[id].definitions { waiting.push(:enter(part)) }
       }

@@ -53,6 +53,9 @@ pub spec fn Choice.is_within(self, nodes: Int, definitions: Int) -> Bool {
 
 // Sorts the ids, and leaves out repeats.
 pub fn Choice.of(take nodes: List<NodeId>, take definitions: List<DefinitionId>) -> Choice {
+  claim every id: Size { result.nodes.has(id) == nodes.has(id) }
+  claim every id: Size { result.definitions.has(id) == definitions.has(id) }
+
   Choice { nodes: IdSet.of(nodes).ids, definitions: IdSet.of(definitions).ids }
 }
 

@@ -5,13 +5,25 @@ import ./tables { Choice }
 
 // Returns the position of the first choice that's equal to each of these.
 pub fn first_twins(choices: [Choice]) -> List<Size> {
-  claim result.size == choices.size and every id, first in result {
-    first <= id and result[first] == first and choices[first] == choices[id]
-  }
+  claim are_first_twins(result, choices)
 
   var firsts = Map<Choice, Size>(), twins = List<Size>()
-  for id, choice in choices { twins.push(firsts.get_or_insert(choice, id)) }
+  for id, choice in choices {
+    invariant are_first_twins(twins, choices[..id])
+    invariant every listed, first in firsts {
+      first < id and twins[first] == first and choices[first] == listed
+    }
+
+    twins.push(firsts.get_or_insert(choice, id))
+  }
+
   twins
+}
+
+pub spec fn are_first_twins(twins: [Size], choices: [Choice]) -> Bool {
+  twins.size == choices.size and every id, first in twins {
+    first <= id and twins[first] == first and choices[first] == choices[id]
+  }
 }
 
 // The lists that an event might otherwise go through many times: those that several places have,

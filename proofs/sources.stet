@@ -1,13 +1,13 @@
 // Says how each node and choice has to stand to the shape that it was made from.
 
-import ../node { Node }
+import ../node { Fields, Node }
 import ../shape { Definition, Field, Shape }
-import ../spec/document { Value }
+import ../spec/document { Entry, Value }
 import ../spec/matching { Hops, matches }
 import ../tables { Choice }
-import ./naming { matches_within }
+import ./naming { match_has_hops, matches_within }
 
-// The shape that each node and each choice was made from, by its id.
+// The shape that each node and each choice was first made from, by its id.
 pub spec data Sources { definitions: List<Definition>, nodes: List<Shape>, choices: List<Shape> }
 
 // Says that the later sources and names only add to the earlier ones.
@@ -154,4 +154,82 @@ pub proof fn gains_more(
 pub proof fn gains_alternatives(sources: Sources, before: Choice, after: Choice, shape: Shape) {
   require shape is :any_of(alternatives) and gains(sources, before, after, alternatives)
   claim gains(sources, before, after, [shape])
+}
+
+pub proof fn order_is_ignored(sources: Sources, before: Choice, after: Choice, shape: Shape) {
+  require gains(sources, Choice {}, before, [shape])
+  require every id: Size { after.nodes.has(id) == before.nodes.has(id) }
+  require every id: Size { after.definitions.has(id) == before.definitions.has(id) }
+  claim is_choice_for(sources, after, shape)
+}
+
+// Two shapes that make the same choice match the same values.
+pub proof fn choice_is_shared(sources: Sources, choice: Choice, id: Size, shape: Shape) {
+  require id < sources.choices.size
+  require is_choice_for(sources, choice, sources.choices[id]), is_choice_for(sources, choice, shape)
+  claim sources.gave(id, shape)
+
+  prove every value: Value {
+    matches(sources.definitions, sources.choices[id], value)
+      == matches(sources.definitions, shape, value)
+  } by {
+    match_has_hops(sources.definitions, sources.choices[id], value)
+    match_has_hops(sources.definitions, shape, value)
+  }
+}
+
+// So do two that make equal nodes.
+pub proof fn node_is_shared(
+  sources: Sources,
+  names: Set<Text>,
+  first: Node,
+  id: Size,
+  node: Node,
+  shape: Shape,
+) {
+  require id < sources.nodes.size, first == node
+  require is_node_for(sources, names, first, sources.nodes[id]),
+    is_node_for(sources, names, node, shape)
+  claim sources.gave_node(id, shape)
+
+  if node is :object(fields)
+      and sources.nodes[id] is :object(one, others)
+      and shape is :object(two, more) {
+    prove every value: Value {
+      matches_within(sources.definitions, sources.nodes[id], value, 0)
+        == matches_within(sources.definitions, shape, value, 0)
+    } by {
+      if value is :object(entries) {
+        object_is_shared(sources, names, fields, one, others, two, more, entries)
+        object_is_shared(sources, names, fields, two, more, one, others, entries)
+      }
+    }
+  }
+}
+
+proof fn object_is_shared(
+  sources: Sources,
+  names: Set<Text>,
+  fields: Fields,
+  one: [Field],
+  others: Shape,
+  two: [Field],
+  more: Shape,
+  entries: [Entry],
+) {
+  require are_fields_for(sources, names, fields.named, fields.required, one),
+    sources.gave(fields.others, others)
+  require are_fields_for(sources, names, fields.named, fields.required, two),
+    sources.gave(fields.others, more)
+  claim if matches_within(sources.definitions, :object(one, others), :object(entries), 0) {
+    matches_within(sources.definitions, :object(two, more), :object(entries), 0)
+  }
+
+  prove every field in two {
+    any other in one { other.name == field.name }
+  }
+
+  prove every field in one {
+    any other in two { other.name == field.name }
+  }
 }
