@@ -29,8 +29,8 @@ pub fn IdSet.of(take ids: List<Size>) -> IdSet {
   if not ids.is_sorted() { ids.sort() }
   ids.dedup()
 
-  // A set may be kept for as long as an upload is paused, so it mustn't keep the repeats' room.
-  if given > 2 * ids.size { ids.shrink_to_fit() }
+  // A set may be kept for as long as an upload is paused, so it mustn't keep room for many repeats.
+  if given - ids.size > 16 { ids.shrink_to_fit() }
   IdSet { ids }
 }
 
@@ -64,7 +64,8 @@ fn drop_repeats(edit ids: List<Size>, count: Size) {
     is_listed[id] = true
   }
 
-  ids.clear()
+  // This is a new list, since `clear` would keep the repeats' room.
+  ids = []
   for id in 0..count {
     invariant every other: Size { ids.has(other) == (other < id and is_listed[other]) }
 

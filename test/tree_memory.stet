@@ -7,12 +7,8 @@ import streamcheck/shape {
   Definition, Shape, any_of, define, int, list, literal, named, null, object, required,
 }
 
-const kinds = 1_000
-const depth = 100
-const budget = Budget { depth: depth + 1, keys: 1_000, text_bytes: 1_000 }
-
-// However the schema is written, a level may keep three words for each kind that's alive there.
-const most_bytes = depth * kinds * 3 * 8
+const budget = Budget { depth: 10_000, keys: 10_000, text_bytes: 10_000 }
+const unfinished = "the document isn't finished"
 
 // How each kind of node says what its child may be.
 type Style =
@@ -24,20 +20,20 @@ type Style =
   // The kinds are too large to be copied into the lists.
   | unlike_and_large
 
-fn any_node(except: Int? = none) -> Shape {
+fn any_node(kinds: Int, except: Int? = none) -> Shape {
   others = List.filled_by(kinds, n => n).filter(n => n != except)
   any_of(others.map(n => named("k{n}")) + [null()])
 }
 
-fn tree(style: Style) -> Schema {
-  var definitions: List<Definition> = [define("node", any_node())]
+fn tree(kinds: Int, style: Style) -> Schema {
+  var definitions: List<Definition> = [define("node", any_node(kinds))]
   for n in 0..kinds {
     child = match style {
-      :in_place => any_node()
+      :in_place => any_node(kinds)
       :by_name => named("node")
-      :unlike | :unlike_and_large => any_node(except: n)
+      :unlike | :unlike_and_large => any_node(kinds, except: n)
       :unlike_by_name => {
-        definitions.push(define("child{n}", any_node(except: n)))
+        definitions.push(define("child{n}", any_node(kinds, except: n)))
         named("child{n}")
       }
     }
@@ -48,7 +44,7 @@ fn tree(style: Style) -> Schema {
     definitions.push(define("k{n}", any_of([kind] + others)))
   }
 
-  Schema.new(list(if style is :by_name { named("node") } else { any_node() }), definitions)
+  Schema.new(list(if style is :by_name { named("node") } else { any_node(kinds) }), definitions)
 }
 
 // Resident memory wouldn't do, since an upload can reuse what was freed after preparing the schema.
@@ -57,8 +53,10 @@ fn bytes_in_use() -> Int {
   runtime.read(:memory) else panic("the runtime reports its memory")
 }
 
-fn stays_small(style: Style) -> Bool {
-  schema = tree(style)
+// Says whether a reader and a validator that are this many nodes deep each keep under so many
+// bytes.
+fn stays_under(limit: Int, kinds: Int, depth: Int, style: Style) -> Bool {
+  schema = tree(kinds, style)
   at_first = bytes_in_use()
 
   var reader = JsonReader.new(schema, budget)
@@ -68,16 +66,32 @@ fn stays_small(style: Style) -> Bool {
   var validator = Validator.new(schema, budget)
   _ = validator.feed(:open_list)
   for _ in 0..depth { _ = validator.feed_all([:open_object, :key("c")]) }
-  with_both = bytes_in_use()
+  added = [with_reader - at_first, bytes_in_use() - with_reader]
 
   Console.print(
-    "{style}: a reader took {with_reader - at_first} bytes, and a validator {with_both - with_reader}"
+    "{kinds} kinds, {style}: a reader took {added[0]} bytes, and a validator {added[1]}"
   )
-  "{reader.finish()}" == "rejected at line 1, column 502 (byte 501): the document isn't finished"
-    and "{validator.finish()}" == "rejected at event 201: the document isn't finished"
-    and max(with_reader - at_first, with_both - with_reader) <= most_bytes
+  end = 5 * depth + 1
+  added.all(bytes => bytes < limit)
+    and "{reader.finish()}" == "rejected at line 1, column {end + 1} (byte {end}): {unfinished}"
+    and "{validator.finish()}" == "rejected at event {2 * depth + 1}: {unfinished}"
+}
+
+// A level may keep three words for each kind that's alive there. Preparing a large schema leaves
+// the runtime's count unsure by a few megabytes, so this takes a smaller one and many levels.
+fn keeps_a_few_words(kinds: Int, style: Style) -> Bool {
+  stays_under(1_000 * kinds * 3 * 8, kinds, 1_000, style)
 }
 
 fn main() -> u8 {
-  if Style.all.map(style => stays_small(style)).all(is_small => is_small) { 0 } else { 1 }
+  var results = List<Bool>()
+  for style in Style.all {
+    results.push(stays_under(10_000_000, 1_000, 100, style))
+    results.push(keeps_a_few_words(250, style))
+  }
+
+  // Repeats are dropped after every few lists, and what's kept mustn't depend on where that falls.
+  for kinds in 251..254 { results.push(keeps_a_few_words(kinds, :unlike)) }
+
+  if results.all(is_small => is_small) { 0 } else { 1 }
 }
