@@ -84,14 +84,13 @@ fn keeps_a_few_words(kinds: Int, style: Style) -> Bool {
 }
 
 fn main() -> u8 {
-  var results = List<Bool>()
-  for style in Style.all {
-    results.push(stays_under(10_000_000, 1_000, 100, style))
-    results.push(keeps_a_few_words(250, style))
-  }
+  var results = Style.all.map(style => keeps_a_few_words(250, style))
 
   // Repeats are dropped after every few lists, and what's kept mustn't depend on where that falls.
   for kinds in 251..254 { results.push(keeps_a_few_words(kinds, :unlike)) }
+
+  // These come last, so that they can't blur the smaller counts.
+  for style in Style.all { results.push(stays_under(10_000_000, 1_000, 100, style)) }
 
   if results.all(is_small => is_small) { 0 } else { 1 }
 }
