@@ -17,11 +17,12 @@ None.
 6. A rejection is final, whatever is fed afterward.
 7. No stream of events or bytes, however broken, crashes the caller.
 8. An event costs about the sum of the live alternatives and its text's length, never a product.
-   So does a text in a JSON upload, however it's escaped or cut into chunks, and whatever order
-   the literals are listed in. A definition that only names another costs an event nothing.
-   Places that list the same alternatives cost about what one named list does. There are two limits:
-   where places list different alternatives, an event may go through each list once, and a text may
-   cost a step for each literal that's allowed there, and be compared with it for as long as they agree.
+   So does a text in a JSON upload, however it's escaped or cut into chunks, and whatever order the
+   literals are listed in. Places that list the same alternatives cost about what one named list
+   does, and a name for a name costs nothing. There are two exceptions, and neither is for memory:
+   - Where places list different alternatives, an event may go through each list once.
+   - A text may cost a step for each literal that's allowed there, and separate literals may each be
+     compared with it for as long as the two agree.
 9. However an upload is cut into chunks, the verdict, its reason, its place and its excerpt are the
    same.
 10. An upload is accepted exactly when it's JSON, no key or number is too long, and its events would
@@ -49,6 +50,7 @@ None.
 - Keys and literals are compared byte for byte, with no Unicode normalization.
 - `number` compares an int as its nearest float, so `number(max: 2^53)` lets in 2^53 + 1. NaN only
   matches `anything`.
+- Where several alternatives each lack a field, which one is named isn't promised.
 - A missing field's name is printed with the same escapes as an excerpt, though it's the schema's.
 - A schema with several faults is refused for one of them, and which one isn't promised.
 - A document of 2^56 events or bytes, or more, may overflow a count, which is a panic.

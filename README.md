@@ -135,6 +135,23 @@ No budget limits a list's length, which costs no memory. Give the list a `max` i
 Nor does one limit empty pieces, so to bound a whole upload, stop once `validator.position` is past
 the number of events that you allow. With JSON, where whitespace is free too, count the bytes.
 
+## What an upload costs
+An event costs about the sum of the live alternatives and its text's length. Places that list the
+same alternatives, in any order, cost about what one named list does, and a name for a name costs
+nothing. For each level of depth, a paused validator or reader keeps at most a few words for each of
+the schema's alternatives and field names, however the schema is written.
+
+No budget is about time, so know that these can be slow:
+- **Many different lists.** Where places list different alternatives, an event may go through each
+  list once. In a syntax tree of 200 kinds, where each kind's child may be any kind but its own, a
+  node takes about 120 µs. If they all have the same list, it takes about 12 µs.
+- **Many literals.** A text may cost a step for each literal that's allowed there. In JSON or in
+  pieces, each is also compared with the text for as long as the two agree. Against 8,000 five-digit
+  codes, a text in JSON takes about 100 µs, so an 800 KB upload of 100,000 codes takes about 10 s.
+- **Preparing a long chain of required definitions.** Where each is an object that requires the next,
+  `Schema.new` may take time that's the square of their number: about 2 s for 16,000. It's quick if
+  they're given last to first.
+
 ## What's proved
 For every schema, budget and stream of events:
 - A document is accepted exactly when it's one whole value that matches the schema and stays within
@@ -208,15 +225,14 @@ proofs/ has the lemmas, which you needn't read.
   included, in syntax trees of 1,000 kinds that are written in five ways.
 - **Work.** tests/work.tests counts steps, to check that an event costs about the sum of the live
   alternatives and not their product, however their definitions include each other. It also checks
-  that the order of keys doesn't matter, and that a text isn't read again for each alternative,
-  however many of them name one literal.
-  tests/json_work.tests checks that of a text in JSON, with escapes, in chunks of one byte, and with
-  literals in hostile orders.
-  In JSON or in pieces, each `literal` is still compared with a text for as long as the two agree.
+  that the order of keys and the length of a chain of names don't matter, and that a text isn't read
+  again for each alternative, however many of them name one literal. tests/trees.tests compares
+  lists that are written in each place with one that's named. tests/json_work.tests checks a text in
+  JSON, with escapes, in chunks of one byte, and with literals in hostile orders.
 
 bench/main.stet times long and hostile streams. An event takes about 45 ns with one alternative, and
 about 10 ns more for each other one that's alive. A definition that has more than four alternatives,
-or that includes another, adds up to 200 ns to an event that wants it.
+counting those that it includes, adds up to 200 ns to an event that wants it.
 
 The JSON reader takes about 6 ns for a byte of whitespace, 16 ns for a byte of a long text, with one
 alternative or a thousand, and 30 ns for a byte of small records.
