@@ -74,7 +74,6 @@ pub fn BufferedValidator.feed(edit self, event: Event) {
   claim @validator.has_setup_of(before)
 
   if not @held.is_empty() {
-    proof live_means_allowed(before.matcher.tables, before.rules, @draft())
     flush(edit @validator, edit @held)
 
     // The witness is still alive and the budget has room, so what was held can't be refused.

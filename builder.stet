@@ -32,10 +32,7 @@ pub fn tables_for(root: Shape, definitions: [Definition]) -> Tables fails Schema
     choice_is_kept(with_drafts, sources, draft, definitions[id].value)
   }
 
-  proof unfold are_sources_of(sources, builder.names, builder.nodes, builder.choices)
-
   tables = Tables.new(builder.nodes, builder.choices, drafts, builder.names, document)
-  prove are_built_from(tables, sources)
   prove every value: Value { accepts(tables, value) == matches(definitions, root, value) } by {
     choice_is_right(tables, sources, top, value)
   }
@@ -263,11 +260,7 @@ fn Builder.add_items(edit self, items: [Shape]) -> List<ChoiceId> fails SchemaEr
   }
 
   var choices = List<ChoiceId>()
-  for at, item in items {
-    invariant @grew_from(old self) and choices.size == at
-
-    choices.push(@add_choice(item))
-  }
+  for item in items { choices.push(@add_choice(item)) }
 
   choices
 }

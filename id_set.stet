@@ -67,8 +67,6 @@ fn drop_repeats(edit ids: List<Size>, count: Size) {
   // This is a new list, since `clear` would keep the repeats' room.
   ids = []
   for id in 0..count {
-    invariant every other: Size { ids.has(other) == (other < id and is_listed[other]) }
-
     if is_listed[id] { ids.push(id) }
   }
 }

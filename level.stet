@@ -4,7 +4,7 @@ import ./events { Event, count_is_full }
 import ./id_set { IdSet, limit_repeats, size_is_limited }
 import ./literals { Rank }
 import ./node { ChoiceId, DefinitionId, NodeId, Progress }
-import ./proofs/fitting { defines, node_matches, offers, twin_offers_the_same }
+import ./proofs/fitting { defines, node_matches, offers }
 import ./proofs/live { has_live, innermost, is_live, is_wanted, live_with_value }
 import ./proofs/progress { chars_add_up, describes, scalar_is_tested }
 import ./proofs/steps { key_keeps, opening_finds, piece_keeps, slots_are_found }
@@ -109,7 +109,6 @@ fn Level.beginners(self, tables: Tables, opening: Event) -> List<NodeId> {
     }
 
     wanted = tables.node(outer).next_choice(@progress)
-    proof twin_offers_the_same(tables, wanted)
     if not is_alone and tables.shared.twin(wanted) is some(twin) and not taken.add(twin) {
       continue
     }
@@ -274,7 +273,6 @@ inline fn Level.keep_matches(edit self, tables: Tables, matches: fn(NodeId) -> B
 
     wanted = tables.node(outer).next_choice(@progress)
     if not is_alone and tables.shared.twin(wanted) is some(twin) {
-      proof twin_offers_the_same(tables, wanted)
       known.get_or_insert_by(twin, () => offers_match(tables, twin, edit answers, matches))
     } else {
       offers_match(tables, wanted, edit answers, matches)

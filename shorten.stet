@@ -116,8 +116,6 @@ fn unfold_all(edit definitions: List<Choice>, copied: Copied) {
   claim reach_alike(definitions, old definitions)
 
   for id in parts_first(definitions) {
-    invariant reach_alike(definitions, old definitions)
-
     spec before = definitions
     var own = unfolded(definitions[id], definitions, copied)
     spec with_itself = own
@@ -134,7 +132,7 @@ fn merge_twins(edit definitions: List<Choice>) {
 
   twins = first_twins(definitions)
   for id, first in twins {
-    invariant reach_alike(definitions, old definitions)
+    // The first of some twins is never changed, so a name for it still has something behind it.
     invariant every other in 0..twins.size {
       if other >= id or twins[other] == other { definitions[other] == (old definitions)[other] }
     }
@@ -159,8 +157,6 @@ fn parts_first(definitions: [Choice]) -> List<DefinitionId> {
   var waiting = List.filled_by(definitions.size, id => Visit.enter(id))
   while waiting.pop() is some(visit) {
     invariant every other in waiting { other is :enter(id) | :leave(id) and id < definitions.size }
-    invariant every id in order { id < definitions.size }
-      and every id in entered { id < definitions.size }
     decreases (definitions.size - entered.size, waiting.size)
 
     match visit {

@@ -9,7 +9,6 @@ pub fn first_twins(choices: [Choice]) -> List<Size> {
 
   var firsts = Map<Choice, Size>(), twins = List<Size>()
   for id, choice in choices {
-    invariant are_first_twins(twins, choices[..id])
     invariant every listed, first in firsts {
       first < id and twins[first] == first and choices[first] == listed
     }

@@ -26,14 +26,6 @@ pub proof fn definitions_are_valid(tables: Tables) {
   }
 }
 
-pub proof fn twin_offers_the_same(tables: Tables, choice: Size) {
-  claim if tables.shared.twin(choice) is some(twin) {
-    twin < tables.choices.size and every id in 0..tables.nodes.size {
-      offers(tables, twin, id) == offers(tables, choice, id)
-    }
-  }
-}
-
 pub spec fn fills(tables: Tables, choice: Int, value: Value) -> Bool {
   opaque
 

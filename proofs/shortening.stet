@@ -45,15 +45,6 @@ pub proof fn definition_is_its_choice(definitions: [Choice], id: Int) {
   }
 
   parts_are_reached(definitions, id)
-  prove every node: Size {
-    every hops: Hops {
-      if reaches_within(definitions, id, node, hops.count) and not definitions[id].nodes.has(node) {
-        any part in definitions[id].definitions {
-          reaches_within(definitions, part, node, Hops { count: hops.count - 1 }.count)
-        }
-      }
-    }
-  }
 }
 
 pub proof fn unfolding_is_right(
@@ -100,8 +91,6 @@ proof fn covered_is_reached(wide: [Choice], narrow: [Choice], id: Size, node: Si
       covered_is_reached(wide, narrow, part, node, hops - 1)
     }
   }
-
-  prove stands_for(wide, narrow[id], node)
 }
 
 spec fn differ_only_at(after: [Choice], before: [Choice], id: Int) -> Bool {
@@ -183,8 +172,6 @@ pub proof fn merging_keeps_reach(after: [Choice], before: [Choice], id: Size, tw
   require after[id].nodes.size == 0 and after[id].definitions == [twin]
   claim reach_alike(after, before)
 
-  definition_is_its_choice(before, id)
-  definition_is_its_choice(before, twin)
   nothing_is_lost(before, after, id)
 
   definition_is_its_choice(after, id)

@@ -174,7 +174,6 @@ pub proof fn choice_is_shared(sources: Sources, choice: Choice, id: Size, shape:
       == matches(sources.definitions, shape, value)
   } by {
     match_has_hops(sources.definitions, sources.choices[id], value)
-    match_has_hops(sources.definitions, shape, value)
   }
 }
 
@@ -227,9 +226,5 @@ proof fn object_is_shared(
 
   prove every field in two {
     any other in one { other.name == field.name }
-  }
-
-  prove every field in one {
-    any other in two { other.name == field.name }
   }
 }

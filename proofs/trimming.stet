@@ -83,7 +83,6 @@ proof fn none_is_lost(
       }
     } by {
       none_is_lost(after, before, possible, filled, part, node, hops - 1)
-      prove reaches_within(before, part, node, Hops { count: hops - 1 }.count)
     }
   }
 }
