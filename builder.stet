@@ -5,8 +5,9 @@ import ./node { ChoiceId, Fields, NameId, Node, NodeId }
 import ./proofs/building { are_built_from, choice_is_right }
 import ./proofs/completing { accepts }
 import ./proofs/sources {
-  Sources, are_fields_for, are_sources_of, choice_is_kept, choice_is_shared, node_is_shared,
-  order_is_ignored, gains, gains_alternatives, gains_more, is_choice_for, is_kept, is_node_for,
+  Sources, are_fields_for, are_sources_of, choice_is_kept, choice_is_shared, gains,
+  gains_alternatives, gains_more, is_choice_for, is_kept, is_node_for, node_is_shared,
+  order_is_ignored,
 }
 import ./schema { SchemaError }
 import ./shape { Bounds, Definition, Field, Leaf, Shape }

@@ -31,6 +31,7 @@ pub fn IdSet.of(take ids: List<Size>) -> IdSet {
 
   // A set may be kept for as long as an upload is paused, so it mustn't keep room for many repeats.
   if given - ids.size > 16 { ids.shrink_to_fit() }
+
   IdSet { ids }
 }
 

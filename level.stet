@@ -90,6 +90,7 @@ fn Level.beginners(self, tables: Tables, opening: Event) -> List<NodeId> {
 
   claim never panics
 
+  // A list that several alternatives want is only taken once. A lone one needn't remember it.
   var found = Gathering {}, taken = Set<ChoiceId>()
   is_alone = @alternatives.ids.size == 1
   for at, outer in @alternatives.ids {
@@ -263,6 +264,7 @@ inline fn Level.keep_matches(edit self, tables: Tables, matches: fn(NodeId) -> B
       })
   }
 
+  // Each definition and each shared list is searched once, however many alternatives want it.
   var answers = Answers.new(), known = Map<ChoiceId, Bool>()
   is_alone = @alternatives.ids.size == 1
   @alternatives.retain(outer => {

@@ -15,7 +15,7 @@ import ./shorten { shortened }
 import ./spec/document { Value }
 import ./tables { Choice, Tables }
 
-// Returns none if no document matches the schema.
+// Returns the tables pruned and then shortened, or none if no document matches the schema.
 pub fn pruned(tables: Tables) -> Tables? {
   claim (result is not none) == any value: Value { accepts(tables, value) }
   claim if result is some(kept) {

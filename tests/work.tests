@@ -301,7 +301,8 @@ test "links that add no alternative cost nothing, in any order, and whatever the
 }
 
 test "a shape that's written many times is one alternative" {
-  item = object([required("a", list(any_of([int(), shape.number(0.5, 1.5), literal("b")])))])
+  leaves = [int(), shape.number(0.5, 1.5), literal("b"), literal("c".repeat(5_000))]
+  item = object([required("a", list(any_of(leaves)))])
   steps = [1, 1_000].map(times => {
     steps_for(Schema.new(any_of(List.filled(times, item))), stream(`{ a: [ 1 'b ] }`))
   })
