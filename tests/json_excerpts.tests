@@ -121,6 +121,12 @@ test "a longer one is never cut inside a character, an escape or a pair of escap
   }
 }
 
+test "an excerpt is cut by the upload's bytes, and not by how they print" {
+  excerpt = partial(`"` + "\u{9b}".repeat(2_048))
+  expect read_long(text(max: 3_000), `"` + "\u{9b}".repeat(3_001)).verdict == unexpected(excerpt)
+  expect excerpt.text.size == 4_097 and "{excerpt}" == `"` + `\u009b`.repeat(2_048) + "..."
+}
+
 test "a long text leaves no mark on a later excerpt" {
   expect read_long(list(text(min: 2)), `["` + "a".repeat(5_000) + `","b"]`).verdict
     == rejected_at(5_004, 1, 5_005, :document(:unexpected_value), whole(`"b"`))

@@ -1,6 +1,6 @@
 import streamcheck { Budget, JsonReader, Schema }
 import tasks
-import streamcheck/shape { Shape, anything, int, object, required, text }
+import streamcheck/shape { Shape, anything, int, object, optional, required, text, tuple }
 import ./json_helpers {
   Outcome, expect_each_not_json, expect_truncated, judge_json, read, reader_for, rejected_at, usual,
   whole,
@@ -18,6 +18,13 @@ test "an object's faults are placed by byte, line and column" {
     == rejected_at(22, 2, 20, :document(:unexpected_value), whole("0"))
   expect judge_json(order(), `{"name":"Zoë"}`)
     == rejected_at(14, 1, 14, :document(:missing_field("qty")), whole("}"))
+}
+
+test "objects that differ only in whether a field is required stay apart" {
+  root = tuple([object([required("a", int())]), object([optional("a", int())])])
+  expect judge_json(root, `[{"a":1},{}]`) == :accepted
+  expect "{judge_json(root, `[{},{}]`)}"
+    == "rejected at line 1, column 3 (byte 2): the object has no field named a (found })"
 }
 
 test "a key is decoded before it's compared or counted" {

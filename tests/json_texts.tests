@@ -68,6 +68,17 @@ test "a character is judged whole, at its last byte" {
   expect judge_json(text(max: 0), [0x22, 0xE2, 0x82, 0x22]) == rejected_at(3, 1, 3, :not_json)
 }
 
+test "a reader can be copied inside a character" {
+  var reader = reader_for(literal("\u{1f600}"))
+  expect reader.feed(`"\ud83d\ude`)
+  var fork = copy reader
+  expect reader.feed(`00"`) and reader.finish() == :accepted
+  expect not fork.feed(`01"`)
+  expect "{fork.finish()}"
+    == "rejected at line 1, column 1 (byte 0): the schema doesn't allow this value here"
+      + ` (found "\ud83d\ude01...)`
+}
+
 test "a quote or a character is judged before a later byte that isn't JSON" {
   expect read(reader_for(int()), `"\x`) == stopped(0, :unexpected_value, partial(`"`))
   expect read(reader_for(literal("ab")), `"ac\x`) == stopped(2, :unexpected_value, partial(`"ac`))

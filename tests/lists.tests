@@ -51,3 +51,13 @@ test "what's inside an item decides which outer alternatives go on" {
   expect judge(root, "[ [ 1 ] 'nulls ]") == rejected(4, :unexpected_value)
   expect judge(root, "[ [ 1 null ] 'nulls ]") == rejected(3, :unexpected_value)
 }
+
+test "a validator's position stops at the item that's rejected" {
+  var validator = Validator.new(Schema.new(list(int())), roomy)
+  positions = stream("[ 1 null 2").map(event => {
+    _ = validator.feed(event)
+    validator.position
+  })
+
+  expect positions == [1, 2, 2, 2]
+}

@@ -1,7 +1,9 @@
-import streamcheck { JsonVerdict, Schema, Verdict }
-import streamcheck/shape { named }
-import ./helpers { rejected }
-import ./json_helpers { rejected_at }
+import streamcheck { Budget, JsonVerdict, Schema, Verdict, validate }
+import streamcheck/shape {
+  Definition, Shape, anything, define, int, list, named, nothing, null, object, optional, required,
+}
+import ./helpers { any_document, rejected }
+import ./json_helpers { judge_json, read, reader_for, rejected_at, usual }
 
 test "a verdict reads as a sentence" {
   expect "{Verdict.accepted}" == "accepted"
@@ -19,11 +21,38 @@ test "a verdict on JSON says where to look" {
     == "rejected at line 1, column 2 (byte 1): the key or number is too long"
 }
 
-test "a schema's error names what's wrong" {
-  _ = Schema.new(named("tree")) catch e {
-    expect "{e}" == "no definition is named tree"
-    return
-  }
+test "a rejection says which budget ran out, or that the event is out of place" {
+  budget = Budget { ..usual, depth: 1, keys: 1 }
+  reader = reader_for(anything(), budget)
+  expect "{read(reader, "[[").verdict}"
+    == "rejected at line 1, column 2 (byte 1): the nesting is over the budget's depth (found [)"
+  expect "{read(reader, `{"a":1,"b":2}`).verdict}"
+    == "rejected at line 1, column 8 (byte 7): there are more keys than the budget's keys"
+      + ` (found "b")`
+  expect "{validate(any_document(), budget, [:close_list])}"
+    == "rejected at event 0: no document can have this event here"
+}
 
-  expect false
+test "a rejection says that a list is too short, or that a key is repeated" {
+  expect "{judge_json(list(int(), min: 1), "[]")}"
+    == "rejected at line 1, column 2 (byte 1): the list has too few items (found ])"
+  expect "{judge_json(object([required("a", int())]), `{"a":1,"a":2}`)}"
+    == `rejected at line 1, column 8 (byte 7): the object already has this key (found "a")`
+}
+
+fn printed_error(root: Shape, definitions: [Definition] = []) -> Text? {
+  _ = Schema.new(root, definitions) catch e { return "{e}" }
+  none
+}
+
+test "a schema's error names what's wrong" {
+  bad_bounds = "a shape's min is above its max, or is NaN or a negative length"
+  expect printed_error(int(2, 1)) == bad_bounds
+  expect printed_error(null(), [define("unused", int(2, 1))]) == bad_bounds
+  expect printed_error(object([required("a", int()), optional("a", int())]))
+    == "an object has two fields named a"
+  expect printed_error(null(), [define("a", int()), define("a", int())])
+    == "two definitions are named a"
+  expect printed_error(named("tree")) == "no definition is named tree"
+  expect printed_error(nothing()) == "no document matches the schema"
 }
