@@ -14,6 +14,7 @@ import ./proofs/steps { piece_keeps }
 import ./schema { Schema }
 import ./spec/document { Draft, step_of }
 import ./validator { Validator }
+import ./witness { likely_survivor }
 
 pub type BufferedValidator {
   pub readonly validator: Validator,
@@ -110,7 +111,7 @@ pub fn BufferedValidator.feed_char(edit self, char: Char) {
   tables = @validator.matcher.tables
   level = @validator.matcher.innermost
   if @held.is_empty() {
-    @witness = level.likely_survivor(tables)
+    @witness = likely_survivor(level, tables)
     @held_chars = 0
   }
 

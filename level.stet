@@ -2,7 +2,6 @@
 
 import ./events { Event, count_is_full }
 import ./id_set { IdSet, limit_repeats, size_is_limited }
-import ./literals { Rank }
 import ./node { ChoiceId, DefinitionId, NodeId, Progress }
 import ./proofs/fitting { defines, node_matches, offers }
 import ./proofs/live { has_live, innermost, is_live, is_wanted, live_with_value }
@@ -346,27 +345,6 @@ pub fn Level.add_piece(edit self, tables: Tables, piece: Str, draft: ProofOnly<D
 
 fn add_text(total: Size, more: Size) -> Size {
   Size.of(total + more) else panic("the piece was within the budget, which is a Size")
-}
-
-// Guesses which alternative an open text will keep alive the longest. A bad guess only costs time.
-pub fn Level.likely_survivor(self, tables: Tables) -> NodeId {
-  proved require @is_within(tables) and not @alternatives.is_empty()
-  claim @alternatives.ids.has(result)
-  claim never panics
-
-  halfway = tables.literals.halfway(@alternatives.ids)
-  @alternatives.ids.max_by(id => @outlook(tables, id, halfway))
-    else panic("an open value always has an alternative")
-}
-
-// The best is one with the most room for any characters. Next is the literal that's nearest halfway
-// in alphabetical order. If a text parts from that, those that are left are all on one side of it.
-// So however they were listed, they span at most half as many ranks.
-fn Level.outlook(self, tables: Tables, id: NodeId, halfway: Rank) -> Int {
-  if tables.literals.rank(id) is some(rank) { return -(rank - halfway).abs() }
-
-  room = tables.node(id).free_chars(@progress)
-  if room > 0 { room } else { Int.min_value() }
 }
 
 // Keeps the alternatives that the value may end on. If there are none, says what it lacks.

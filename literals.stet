@@ -37,15 +37,3 @@ pub fn Literals.find(self, text: Str) -> Rank? {
 
 // Returns none for a node that isn't a literal.
 pub fn Literals.rank(self, id: NodeId) -> Rank? { try @ranks.get(id) }
-
-// Returns the rank that's halfway between the first and the last of the literals among these nodes.
-pub fn Literals.halfway(self, ids: [NodeId]) -> Rank {
-  var first: Rank = 1 << 56, last: Rank = 0
-  for id in ids {
-    rank = @rank(id) else continue
-    first = min(first, rank)
-    last = max(last, rank)
-  }
-
-  (first + last) / 2
-}
