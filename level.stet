@@ -1,13 +1,14 @@
 // The alternatives that one open value might still be, and what each event does to them.
 
 import ./events { Event, count_is_full }
-import ./id_set { IdSet, limit_repeats, size_is_limited }
-import ./node { ChoiceId, DefinitionId, NodeId, Progress }
-import ./proofs/fitting { defines, node_matches, offers }
+import ./gathering { beginners }
+import ./id_set { IdSet, size_is_limited }
+import ./node { NodeId, Progress }
+import ./proofs/fitting { node_matches }
 import ./proofs/live { has_live, innermost, is_live, is_wanted, live_with_value }
 import ./proofs/progress { chars_add_up, describes, scalar_is_tested }
 import ./proofs/steps { key_keeps, opening_finds, piece_keeps, slots_are_found }
-import ./resolve { Answers, resolve }
+import ./search { keep_matches }
 import ./spec/document { Draft, Value, step_of }
 import ./tables { Tables }
 import ./verdict { Reason }
@@ -63,7 +64,7 @@ pub fn Level.inner_level(self, tables: Tables, opening: Event, draft: ProofOnly<
   claim result.is_within(tables) and result.tracks(tables, draft.after(step_of(opening)))
   claim never panics
 
-  found = @beginners(tables, opening)
+  found = beginners(tables, @alternatives, @progress, opening)
   proof slots_are_found(tables, draft, @progress)
   proof if step_of(opening) is :open(kind) {
     prove every id in 0..tables.nodes.size {
@@ -74,108 +75,6 @@ pub fn Level.inner_level(self, tables: Tables, opening: Event, draft: ProofOnly<
   }
 
   Level { alternatives: IdSet.of(found) }
-}
-
-// Lists the nodes that some alternative wants next, and that can begin with the event.
-fn Level.beginners(self, tables: Tables, opening: Event) -> List<NodeId> {
-  proved require @is_within(tables)
-  claim every id in result { id < tables.nodes.size }
-  claim every id in 0..tables.nodes.size {
-    result.has(id)
-      == (tables.nodes[id].can_begin(opening) and any outer in @alternatives.ids {
-        offers(tables, tables.nodes[outer].next_choice(@progress), id)
-      })
-  }
-
-  claim never panics
-
-  // A list that several alternatives want is only taken once. A lone one needn't remember it.
-  var found = Gathering {}, taken = Set<ChoiceId>()
-  is_alone = @alternatives.ids.size == 1
-  for at, outer in @alternatives.ids {
-    invariant every id in 0..tables.nodes.size {
-      found.has(tables, opening, id)
-        == (tables.nodes[id].can_begin(opening) and any earlier in @alternatives.ids[..at] {
-          offers(tables, tables.nodes[earlier].next_choice(@progress), id)
-        })
-    }
-
-    invariant every twin in taken {
-      every id in 0..tables.nodes.size {
-        if offers(tables, twin, id) and tables.nodes[id].can_begin(opening) {
-          found.has(tables, opening, id)
-        }
-      }
-    }
-
-    wanted = tables.node(outer).next_choice(@progress)
-    if not is_alone and tables.shared.twin(wanted) is some(twin) and not taken.add(twin) {
-      continue
-    }
-
-    found.add_choice(tables, wanted, opening)
-  }
-
-  found.into_nodes(tables, opening)
-}
-
-// The nodes found so far, and the definitions that are left to go through together at the end.
-type Gathering { nodes: List<NodeId> = [], definitions: List<DefinitionId> = [] }
-
-spec fn Gathering.is_within(self, tables: Tables) -> Bool {
-  every id in @nodes { id < tables.nodes.size }
-    and every id in @definitions { id < tables.definitions.size }
-}
-
-spec fn Gathering.has(self, tables: Tables, opening: Event, id: NodeId) -> Bool {
-  opaque
-
-  @nodes.has(id)
-    or (tables.nodes.get(id) is some(node)
-      and node.can_begin(opening)
-      and any shared in @definitions { defines(tables, shared, id) })
-}
-
-fn Gathering.add_choice(edit self, tables: Tables, wanted: ChoiceId, opening: Event) {
-  proved require @is_within(tables) and wanted < tables.choices.size
-  claim @is_within(tables)
-  claim every id in 0..tables.nodes.size {
-    @has(tables, opening, id)
-      == ((old self).has(tables, opening, id)
-        or (offers(tables, wanted, id) and tables.nodes[id].can_begin(opening)))
-  }
-
-  claim never panics
-
-  choice = tables.choice(wanted)
-  gather(edit @nodes, tables, choice.nodes, opening)
-  @definitions.extend(choice.definitions)
-  limit_repeats(edit @nodes, tables.nodes.size)
-  limit_repeats(edit @definitions, tables.definitions.size)
-}
-
-fn Gathering.into_nodes(take self, tables: Tables, opening: Event) -> List<NodeId> {
-  proved require @is_within(tables)
-  claim every id in result { id < tables.nodes.size }
-  claim every id in 0..tables.nodes.size { result.has(id) == (old self).has(tables, opening, id) }
-  claim never panics
-
-  gather(edit @nodes, tables, resolve(tables.definitions, @definitions), opening)
-  @nodes
-}
-
-fn gather(edit found: List<NodeId>, tables: Tables, nodes: [NodeId], opening: Event) {
-  proved require every id in nodes { id < tables.nodes.size }
-  claim every id: Size {
-    found.has(id)
-      == ((old found).has(id) or (nodes.has(id) and tables.nodes[id].can_begin(opening)))
-  }
-
-  claim never panics
-
-  for id in nodes {
-    if tables.node(id).can_begin(opening) { found.push(id) }
-  }
 }
 
 // Moves past a value that's one event.
@@ -241,7 +140,7 @@ inline fn Level.add_value(
 
   claim @is_within(tables) and @tracks(tables, draft.with_value(value))
 
-  @keep_matches(tables, matches)
+  keep_matches(tables, edit @alternatives, @progress, matches)
   @progress.length = Size.of(@progress.length + 1) else count_is_full()
 
   proof {
@@ -251,54 +150,6 @@ inline fn Level.add_value(
       live_with_value(tables, draft, value, id)
     }
   }
-}
-
-inline fn Level.keep_matches(edit self, tables: Tables, matches: fn(NodeId) -> Bool) {
-  proved require @is_within(tables)
-  claim @is_within(tables) and identical(@progress, old @progress)
-  claim every outer in 0..tables.nodes.size {
-    @alternatives.ids.has(outer)
-      == ((old @alternatives.ids).has(outer) and any id in 0..tables.nodes.size {
-        offers(tables, tables.nodes[outer].next_choice(@progress), id) and matches(id)
-      })
-  }
-
-  // Each definition and each shared list is searched once, however many alternatives want it.
-  var answers = Answers.new(), known = Map<ChoiceId, Bool>()
-  is_alone = @alternatives.ids.size == 1
-  @alternatives.retain(outer => {
-    invariant answers.is_sound(tables.definitions, matches)
-    invariant every twin, answer in known {
-      answer == any id in 0..tables.nodes.size { offers(tables, twin, id) and matches(id) }
-    }
-
-    wanted = tables.node(outer).next_choice(@progress)
-    if not is_alone and tables.shared.twin(wanted) is some(twin) {
-      known.get_or_insert_by(twin, () => offers_match(tables, twin, edit answers, matches))
-    } else {
-      offers_match(tables, wanted, edit answers, matches)
-    }
-  })
-}
-
-inline fn offers_match(
-  tables: Tables,
-  wanted: ChoiceId,
-  edit answers: Answers,
-  matches: fn(NodeId) -> Bool,
-) -> Bool {
-  proved require answers.is_sound(tables.definitions, matches)
-  claim answers.is_sound(tables.definitions, matches)
-  claim result == any id in 0..tables.nodes.size { offers(tables, wanted, id) and matches(id) }
-
-  choice = tables.choice(wanted)
-  if choice.nodes.any(matches) { return true }
-
-  for shared in choice.definitions {
-    if answers.has_match(tables.definitions, shared, matches) { return true }
-  }
-
-  false
 }
 
 pub fn Level.add_key(edit self, tables: Tables, name: Str, draft: ProofOnly<Draft>) {

@@ -50,5 +50,8 @@ pub fn SharedLists.of(nodes: [Node], choices: [Choice]) -> SharedLists {
   SharedLists { twins: firsts.map(first => if shared.has(first) { first } else { none }) }
 }
 
-// If the choice is a shared list, returns the one that stands for all that are the same.
-pub fn SharedLists.twin(self, id: ChoiceId) -> ChoiceId? { try @twins.get(id) }
+// Returns the choice that stands for this one and all that equal it, if an event should remember
+// going through it. With just one alternative alive, the event won't come to it again.
+pub fn SharedLists.twin_to_remember(self, id: ChoiceId, alive: Size) -> ChoiceId? {
+  if alive == 1 { none } else { try @twins.get(id) }
+}
