@@ -23,12 +23,12 @@ pub type BufferedValidator {
   held_chars: Size = 0,
   witness: NodeId = 0,
 }
-  claim @held.size <= @validator.matcher.tables.nodes.size + 256
+  claim @held.size <= @validator.matcher.prepared.tables.nodes.size + 256
   claim @text_bytes() <= @validator.meter.budget.text_bytes
   claim if @held.size > 0 {
     @is_in_text()
       and @held_chars == @held.char_count()
-      and is_live(@validator.matcher.tables, @draft(), @witness)
+      and is_live(@validator.matcher.prepared.tables, @draft(), @witness)
   }
 
 // These two count the held characters as fed.
@@ -108,10 +108,10 @@ pub fn BufferedValidator.feed_char(edit self, char: Char) {
   spec earlier = @held.bytes
   spec (outer, fed) = if before.draft is :inside(a, :text(b)) { (a, b) } else { never }
 
-  tables = @validator.matcher.tables
+  tables = @validator.matcher.prepared.tables
   level = @validator.matcher.innermost
   if @held.is_empty() {
-    @witness = likely_survivor(level, tables)
+    @witness = likely_survivor(level, @validator.matcher.prepared)
     @held_chars = 0
   }
 

@@ -3,17 +3,19 @@
 import ./events { Event }
 import ./id_set { IdSet, limit_repeats }
 import ./node { ChoiceId, DefinitionId, NodeId, Progress }
+import ./prepared { Prepared }
 import ./proofs/fitting { defines, offers }
 import ./resolve { resolve }
 import ./tables { Tables }
 
 // Lists the nodes that some alternative wants next, and that can begin with the event.
 pub fn beginners(
-  tables: Tables,
+  prepared: Prepared,
   alternatives: IdSet,
   progress: Progress,
   opening: Event,
 ) -> List<NodeId> {
+  spec tables = prepared.tables
   proved require alternatives.is_below(tables.nodes.size)
   claim every id in result { id < tables.nodes.size }
   claim every id in 0..tables.nodes.size {
@@ -43,16 +45,16 @@ pub fn beginners(
       }
     }
 
-    wanted = tables.node(outer).next_choice(progress)
-    if tables.shared.twin_to_remember(wanted, alternatives.ids.size) is some(twin)
+    wanted = prepared.tables.node(outer).next_choice(progress)
+    if prepared.shared.twin_to_remember(wanted, alternatives.ids.size) is some(twin)
         and not taken.add(twin) {
       continue
     }
 
-    found.add_choice(tables, wanted, opening)
+    found.add_choice(prepared.tables, wanted, opening)
   }
 
-  found.into_nodes(tables, opening)
+  found.into_nodes(prepared.tables, opening)
 }
 
 // The nodes found so far, and the definitions that are left to go through together at the end.
@@ -90,7 +92,7 @@ fn Gathering.add_choice(edit self, tables: Tables, wanted: ChoiceId, opening: Ev
   limit_repeats(edit @definitions, tables.definitions.size)
 }
 
-fn Gathering.into_nodes(take self, tables: Tables, opening: Event) -> List<NodeId> {
+inline fn Gathering.into_nodes(take self, tables: Tables, opening: Event) -> List<NodeId> {
   proved require @is_within(tables)
   claim every id in result { id < tables.nodes.size }
   claim every id in 0..tables.nodes.size { result.has(id) == (old self).has(tables, opening, id) }

@@ -89,7 +89,7 @@ pub fn JsonReader.new(
   claim result.has_read([])
   claim result.max_key_or_number_bytes == max_key_or_number_bytes
   claim result.buffered.validator.meter.budget == budget
-  claim identical(result.buffered.validator.matcher.tables, schema.tables)
+  claim identical(result.buffered.validator.matcher.prepared, schema.prepared)
 
   JsonReader {
     buffered: BufferedValidator.new(schema, budget),
@@ -438,7 +438,7 @@ spec fn JsonReader.items_held(self) -> Int {
 pub proof fn reader_memory_is_limited(reader: JsonReader) {
   spec checker = reader.buffered.validator
   spec depth = checker.meter.budget.depth
-  spec tables = checker.matcher.tables
+  spec tables = checker.matcher.prepared.tables
   claim reader.items_held()
     <= (depth + (depth + 2) * (tables.nodes.size + tables.names.size))
       + (tables.nodes.size + 256)

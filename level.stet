@@ -4,6 +4,7 @@ import ./events { Event, count_is_full }
 import ./gathering { beginners }
 import ./id_set { IdSet, size_is_limited }
 import ./node { NodeId, Progress }
+import ./prepared { Prepared }
 import ./proofs/fitting { node_matches }
 import ./proofs/live { has_live, innermost, is_live, is_wanted, live_with_value }
 import ./proofs/progress { chars_add_up, describes, scalar_is_tested }
@@ -58,13 +59,19 @@ pub fn Level.for_document(tables: Tables) -> Level {
 }
 
 // Returns the level for the value that an event opens.
-pub fn Level.inner_level(self, tables: Tables, opening: Event, draft: ProofOnly<Draft>) -> Level {
+pub fn Level.inner_level(
+  self,
+  prepared: Prepared,
+  opening: Event,
+  draft: ProofOnly<Draft>,
+) -> Level {
+  spec tables = prepared.tables
   proved require @is_within(tables) and @tracks(tables, draft)
   proved require draft.wants_value() and step_of(opening) is :open(_)
   claim result.is_within(tables) and result.tracks(tables, draft.after(step_of(opening)))
   claim never panics
 
-  found = beginners(tables, @alternatives, @progress, opening)
+  found = beginners(prepared, @alternatives, @progress, opening)
   proof slots_are_found(tables, draft, @progress)
   proof if step_of(opening) is :open(kind) {
     prove every id in 0..tables.nodes.size {
@@ -78,40 +85,43 @@ pub fn Level.inner_level(self, tables: Tables, opening: Event, draft: ProofOnly<
 }
 
 // Moves past a value that's one event.
-pub fn Level.add_scalar(edit self, tables: Tables, event: Event, draft: ProofOnly<Draft>) {
+pub fn Level.add_scalar(edit self, prepared: Prepared, event: Event, draft: ProofOnly<Draft>) {
+  spec tables = prepared.tables
   proved require @is_within(tables) and @tracks(tables, draft)
   proved require draft.wants_value() and step_of(event) is :value(_)
   claim @is_within(tables) and @tracks(tables, draft.after(step_of(event)))
   claim never panics except [count_is_full]
 
   chars: Size = if event is :text(text) { text.char_count() } else { 0 }
-  rank = if event is :text(text) { tables.literals.find(text) } else { none }
+  rank = if event is :text(text) { prepared.literals.find(text) } else { none }
   spec value = if step_of(event) is :value(given) { given } else { never }
   prove every id, node in tables.nodes {
-    node.can_be(event, chars, tables.literals.rank(id) == rank) == node_matches(tables, node, value)
+    node.can_be(event, chars, prepared.literals.rank(id) == rank)
+      == node_matches(tables, node, value)
   } by {
-    scalar_is_tested(tables, node, event, chars, tables.literals.rank(id) == rank, value)
+    scalar_is_tested(tables, node, event, chars, prepared.literals.rank(id) == rank, value)
   }
 
   // Claims call this closure too, so it doesn't use `tables.node`, which they'd have to assume
   // returns.
   @add_value(
-    tables,
+    prepared,
     draft,
     proof_only(value),
-    id => tables.nodes.get(id) is some(node)
-      and node.can_be(event, chars, tables.literals.rank(id) == rank),
+    id => prepared.tables.nodes.get(id) is some(node)
+      and node.can_be(event, chars, prepared.literals.rank(id) == rank),
   )
 }
 
 // Moves past a value that has closed, as one of these nodes.
 pub fn Level.add_closed(
   edit self,
-  tables: Tables,
+  prepared: Prepared,
   closed_as: IdSet,
   draft: ProofOnly<Draft>,
   value: ProofOnly<Value>,
 ) {
+  spec tables = prepared.tables
   proved require @is_within(tables) and @tracks(tables, draft) and draft.wants_value()
   proved require every id in 0..tables.nodes.size {
     if is_wanted(tables, draft, id) {
@@ -122,17 +132,18 @@ pub fn Level.add_closed(
   claim @is_within(tables) and @tracks(tables, draft.with_value(value))
   claim never panics except [count_is_full]
 
-  @add_value(tables, draft, value, id => closed_as.has(id))
+  @add_value(prepared, draft, value, id => closed_as.has(id))
 }
 
 // Moves past a whole value, which matches the nodes that `matches` is true of.
 inline fn Level.add_value(
   edit self,
-  tables: Tables,
+  prepared: Prepared,
   draft: ProofOnly<Draft>,
   value: ProofOnly<Value>,
   matches: fn(NodeId) -> Bool,
 ) {
+  spec tables = prepared.tables
   proved require @is_within(tables) and @tracks(tables, draft) and draft.wants_value()
   proved require every id in 0..tables.nodes.size {
     if is_wanted(tables, draft, id) { matches(id) == node_matches(tables, tables.nodes[id], value) }
@@ -140,7 +151,7 @@ inline fn Level.add_value(
 
   claim @is_within(tables) and @tracks(tables, draft.with_value(value))
 
-  keep_matches(tables, edit @alternatives, @progress, matches)
+  keep_matches(prepared, edit @alternatives, @progress, matches)
   @progress.length = Size.of(@progress.length + 1) else count_is_full()
 
   proof {

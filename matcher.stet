@@ -7,6 +7,7 @@
 
 import ./events { Event, count_is_full }
 import ./level { Level, emptiness_is_tracked, level_is_limited }
+import ./prepared { Prepared }
 import ./proofs/live { has_live }
 import ./proofs/steps { close_finds, no_match_is_the_end }
 import ./spec/document { Draft, step_of }
@@ -14,19 +15,19 @@ import ./tables { Tables }
 import ./verdict { Reason }
 
 pub type Matcher {
-  pub readonly tables: Frozen<Tables>,
+  pub readonly prepared: Frozen<Prepared>,
   pub readonly innermost: Level,
   outer: List<Level> = [],
 }
-  claim @innermost.is_within(@tables)
-  claim every around in @outer { around.is_within(@tables) }
+  claim @innermost.is_within(@prepared.tables)
+  claim every around in @outer { around.is_within(@prepared.tables) }
 
 pub spec fn Matcher.levels(self) -> Int { @outer.size + 1 }
 
 // Says that it has a level for each of the draft's open values, with the nodes that are alive
 // there.
 pub spec fn Matcher.tracks(self, draft: Draft) -> Bool {
-  @innermost.tracks(@tables, draft) and are_around(@outer, @tables, draft)
+  @innermost.tracks(@prepared.tables, draft) and are_around(@outer, @prepared.tables, draft)
 }
 
 spec fn are_around(levels: [Level], tables: Tables, draft: Draft) -> Bool {
@@ -39,12 +40,12 @@ spec fn are_around(levels: [Level], tables: Tables, draft: Draft) -> Bool {
 
 // Counts the ids in all of the levels, which are a level's only parts that vary in size.
 pub spec fn Matcher.ids_held(self) -> Int {
-  Matcher { innermost, outer, tables: _ } = self
+  Matcher { innermost, outer, prepared: _ } = self
   innermost.ids_held() + outer.sum(around => around.ids_held())
 }
 
 pub proof fn ids_are_limited(matcher: Matcher) {
-  spec tables = matcher.tables
+  spec tables = matcher.prepared.tables
   claim matcher.ids_held() <= matcher.levels() * (tables.nodes.size + tables.names.size)
 
   level_is_limited(matcher.innermost, tables)
@@ -53,35 +54,35 @@ pub proof fn ids_are_limited(matcher: Matcher) {
   prove every around in matcher.outer { around.ids_held() <= tables.nodes.size + tables.names.size }
 }
 
-pub fn Matcher.new(take tables: Frozen<Tables>) -> Matcher {
-  claim result.tracks(:empty) and has_live(tables, :empty)
+pub fn Matcher.new(take prepared: Frozen<Prepared>) -> Matcher {
+  claim result.tracks(:empty) and has_live(prepared.tables, :empty)
 
-  innermost = Level.for_document(tables)
-  Matcher { tables, innermost }
+  innermost = Level.for_document(prepared.tables)
+  Matcher { prepared, innermost }
 }
 
 // Moves past an event that's in its place. If that eliminates the last alternative, says why.
 pub fn Matcher.advance(edit self, event: Event, draft: ProofOnly<Draft>) -> Reason? {
   spec next = draft.after(step_of(event))
-  proved require @tracks(draft) and has_live(@tables, draft) and next is not :broken
+  proved require @tracks(draft) and has_live(@prepared.tables, draft) and next is not :broken
   proved require if next is :inside(_, :text(text)) { text.size <= 1 << 56 }
-  claim (result is none) == has_live(@tables, next)
+  claim (result is none) == has_live(@prepared.tables, next)
   claim if result is none { @tracks(next) }
   claim if result is some(reason) { reason.is_mismatch() }
   claim never panics except [count_is_full]
 
   match event {
     :null | :bool(_) | :int(_) | :float(_) | :text(_) =>
-      @innermost.add_scalar(@tables, event, draft)
+      @innermost.add_scalar(@prepared, event, draft)
     :open_list | :open_object | :open_text => @open(event, draft)
     :key(name) => {
-      @innermost.add_key(@tables, name, draft)
-      proof emptiness_is_tracked(@innermost, @tables, next)
+      @innermost.add_key(@prepared.tables, name, draft)
+      proof emptiness_is_tracked(@innermost, @prepared.tables, next)
       if @innermost.alternatives.is_empty() {
         return if @innermost.progress.is_repeat { :repeated_key } else { :unexpected_key }
       }
     }
-    :piece(piece) => @innermost.add_piece(@tables, piece, draft)
+    :piece(piece) => @innermost.add_piece(@prepared.tables, piece, draft)
     :close_list | :close_object | :close_text => {
       if @close(event, draft) is some(reason) { return reason }
     }
@@ -95,17 +96,17 @@ fn Matcher.open(edit self, opening: Event, draft: ProofOnly<Draft>) {
   claim @tracks(draft.after(step_of(opening)))
   claim never panics
 
-  inner = @innermost.inner_level(@tables, opening, draft)
+  inner = @innermost.inner_level(@prepared, opening, draft)
   @outer.push(replace(edit @innermost, inner))
 }
 
 // If the value can't end here, says what it lacks.
 fn Matcher.close(edit self, closing: Event, draft: ProofOnly<Draft>) -> Reason? {
   spec next = draft.after(step_of(closing))
-  proved require @tracks(draft) and has_live(@tables, draft)
+  proved require @tracks(draft) and has_live(@prepared.tables, draft)
   proved require step_of(closing) is :close(_) and next is not :broken
   claim if result is some(reason) {
-    reason.is_mismatch() and not has_live(@tables, next)
+    reason.is_mismatch() and not has_live(@prepared.tables, next)
   } else {
     @tracks(next)
   }
@@ -115,15 +116,15 @@ fn Matcher.close(edit self, closing: Event, draft: ProofOnly<Draft>) -> Reason? 
   spec (around, open) = if draft is :inside(a, b) { (a, b) } else { never }
   spec kind = if step_of(closing) is :close(given) { given } else { never }
   spec value = open.closed(kind) else never
-  proof close_finds(@tables, around, open, kind, value, @innermost.progress)
+  proof close_finds(@prepared.tables, around, open, kind, value, @innermost.progress)
 
-  if @innermost.close(@tables, closing) is some(reason) {
-    proof no_match_is_the_end(@tables, around, value)
+  if @innermost.close(@prepared.tables, closing) is some(reason) {
+    proof no_match_is_the_end(@prepared.tables, around, value)
     return reason
   }
 
   parent = @outer.pop() else panic("a close that's in its place has something to close")
   closed = replace(edit @innermost, parent)
-  @innermost.add_closed(@tables, closed.alternatives, proof_only(around), proof_only(value))
+  @innermost.add_closed(@prepared, closed.alternatives, proof_only(around), proof_only(value))
   none
 }

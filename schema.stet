@@ -1,20 +1,20 @@
 // A Shape that has been checked and prepared for validators.
 
 import ./builder { tables_for }
+import ./prepared { Prepared }
 import ./proofs/completing { are_tables_for }
 import ./prune { pruned }
 import ./shape { Definition, Shape }
 import ./spec/document { Value }
 import ./spec/matching { Rules }
-import ./tables { Tables }
 
 // Make one schema and use it for every document. Copies and validators share its tables.
 pub type Schema {
-  internal readonly tables: Frozen<Tables>,
+  internal readonly prepared: Frozen<Prepared>,
   // Only claims have this, and it's never built.
   internal readonly rules: ProofOnly<Rules>,
 }
-  claim are_tables_for(@tables, @rules)
+  claim are_tables_for(@prepared.tables, @rules)
 
 pub type SchemaError =
   // A min is above its max, a length is negative, or a bound is NaN.
@@ -49,5 +49,5 @@ pub fn Schema.new(root: Shape, definitions: [Definition] = []) -> Schema fails S
   claim if fails :matches_nothing { rules.are_sound() }
 
   tables = pruned(tables_for(root, definitions)) else fail :matches_nothing
-  Schema { tables: Frozen.of(tables), rules: proof_only(rules) }
+  Schema { prepared: Frozen.of(Prepared.with_lookups(tables)), rules: proof_only(rules) }
 }

@@ -1,18 +1,21 @@
 // Searches the choices that a level's alternatives want, for a node that a whole value matches.
 
+import hint
 import ./id_set { IdSet }
 import ./node { ChoiceId, NodeId, Progress }
+import ./prepared { Prepared }
 import ./proofs/fitting { offers }
 import ./resolve { Answers }
 import ./tables { Tables }
 
 // Keeps the alternatives that want a node next which `matches` is true of.
 pub inline fn keep_matches(
-  tables: Tables,
+  prepared: Prepared,
   edit alternatives: IdSet,
   progress: Progress,
   matches: fn(NodeId) -> Bool,
 ) {
+  spec tables = prepared.tables
   proved require alternatives.is_below(tables.nodes.size)
   claim alternatives.is_below(tables.nodes.size)
   claim every outer in 0..tables.nodes.size {
@@ -27,17 +30,38 @@ pub inline fn keep_matches(
   alive = alternatives.ids.size
   alternatives.retain(outer => {
     invariant answers.is_sound(tables.definitions, matches)
-    invariant every twin, answer in known {
-      answer == any id in 0..tables.nodes.size { offers(tables, twin, id) and matches(id) }
-    }
+    invariant are_right(tables, known, matches)
 
-    wanted = tables.node(outer).next_choice(progress)
-    if tables.shared.twin_to_remember(wanted, alive) is some(twin) {
-      known.get_or_insert_by(twin, () => offers_match(tables, twin, edit answers, matches))
+    wanted = prepared.tables.node(outer).next_choice(progress)
+    if prepared.shared.twin_to_remember(wanted, alive) is some(twin) {
+      remembered_match(prepared.tables, twin, edit known, edit answers, matches)
     } else {
-      offers_match(tables, wanted, edit answers, matches)
+      offers_match(prepared.tables, wanted, edit answers, matches)
     }
   })
+}
+
+spec fn are_right(tables: Tables, known: Map<ChoiceId, Bool>, matches: fn(NodeId) -> Bool) -> Bool {
+  every twin, answer in known {
+    answer == any id in 0..tables.nodes.size { offers(tables, twin, id) and matches(id) }
+  }
+}
+
+// Gives the answer of `offers_match`, which it only asks once for each twin.
+fn remembered_match(
+  tables: Tables,
+  twin: ChoiceId,
+  edit known: Map<ChoiceId, Bool>,
+  edit answers: Answers,
+  matches: fn(NodeId) -> Bool,
+) -> Bool {
+  proved require answers.is_sound(tables.definitions, matches) and are_right(tables, known, matches)
+  claim answers.is_sound(tables.definitions, matches) and are_right(tables, known, matches)
+  claim result == any id in 0..tables.nodes.size { offers(tables, twin, id) and matches(id) }
+
+  // Few schemas have shared choices, and inlining this would slow every value of the others.
+  hint.no_inline()
+  known.get_or_insert_by(twin, () => offers_match(tables, twin, edit answers, matches))
 }
 
 inline fn offers_match(

@@ -80,7 +80,7 @@ pub fn validate(schema: Schema, budget: Budget, stream: [Event]) -> Verdict {
 
   proof {
     spec count = checker.position
-    live_means_allowed(schema.tables, rules, draft_of(stream))
+    live_means_allowed(schema.prepared.tables, rules, draft_of(stream))
     prove every earlier in 0..=count { rules.may_yet_allow(draft_of(stream[..earlier])) } by {
       start_was_allowed(rules, stream[..count], earlier)
     }

@@ -1,9 +1,7 @@
 // A schema, flattened into the tables that a validator reads.
 
 import ./id_set { IdSet }
-import ./literals { Literals }
 import ./node { ChoiceId, DefinitionId, NameId, Node, NodeId, any_value, nothing }
-import ./twins { SharedLists }
 
 pub type Tables {
   pub readonly nodes: List<Node>,
@@ -11,11 +9,8 @@ pub type Tables {
   pub readonly definitions: List<Choice>,
   pub readonly names: Set<Text>,
   pub readonly document: NodeId,
-  pub readonly literals: Literals,
-  pub readonly shared: SharedLists,
 }
   claim are_valid(@nodes, @choices, @definitions, @names) and is_document(@nodes, @document)
-  claim @literals.are_of(@nodes) and @shared.are_of(@choices)
 
 // A choice has nodes of its own, and those of some definitions. It refers to a definition and
 // doesn't copy it, so that the matcher can go through that once for all of the choices that have
@@ -74,9 +69,7 @@ pub fn Tables.new(
 ) -> Tables {
   proved require are_valid(nodes, choices, definitions, names) and is_document(nodes, document)
 
-  literals = Literals.of(nodes)
-  shared = SharedLists.of(nodes, choices)
-  Tables { nodes, choices, definitions, names, document, literals, shared }
+  Tables { nodes, choices, definitions, names, document }
 }
 
 pub fn Tables.node(self, id: NodeId) -> read Node {

@@ -22,27 +22,27 @@ pub type Validator {
   internal readonly rules: ProofOnly<Rules>,
   internal readonly draft: ProofOnly<Draft> = proof_only(:empty),
 }
-  claim are_tables_for(@matcher.tables, @rules)
+  claim are_tables_for(@matcher.prepared.tables, @rules)
   claim @nesting.follows(@draft) and @rules.may_yet_allow(@draft)
   claim @nesting.depth() <= @meter.budget.depth
   claim @matcher.levels() <= @meter.budget.depth + 2
   claim if @refusal is none { @matcher.levels() == @nesting.open_values() + 1 }
   claim if @refusal is none {
-    @matcher.tracks(@draft) and has_live(@matcher.tables, @draft)
+    @matcher.tracks(@draft) and has_live(@matcher.prepared.tables, @draft)
   }
   claim if @draft is :inside(_, :text(text)) { text.size <= @meter.text_bytes }
   claim @refusal is not some(:truncated)
 
 pub fn Validator.new(schema: Schema, budget: Budget) -> Validator {
   claim never panics
-  claim result.meter.budget == budget and identical(result.matcher.tables, schema.tables)
+  claim result.meter.budget == budget and identical(result.matcher.prepared, schema.prepared)
   claim identical(result.rules, schema.rules) and result.draft is :empty and result.refusal is none
 
-  proof live_means_allowed(schema.tables, schema.rules, :empty)
+  proof live_means_allowed(schema.prepared.tables, schema.rules, :empty)
   Validator {
     nesting: Nesting.new(),
     meter: Meter.new(budget),
-    matcher: Matcher.new(schema.tables),
+    matcher: Matcher.new(schema.prepared),
     rules: schema.rules,
   }
 }
@@ -69,7 +69,8 @@ pub fn Validator.feed(edit self, event: Event) -> Bool {
   claim if before.refusal is none { (@refusal is some(:out_of_place)) == (next is :broken) }
   claim identical(@draft, if result { next } else { before.draft })
 
-  claim @meter.budget == before.meter.budget and identical(@matcher.tables, before.matcher.tables)
+  claim @meter.budget == before.meter.budget
+    and identical(@matcher.prepared, before.matcher.prepared)
   claim identical(@rules, before.rules)
   claim @position == before.position + if result { 1 } else { 0 }
   claim if result { @has_counted(before, [event]) }
@@ -79,7 +80,7 @@ pub fn Validator.feed(edit self, event: Event) -> Bool {
 
   if @refusal is not none { return false }
 
-  proof live_means_allowed(@matcher.tables, @rules, next)
+  proof live_means_allowed(@matcher.prepared.tables, @rules, next)
   @refusal = if @nesting.allows(event) {
     @meter.charge(event, @nesting.depth()) else @matcher.advance(event, @draft)
   } else {
@@ -162,7 +163,7 @@ pub fn Validator.finish(self) -> Verdict {
 internal spec fn Validator.has_setup_of(self, other: Validator) -> Bool {
   @meter.budget == other.meter.budget
     and identical(@rules, other.rules)
-    and identical(@matcher.tables, other.matcher.tables)
+    and identical(@matcher.prepared, other.matcher.prepared)
 }
 
 spec fn Validator.is_over_budget(self) -> Bool {
@@ -222,7 +223,7 @@ internal spec fn Validator.ids_held(self) -> Int {
 // The two extra levels are the document's and an open text's.
 pub proof fn memory_is_limited(checker: Validator) {
   spec depth = checker.meter.budget.depth
-  spec tables = checker.matcher.tables
+  spec tables = checker.matcher.prepared.tables
   claim checker.nesting.depth() <= depth and checker.matcher.levels() <= depth + 2
   claim checker.ids_held() <= depth + (depth + 2) * (tables.nodes.size + tables.names.size)
 

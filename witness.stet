@@ -4,13 +4,13 @@
 import ./level { Level }
 import ./literals { Literals, Rank }
 import ./node { NodeId }
-import ./tables { Tables }
+import ./prepared { Prepared }
 
 // The best is the one with the most room for any characters. If none has any, it's the literal
 // that's nearest halfway in alphabetical order. If a text parts from that, those that are left are
 // all on one side of it. So however they were listed, they span at most half as many ranks.
-pub fn likely_survivor(level: Level, tables: Tables) -> NodeId {
-  proved require level.is_within(tables) and not level.alternatives.is_empty()
+pub fn likely_survivor(level: Level, prepared: Prepared) -> NodeId {
+  proved require level.is_within(prepared.tables) and not level.alternatives.is_empty()
   claim level.alternatives.ids.has(result)
   claim never panics
 
@@ -20,15 +20,15 @@ pub fn likely_survivor(level: Level, tables: Tables) -> NodeId {
   for id in ids {
     invariant ids.has(roomiest)
 
-    if tables.literals.rank(id) is some(rank) {
+    if prepared.literals.rank(id) is some(rank) {
       ranks.include(rank)
     } else {
-      room = tables.node(id).free_chars(level.progress)
+      room = prepared.tables.node(id).free_chars(level.progress)
       if room > most_room { (roomiest, most_room) = (id, room) }
     }
   }
 
-  if most_room > 0 { roomiest } else { nearest_to(ranks.halfway(), ids, tables.literals) }
+  if most_room > 0 { roomiest } else { nearest_to(ranks.halfway(), ids, prepared.literals) }
 }
 
 // The lowest and the highest of some ranks. It starts with none.
