@@ -11,11 +11,10 @@ import ./proofs/pruning {
   pruning_is_right,
 }
 import ./proofs/trimming { is_trimmed, trimming_is_right }
-import ./shorten { shortened }
 import ./spec/document { Value }
 import ./tables { Choice, Tables }
 
-// Returns the tables pruned and then shortened, or none if no document matches the schema.
+// Returns none if no document matches the schema.
 pub fn pruned(tables: Tables) -> Tables? {
   claim (result is not none) == any value: Value { accepts(tables, value) }
   claim if result is some(kept) {
@@ -25,7 +24,7 @@ pub fn pruned(tables: Tables) -> Tables? {
   possible = find_possible(tables)
   if not possible.nodes.has(tables.document) { return none }
 
-  kept = shortened(with_only(tables, possible))
+  kept = with_only(tables, possible)
   proof pruning_is_right(kept, tables, possible.nodes)
   kept
 }

@@ -1,10 +1,15 @@
-// A Shape that has been checked and prepared for validators.
+// A Shape that has been checked and prepared for validators. That takes four steps:
+// 1. builder.stet checks the shapes, and flattens them into tables.
+// 2. prune.stet takes out the alternatives that no value could match.
+// 3. shorten.stet shortens the way from each choice to its nodes.
+// 4. prepared.stet adds the lookups that save an event work.
 
 import ./builder { tables_for }
 import ./prepared { Prepared }
 import ./proofs/completing { are_tables_for }
 import ./prune { pruned }
 import ./shape { Definition, Shape }
+import ./shorten { shortened }
 import ./spec/document { Value }
 import ./spec/matching { Rules }
 
@@ -48,6 +53,9 @@ pub fn Schema.new(root: Shape, definitions: [Definition] = []) -> Schema fails S
   claim succeeds == (rules.are_sound() and any document: Value { rules.allow(document) })
   claim if fails :matches_nothing { rules.are_sound() }
 
-  tables = pruned(tables_for(root, definitions)) else fail :matches_nothing
-  Schema { prepared: Frozen.of(Prepared.with_lookups(tables)), rules: proof_only(rules) }
+  flat = tables_for(root, definitions)
+  possible = pruned(flat) else fail :matches_nothing
+  short = shortened(possible)
+  prepared = Prepared.with_lookups(short)
+  Schema { prepared: Frozen.of(prepared), rules: proof_only(rules) }
 }

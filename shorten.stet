@@ -1,25 +1,22 @@
 // Shortens the way from each choice to its nodes, without changing which nodes those are.
 
 import ./node { DefinitionId }
-import ./proofs/fitting { definitions_are_valid, offers }
+import ./proofs/completing { accepts, is_pruned }
+import ./proofs/fitting { definitions_are_valid }
 import ./proofs/reaching { are_linked, reaches }
 import ./proofs/shortening {
-  definition_is_its_choice, is_unfolded, merging_keeps_reach, reach_alike, stands_for,
-  unfolding_is_right, unfolding_keeps_reach,
+  definition_is_its_choice, is_unfolded, merging_keeps_reach, offer_alike, reach_alike,
+  shortening_is_right, stands_for, unfolding_is_right, unfolding_keeps_reach,
 }
+import ./spec/document { Value }
 import ./tables { Choice, Tables }
 import ./twins { first_twins }
 
 pub fn shortened(tables: Tables) -> Tables {
-  claim identical(result.nodes, tables.nodes) and identical(result.names, tables.names)
-  claim result.document == tables.document and result.choices.size == tables.choices.size
-  claim every choice in 0..tables.choices.size {
-    every id in 0..tables.nodes.size { offers(result, choice, id) == offers(tables, choice, id) }
-  }
-
-  claim every id, choice in tables.choices {
-    if choice.is_empty() { result.choices[id].is_empty() }
-  }
+  proved require is_pruned(tables)
+  claim is_pruned(result)
+    and every value: Value { accepts(result, value) == accepts(tables, value) }
+  claim offer_alike(result, tables)
 
   var definitions = copy tables.definitions
 
@@ -50,7 +47,9 @@ pub fn shortened(tables: Tables) -> Tables {
     unfolding_is_right(choices[id], tables.choices[id], definitions, :small)
   }
 
-  Tables.new(tables.nodes, choices, definitions, tables.names, tables.document)
+  short = Tables.new(tables.nodes, choices, definitions, tables.names, tables.document)
+  proof shortening_is_right(short, tables)
+  short
 }
 
 // Which definitions to copy: those that only name another, or all that are small.

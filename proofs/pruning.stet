@@ -120,38 +120,34 @@ pub spec fn keeps_only(after: Tables, before: Tables, possible: Set<NodeId>) -> 
     }
 }
 
-proof fn same_fills(
-  after: Tables,
-  before: Tables,
-  possible: Set<NodeId>,
-  choice: Int,
-  value: Value,
-) {
-  require keeps_only(after, before, possible), are_all(before, possible)
+// Says that no choice has gained a node, or lost one that some value matches.
+pub spec fn keeps_each_match(after: Tables, before: Tables) -> Bool {
+  identical(after.nodes, before.nodes)
+    and identical(after.names, before.names)
+    and after.choices.size == before.choices.size
+    and every choice in 0..before.choices.size {
+      every id in 0..before.nodes.size {
+        offers(after, choice, id) == offers(before, choice, id)
+          or (offers(before, choice, id)
+            and every value: Value { not node_matches(before, before.nodes[id], value) })
+      }
+    }
+}
+
+pub proof fn same_fills(after: Tables, before: Tables, choice: Int, value: Value) {
+  require keeps_each_match(after, before)
   decreases (size_of(value), 1)
   claim fills(after, choice, value) == fills(before, choice, value)
 
   prove every id in 0..before.nodes.size {
     node_matches(after, before.nodes[id], value) == node_matches(before, before.nodes[id], value)
   } by {
-    same_matches(after, before, possible, before.nodes[id], value)
-  }
-
-  prove every id in 0..before.nodes.size {
-    if node_matches(before, before.nodes[id], value) { possible.has(id) }
-  } by {
-    match_is_possible(before, possible, id, value)
+    same_matches(after, before, before.nodes[id], value)
   }
 }
 
-proof fn same_matches(
-  after: Tables,
-  before: Tables,
-  possible: Set<NodeId>,
-  node: Node,
-  value: Value,
-) {
-  require keeps_only(after, before, possible), are_all(before, possible)
+proof fn same_matches(after: Tables, before: Tables, node: Node, value: Value) {
+  require keeps_each_match(after, before)
   decreases (size_of(value), 0)
   claim node_matches(after, node, value) == node_matches(before, node, value)
 
@@ -159,7 +155,7 @@ proof fn same_matches(
     prove every i in 0..items.size {
       fills(after, item, items[i]) == fills(before, item, items[i])
     } by {
-      same_fills(after, before, possible, item, items[i])
+      same_fills(after, before, item, items[i])
     }
   }
 
@@ -167,7 +163,7 @@ proof fn same_matches(
     prove every i in 0..items.size {
       fills(after, choices[i], items[i]) == fills(before, choices[i], items[i])
     } by {
-      same_fills(after, before, possible, choices[i], items[i])
+      same_fills(after, before, choices[i], items[i])
     }
   }
 
@@ -179,7 +175,6 @@ proof fn same_matches(
       same_fills(
         after,
         before,
-        possible,
         field_slot(before, fields, entries[..i], entries[i].key),
         entries[i].value,
       )
@@ -193,10 +188,18 @@ pub proof fn pruning_is_right(after: Tables, before: Tables, possible: Set<NodeI
   claim every value: Value { accepts(after, value) == accepts(before, value) }
   claim is_pruned(after)
 
+  prove every id in 0..before.nodes.size {
+    every value: Value {
+      if node_matches(before, before.nodes[id], value) { possible.has(id) }
+    }
+  } by {
+    match_is_possible(before, possible, id, value)
+  }
+
   prove every choice in 0..before.choices.size {
     every value: Value { fills(after, choice, value) == fills(before, choice, value) }
   } by {
-    same_fills(after, before, possible, choice, value)
+    same_fills(after, before, choice, value)
   }
 
   prove every choice in 0..before.choices.size {

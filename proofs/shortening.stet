@@ -1,8 +1,13 @@
 // Shows that copying and merging definitions leaves each choice standing for the same nodes.
 
 import ../shorten { Copied }
+import ../spec/document { Value }
 import ../spec/matching { Hops }
-import ../tables { Choice }
+import ../tables { Choice, Tables }
+import ./completing { accepts, is_pruned }
+import ./finishing { can_fill }
+import ./fitting { fills, offers }
+import ./pruning { same_fills }
 import ./reaching { are_linked, parts_are_reached, reaches, reaches_within }
 
 pub spec fn stands_for(definitions: [Choice], choice: Choice, node: Size) -> Bool {
@@ -177,4 +182,34 @@ pub proof fn merging_keeps_reach(after: [Choice], before: [Choice], id: Size, tw
   definition_is_its_choice(after, id)
   definition_is_its_choice(after, twin)
   nothing_is_lost(after, before, id)
+}
+
+// Says that each choice stands for the same nodes, and that an empty one is still empty.
+pub spec fn offer_alike(after: Tables, before: Tables) -> Bool {
+  identical(after.nodes, before.nodes)
+    and identical(after.names, before.names)
+    and after.document == before.document
+    and after.choices.size == before.choices.size
+    and every choice in 0..before.choices.size {
+      every id in 0..before.nodes.size { offers(after, choice, id) == offers(before, choice, id) }
+    }
+    and every id, choice in before.choices {
+      if choice.is_empty() { after.choices[id].is_empty() }
+    }
+}
+
+pub proof fn shortening_is_right(after: Tables, before: Tables) {
+  require offer_alike(after, before), is_pruned(before)
+  claim every value: Value { accepts(after, value) == accepts(before, value) }
+  claim is_pruned(after)
+
+  prove every choice in 0..before.choices.size {
+    every value: Value { fills(after, choice, value) == fills(before, choice, value) }
+  } by {
+    same_fills(after, before, choice, value)
+  }
+
+  prove every choice in 0..before.choices.size {
+    can_fill(after, choice) == can_fill(before, choice)
+  }
 }
