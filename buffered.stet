@@ -38,10 +38,10 @@ pub spec fn BufferedValidator.draft(self) -> Draft {
 
 spec fn BufferedValidator.text_bytes(self) -> Int { @validator.meter.text_bytes + @held.size }
 
-// Counts the validator's ids and the held bytes. Like each `ids_held`, it names every field.
+// Counts the validator's items and the held bytes. Like each `items_held`, it names every field.
 pub spec fn BufferedValidator.items_held(self) -> Int {
   BufferedValidator { validator, held, held_chars: _, witness: _ } = self
-  validator.ids_held() + held.size
+  validator.items_held() + held.size
 }
 
 pub spec fn BufferedValidator.is_in_text(self) -> Bool {

@@ -1,12 +1,12 @@
 // Checks a Shape, and flattens it into tables. A shape that's written in several places gets just
-// one node, so places that list the same alternatives end up with the same ids.
+// one node, so places that allow the same alternatives end up with the same ids.
 
 import ./node { ChoiceId, Fields, NameId, Node, NodeId }
 import ./proofs/building { are_built_from, choice_is_right }
 import ./proofs/completing { accepts }
 import ./proofs/sources {
-  Sources, are_fields_for, are_sources_of, choice_is_kept, choice_is_shared, gains,
-  gains_alternatives, gains_more, is_choice_for, is_kept, is_node_for, node_is_shared,
+  Sources, are_fields_for, are_sources_of, choice_is_kept, choice_is_reused, gains,
+  gains_alternatives, gains_more, is_choice_for, is_kept, is_node_for, node_is_reused,
   order_is_ignored,
 }
 import ./schema { SchemaError }
@@ -33,7 +33,7 @@ pub fn tables_for(root: Shape, definitions: [Definition]) -> Tables fails Schema
     choice_is_kept(with_drafts, sources, draft, definitions[id].value)
   }
 
-  tables = Tables.new(builder.nodes, builder.choices, drafts, builder.names, document)
+  tables = Tables.new(builder.nodes, builder.choices, drafts, builder.field_names, document)
   prove every value: Value { accepts(tables, value) == matches(definitions, root, value) } by {
     choice_is_right(tables, sources, top, value)
   }
@@ -45,7 +45,7 @@ type Builder {
   defined: Set<Text>,
   nodes: List<Node>,
   choices: List<Choice>,
-  names: Set<Text>,
+  field_names: Set<Text>,
   // A node can't be a key, since it may have floats or a Map, so it's found by how it prints.
   node_ids: Map<Text, NodeId> = Map(),
   choice_ids: Map<Choice, ChoiceId> = Map(),
@@ -55,14 +55,14 @@ type Builder {
 // Says that every id in it stands for something, and each node and choice for its source.
 spec fn Builder.is_valid(self) -> Bool {
   begins_as_usual(@nodes, @choices)
-    and every node in @nodes { node.is_valid(@choices.size, @names.size) }
+    and every node in @nodes { node.is_valid(@choices.size, @field_names.size) }
     and every choice in @choices { @has_all_of(choice) }
     and every _, id in @node_ids { id < @nodes.size }
     and every choice, id in @choice_ids { @choices.get(id) == choice }
     and @sources.nodes.size == @nodes.size
     and @sources.choices.size == @choices.size
     and are_names_of(@defined, @sources.definitions)
-    and are_sources_of(@sources, @names, @nodes, @choices)
+    and are_sources_of(@sources, @field_names, @nodes, @choices)
 }
 
 spec fn Builder.has_all_of(self, choice: Choice) -> Bool {
@@ -73,13 +73,13 @@ spec fn Builder.has_all_of(self, choice: Choice) -> Bool {
 spec fn Builder.grew_from(self, before: Builder) -> Bool {
   @is_valid()
     and identical(@defined, before.defined)
-    and @names.size >= before.names.size
-    and is_kept(before.sources, before.names, @sources, @names)
+    and @field_names.size >= before.field_names.size
+    and is_kept(before.sources, before.field_names, @sources, @field_names)
 }
 
-spec fn are_names_of(names: Set<Text>, definitions: [Definition]) -> Bool {
-  names.size == definitions.size
-    and every id, definition in definitions { names.key_at(id) == definition.name }
+spec fn are_names_of(defined: Set<Text>, definitions: [Definition]) -> Bool {
+  defined.size == definitions.size
+    and every id, definition in definitions { defined.key_at(id) == definition.name }
 }
 
 // It starts with the choices `nothing` and `any_value`.
@@ -104,7 +104,7 @@ fn Builder.new(definitions: [Definition]) -> Builder fails SchemaError {
     defined,
     nodes: [:leaf(:anything)],
     choices: [Choice {}, Choice { nodes: [0] }],
-    names: Set(),
+    field_names: Set(),
     sources: proof_only(
       Sources { definitions, nodes: [:leaf(:anything)], choices: [:any_of([]), :leaf(:anything)] }
     ),
@@ -146,14 +146,14 @@ spec fn Builder.has_choices_for(self, drafts: [Choice], definitions: [Definition
 }
 
 fn Builder.add_node(edit self, take node: Node, from: ProofOnly<Shape>) -> NodeId {
-  proved require @is_valid() and node.is_valid(@choices.size, @names.size)
-  proved require is_node_for(@sources, @names, node, from)
+  proved require @is_valid() and node.is_valid(@choices.size, @field_names.size)
+  proved require is_node_for(@sources, @field_names, node, from)
   claim @grew_from(old self) and result < @nodes.size
   claim @nodes[result] == node and @sources.gave_node(result, from)
 
   id = @node_ids.get_or_insert("{node}", @nodes.size)
   if id < @nodes.size and @nodes[id] == node {
-    proof node_is_shared(@sources, @names, @nodes[id], id, node, from)
+    proof node_is_reused(@sources, @field_names, @nodes[id], id, node, from)
     return id
   }
 
@@ -165,11 +165,11 @@ fn Builder.add_node(edit self, take node: Node, from: ProofOnly<Shape>) -> NodeI
 
 fn Builder.add_name(edit self, name: Str) -> NameId {
   proved require @is_valid()
-  claim @grew_from(old self) and @names.position(name) == result
+  claim @grew_from(old self) and @field_names.position(name) == result
 
-  @names.add(name)
+  @field_names.add(name)
 
-  @names.position(name) else panic("the name was just added")
+  @field_names.position(name) else panic("the name was just added")
 }
 
 fn Builder.add_choice(edit self, from: Shape) -> ChoiceId fails SchemaError {
@@ -180,7 +180,7 @@ fn Builder.add_choice(edit self, from: Shape) -> ChoiceId fails SchemaError {
 
   choice = @choice_for(from)
   if @choice_ids.get(choice) is some(id) {
-    proof choice_is_shared(@sources, choice, id, from)
+    proof choice_is_reused(@sources, choice, id, from)
     return id
   }
 
@@ -201,9 +201,9 @@ fn Builder.choice_for(edit self, from: Shape) -> Choice fails SchemaError {
 
   var choice = Choice {}
   @add_alternatives(from, edit choice)
-  spec listed = choice
+  spec unsorted = choice
   sorted = Choice.of(choice.nodes, choice.definitions)
-  proof order_is_ignored(@sources, listed, sorted, from)
+  proof order_is_ignored(@sources, unsorted, sorted, from)
   sorted
 }
 
@@ -274,17 +274,17 @@ fn Builder.add_fields(edit self, fields: [Field], others: Shape) -> Fields fails
   claim never fails :matches_nothing
   claim if succeeds {
     @grew_from(old self)
-      and result.is_within(@choices.size, @names.size)
-      and are_fields_for(@sources, @names, result.named, result.required, fields)
+      and result.is_within(@choices.size, @field_names.size)
+      and are_fields_for(@sources, @field_names, result.named, result.required, fields)
       and @sources.gave(result.others, others)
   }
 
   var named = Map<NameId, ChoiceId>(), required = List<NameId>()
   for at, field in fields {
     invariant @grew_from(old self)
-    invariant every name, value in named { name < @names.size and value < @choices.size }
+    invariant every name, value in named { name < @field_names.size and value < @choices.size }
     invariant every name in required { named.has(name) }
-    invariant are_fields_for(@sources, @names, named, required, fields[..at])
+    invariant are_fields_for(@sources, @field_names, named, required, fields[..at])
     invariant are_sound_fields(@sources.definitions, fields[..at])
 
     name = @add_name(field.name)

@@ -46,7 +46,7 @@ pub fn beginners(
     }
 
     wanted = prepared.tables.node(outer).next_choice(progress)
-    if prepared.shared.twin_to_remember(wanted, alternatives.ids.size) is some(twin)
+    if prepared.shared_choices.twin_to_remember(wanted, alternatives.ids.size) is some(twin)
         and not taken.add(twin) {
       continue
     }

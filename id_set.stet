@@ -10,14 +10,14 @@ pub spec fn IdSet.is_below(self, limit: Int) -> Bool {
   every id in @ids { id < limit }
 }
 
-pub spec fn IdSet.ids_held(self) -> Int {
+pub spec fn IdSet.items_held(self) -> Int {
   IdSet { ids } = self
   ids.size
 }
 
 pub proof fn size_is_limited(set: IdSet, limit: Size) {
   require set.is_below(limit)
-  claim set.ids_held() <= limit
+  claim set.items_held() <= limit
 
   pigeonhole_in_range(set.ids, id => id, 0, limit)
 }

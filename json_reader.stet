@@ -415,8 +415,8 @@ proof fn byte_is_read(before: JsonReader, after: JsonReader, upload: [u8]) {
   claim after.has_read(upload)
 }
 
-// Counts the items in all of a reader's lists and texts. It names every field, with no `..`, so a
-// new field doesn't compile until it's counted or is seen to have a fixed size.
+// Counts the items in all of a reader's Lists, Sets and Texts. It names every field, with no `..`,
+// so a new field doesn't compile until it's counted or is seen to have a fixed size.
 spec fn JsonReader.items_held(self) -> Int {
   JsonReader {
     buffered,
@@ -440,7 +440,7 @@ pub proof fn reader_memory_is_limited(reader: JsonReader) {
   spec depth = checker.meter.budget.depth
   spec tables = checker.matcher.prepared.tables
   claim reader.items_held()
-    <= (depth + (depth + 2) * (tables.nodes.size + tables.names.size))
+    <= (depth + (depth + 2) * (tables.nodes.size + tables.field_names.size))
       + (tables.nodes.size + 256)
       + 4_098
       + 4 * reader.max_key_or_number_bytes

@@ -17,10 +17,10 @@ import ./verdict { Reason }
 // One open value, or the document around them all.
 pub type Level { pub readonly alternatives: IdSet, pub readonly progress: Progress = Progress {} }
 
-// A level only holds ids of the schema's own nodes and names.
+// A level only holds ids of the schema's own nodes and field names.
 pub spec fn Level.is_within(self, tables: Tables) -> Bool {
   @alternatives.is_below(tables.nodes.size)
-    and every name in @progress.seen { name < tables.names.size }
+    and every name in @progress.seen { name < tables.field_names.size }
 }
 
 // Says that it's the level of the draft's innermost value, with just the nodes that are alive
@@ -30,17 +30,17 @@ pub spec fn Level.tracks(self, tables: Tables, draft: Draft) -> Bool {
     and every id in 0..tables.nodes.size { @alternatives.ids.has(id) == is_live(tables, draft, id) }
 }
 
-pub spec fn Level.ids_held(self) -> Int {
+pub spec fn Level.items_held(self) -> Int {
   Level { alternatives, progress } = self
-  alternatives.ids_held() + progress.ids_held()
+  alternatives.items_held() + progress.items_held()
 }
 
 pub proof fn level_is_limited(level: Level, tables: Tables) {
   require level.is_within(tables)
-  claim level.ids_held() <= tables.nodes.size + tables.names.size
+  claim level.items_held() <= tables.nodes.size + tables.field_names.size
 
   size_is_limited(level.alternatives, tables.nodes.size)
-  pigeonhole_in_range(level.progress.seen.keys(), name => name, 0, tables.names.size)
+  pigeonhole_in_range(level.progress.seen.keys(), name => name, 0, tables.field_names.size)
 }
 
 pub proof fn emptiness_is_tracked(level: Level, tables: Tables, draft: Draft) {
@@ -168,7 +168,7 @@ pub fn Level.add_key(edit self, tables: Tables, name: Str, draft: ProofOnly<Draf
   claim @is_within(tables) and @tracks(tables, draft.after(:key(name)))
   claim never panics
 
-  @progress.key = tables.names.position(name)
+  @progress.key = tables.field_names.position(name)
   @progress.is_repeat = @progress.key is some(key) and not @progress.seen.add(key)
   prove every id in @alternatives.ids {
     tables.nodes[id].next_choice(@progress) < tables.choices.size

@@ -39,19 +39,21 @@ spec fn are_around(levels: [Level], tables: Tables, draft: Draft) -> Bool {
 }
 
 // Counts the ids in all of the levels, which are a level's only parts that vary in size.
-pub spec fn Matcher.ids_held(self) -> Int {
+pub spec fn Matcher.items_held(self) -> Int {
   Matcher { innermost, outer, prepared: _ } = self
-  innermost.ids_held() + outer.sum(around => around.ids_held())
+  innermost.items_held() + outer.sum(around => around.items_held())
 }
 
-pub proof fn ids_are_limited(matcher: Matcher) {
+pub proof fn items_are_limited(matcher: Matcher) {
   spec tables = matcher.prepared.tables
-  claim matcher.ids_held() <= matcher.levels() * (tables.nodes.size + tables.names.size)
+  claim matcher.items_held() <= matcher.levels() * (tables.nodes.size + tables.field_names.size)
 
   level_is_limited(matcher.innermost, tables)
 
   // Each outer level has the same limit, so their sum has a multiple of it.
-  prove every around in matcher.outer { around.ids_held() <= tables.nodes.size + tables.names.size }
+  prove every around in matcher.outer {
+    around.items_held() <= tables.nodes.size + tables.field_names.size
+  }
 }
 
 pub fn Matcher.new(take prepared: Frozen<Prepared>) -> Matcher {

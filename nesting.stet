@@ -22,7 +22,7 @@ pub spec fn Nesting.open_values(self) -> Int {
   @open.size + if @due is :piece { 1 } else { 0 }
 }
 
-pub spec fn Nesting.ids_held(self) -> Int {
+pub spec fn Nesting.items_held(self) -> Int {
   Nesting { open, due: _ } = self
   open.size
 }

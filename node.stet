@@ -37,24 +37,24 @@ pub data Progress {
   seen: Set<NameId> = Set(),
 }
 
-pub spec fn Progress.ids_held(self) -> Int {
+pub spec fn Progress.items_held(self) -> Int {
   Progress { seen, length: _, bytes: _, key: _, is_repeat: _ } = self
   seen.size
 }
 
-// Says whether it only refers to the first so many choices and names, and has fair bounds.
-pub spec fn Node.is_valid(self, choices: Int, names: Int) -> Bool {
+// Says whether it only refers to the first so many choices and field names, and has fair bounds.
+pub spec fn Node.is_valid(self, choices: Int, field_names: Int) -> Bool {
   match self {
     :leaf(leaf) => has_fair_bounds(leaf)
     :list(item, length) => item < choices and is_fair_length(length)
     :tuple(items) => every item in items { item < choices }
-    :object(fields) => fields.is_within(choices, names)
+    :object(fields) => fields.is_within(choices, field_names)
   }
 }
 
-pub spec fn Fields.is_within(self, choices: Int, names: Int) -> Bool {
+pub spec fn Fields.is_within(self, choices: Int, field_names: Int) -> Bool {
   @others < choices
-    and every name, value in @named { name < names and value < choices }
+    and every name, value in @named { name < field_names and value < choices }
     and every name in @required { @named.has(name) }
 }
 

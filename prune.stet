@@ -35,7 +35,7 @@ fn with_only(tables: Tables, possible: Possible) -> Tables {
 
   definitions = tables.definitions.map(own => choice_with_only(own, possible))
   choices = tables.choices.map(choice => choice_with_only(choice, possible))
-  kept = Tables.new(tables.nodes, choices, definitions, tables.names, tables.document)
+  kept = Tables.new(tables.nodes, choices, definitions, tables.field_names, tables.document)
 
   proof trimming_is_right(kept, tables, possible.nodes, possible.definitions)
   kept
@@ -46,7 +46,7 @@ fn choice_with_only(choice: Choice, possible: Possible) -> Choice {
 
   Choice {
     nodes: choice.nodes.filter(id => possible.nodes.has(id)),
-    definitions: choice.definitions.filter(shared => possible.definitions.has(shared)),
+    definitions: choice.definitions.filter(definition => possible.definitions.has(definition)),
   }
 }
 
@@ -91,7 +91,7 @@ fn find_possible(tables: Tables) -> Possible {
 // Says whether a value of the node can be made from values of the `possible` ones. A leaf always
 // can, since a schema with bad bounds is refused.
 fn is_possible(tables: Tables, node: Node, possible: Possible) -> Bool {
-  proved require node.is_valid(tables.choices.size, tables.names.size)
+  proved require node.is_valid(tables.choices.size, tables.field_names.size)
   proved require possible.is_for(tables.definitions)
   claim result == is_made_of(tables, node, possible.nodes)
 
@@ -111,5 +111,5 @@ fn has_any(tables: Tables, id: ChoiceId, possible: Possible) -> Bool {
 
   choice = tables.choice(id)
   choice.nodes.any(inner => possible.nodes.has(inner))
-    or choice.definitions.any(shared => possible.definitions.has(shared))
+    or choice.definitions.any(definition => possible.definitions.has(definition))
 }

@@ -33,7 +33,7 @@ pub inline fn keep_matches(
     invariant are_right(tables, known, matches)
 
     wanted = prepared.tables.node(outer).next_choice(progress)
-    if prepared.shared.twin_to_remember(wanted, alive) is some(twin) {
+    if prepared.shared_choices.twin_to_remember(wanted, alive) is some(twin) {
       remembered_match(prepared.tables, twin, edit known, edit answers, matches)
     } else {
       offers_match(prepared.tables, wanted, edit answers, matches)

@@ -20,9 +20,9 @@ pub fn shortened(tables: Tables) -> Tables {
 
   var definitions = copy tables.definitions
 
-  // Names go first, so that lists are seen to be alike before a cycle can copy different parts into
-  // them. In a cycle, some definition comes before its part, so it takes two rounds to finish.
-  unfold_all(edit definitions, :names)
+  // Aliases go first, so that twins are seen to be alike before a cycle can copy different parts
+  // into them. In a cycle, some definition comes before its part, so it takes two rounds to finish.
+  unfold_all(edit definitions, :aliases)
   for _ in 0..2 {
     invariant reach_alike(definitions, tables.definitions)
 
@@ -47,13 +47,13 @@ pub fn shortened(tables: Tables) -> Tables {
     unfolding_is_right(choices[id], tables.choices[id], definitions, :small)
   }
 
-  short = Tables.new(tables.nodes, choices, definitions, tables.names, tables.document)
+  short = Tables.new(tables.nodes, choices, definitions, tables.field_names, tables.document)
   proof shortening_is_right(short, tables)
   short
 }
 
-// Which definitions to copy: those that only name another, or all that are small.
-pub type Copied = names | small
+// Which definitions to copy: aliases, which only stand for another, or all that are small.
+pub type Copied = aliases | small
 
 fn Copied.includes(self, definition: Choice) -> Bool {
   definition.is_small() and (self is :small or definition.nodes.is_empty())
@@ -109,7 +109,7 @@ fn unfolded(choice: Choice, definitions: [Choice], copied: Copied) -> Choice {
   Choice.of(nodes, parts)
 }
 
-// Parts come first, so a chain of names collapses from its far end.
+// Parts come first, so a chain of aliases collapses from its far end.
 fn unfold_all(edit definitions: List<Choice>, copied: Copied) {
   proved require are_linked(definitions)
   claim reach_alike(definitions, old definitions)
@@ -124,14 +124,14 @@ fn unfold_all(edit definitions: List<Choice>, copied: Copied) {
   }
 }
 
-// Makes each definition that's the same as an earlier one a name for that one.
+// Makes each definition that's the same as an earlier one an alias of that one.
 fn merge_twins(edit definitions: List<Choice>) {
   proved require are_linked(definitions)
   claim reach_alike(definitions, old definitions)
 
   twins = first_twins(definitions)
   for id, first in twins {
-    // The first of some twins is never changed, so a name for it still has something behind it.
+    // The first of some twins is never changed, so an alias of it still has something behind it.
     invariant every other in 0..twins.size {
       if other >= id or twins[other] == other { definitions[other] == (old definitions)[other] }
     }

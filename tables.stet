@@ -7,10 +7,10 @@ pub type Tables {
   pub readonly nodes: List<Node>,
   pub readonly choices: List<Choice>,
   pub readonly definitions: List<Choice>,
-  pub readonly names: Set<Text>,
+  pub readonly field_names: Set<Text>,
   pub readonly document: NodeId,
 }
-  claim are_valid(@nodes, @choices, @definitions, @names) and is_document(@nodes, @document)
+  claim are_valid(@nodes, @choices, @definitions, @field_names) and is_document(@nodes, @document)
 
 // A choice has nodes of its own, and those of some definitions. It refers to a definition and
 // doesn't copy it, so that the matcher can go through that once for all of the choices that have
@@ -22,10 +22,10 @@ pub spec fn are_valid(
   nodes: [Node],
   choices: [Choice],
   definitions: [Choice],
-  names: Set<Text>,
+  field_names: Set<Text>,
 ) -> Bool {
   begins_as_usual(nodes, choices)
-    and every node in nodes { node.is_valid(choices.size, names.size) }
+    and every node in nodes { node.is_valid(choices.size, field_names.size) }
     and every choice in choices { choice.is_within(nodes.size, definitions.size) }
     and every choice in definitions { choice.is_within(nodes.size, definitions.size) }
 }
@@ -64,12 +64,13 @@ pub fn Tables.new(
   take nodes: List<Node>,
   take choices: List<Choice>,
   take definitions: List<Choice>,
-  take names: Set<Text>,
+  take field_names: Set<Text>,
   document: NodeId,
 ) -> Tables {
-  proved require are_valid(nodes, choices, definitions, names) and is_document(nodes, document)
+  proved require are_valid(nodes, choices, definitions, field_names)
+    and is_document(nodes, document)
 
-  Tables { nodes, choices, definitions, names, document }
+  Tables { nodes, choices, definitions, field_names, document }
 }
 
 pub fn Tables.node(self, id: NodeId) -> read Node {
@@ -81,6 +82,6 @@ pub fn Tables.choice(self, id: ChoiceId) -> read Choice {
 }
 
 pub fn Tables.name(self, id: NameId) -> Str {
-  if id >= @names.size { panic("a name's id comes from its own tables") }
-  @names.key_at(id)
+  if id >= @field_names.size { panic("a name's id comes from its own tables") }
+  @field_names.key_at(id)
 }

@@ -1,4 +1,4 @@
-// Finds the places that list the same alternatives.
+// Finds the places that allow the same alternatives.
 
 import ./node { ChoiceId, Node }
 import ./tables { Choice }
@@ -9,8 +9,8 @@ pub fn first_twins(choices: [Choice]) -> List<Size> {
 
   var firsts = Map<Choice, Size>(), twins = List<Size>()
   for id, choice in choices {
-    invariant every listed, first in firsts {
-      first < id and twins[first] == first and choices[first] == listed
+    invariant every earlier, first in firsts {
+      first < id and twins[first] == first and choices[first] == earlier
     }
 
     twins.push(firsts.get_or_insert(choice, id))
@@ -25,17 +25,17 @@ pub spec fn are_first_twins(twins: [Size], choices: [Choice]) -> Bool {
   }
 }
 
-// The lists that an event might otherwise go through many times: those that several places have,
+// The choices that an event might otherwise go through many times: those that several places have,
 // unless they're small. Remembering any other would cost more than it saves.
-pub type SharedLists { twins: List<ChoiceId?> }
+pub type SharedChoices { twins: List<ChoiceId?> }
 
-pub spec fn SharedLists.are_of(self, choices: [Choice]) -> Bool {
+pub spec fn SharedChoices.are_of(self, choices: [Choice]) -> Bool {
   @twins.size == choices.size and every id, twin in @twins {
     if twin is some(first) { choices.get(first) == choices[id] }
   }
 }
 
-pub fn SharedLists.of(nodes: [Node], choices: [Choice]) -> SharedLists {
+pub fn SharedChoices.of(nodes: [Node], choices: [Choice]) -> SharedChoices {
   claim result.are_of(choices)
 
   firsts = first_twins(choices)
@@ -47,11 +47,11 @@ pub fn SharedLists.of(nodes: [Node], choices: [Choice]) -> SharedLists {
     }
   }
 
-  SharedLists { twins: firsts.map(first => if shared.has(first) { first } else { none }) }
+  SharedChoices { twins: firsts.map(first => if shared.has(first) { first } else { none }) }
 }
 
 // Returns the choice that stands for this one and all that equal it, if an event should remember
 // going through it. With just one alternative alive, the event won't come to it again.
-pub fn SharedLists.twin_to_remember(self, id: ChoiceId, alive: Size) -> ChoiceId? {
+pub fn SharedChoices.twin_to_remember(self, id: ChoiceId, alive: Size) -> ChoiceId? {
   if alive == 1 { none } else { try @twins.get(id) }
 }

@@ -2,7 +2,7 @@
 
 import ./budget { Budget, Meter, depth_after, keys_in, text_in }
 import ./events { Event, count_is_full }
-import ./matcher { Matcher, ids_are_limited }
+import ./matcher { Matcher, items_are_limited }
 import ./nesting { Nesting }
 import ./proofs/completing { are_tables_for, live_means_allowed }
 import ./proofs/live { has_live }
@@ -211,12 +211,13 @@ pub proof fn fed_in_two(start: Validator, events: [Event], pause: Int) {
   if pause < events.size { fed_in_two(start, events[..events.size - 1], pause) }
 }
 
-// Counts the items in all of a validator's lists. Each `ids_held` names every field of its type,
-// with no `..`, so a new field doesn't compile until it's counted or is seen to have a fixed size.
-internal spec fn Validator.ids_held(self) -> Int {
+// Counts the items in all of a validator's Lists and Sets. Each `items_held` names every field of
+// its type, with no `..`, so a new field doesn't compile until it's counted or is seen to have a
+// fixed size.
+internal spec fn Validator.items_held(self) -> Int {
   Validator { nesting, matcher, meter, position: _, refusal: _, rules: _, draft: _ } = self
   Meter { budget: _, keys: _, text_bytes: _ } = meter
-  nesting.ids_held() + matcher.ids_held()
+  nesting.items_held() + matcher.items_held()
 }
 
 // All that a validator holds is limited by its schema and its budget's depth, whatever it was fed.
@@ -225,7 +226,7 @@ pub proof fn memory_is_limited(checker: Validator) {
   spec depth = checker.meter.budget.depth
   spec tables = checker.matcher.prepared.tables
   claim checker.nesting.depth() <= depth and checker.matcher.levels() <= depth + 2
-  claim checker.ids_held() <= depth + (depth + 2) * (tables.nodes.size + tables.names.size)
+  claim checker.items_held() <= depth + (depth + 2) * (tables.nodes.size + tables.field_names.size)
 
-  ids_are_limited(checker.matcher)
+  items_are_limited(checker.matcher)
 }

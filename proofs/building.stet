@@ -15,7 +15,7 @@ pub spec fn are_built_from(tables: Tables, sources: Sources) -> Bool {
     and sources.choices.size == tables.choices.size
     and sources.definitions.size == tables.definitions.size
     and every id, node in tables.nodes {
-      is_node_for(sources, tables.names, node, sources.nodes[id])
+      is_node_for(sources, tables.field_names, node, sources.nodes[id])
     }
     and every id, choice in tables.choices { is_choice_for(sources, choice, sources.choices[id]) }
     and every id, draft in tables.definitions {
@@ -62,14 +62,14 @@ proof fn match_is_offered(tables: Tables, sources: Sources, choice: Int, value: 
     offers(tables, choice, id) and source_matches(sources, id, value)
   }
 
-  prove every shared in 0..tables.definitions.size {
-    if matches_within(sources.definitions, sources.definitions[shared].value, value, hops - 1) {
+  prove every definition in 0..tables.definitions.size {
+    if matches_within(sources.definitions, sources.definitions[definition].value, value, hops - 1) {
       any id in 0..tables.nodes.size {
-        defines(tables, shared, id) and source_matches(sources, id, value)
+        defines(tables, definition, id) and source_matches(sources, id, value)
       }
     }
   } by {
-    definition_means(sources, tables.definitions, shared, value, hops - 1)
+    definition_means(sources, tables.definitions, definition, value, hops - 1)
   }
 }
 
@@ -81,14 +81,15 @@ proof fn offer_is_a_match(tables: Tables, sources: Sources, choice: Int, id: Siz
   spec own = tables.choices[choice]
   spec shape = sources.choices[choice]
   match_has_hops(sources.definitions, shape, value)
-  if own.definitions.first_where(shared => defines(tables, shared, id)) is some(shared) {
+  if own.definitions.first_where(definition => defines(tables, definition, id))
+      is some(definition) {
     prove every hops: Hops {
-      if reaches_within(tables.definitions, shared, id, hops.count) {
+      if reaches_within(tables.definitions, definition, id, hops.count) {
         matches(sources.definitions, shape, value)
       }
     } by {
       spec enough = max(hops.count, 0)
-      definition_means(sources, tables.definitions, shared, value, enough)
+      definition_means(sources, tables.definitions, definition, value, enough)
       choice_means(sources, own, shape, value, enough + 1)
     }
   }
@@ -159,7 +160,7 @@ proof fn object_is_right(
   others: Shape,
   entries: [Entry],
 ) {
-  require are_fields_for(sources, tables.names, fields.named, fields.required, given),
+  require are_fields_for(sources, tables.field_names, fields.named, fields.required, given),
     sources.gave(fields.others, others)
   require every name in fields.required { fields.named.has(name) }
   require every entry in entries { is_agreed(tables, sources, entry.value) }

@@ -88,8 +88,8 @@ proof fn key_comes(tables: Tables, node: Node, outer: Draft, entries: [Entry]) {
 
   if node is :object(fields)
       and fields.required.first_where(name => not has_name(tables, entries, name)) is some(name) {
-    spec key = tables.names.key_at(name)
-    prove tables.names.position(key) == name
+    spec key = tables.field_names.key_at(name)
+    prove tables.field_names.position(key) == name
     prove is_headway(tables, node, outer, :object(entries), :key(key))
   }
 }

@@ -10,7 +10,7 @@ import ./reaching { are_linked, reaches }
 pub spec fn offers(tables: Tables, choice: Int, id: Int) -> Bool {
   0 <= choice < tables.choices.size
     and ((any own in tables.choices[choice].nodes { own == id })
-      or any shared in tables.choices[choice].definitions { defines(tables, shared, id) })
+      or any definition in tables.choices[choice].definitions { defines(tables, definition, id) })
 }
 
 pub spec fn defines(tables: Tables, definition: Int, id: Int) -> Bool {
@@ -57,13 +57,13 @@ pub spec fn node_matches(tables: Tables, node: Node, value: Value) -> Bool {
 
 // Returns the choice for a key's value, in an object that has had these entries.
 pub spec fn field_slot(tables: Tables, fields: Fields, earlier: [Entry], key: Text) -> Int {
-  name = tables.names.position(key) else return fields.others
+  name = tables.field_names.position(key) else return fields.others
   choice = fields.named.get(name) else return fields.others
   if has_name(tables, earlier, name) { nothing } else { choice }
 }
 
 pub spec fn has_name(tables: Tables, entries: [Entry], name: Int) -> Bool {
-  any entry in entries { tables.names.position(entry.key) == name }
+  any entry in entries { tables.field_names.position(entry.key) == name }
 }
 
 pub spec fn has_required(tables: Tables, fields: Fields, entries: [Entry]) -> Bool {

@@ -14,7 +14,7 @@ pub spec fn describes(tables: Tables, progress: Progress, open: Open) -> Bool {
     :object(entries) => every name: Size {
       progress.seen.has(name) == has_name(tables, entries, name)
     }
-    :keyed(entries, key) => progress.key == tables.names.position(key)
+    :keyed(entries, key) => progress.key == tables.field_names.position(key)
       and progress.is_repeat == (progress.key is some(name) and has_name(tables, entries, name))
       and every name: Size {
         progress.seen.has(name) == (has_name(tables, entries, name) or progress.key == name)
@@ -23,7 +23,7 @@ pub spec fn describes(tables: Tables, progress: Progress, open: Open) -> Bool {
 }
 
 pub spec fn is_valid(tables: Tables, node: Node) -> Bool {
-  node.is_valid(tables.choices.size, tables.names.size)
+  node.is_valid(tables.choices.size, tables.field_names.size)
 }
 
 pub proof fn scalar_is_tested(

@@ -109,7 +109,7 @@ proof fn filled_is_possible(tables: Tables, possible: Set<NodeId>, choice: Int, 
 // Says that `after` is `before` with only the possible nodes in its choices.
 pub spec fn keeps_only(after: Tables, before: Tables, possible: Set<NodeId>) -> Bool {
   identical(after.nodes, before.nodes)
-    and identical(after.names, before.names)
+    and identical(after.field_names, before.field_names)
     and after.document == before.document
     and after.choices.size == before.choices.size
     and every choice in 0..before.choices.size {
@@ -123,7 +123,7 @@ pub spec fn keeps_only(after: Tables, before: Tables, possible: Set<NodeId>) -> 
 // Says that no choice has gained a node, or lost one that some value matches.
 pub spec fn keeps_each_match(after: Tables, before: Tables) -> Bool {
   identical(after.nodes, before.nodes)
-    and identical(after.names, before.names)
+    and identical(after.field_names, before.field_names)
     and after.choices.size == before.choices.size
     and every choice in 0..before.choices.size {
       every id in 0..before.nodes.size {

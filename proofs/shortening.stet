@@ -75,7 +75,7 @@ pub proof fn unfolding_is_right(
   }
 }
 
-// Says that each of the `wide` definitions reaches all that its `narrow` one lists.
+// Says that each of the `wide` definitions reaches all that its `narrow` one has.
 spec fn covers(wide: [Choice], narrow: [Choice]) -> Bool {
   every id in 0..narrow.size {
     every node: Size {
@@ -104,7 +104,7 @@ spec fn differ_only_at(after: [Choice], before: [Choice], id: Int) -> Bool {
     and every other in 0..before.size { other == id or after[other] == before[other] }
 }
 
-// A change to one definition loses nothing, if that still reaches all that it listed.
+// A change to one definition loses nothing, if that still reaches all that it had.
 proof fn nothing_is_lost(after: [Choice], before: [Choice], changed: Size) {
   require differ_only_at(after, before, changed)
   require every node: Size {
@@ -187,7 +187,7 @@ pub proof fn merging_keeps_reach(after: [Choice], before: [Choice], id: Size, tw
 // Says that each choice stands for the same nodes, and that an empty one is still empty.
 pub spec fn offer_alike(after: Tables, before: Tables) -> Bool {
   identical(after.nodes, before.nodes)
-    and identical(after.names, before.names)
+    and identical(after.field_names, before.field_names)
     and after.document == before.document
     and after.choices.size == before.choices.size
     and every choice in 0..before.choices.size {

@@ -10,12 +10,12 @@ import ./naming { match_has_hops, matches_within }
 // The shape that each node and each choice was first made from, by its id.
 pub spec data Sources { definitions: List<Definition>, nodes: List<Shape>, choices: List<Shape> }
 
-// Says that the later sources and names only add to the earlier ones.
+// Says that the later sources and field names only add to the earlier ones.
 pub spec fn is_kept(
   before: Sources,
-  names_before: Set<Text>,
+  field_names_before: Set<Text>,
   after: Sources,
-  names: Set<Text>,
+  field_names: Set<Text>,
 ) -> Bool {
   identical(after.definitions, before.definitions)
     and after.nodes.size >= before.nodes.size
@@ -23,7 +23,7 @@ pub spec fn is_kept(
     and every id, shape in before.nodes { identical(after.nodes[id], shape) }
     and every id, shape in before.choices { identical(after.choices[id], shape) }
     and every name: Text {
-      if names_before.position(name) is some(id) { names.position(name) == id }
+      if field_names_before.position(name) is some(id) { field_names.position(name) == id }
     }
 }
 
@@ -41,14 +41,19 @@ pub spec fn Sources.gave_node(self, id: Int, shape: Shape) -> Bool {
   }
 }
 
-pub spec fn is_node_for(sources: Sources, names: Set<Text>, node: Node, shape: Shape) -> Bool {
+pub spec fn is_node_for(
+  sources: Sources,
+  field_names: Set<Text>,
+  node: Node,
+  shape: Shape,
+) -> Bool {
   match (node, shape) {
     (:leaf(leaf), :leaf(given)) => identical(leaf, given)
     (:list(choice, length), :list(item, given)) => sources.gave(choice, item) and length == given
     (:tuple(choices), :tuple(items)) => choices.size == items.size
       and every i in 0..items.size { sources.gave(choices[i], items[i]) }
     (:object(fields), :object(given, others)) => are_fields_for(
-      sources, names, fields.named, fields.required, given,
+      sources, field_names, fields.named, fields.required, given,
     ) and sources.gave(fields.others, others)
     else => false
   }
@@ -56,19 +61,19 @@ pub spec fn is_node_for(sources: Sources, names: Set<Text>, node: Node, shape: S
 
 pub spec fn are_fields_for(
   sources: Sources,
-  names: Set<Text>,
+  field_names: Set<Text>,
   named: Map<Size, Size>,
   required: [Size],
   fields: [Field],
 ) -> Bool {
   every field in fields {
-    names.position(field.name) is some(name)
+    field_names.position(field.name) is some(name)
       and named.get(name) is some(choice)
       and sources.gave(choice, field.value)
       and required.has(name) == field.is_required
   }
     and every name, _ in named {
-      any field in fields { names.position(field.name) == name }
+      any field in fields { field_names.position(field.name) == name }
     }
 }
 
@@ -97,7 +102,7 @@ pub spec fn is_choice_for(sources: Sources, choice: Choice, shape: Shape) -> Boo
 // Says that each of these nodes and choices stands for its source.
 pub spec fn are_sources_of(
   sources: Sources,
-  names: Set<Text>,
+  field_names: Set<Text>,
   nodes: [Node],
   choices: [Choice],
 ) -> Bool {
@@ -105,7 +110,7 @@ pub spec fn are_sources_of(
 
   sources.nodes.size == nodes.size
     and sources.choices.size == choices.size
-    and every id, node in nodes { is_node_for(sources, names, node, sources.nodes[id]) }
+    and every id, node in nodes { is_node_for(sources, field_names, node, sources.nodes[id]) }
     and every id, choice in choices { is_choice_for(sources, choice, sources.choices[id]) }
 }
 
@@ -164,7 +169,7 @@ pub proof fn order_is_ignored(sources: Sources, before: Choice, after: Choice, s
 }
 
 // Two shapes that make the same choice match the same values.
-pub proof fn choice_is_shared(sources: Sources, choice: Choice, id: Size, shape: Shape) {
+pub proof fn choice_is_reused(sources: Sources, choice: Choice, id: Size, shape: Shape) {
   require id < sources.choices.size
   require is_choice_for(sources, choice, sources.choices[id]), is_choice_for(sources, choice, shape)
   claim sources.gave(id, shape)
@@ -178,17 +183,17 @@ pub proof fn choice_is_shared(sources: Sources, choice: Choice, id: Size, shape:
 }
 
 // So do two that make equal nodes.
-pub proof fn node_is_shared(
+pub proof fn node_is_reused(
   sources: Sources,
-  names: Set<Text>,
+  field_names: Set<Text>,
   first: Node,
   id: Size,
   node: Node,
   shape: Shape,
 ) {
   require id < sources.nodes.size, first == node
-  require is_node_for(sources, names, first, sources.nodes[id]),
-    is_node_for(sources, names, node, shape)
+  require is_node_for(sources, field_names, first, sources.nodes[id]),
+    is_node_for(sources, field_names, node, shape)
   claim sources.gave_node(id, shape)
 
   if node is :object(fields)
@@ -199,16 +204,16 @@ pub proof fn node_is_shared(
         == matches_within(sources.definitions, shape, value, 0)
     } by {
       if value is :object(entries) {
-        object_is_shared(sources, names, fields, one, others, two, more, entries)
-        object_is_shared(sources, names, fields, two, more, one, others, entries)
+        object_is_reused(sources, field_names, fields, one, others, two, more, entries)
+        object_is_reused(sources, field_names, fields, two, more, one, others, entries)
       }
     }
   }
 }
 
-proof fn object_is_shared(
+proof fn object_is_reused(
   sources: Sources,
-  names: Set<Text>,
+  field_names: Set<Text>,
   fields: Fields,
   one: [Field],
   others: Shape,
@@ -216,9 +221,9 @@ proof fn object_is_shared(
   more: Shape,
   entries: [Entry],
 ) {
-  require are_fields_for(sources, names, fields.named, fields.required, one),
+  require are_fields_for(sources, field_names, fields.named, fields.required, one),
     sources.gave(fields.others, others)
-  require are_fields_for(sources, names, fields.named, fields.required, two),
+  require are_fields_for(sources, field_names, fields.named, fields.required, two),
     sources.gave(fields.others, more)
   claim if matches_within(sources.definitions, :object(one, others), :object(entries), 0) {
     matches_within(sources.definitions, :object(two, more), :object(entries), 0)

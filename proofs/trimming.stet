@@ -122,7 +122,7 @@ pub spec fn are_trimmed_tables(
   filled: Set<DefinitionId>,
 ) -> Bool {
   identical(after.nodes, before.nodes)
-    and identical(after.names, before.names)
+    and identical(after.field_names, before.field_names)
     and after.document == before.document
     and after.choices.size == before.choices.size
     and are_trimmed(after.definitions, before.definitions, possible, filled)
@@ -172,10 +172,10 @@ pub proof fn trimming_is_right(
     has_alternatives(after, choice) == offers_any(before, choice, possible)
   } by {
     if after.choices[choice].nodes.first() is some(own) { prove offers(after, choice, own) }
-    if after.choices[choice].definitions.first() is some(shared) {
-      prove filled.has(shared) and before.choices[choice].definitions.has(shared)
+    if after.choices[choice].definitions.first() is some(definition) {
+      prove filled.has(definition) and before.choices[choice].definitions.has(definition)
       prove every node: Size {
-        if reaches(before.definitions, shared, node) {
+        if reaches(before.definitions, definition, node) {
           offers(before, choice, node) and node < before.nodes.size
         }
       }
