@@ -48,6 +48,7 @@ type Builder {
   field_names: Set<Text>,
   // A node can't be a key, since it may have floats or a Map, so it's found by how it prints.
   node_ids: Map<Text, NodeId> = Map(),
+  // twins.stet says why equal choices are looked for again later.
   choice_ids: Map<Choice, ChoiceId> = Map(),
   sources: ProofOnly<Sources>,
 }

@@ -12,9 +12,10 @@ pub type Tables {
 }
   claim are_valid(@nodes, @choices, @definitions, @field_names) and is_document(@nodes, @document)
 
-// A choice has nodes of its own, and those of some definitions. It refers to a definition and
-// doesn't copy it, so that the matcher can go through that once for all of the choices that have
-// it. A definition is a choice too, so it may include others, or itself.
+// A choice has nodes of its own, and those of some definitions. shorten.stet copies the small
+// definitions into it. It only refers to the others, so that the matcher can go through each once
+// for all of the choices that have it. A definition is a choice too, so it may include others, or
+// itself.
 pub data Choice { nodes: List<NodeId> = [], definitions: List<DefinitionId> = [] }
 
 // Says that every id in these tables stands for something in them, and that their bounds are fair.

@@ -1,4 +1,13 @@
-// Finds the places that allow the same alternatives.
+// Finds twins, which are choices that are equal, so that an event goes through just one of them.
+//
+// Twins are looked for three times, and each finds some that the others can't:
+// 1. `Builder.choice_ids` gives equal choices one id as they're built. A node has the ids of its
+//    choices, so that's what lets a list or an object that's written twice be one node.
+// 2. `merge_twins` in shorten.stet merges definitions. Step 1 leaves those alone, since a shape may
+//    refer to a definition by its id before that's built.
+// 3. `SharedChoices.of` finds the choices that only became equal as they were pruned and shortened.
+//    Their ids are in the nodes by then, so it doesn't merge them, but notes each one's first twin.
+//    It also notes a choice that step 1 gave to several places.
 
 import ./node { ChoiceId, Node }
 import ./tables { Choice }
