@@ -16,6 +16,10 @@ import ./spec/document { Draft, step_of }
 import ./validator { Validator }
 import ./witness { likely_survivor }
 
+// A piece costs a step for each alternative, so a byte is held for each of the schema's nodes. This
+// many more are held to spread the cost that any event has.
+const spare_held_bytes = 256
+
 pub type BufferedValidator {
   pub readonly validator: Validator,
   held: Text = "",
@@ -23,7 +27,7 @@ pub type BufferedValidator {
   held_chars: Size = 0,
   witness: NodeId = 0,
 }
-  claim @held.size <= @validator.matcher.prepared.tables.nodes.size + 256
+  claim @held.size <= @validator.matcher.prepared.tables.nodes.size + spare_held_bytes
   claim @text_bytes() <= @validator.meter.budget.text_bytes
   claim if @held.size > 0 {
     @is_in_text()
@@ -141,12 +145,10 @@ pub fn BufferedValidator.feed_char(edit self, char: Char) {
 
   is_sure = @held.size <= @validator.meter.text_bytes_left()
     and tables.node(@witness).can_extend(so_far, @held[start..], 1)
-  if not is_sure or @held.size > most_held(tables.nodes.size) { flush(edit @validator, edit @held) }
+  if not is_sure or @held.size > tables.nodes.size + spare_held_bytes {
+    flush(edit @validator, edit @held)
+  }
 }
-
-// A piece costs a step for each alternative, so a full one has more bytes than there can be of
-// those. The rest spreads the cost that any event has.
-fn most_held(nodes: Size) -> Int { nodes + 256 }
 
 inline fn flush(edit validator: Validator, edit held: Text) {
   _ = validator.feed(:piece(held))

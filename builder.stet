@@ -1,7 +1,7 @@
 // Checks a Shape, and flattens it into tables. A shape that's written in several places gets just
 // one node, so places that allow the same alternatives end up with the same ids.
 
-import ./node { ChoiceId, Fields, NameId, Node, NodeId }
+import ./node { ChoiceId, Fields, NameId, Node, NodeId, anything_node }
 import ./proofs/building { are_built_from, choice_is_right }
 import ./proofs/completing { accepts }
 import ./proofs/sources {
@@ -83,7 +83,7 @@ spec fn are_names_of(defined: Set<Text>, definitions: [Definition]) -> Bool {
     and every id, definition in definitions { defined.key_at(id) == definition.name }
 }
 
-// It starts with the choices `nothing` and `any_value`.
+// It starts with `anything_node`, and the choices `nothing` and `any_value`.
 fn Builder.new(definitions: [Definition]) -> Builder fails SchemaError {
   claim succeeds == every at, definition in definitions {
     every earlier in 0..at { definitions[earlier].name != definition.name }
@@ -104,7 +104,7 @@ fn Builder.new(definitions: [Definition]) -> Builder fails SchemaError {
   builder = Builder {
     defined,
     nodes: [:leaf(:anything)],
-    choices: [Choice {}, Choice { nodes: [0] }],
+    choices: [Choice {}, Choice { nodes: [anything_node] }],
     field_names: Set(),
     sources: proof_only(
       Sources { definitions, nodes: [:leaf(:anything)], choices: [:any_of([]), :leaf(:anything)] }

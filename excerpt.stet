@@ -14,7 +14,10 @@ pub Excerpt is Shown {
 
 // A text may be any length, and a reader mustn't grow with it, so only its start is kept. This
 // counts bytes as they're written, without the quotes.
-const most_of_a_text = 4_096
+pub const max_excerpt_text_bytes = 4_096
+
+// An excerpt has the quotes too.
+pub const quote_bytes = 2
 
 pub type Transcript {
   // A text's room is set aside at the start. Only a key or a number that's longer can add to it.
@@ -26,7 +29,7 @@ pub type Transcript {
   pub readonly is_cut: Bool = false,
 }
   claim @char_end <= @size <= @room.size
-  claim @room.size >= most_of_a_text + 2
+  claim @room.size >= max_excerpt_text_bytes + quote_bytes
 
 pub spec fn Transcript.kept(self) -> [u8] { @room[..@size] }
 
@@ -37,7 +40,7 @@ pub spec fn Transcript.items_held(self) -> Int {
 }
 
 pub fn Transcript.new() -> Transcript {
-  Transcript { room: List.filled(most_of_a_text + 2, u8(0)) }
+  Transcript { room: List.filled(max_excerpt_text_bytes + quote_bytes, u8(0)) }
 }
 
 // Forgets the token before, and keeps the next one's first byte.
@@ -58,7 +61,7 @@ pub fn Transcript.add(edit self, byte: u8) {
 // Keeps a byte of a text's character. If it doesn't fit, none of that character is kept.
 pub inline fn Transcript.add_to_text(edit self, byte: u8, ends_char: Bool) {
   if @is_cut { return }
-  if @size <= most_of_a_text {
+  if @size <= max_excerpt_text_bytes {
     @room[@size] = byte
     @size += 1
     if ends_char { @char_end = @size }

@@ -22,6 +22,10 @@ pub proof fn size_is_limited(set: IdSet, limit: Size) {
   pigeonhole_in_range(set.ids, id => id, 0, limit)
 }
 
+// Freeing room costs a new allocation, which isn't worth it for a few words. What's left over is
+// the same for any schema.
+const most_spare_ids = 16
+
 pub fn IdSet.of(take ids: List<Size>) -> IdSet {
   claim every id: Size { result.ids.has(id) == ids.has(id) }
 
@@ -30,7 +34,7 @@ pub fn IdSet.of(take ids: List<Size>) -> IdSet {
   ids.dedup()
 
   // A set may be kept for as long as an upload is paused, so it mustn't keep room for many repeats.
-  if given - ids.size > 16 { ids.shrink_to_fit() }
+  if given - ids.size > most_spare_ids { ids.shrink_to_fit() }
 
   IdSet { ids }
 }
@@ -45,13 +49,17 @@ pub fn IdSet.has(self, id: Size) -> Bool {
 
 pub inline fn IdSet.retain(edit self, keep: fn(Size) -> Bool) { @ids.retain(id => keep(id)) }
 
+// Dropping repeats makes two new lists, however small `count` is. Waiting for this many spreads
+// that cost, which a small schema would otherwise pay for every few ids.
+const fewest_repeats_to_drop = 64
+
 // Keeps a list of ids, which are all below `count`, from growing much longer than that. It waits
 // until most are repeats, so that dropping them costs less than adding them did.
 pub inline fn limit_repeats(edit ids: List<Size>, count: Size) {
   proved require every id in ids { id < count }
   claim every id: Size { ids.has(id) == (old ids).has(id) }
 
-  if ids.size > 2 * count + 64 { drop_repeats(edit ids, count) }
+  if ids.size > 2 * count + fewest_repeats_to_drop { drop_repeats(edit ids, count) }
 }
 
 fn drop_repeats(edit ids: List<Size>, count: Size) {

@@ -6,7 +6,7 @@
 import ./budget { Budget }
 import ./buffered { BufferedValidator }
 import ./events { Event, count_is_full }
-import ./excerpt { Transcript }
+import ./excerpt { Transcript, max_excerpt_text_bytes, quote_bytes }
 import ./json_number { NumberPart, next_part, number_event }
 import ./json_string { PartialChar, decode }
 import ./json_verdict { JsonReason, JsonRejection, JsonVerdict }
@@ -52,7 +52,7 @@ pub type JsonReader {
   claim if @buffered.validator.refusal is none { @state.fits(@buffered.draft()) }
   claim @buffered.validator.refusal is not some(:out_of_place)
   claim @written <= @max_key_or_number_bytes and @has_sizes_for(@state)
-  claim @transcript.room.size <= max(4_096, @max_key_or_number_bytes) + 2
+  claim @transcript.room.size <= max(max_excerpt_text_bytes, @max_key_or_number_bytes) + quote_bytes
 
 // Limits what's kept of a token by how much of it has been counted.
 spec fn JsonReader.has_sizes_for(self, state: State) -> Bool {
@@ -61,7 +61,7 @@ spec fn JsonReader.has_sizes_for(self, state: State) -> Bool {
   @token.size + Int(is_in_char) <= 3 * @written and match state {
     :in_word(_, letters) => @transcript.size <= letters
     :in_number(_) | :in_key(_) => @transcript.size <= @written + 1
-    :in_text(_) => @transcript.size <= 4_096 + 1
+    :in_text(_) => @transcript.size <= max_excerpt_text_bytes + 1
     :between_tokens(_) | :not_json | :too_long => true
   }
 }
@@ -79,11 +79,15 @@ spec fn State.fits(self, draft: Draft) -> Bool {
 
 spec fn JsonReader.is_at(self, state: State) -> Bool { @state == state and not @is_rejected() }
 
-// The limit counts a key's or a number's bytes as they're written, without a key's quotes.
+// This isn't the limit on an excerpt's text, though the two happen to be equal.
+const usual_max_key_or_number_bytes = 4_096
+
+// The limit counts a key's or a number's bytes as they're written, without a key's quotes. It's
+// 4,096 unless you give another.
 pub fn JsonReader.new(
   schema: Schema,
   budget: Budget,
-  max_key_or_number_bytes: Size = 4_096,
+  max_key_or_number_bytes: Size = usual_max_key_or_number_bytes,
 ) -> JsonReader {
   claim never panics
   claim result.has_read([])
@@ -433,8 +437,12 @@ spec fn JsonReader.items_held(self) -> Int {
 }
 
 // All that a reader holds is limited by its schema, its budget's depth and its limit on keys and
-// numbers, whatever it was fed. The four terms are its validator, a text's latest bytes, a text's
-// first bytes with their quotes, and a key or a number.
+// numbers, whatever it was fed. The figures are written out, and not taken from the constants, so
+// that this fails if a limit is raised. The four terms are:
+// - its validator;
+// - a text's latest bytes, where 256 is `spare_held_bytes`;
+// - a text's first bytes, where 4,098 is `max_excerpt_text_bytes` plus `quote_bytes`;
+// - a key or a number, with 3 for each byte in its token and 1 in its transcript.
 pub proof fn reader_memory_is_limited(reader: JsonReader) {
   spec checker = reader.buffered.validator
   spec depth = checker.meter.budget.depth

@@ -14,6 +14,9 @@ pub type DefinitionId = Size
 // A field name's position among all of the schema's field names.
 pub type NameId = Size
 
+// The first node of every schema, which is the one alternative of `any_value`.
+pub const anything_node: NodeId = 0
+
 // The first two choices of every schema.
 pub const nothing: ChoiceId = 0
 pub const any_value: ChoiceId = 1

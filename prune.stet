@@ -3,7 +3,7 @@
 // Such a node would otherwise stay alive until the stream reached its impossible part, and the
 // rejection would come late. Once they're gone, every live alternative can still be completed.
 
-import ./node { ChoiceId, Node, NodeId }
+import ./node { ChoiceId, Node, NodeId, anything_node }
 import ./possible { Possible }
 import ./proofs/completing { accepts, is_pruned }
 import ./proofs/pruning {
@@ -30,7 +30,7 @@ pub fn pruned(tables: Tables) -> Tables? {
 }
 
 fn with_only(tables: Tables, possible: Possible) -> Tables {
-  proved require possible.is_for(tables.definitions) and possible.nodes.has(0)
+  proved require possible.is_for(tables.definitions) and possible.nodes.has(anything_node)
   claim keeps_only(result, tables, possible.nodes)
 
   definitions = tables.definitions.map(own => choice_with_only(own, possible))

@@ -1,7 +1,7 @@
 // A schema, flattened into the tables that a validator reads.
 
 import ./id_set { IdSet }
-import ./node { ChoiceId, DefinitionId, NameId, Node, NodeId, any_value, nothing }
+import ./node { ChoiceId, DefinitionId, NameId, Node, NodeId, any_value, anything_node, nothing }
 
 pub type Tables {
   pub readonly nodes: List<Node>,
@@ -31,12 +31,12 @@ pub spec fn are_valid(
     and every choice in definitions { choice.is_within(nodes.size, definitions.size) }
 }
 
-// Says that the first two choices are `nothing` and `any_value`.
+// Says that the first two choices are `nothing` and `any_value`, which has `anything_node`.
 pub spec fn begins_as_usual(nodes: [Node], choices: [Choice]) -> Bool {
   choices.size >= 2
     and choices[nothing].is_empty()
-    and choices[any_value].nodes.has(0)
-    and nodes.first() is some(:leaf(:anything))
+    and choices[any_value].nodes.has(anything_node)
+    and nodes.get(anything_node) is some(:leaf(:anything))
 }
 
 pub spec fn is_document(nodes: [Node], id: NodeId) -> Bool {
@@ -57,9 +57,18 @@ pub fn Choice.of(take nodes: List<NodeId>, take definitions: List<DefinitionId>)
 
 pub fn Choice.is_empty(self) -> Bool { @nodes.is_empty() and @definitions.is_empty() }
 
-// Many alternatives may want the same choice or definition, and the matcher remembers which it has
-// been through for an event. A small one is quicker to repeat.
-pub fn Choice.is_small(self) -> Bool { @nodes.size <= 4 and @definitions.size <= 1 }
+// Going through this many nodes again is quicker than looking up what was found the first time.
+const most_nodes_if_small = 4
+
+// With no more than this, copying a small definition never leaves a choice with more definitions.
+const most_definitions_if_small = 1
+
+// This decides two things, since a small choice is quicker to repeat than to remember. A small
+// definition is copied into the choices that have it (shorten.stet), and an event never remembers
+// going through a small choice (twins.stet).
+pub fn Choice.is_small(self) -> Bool {
+  @nodes.size <= most_nodes_if_small and @definitions.size <= most_definitions_if_small
+}
 
 pub fn Tables.new(
   take nodes: List<Node>,

@@ -1,5 +1,6 @@
 // Which alternatives a draft leaves alive, and how each step changes that.
 
+import ../node { nothing }
 import ../spec/document { Draft, Open, Value }
 import ../tables { Tables }
 import ./fitting { fills, fits, fits_with_value, offers, slot }
@@ -41,7 +42,11 @@ pub spec fn is_wanted(tables: Tables, draft: Draft, id: Int) -> Bool {
 }
 
 pub spec fn slot_of(tables: Tables, draft: Draft, id: Int) -> Int {
-  if 0 <= id < tables.nodes.size { slot(tables, tables.nodes[id], innermost(draft)) } else { 0 }
+  if 0 <= id < tables.nodes.size {
+    slot(tables, tables.nodes[id], innermost(draft))
+  } else {
+    nothing
+  }
 }
 
 pub proof fn live_with_value(tables: Tables, draft: Draft, value: Value, id: Int) {

@@ -1,6 +1,6 @@
 // Shows that pruning keeps every match, and leaves no dead ends.
 
-import ../node { Node, NodeId }
+import ../node { Node, NodeId, nothing }
 import ../spec/document { Value, size_of }
 import ../tables { Choice, Tables }
 import ./completing { accepts, is_pruned }
@@ -88,7 +88,7 @@ proof fn match_is_possible(tables: Tables, possible: Set<NodeId>, id: Int, value
       )
     }
 
-    prove not offers_any(tables, 0, possible)
+    prove not offers_any(tables, nothing, possible)
   }
 
   prove is_made_of(tables, node, possible)
