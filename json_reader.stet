@@ -120,62 +120,12 @@ pub fn JsonReader.feed(edit self, chunk: [u8]) -> Bool {
   not @is_rejected()
 }
 
-// Returns the verdict on an upload that ends here. It changes nothing, so you can feed more later.
-pub fn JsonReader.finish(self) -> JsonVerdict {
-  // Once a call has said to stop, the verdict is a rejection, and not for stopping.
-  claim if @is_rejected() {
-    result is :rejected(rejection) and rejection.reason is not :document(:truncated)
-  }
-
-  // There's an excerpt just if the schema or a budget is the reason, and it's of the latest token.
-  claim if result is :rejected(rejection) {
-    (rejection.excerpt is not none)
-      == (rejection.reason is :document(why) and (why.is_mismatch() or why.is_over_budget()))
-  }
-
-  claim if result is :rejected(rejection) and rejection.excerpt is some(found) {
-    rejection.place == @token_start and found.text == @transcript.kept().utf8_lossy()
-  }
-
-  // An event that no document could have there is always found not to be JSON first.
-  claim result is not :rejected(JsonRejection { reason: :document(:out_of_place), .. })
-  claim never panics except [count_is_full]
-  claim terminates
-
-  reason: JsonReason = match @state {
-    :not_json => :not_json
-    :too_long => :too_long
-    else => match @verdict_on_events() {
-      :accepted => return :accepted
-      :rejected(rejection) => :document(rejection.reason)
-    }
-  }
-
-  place = if reason is :not_json | :document(:truncated) { @next } else { @token_start }
-  if reason is :not_json | :too_long | :document(:truncated) {
-    return :rejected(JsonRejection { place, reason })
-  }
-
-  // Only a text is judged before its end.
-  excerpt = @transcript.excerpt(is_unfinished: @state is :in_text(_))
-  :rejected(JsonRejection { place, reason, excerpt })
-}
-
-fn JsonReader.verdict_on_events(self) -> Verdict {
-  validator = @buffered.validator
-  is_lone_number = @state is :in_number(part) and part.can_end() and validator.nesting.depth() == 0
-  if not is_lone_number { return validator.finish() }
-
-  // The end completes a number that's the whole document. More digits may yet be fed, though.
-  var ended = copy validator
-  _ = ended.feed(number_event(@token))
-  ended.finish()
-}
-
 fn JsonReader.is_rejected(self) -> Bool {
   @state is :not_json | :too_long or @buffered.validator.refusal is not none
 }
 
+// Reads one byte. Between tokens it may begin one, and otherwise it goes on with the one that's
+// open.
 fn JsonReader.read(edit self, byte: u8) {
   proved require not @is_rejected()
   claim @took_down(old self, byte)
@@ -332,4 +282,57 @@ fn JsonReader.judge(edit self, event: Event, next: State) {
 
   @buffered.feed(event)
   @state = next
+}
+
+// Returns the verdict on an upload that ends here. It changes nothing, so you can feed more later.
+pub fn JsonReader.finish(self) -> JsonVerdict {
+  // Once a call has said to stop, the verdict is a rejection, and not for stopping.
+  claim if @is_rejected() {
+    result is :rejected(rejection) and rejection.reason is not :document(:truncated)
+  }
+
+  // There's an excerpt just if the schema or a budget is the reason, and it's of the latest token.
+  claim if result is :rejected(rejection) {
+    (rejection.excerpt is not none)
+      == (rejection.reason is :document(why) and (why.is_mismatch() or why.is_over_budget()))
+  }
+
+  claim if result is :rejected(rejection) and rejection.excerpt is some(found) {
+    rejection.place == @token_start and found.text == @transcript.kept().utf8_lossy()
+  }
+
+  // An event that no document could have there is always found not to be JSON first.
+  claim result is not :rejected(JsonRejection { reason: :document(:out_of_place), .. })
+  claim never panics except [count_is_full]
+  claim terminates
+
+  reason: JsonReason = match @state {
+    :not_json => :not_json
+    :too_long => :too_long
+    else => match @verdict_on_events() {
+      :accepted => return :accepted
+      :rejected(rejection) => :document(rejection.reason)
+    }
+  }
+
+  :rejected(match reason {
+    :not_json | :document(:truncated) => JsonRejection { place: @next, reason }
+    :too_long => JsonRejection { place: @token_start, reason }
+    :document(_) => {
+      // Only a text is judged before its end.
+      excerpt = @transcript.excerpt(is_unfinished: @state is :in_text(_))
+      JsonRejection { place: @token_start, reason, excerpt }
+    }
+  })
+}
+
+fn JsonReader.verdict_on_events(self) -> Verdict {
+  validator = @buffered.validator
+  is_lone_number = @state is :in_number(part) and part.can_end() and validator.nesting.depth() == 0
+  if not is_lone_number { return validator.finish() }
+
+  // The end completes a number that's the whole document. More digits may yet be fed, though.
+  var ended = copy validator
+  _ = ended.feed(number_event(@token))
+  ended.finish()
 }
