@@ -1,19 +1,13 @@
 // Gives a built program long uploads of JSON, and watches the process's memory.
 
-import runtime
 import streamcheck { Budget, Excerpt, JsonReader, Schema }
-import tasks
 import streamcheck/shape { anything }
+import ./support/process_memory { resident_bytes }
 
 const budget = Budget { depth: 8, keys: 100, text_bytes: 200_000_000 }
 
 // One byte for each item of the list would be ten times this.
 const slack = 1_000_000
-
-fn resident_bytes() -> Int {
-  _ = tasks.sleep(50ms)  // The runtime only samples it now and then.
-  runtime.read(:resident) else panic("the runtime reports its memory")
-}
 
 // An opening, many repeats of a part, and a closing.
 data Upload { opening: Str, part: Str, times: Int, closing: Str }

@@ -1,23 +1,17 @@
 // Feeds a built program long streams, and watches the process's memory. tests/memory.tests weighs a
 // validator, but can't see spare capacity, or memory that's leaked.
 
-import runtime
 import streamcheck { Budget, Event, Schema, Validator }
-import tasks
 import streamcheck/shape {
   any_of, anything, define, int, list, named, object, required, text, tuple,
 }
+import ./support/process_memory { resident_bytes }
 
 const unlimited = Budget { depth: 1 << 56, keys: 1 << 56, text_bytes: 1 << 56 }
 
 // One byte for each item would be twice the slack.
 const items = 2_000_000
 const slack = 1_000_000
-
-fn resident_bytes() -> Int {
-  _ = tasks.sleep(50ms)  // The runtime only samples it now and then.
-  runtime.read(:resident) else panic("the runtime reports its memory")
-}
 
 fn stays_flat(schema: Schema, opening: Event, item: [Event], closing: Event) -> Bool {
   var validator = Validator.new(schema, unlimited)

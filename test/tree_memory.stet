@@ -1,57 +1,12 @@
 // Pauses uploads deep in a syntax tree, and watches what that adds to the process's memory.
+// Resident memory wouldn't do, since an upload can reuse what was freed after preparing the schema.
 
-import runtime
-import streamcheck { Budget, Event, JsonReader, Schema, Validator }
-import tasks
-import streamcheck/shape {
-  Definition, Shape, any_of, define, int, list, literal, named, null, object, required,
-}
+import streamcheck { Budget, JsonReader, Validator }
+import ./support/process_memory { bytes_in_use }
+import ./support/syntax_trees { Style, tree }
 
 const budget = Budget { depth: 10_000, keys: 10_000, text_bytes: 10_000 }
 const unfinished = "the document isn't finished"
-
-// How each kind of node says what its child may be.
-type Style =
-  | in_place
-  | by_name
-  // In the rest, each kind leaves itself out, so no two have the same list.
-  | unlike
-  | unlike_by_name
-  // The kinds are too large to be copied into the lists.
-  | unlike_and_large
-
-fn any_node(kinds: Int, except: Int? = none) -> Shape {
-  others = List.filled_by(kinds, n => n).filter(n => n != except)
-  any_of(others.map(n => named("k{n}")) + [null()])
-}
-
-fn tree(kinds: Int, style: Style) -> Schema {
-  var definitions: List<Definition> = [define("node", any_node(kinds))]
-  for n in 0..kinds {
-    child = match style {
-      :in_place => any_node(kinds)
-      :by_name => named("node")
-      :unlike | :unlike_and_large => any_node(kinds, except: n)
-      :unlike_by_name => {
-        definitions.push(define("child{n}", any_node(kinds, except: n)))
-        named("child{n}")
-      }
-    }
-
-    kind = object([required("c", child), required("t", literal("k{n}"))])
-    others =
-      List.filled_by(if style is :unlike_and_large { 5 } else { 0 }, more => int(n, n + more))
-    definitions.push(define("k{n}", any_of([kind] + others)))
-  }
-
-  Schema.new(list(if style is :by_name { named("node") } else { any_node(kinds) }), definitions)
-}
-
-// Resident memory wouldn't do, since an upload can reuse what was freed after preparing the schema.
-fn bytes_in_use() -> Int {
-  _ = tasks.sleep(50ms)  // The runtime only samples it now and then.
-  runtime.read(:memory) else panic("the runtime reports its memory")
-}
 
 // Says whether a reader and a validator that are this many nodes deep each keep under so many
 // bytes.

@@ -1,16 +1,12 @@
 // What a rejection shows of the upload.
 
 import streamcheck { Budget, Excerpt, JsonReader, JsonVerdict, Schema }
-import streamcheck/shape { Shape, any_of, anything, int, list, literal, object, required, text }
+import streamcheck/shape { Shape, any_of, anything, int, list, literal, text }
 import ./helpers { roomy }
 import ./json_helpers {
-  Outcome, judge_json, partial, read, read_bytewise, reader_for, rejected_at, usual, whole,
+  Outcome, judge_json, order, partial, read, read_bytewise, reader_for, rejected_at, usual, whole,
 }
 import ./json_model { model_outcome }
-
-fn order() -> Shape {
-  object([required("name", text()), required("qty", int(1, 999))])
-}
 
 fn found(root: Shape, upload: Str, budget: Budget = usual) -> Excerpt? {
   :rejected(rejection) = read(reader_for(root, budget), upload).verdict else return none

@@ -1,12 +1,17 @@
 import streamcheck {
   Budget, Excerpt, JsonReader, JsonReason, JsonRejection, JsonVerdict, Place, Schema,
 }
-import streamcheck/shape { Shape }
+import streamcheck/shape { Shape, int, object, required, text }
 
 pub const usual = Budget { depth: 8, keys: 100, text_bytes: 1_000 }
 
 // A verdict, and the offset of the byte whose call said to stop, if one did.
 pub data Outcome { verdict: JsonVerdict, stop: Int? }
+
+// A customer's order.
+pub fn order() -> Shape {
+  object([required("name", text()), required("qty", int(1, 999))])
+}
 
 pub fn reader_for(root: Shape, budget: Budget = usual) -> JsonReader {
   JsonReader.new(Schema.new(root), budget)

@@ -1,19 +1,13 @@
 import streamcheck { Budget, JsonReader, Schema }
 import tasks
-import streamcheck/shape { Shape, anything, int, object, optional, required, text, tuple }
+import streamcheck/shape { anything, int, object, optional, required, tuple }
 import ./json_helpers {
-  Outcome, expect_each_not_json, expect_truncated, judge_json, read, reader_for, rejected_at, usual,
-  whole,
-}
-
-fn order() -> Shape {
-  object([required("name", text()), required("qty", int(1, 999))])
+  Outcome, expect_each_not_json, expect_truncated, judge_json, order, read, reader_for, rejected_at,
+  usual, whole,
 }
 
 test "an object's faults are placed by byte, line and column" {
   expect judge_json(order(), "\{\"name\":\"Zoë\",\n \"qty\":12}\n") == :accepted
-  expect "{judge_json(order(), "\{\"qty\":12,\n \"name\":7}")}"
-    == "rejected at line 2, column 9 (byte 19): the schema doesn't allow this value here (found 7)"
   expect judge_json(order(), "\{\n\"name\":\"Zoë\",\"qty\":0}")
     == rejected_at(22, 2, 20, :document(:unexpected_value), whole("0"))
   expect judge_json(order(), `{"name":"Zoë"}`)

@@ -1,40 +1,14 @@
-// Syntax trees, where each kind of node is a definition, and lists the kinds that its child may be.
+// The verdicts and the work of syntax trees, however the choice for a child is written.
 
 import random { Rng }
 import streamcheck { JsonReader, Schema }
 import streamcheck/shape {
   Definition, Shape, any_of, define, int, list, literal, named, null, object, required, tuple,
 }
+import ../test/support/syntax_trees { Style, kind, tree }
 import ./helpers { roomy }
 import ./json_helpers { read }
 import ./work { steps_so_far }
-
-// How each kind of node says what its child may be.
-type Style = in_place | by_name | unlike
-
-fn any_node(kinds: Int, except: Int? = none) -> Shape {
-  others = List.filled_by(kinds, n => n).filter(n => n != except)
-  any_of(others.map(n => named("k{n}")) + [null()])
-}
-
-fn kind(n: Int, child: Shape) -> Shape {
-  object([required("c", child), required("t", literal("k{n}"))])
-}
-
-fn tree(kinds: Int, style: Style) -> Schema {
-  definitions = List.filled_by(kinds, n => {
-    child = match style {
-      :in_place => any_node(kinds)
-      :by_name => named("node")
-      :unlike => any_node(kinds, except: n)
-    }
-
-    define("k{n}", kind(n, child))
-  })
-
-  item = if style is :by_name { named("node") } else { any_node(kinds) }
-  Schema.new(list(item), definitions + [define("node", any_node(kinds))])
-}
 
 test "a kind may have any child that it lists" {
   style = each(Style.all)
@@ -43,7 +17,7 @@ test "a kind may have any child that it lists" {
 
   verdict = read(reader, `[{"c":{"c":null,"t":"k1"},"t":"k1"}]`).verdict
   expect "{verdict}"
-    == if style is :unlike {
+    == if style is :unlike | :unlike_by_name | :unlike_and_large {
       `rejected at line 1, column 31 (byte 30): the schema doesn't allow this value here (found "k1")`
     } else {
       "accepted"

@@ -30,21 +30,13 @@ fn definition_for_each_kind(kinds: Int) -> Schema {
   Schema.new(named("node"), List.filled_by(kinds, n => define("kind{n}", shapes[n])) + [node])
 }
 
-// Each kind names its child by a definition of its own, and those all include the large one.
-fn definition_for_each_child(kinds: Int) -> Schema {
-  shapes = List.filled_by(kinds, n => tuple([named("child{n}"), literal("kind{n}")]))
-  children = List.filled_by(kinds, n => define("child{n}", any_of([named("node"), null()])))
-  Schema.new(named("node"), children + [define("node", any_of(shapes))])
-}
-
-// The same, where each child's definition has too many alternatives of its own to be copied.
-fn large_definition_for_each_child(kinds: Int) -> Schema {
+// Each kind names its child by a definition of its own, and those all include the large one. Given
+// enough extra alternatives, a child's definition is too large to be copied.
+fn definition_for_each_child(kinds: Int, extras: Int) -> Schema {
   shapes = List.filled_by(kinds, n => tuple([named("child{n}"), literal("kind{n}")]))
   children = List.filled_by(kinds, n => {
-    define(
-      "child{n}",
-      any_of([named("node"), null()] + List.filled_by(4, more => int(n, n + more))),
-    )
+    ints = List.filled_by(extras, more => int(n, n + more))
+    define("child{n}", any_of([named("node"), null()] + ints))
   })
 
   Schema.new(named("node"), children + [define("node", any_of(shapes))])
@@ -85,8 +77,8 @@ test "so does one where each alternative is a definition" {
 }
 
 test "so does one where many definitions include the same large one" {
-  expect_work_adds_up(definition_for_each_child)
-  expect_work_adds_up(large_definition_for_each_child)
+  expect_work_adds_up(kinds => definition_for_each_child(kinds, extras: 0))
+  expect_work_adds_up(kinds => definition_for_each_child(kinds, extras: 4))
 }
 
 // Each kind is a definition, whose child is a random one. It includes the next kind, so that all of
