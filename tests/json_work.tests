@@ -1,12 +1,12 @@
-// Counts the steps that a text in JSON takes, as tests/work.tests does for events.
+// Counts the steps that a text in JSON takes, as tests/work_texts.tests does for events.
 
 import random { Rng }
 import streamcheck/shape { Shape, any_of, anything, list, literal, text }
 import ./helpers { roomy }
 import ./json_helpers { reader_for }
-import ./work { steps_so_far }
+import ./work_helpers { steps_so_far }
 
-fn steps_for(alternatives: [Shape], written: Str, chunk_size: Int) -> Int {
+fn steps_for_json_text(alternatives: [Shape], written: Str, chunk_size: Int) -> Int {
   var reader = reader_for(any_of(alternatives), roomy)
   upload = `"` + written + `"`
   before = steps_so_far()
@@ -20,8 +20,8 @@ fn steps_for(alternatives: [Shape], written: Str, chunk_size: Int) -> Int {
 fn expect_work_adds_up(alternatives_for: fn(Int) -> List<Shape>) {
   letter = each("a", `\u0061`)
   chunk_size = each(1, 65_536)
-  few = steps_for(alternatives_for(50), letter.repeat(50), chunk_size)
-  many = steps_for(alternatives_for(400), letter.repeat(400), chunk_size)
+  few = steps_for_json_text(alternatives_for(50), letter.repeat(50), chunk_size)
+  many = steps_for_json_text(alternatives_for(400), letter.repeat(400), chunk_size)
   expect many <= 16 * few
 }
 
@@ -54,7 +54,8 @@ test "each further character costs about the same, however many alternatives the
   wanted = each(text(), anything(), literal("é".repeat(20_000)))
   added = [1, 1_000].map(count => {
     alternatives = List.filled_by(count, least => text(least)) + [copy wanted]
-    steps_for(alternatives, "é".repeat(20_000), 1) - steps_for(alternatives, "é".repeat(10_000), 1)
+    steps_for_json_text(alternatives, "é".repeat(20_000), 1)
+      - steps_for_json_text(alternatives, "é".repeat(10_000), 1)
   })
 
   expect added[1] <= 2 * added[0]

@@ -8,7 +8,7 @@ import streamcheck/shape {
 import ../test/support/syntax_trees { Style, kind, tree }
 import ./helpers { roomy }
 import ./json_helpers { read }
-import ./work { steps_so_far }
+import ./work_helpers { steps_so_far }
 
 test "a kind may have any child that it lists" {
   style = each(Style.all)
@@ -25,7 +25,7 @@ test "a kind may have any child that it lists" {
 }
 
 // Returns the steps for a list of two trees, which keep every kind alive seven deep.
-fn steps_for(schema: Schema, tags: Str = "0000000") -> Int {
+fn steps_for_two_trees(schema: Schema, tags: Str = "0000000") -> Int {
   item = `{"c":`.repeat(7) + "null" + tags.char_list().map(tag => ",\"t\":\"k{tag}\"}").join("")
   var reader = JsonReader.new(schema, roomy)
   before = steps_so_far()
@@ -34,7 +34,7 @@ fn steps_for(schema: Schema, tags: Str = "0000000") -> Int {
 }
 
 test "listing the kinds in each place costs about as much as naming one list" {
-  expect steps_for(tree(200, :in_place)) <= 3 * steps_for(tree(200, :by_name))
+  expect steps_for_two_trees(tree(200, :in_place)) <= 3 * steps_for_two_trees(tree(200, :by_name))
 }
 
 // Returns a few alternatives that aren't kinds, which are spelled out wherever they're listed.
@@ -87,10 +87,12 @@ fn drawn_tree(seed: u32, kinds: Int, listing: Listing) -> Schema {
 test "places with the same alternatives cost about what one list does, however they're spelled" {
   seed = u32(each(0..12))
   listing = each(Listing.in_each_field, :in_a_definition_for_each)
-  expect steps_for(drawn_tree(seed, 150, listing)) <= 3 * steps_for(drawn_tree(seed, 150, :once))
+  expect steps_for_two_trees(drawn_tree(seed, 150, listing))
+    <= 3 * steps_for_two_trees(drawn_tree(seed, 150, :once))
 }
 
 // Four times the kinds make the lists 16 times as long in all.
 test "where the lists differ, an event costs about their total length" {
-  expect steps_for(tree(200, :unlike), "0101010") <= 20 * steps_for(tree(50, :unlike), "0101010")
+  expect steps_for_two_trees(tree(200, :unlike), "0101010")
+    <= 20 * steps_for_two_trees(tree(50, :unlike), "0101010")
 }
