@@ -17,7 +17,7 @@ fn steps_for_json_text(alternatives: [Shape], written: Str, chunk_size: Int) -> 
 
 // Eight times the length and the alternatives make their sum 8 times as large, and their product 64
 // times. The text is `n` of the letter a, which is escaped or not, in chunks of any size.
-fn expect_work_adds_up(alternatives_for: fn(Int) -> List<Shape>) {
+fn expect_text_work_adds_up(alternatives_for: fn(Int) -> List<Shape>) {
   letter = each("a", `\u0061`)
   chunk_size = each(1, 65_536)
   few = steps_for_json_text(alternatives_for(50), letter.repeat(50), chunk_size)
@@ -26,27 +26,50 @@ fn expect_work_adds_up(alternatives_for: fn(Int) -> List<Shape>) {
 }
 
 test "a text's length doesn't multiply with alternatives that all last" {
-  expect_work_adds_up(n => List.filled_by(n, least => text(least)))
+  expect_text_work_adds_up(n => List.filled_by(n, least => text(least)))
 }
 
 test "nor with alternatives that run out one by one" {
-  expect_work_adds_up(n => List.filled_by(n + 1, most => text(max: most)))
+  expect_text_work_adds_up(n => List.filled_by(n + 1, most => text(max: most)))
 }
 
 test "nor with literals that begin alike" {
-  expect_work_adds_up(
+  expect_text_work_adds_up(
     n => List.filled_by(n, kind => literal("a".repeat(n) + "{kind}")) + [literal("a".repeat(n))]
   )
 }
 
+// The orders that a schema may give its literals in.
+type Arrangement = as_given | reversed | first_in_the_middle | last_in_the_middle | shuffled(Int)
+
+fn arranged(words: [Text], arrangement: Arrangement) -> List<Text> {
+  match arrangement {
+    :as_given => words
+    :reversed => words.reversed()
+    :first_in_the_middle => middle_first(words)
+    :last_in_the_middle => middle_first(words.reversed())
+    :shuffled(seed) => {
+      var rng = random.new(seed), shuffled = copy words
+      rng.shuffle(edit shuffled)
+      shuffled
+    }
+  }
+}
+
+// Takes them last to first, and puts each after the first half of those that are placed. So the
+// first of any that are left is always in the middle.
+fn middle_first(words: [Text]) -> List<Text> {
+  var placed = List<Text>()
+  for word in words.reversed() { placed.insert(placed.size.ceil_div(2), word) }
+  placed
+}
+
 test "nor with literals that part one by one, in any order" {
-  order = each(0..6)
-  expect_work_adds_up(n => {
-    var literals = List.filled_by(n + 1, at => literal("a".repeat(at) + "b".repeat(n - at)))
-    var rng = random.new(order)
-    if order == 1 { literals.reverse() }
-    if order > 1 { rng.shuffle(edit literals) }
-    literals
+  arrangement =
+    each(Arrangement.as_given, :reversed, :shuffled(2), :shuffled(3), :shuffled(4), :shuffled(5))
+  expect_text_work_adds_up(n => {
+    words = List.filled_by(n + 1, at => "a".repeat(at) + "b".repeat(n - at))
+    arranged(words, arrangement).map(word => literal(word))
   })
 }
 
@@ -61,23 +84,6 @@ test "each further character costs about the same, however many alternatives the
   expect added[1] <= 2 * added[0]
 }
 
-// Takes them last to first, and puts each after the first half of those that are placed. So the
-// first of any that are left is always in the middle.
-fn middle_first(words: [Text]) -> List<Text> {
-  var placed = List<Text>()
-  for word in words.reversed() { placed.insert(placed.size.ceil_div(2), word) }
-  placed
-}
-
-fn arranged(words: [Text], order: Int) -> List<Text> {
-  match order {
-    0 => words.reversed()
-    1 => middle_first(words)
-    2 => middle_first(words.reversed())
-    else => random.new(order).sample(words, words.size)
-  }
-}
-
 // Returns the steps for a list of one text, whose items may be any of these alternatives.
 fn steps_for_item(alternatives: [Shape], word: Str) -> Int {
   var reader = reader_for(list(any_of(alternatives)), roomy)
@@ -89,7 +95,8 @@ fn steps_for_item(alternatives: [Shape], word: Str) -> Int {
 
 test "1,600 literals cost about as much in any order as with the shortest first" {
   words = List.filled_by(1_600, n => "a".repeat(n) + "b")
-  steps = [words, arranged(words, each(0..4))].map(order => {
+  arrangement = each(Arrangement.reversed, :first_in_the_middle, :last_in_the_middle, :shuffled(3))
+  steps = [words, arranged(words, arrangement)].map(order => {
     steps_for_item(order.map(word => literal(word)), words[1_599])
   })
 

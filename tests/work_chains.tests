@@ -1,6 +1,6 @@
 // A chain of names adds nothing to an event's work.
 
-import random
+import random { Rng }
 import streamcheck { Schema }
 import streamcheck/shape { Definition, Shape, any_of, define, int, list, named, text, tuple }
 import ./helpers { stream }
@@ -22,17 +22,22 @@ test "a name for a name costs nothing, whichever is defined first" {
   expect steps[1] <= 3 * steps[0]
 }
 
+// What a link may have beside the next one's name, and still add no alternative.
+type Padding = nesting | the_name_again | its_own_name | dead_ends
+
 // Returns a shape that adds no alternative to the next link's, though it may seem to.
-fn idle_link(n: Int, way: Int) -> Shape {
+fn idle_link(n: Int, padding: Padding?) -> Shape {
   next = named("d{n + 1}")
-  match way {
-    0 => any_of([any_of([next]), shape.nothing()])
-    1 => any_of([next, next])
-    2 => any_of([named("d{n}"), next])
-    3 => any_of([next, named("endless"), tuple([shape.nothing()])])
-    else => next
+  match padding else return next {
+    :nesting => any_of([any_of([next]), shape.nothing()])
+    :the_name_again => any_of([next, next])
+    :its_own_name => any_of([named("d{n}"), next])
+    :dead_ends => any_of([next, named("endless"), tuple([shape.nothing()])])
   }
 }
+
+// Half of the links have none.
+fn random_padding(edit rng: Rng) -> Padding? { Padding.all.get(rng.below(2 * Padding.all.size)) }
 
 test "links that add no alternative cost nothing, in any order, and whatever they lead to" (
   seed: u32,
@@ -41,7 +46,7 @@ test "links that add no alternative cost nothing, in any order, and whatever the
   ending = [named("d0"), named("d1")] + List.filled_by(6, n => text(n))
   last = any_of([int(), list(int())] + rng.sample(ending, rng.below(ending.size)))
   steps = [1, 200].map(links => {
-    var definitions = chain(links, n => idle_link(n, rng.below(8)), last)
+    var definitions = chain(links, n => idle_link(n, random_padding(edit rng)), last)
     definitions.push(define("endless", tuple([named("endless")])))
     rng.shuffle(edit definitions)
     schema = Schema.new(list(named("d{rng.below(links)}")), definitions)

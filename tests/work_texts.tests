@@ -13,21 +13,24 @@ test "a long text isn't read again for each alternative" {
   expect steps_for_events(Schema.new(any_of(tagged_last(100, text()))), events) <= 2 * one
 }
 
-// Returns the events of a value that has a text in the nth of the ways that an event can.
-fn carrying(words: Str, way: Int) -> List<Event> {
-  match way {
-    0 => [:text(words)]
-    1 => [:open_text, :piece(words), :close_text]
-    else => [:open_object, :key(words), :null, :close_object]
+// The kinds of event that can have a text.
+type Carrier = whole_text | piece | key
+
+// Returns the events of a value that has these words in that kind of event.
+fn carrying(words: Str, carrier: Carrier) -> List<Event> {
+  match carrier {
+    :whole_text => [:text(words)]
+    :piece => [:open_text, :piece(words), :close_text]
+    :key => [:open_object, :key(words), :null, :close_object]
   }
 }
 
 // Returns what a text's length adds to a document's steps, when this many kinds want that shape.
-fn steps_for_length(kinds: Int, wanted: Shape, way: Int) -> Int {
+fn steps_for_length(kinds: Int, wanted: Shape, carrier: Carrier) -> Int {
   schema = Schema.new(any_of(tagged_last(kinds, any_of([wanted, anything()]))))
   steps = [100, 20_000].map(length => {
     words = "é".repeat(length)
-    steps_for_events(schema, stream("[") + carrying(words, way) + stream("'kind0 ]"))
+    steps_for_events(schema, stream("[") + carrying(words, carrier) + stream("'kind0 ]"))
   })
 
   steps[1] - steps[0]
@@ -35,8 +38,8 @@ fn steps_for_length(kinds: Int, wanted: Shape, way: Int) -> Int {
 
 test "a text's length and the alternatives add up, whichever event has it and whatever is wanted" {
   wanted = each(text(), text(1, 5), text(min: 50), literal("é"), int(), object([], others: null()))
-  way = each(0..3)
-  expect steps_for_length(50, wanted, way) <= 2 * steps_for_length(1, wanted, way)
+  carrier = each(Carrier.all)
+  expect steps_for_length(50, wanted, carrier) <= 2 * steps_for_length(1, wanted, carrier)
 }
 
 // Returns the steps for three texts of this length, each of which that many alternatives name.
@@ -57,32 +60,34 @@ test "a long literal adds as much when 1,000 alternatives name it as when one do
 }
 
 // The ways that the nth of many alternatives can lead to the one definition `word`.
-type Route = directly | by_another_name | among_many | by_a_shared_list | by_its_own_list
+type Route = directly | by_another_name | among_many | by_a_common_choice | by_its_own_choice
 
 fn shape_by(route: Route, n: Int) -> Shape {
   match route {
     :directly => named("word")
     :by_another_name => named("other name")
     :among_many => any_of([named("word")] + List.filled_by(9, more => int(n + more, n + more)))
-    :by_a_shared_list => any_of([named("list0"), int(n, n)])
-    :by_its_own_list => named("list{n}")
+    :by_a_common_choice => any_of([named("choice0"), int(n, n)])
+    :by_its_own_choice => named("choice{n}")
   }
 }
 
 // Returns the steps for a text that agrees with `word` as far as its last letter, or to the end.
-fn steps_by_route(route: Route, kinds: Int, length: Int, last: Str, way: Int) -> Int {
+fn steps_by_route(route: Route, kinds: Int, length: Int, last: Str, carrier: Carrier) -> Int {
   start = "x".repeat(length)
   words = [define("word", literal(start + "x")), define("other name", named("word"))]
-  lists = List.filled_by(kinds, n => define("list{n}", shape_by(:among_many, n)))
+  choices = List.filled_by(kinds, n => define("choice{n}", shape_by(:among_many, n)))
   shapes = List.filled_by(kinds, n => tuple([shape_by(route, n), int(n, n)]))
-  schema = Schema.new(any_of(shapes + [anything()]), lists + words)
-  steps_for_events(schema, stream("[") + carrying(start + last, way) + stream("0 ]"))
+  schema = Schema.new(any_of(shapes + [anything()]), choices + words)
+  steps_for_events(schema, stream("[") + carrying(start + last, carrier) + stream("0 ]"))
 }
 
 test "a text's length adds the same, however many alternatives lead to a literal, by any route" {
-  (route, last, way) = (each(Route.all), each("x", "y"), each(0..2))
+  (route, last) = (each(Route.all), each("x", "y"))
+  carrier = each(Carrier.whole_text, :piece)
   added = [1, 1_000].map(kinds => {
-    steps_by_route(route, kinds, 20_000, last, way) - steps_by_route(route, kinds, 0, last, way)
+    steps_by_route(route, kinds, 20_000, last, carrier)
+      - steps_by_route(route, kinds, 0, last, carrier)
   })
 
   expect added[1] <= 3 * added[0]
