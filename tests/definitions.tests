@@ -5,25 +5,26 @@ import streamcheck/shape {
 import ./helpers { rejected, roomy, stream }
 import ./json_helpers { read, rejected_at, whole }
 
-fn judge(definitions: [Definition], words: Str) -> Verdict {
+// The document has to match the definition that's named `a`.
+fn judge_as_a(definitions: [Definition], words: Str) -> Verdict {
   validate(Schema.new(named("a"), definitions), roomy, stream(words))
 }
 
 test "a shape can contain itself" {
   tree = [define("a", any_of([int(), list(named("a"))]))]
-  expect judge(tree, "[ 1 [ [ 2 ] [ ] ] ]") == :accepted
-  expect judge(tree, "[ 1 [ [ null ] ] ]") == rejected(4, :unexpected_value)
+  expect judge_as_a(tree, "[ 1 [ [ 2 ] [ ] ] ]") == :accepted
+  expect judge_as_a(tree, "[ 1 [ [ null ] ] ]") == rejected(4, :unexpected_value)
 }
 
 test "a definition can use later ones" {
   chain = [define("a", tuple([named("b")])), define("b", tuple([named("c")])), define("c", int())]
-  expect judge(chain, "[ [ 1 ] ]") == :accepted
+  expect judge_as_a(chain, "[ [ 1 ] ]") == :accepted
 }
 
 test "names that only refer to each other add no alternatives" {
   cycle = [define("a", any_of([named("b"), int()])), define("b", any_of([named("a"), null()]))]
-  expect judge(cycle, each("1", "null")) == :accepted
-  expect judge(cycle, "'x") == rejected(0, :unexpected_value)
+  expect judge_as_a(cycle, each("1", "null")) == :accepted
+  expect judge_as_a(cycle, "'x") == rejected(0, :unexpected_value)
   expect Schema.new(named("a"), [define("a", named("a"))]) fails :matches_nothing
 }
 
@@ -37,7 +38,8 @@ test "a long circle of names matches nothing" {
 
 test "a shape that always has to contain itself matches nothing" {
   endless = define("b", object([required("next", named("b"))]))
-  expect judge([define("a", list(named("b"))), endless], `[ {`) == rejected(1, :unexpected_value)
+  expect judge_as_a([define("a", list(named("b"))), endless], `[ {`)
+    == rejected(1, :unexpected_value)
   expect Schema.new(named("b"), [endless]) fails :matches_nothing
 }
 
@@ -69,7 +71,9 @@ test "alternatives that share a large definition each get its answer" {
   })
 
   all = [define("a", any_of(tagged)), digits, words]
-  expect judge(all, each("[ 8 'p ]", "[ 8 'r ]", "[ [ 8 ] 'r ]", "[ ( ~w8 ) 's ]")) == :accepted
-  expect judge(all, each("[ 8 'q ]", "[ 8 's ]", "[ 'w8 'r ]")) == rejected(2, :unexpected_value)
-  expect judge(all, "[ 9 'p ]") == rejected(1, :unexpected_value)
+  expect judge_as_a(all, each("[ 8 'p ]", "[ 8 'r ]", "[ [ 8 ] 'r ]", "[ ( ~w8 ) 's ]"))
+    == :accepted
+  expect judge_as_a(all, each("[ 8 'q ]", "[ 8 's ]", "[ 'w8 'r ]"))
+    == rejected(2, :unexpected_value)
+  expect judge_as_a(all, "[ 9 'p ]") == rejected(1, :unexpected_value)
 }
