@@ -25,7 +25,7 @@ test "a text that's cut takes no more room, and leaves nothing to the next token
   expect transcript.room.size == room
 }
 
-test "any other token is kept whole" {
+test "a token that isn't a text is kept whole" {
   var transcript = Transcript.new()
   transcript.begin('-')
   for _ in 0..5_000 { transcript.add('1') }

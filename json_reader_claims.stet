@@ -17,7 +17,7 @@ spec fn JsonReader.token_fits(self, state: State) -> Bool {
   @token.size + Int(is_in_char) <= 3 * @written
 }
 
-// The one more is for an opening quote, which isn't counted.
+// An opening quote isn't counted, so a key or a text may have one byte more.
 spec fn JsonReader.transcript_fits(self, state: State) -> Bool {
   match state {
     :in_word(_, letters) => @transcript.size <= letters

@@ -41,7 +41,8 @@ fn keeps_a_few_words(kinds: Int, style: Style) -> Bool {
 fn main() -> u8 {
   var results = Style.all.map(style => keeps_a_few_words(250, style))
 
-  // Repeats are dropped after every few lists, and what's kept mustn't depend on where that falls.
+  // Repeats are dropped after every few choices, and what's kept mustn't depend on where that
+  // falls.
   for kinds in 251..254 { results.push(keeps_a_few_words(kinds, :unlike)) }
 
   // These come last, so that they can't blur the smaller counts.

@@ -142,13 +142,13 @@ fn tangled_case(edit rng: Rng) -> Case {
   Case { root: shape.any_of(pairs), definitions, budget: roomy }
 }
 
-test "so is every verdict where definitions include each other" (seed: u32) {
+test "every verdict is the model's where definitions include each other" (seed: u32) {
   var rng = random.new(seed)
   expect_walk_agrees(edit rng, tangled_case(edit rng))
 }
 
-// A few long lists are each written in several places, in any order. Some of their alternatives go
-// by a name, or by a name for that name, and the last definition leads back to a list.
+// A few large choices are each written in several places, in any order. Some of their alternatives
+// go by a name, or by a name for that name, and the last definition leads back to a choice.
 fn repeating_case(edit rng: Rng) -> Case {
   pool = List.filled_by(9, n => if n < 3 {
     shape.named(["x", "y", "z"][n])
@@ -156,10 +156,10 @@ fn repeating_case(edit rng: Rng) -> Case {
     random_shape(edit rng, 1)
   })
 
-  lists = List.filled_by(2, _ => rng.sample(pool, rng.between(4, 8)))
+  choices = List.filled_by(2, _ => rng.sample(pool, rng.between(4, 8)))
   places = List.filled_by(7, _ => {
-    listed = lists[rng.below(2)]
-    shape.any_of(rng.sample(listed, listed.size))
+    choice = choices[rng.below(2)]
+    shape.any_of(rng.sample(choice, choice.size))
   })
 
   definitions = [
@@ -168,12 +168,12 @@ fn repeating_case(edit rng: Rng) -> Case {
     shape.define("z", if rng.chance(0.5) { shape.list(places[5]) } else { places[6] }),
   ]
 
-  // The second item tells which list the first has to have matched.
+  // The second item tells which choice the first has to have matched.
   pairs = List.filled_by(4, n => shape.tuple([places[n], shape.int(n % 3, n % 3)]))
   Case { root: shape.any_of(pairs), definitions, budget: roomy }
 }
 
-test "so is every verdict where places list the same alternatives" (seed: u32) {
+test "every verdict is the model's where places allow the same alternatives" (seed: u32) {
   var rng = random.new(seed)
   expect_walk_agrees(edit rng, repeating_case(edit rng))
 }

@@ -108,7 +108,7 @@ test "a text is shown in full up to 4,096 bytes, whatever the limit on keys and 
     == Outcome { verdict: unexpected(partial(start)), stop: 5_001 }
 }
 
-test "a longer one is never cut inside a character, an escape or a pair of escapes" {
+test "a long text's excerpt is never cut inside a character, an escape or a pair of escapes" {
   char = each("é", "€", "😀", `\"`, `\\`, `\u00e9`, `\ud83d\ude00`)
   for room in 0..=char.size {
     start = `"` + "a".repeat(4_096 - room)

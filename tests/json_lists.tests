@@ -11,7 +11,7 @@ test "words and lists are read, with any whitespace around them" {
   expect judge_json(root, " \t\r\n[ true ,\nfalse , [ null , [ ] ] ] \n") == :accepted
 }
 
-test "anything else isn't JSON, from the first byte that can't be" {
+test "a badly written word or list isn't JSON, from the first byte that can't be" {
   expect_not_json("[null,]", 6)
   expect_not_json("[,null]", 1)
   expect_not_json("[null null]", 6)

@@ -59,7 +59,7 @@ test "a number that's too large is an infinity of its sign" {
   expect judge_json(number(-F64.infinity(), -F64.infinity()), "-{huge}") == :accepted
 }
 
-test "any other number is its nearest float, however far along the deciding digit is" {
+test "a number that isn't an int is its nearest float, however far along the deciding digit is" {
   zeros = "0".repeat(4_000)
   cases: List<(Text, F64)> = [
     ("9007199254740993.{zeros}", 9007199254740992.0),

@@ -31,7 +31,7 @@ test "a bad escape isn't JSON, from the first byte that can't be" {
   expect_each_not_json([`"\ud800\ud800"`, `"\ud800\udbff"`], 10)
 }
 
-test "nor is a control character, or bad UTF-8" {
+test "a text with a raw control character or bad UTF-8 isn't JSON" {
   expect_not_json(['"', each(0x00, '\n', '\t', 0x1F, 0x80, 0xC0, 0xC1, 0xF5, 0xFF), '"'], 1)
   expect_not_json([0x22, 0xC3, 0x28, 0x22], 2)
   expect_not_json([0x22, 0xED, 0xA0, 0x80, 0x22], 2)

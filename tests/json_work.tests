@@ -29,11 +29,11 @@ test "a text's length doesn't multiply with alternatives that all last" {
   expect_text_work_adds_up(n => List.filled_by(n, least => text(least)))
 }
 
-test "nor with alternatives that run out one by one" {
+test "a text's length doesn't multiply with alternatives that run out one by one" {
   expect_text_work_adds_up(n => List.filled_by(n + 1, most => text(max: most)))
 }
 
-test "nor with literals that begin alike" {
+test "a text's length doesn't multiply with literals that begin alike" {
   expect_text_work_adds_up(
     n => List.filled_by(n, kind => literal("a".repeat(n) + "{kind}")) + [literal("a".repeat(n))]
   )
@@ -64,7 +64,7 @@ fn middle_first(words: [Text]) -> List<Text> {
   placed
 }
 
-test "nor with literals that part one by one, in any order" {
+test "a text's length doesn't multiply with literals that part one by one, in any order" {
   arrangement =
     each(Arrangement.as_given, :reversed, :shuffled(2), :shuffled(3), :shuffled(4), :shuffled(5))
   expect_text_work_adds_up(n => {

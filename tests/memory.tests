@@ -66,16 +66,16 @@ test "a reader's memory doesn't grow with a list, an object, a text or whitespac
   expect heaviest(anything(), opening, part, 10_000) <= heaviest(anything(), opening, part, 1_000)
 }
 
-test "nor with a key or a number that never ends" {
+test "a reader's memory doesn't grow with a key or a number that never ends" {
   opening = each(`{"`, "[")
   expect heaviest(anything(), opening, "1", 20_000) <= heaviest(anything(), opening, "1", 4_096)
 }
 
-test "nor with a chunk" {
+test "a reader's memory doesn't grow with a chunk" {
   expect heaviest(text(), `"`, `\n`.repeat(50_000), 1) <= heaviest(text(), `"`, `\n`, 1_000)
 }
 
-test "nor with a text that's kept for an excerpt, even if keys and numbers have no limit" {
+test "a reader's memory doesn't grow with an excerpt's text, even if keys have no limit" {
   var reader = JsonReader.new(Schema.new(text(max: 20_000)), roomy, 1 << 56)
   expect reader.feed(`"a`)
   at_first = bytes.memory_size(reader) else panic("a reader is plain data")

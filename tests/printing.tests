@@ -20,7 +20,7 @@ test "a control character in a key is printed as an escape, and the caller gets 
   expect excerpt_of(verdict) == whole("\"a\u{9b}b\"") and excerpt_of(verdict).text.size == 6
 }
 
-test "so is one that ends a partial excerpt" {
+test "a control character that ends a partial excerpt is printed as an escape" {
   expect "{judge_json(text(max: 1), "\"a\u{202e}b\"")}"
     == "rejected at line 1, column 1 (byte 0): the schema doesn't allow this value here"
       + ` (found "a\u202e...)`
@@ -57,12 +57,12 @@ test "every character that an upload can have raw is printed as itself, or else 
   expect "{verdict}" == "{refused_key} (found \"{printed}\")"
 }
 
-test "a rejection that's printed without its verdict has the escape too" {
+test "a rejection that's printed without its verdict escapes a control character" {
   :rejected(rejection) = judge_json(object([]), "\{\"\u{2028}\"") else panic("the key is refused")
   expect "{rejection}".contains(`\u2028`) and not "{rejection}".contains("\u{2028}")
 }
 
-test "the name of a missing field is printed in the same way" (name: Text) {
+test "a missing field's name is printed with the same escapes as an excerpt" (name: Text) {
   root = object([required(name + "\u{202e}", null())])
   printed = name.char_list().map(char => as_printed(char)).join("")
   message = "the object has no field named {printed}" + `\u202e`

@@ -10,7 +10,7 @@ import ./helpers { roomy }
 import ./json_helpers { read }
 import ./work_helpers { steps_so_far }
 
-test "a kind may have any child that it lists" {
+test "a kind of node may have just the children that it allows, in each style of tree" {
   style = each(Style.all)
   reader = JsonReader.new(tree(200, style), roomy)
   expect read(reader, `[{"c":{"c":null,"t":"k1"},"t":"k0"}]`).verdict == :accepted
@@ -33,7 +33,7 @@ fn steps_for_two_trees(schema: Schema, tags: Str = "0000000") -> Int {
   steps_so_far() - before
 }
 
-test "listing the kinds in each place costs about as much as naming one list" {
+test "writing the kinds in each place costs about as much as naming one choice" {
   expect steps_for_two_trees(tree(200, :in_place)) <= 3 * steps_for_two_trees(tree(200, :by_name))
 }
 
@@ -84,15 +84,15 @@ fn drawn_tree(seed: u32, kinds: Int, listing: Listing) -> Schema {
   Schema.new(list(named("node")), definitions)
 }
 
-test "places with the same alternatives cost about what one list does, however they're spelled" {
+test "places with the same alternatives cost about what one choice does, however they're spelled" {
   seed = u32(each(0..12))
   listing = each(Listing.in_each_field, :in_a_definition_for_each)
   expect steps_for_two_trees(drawn_tree(seed, 150, listing))
     <= 3 * steps_for_two_trees(drawn_tree(seed, 150, :once))
 }
 
-// Four times the kinds make the lists 16 times as long in all.
-test "where the lists differ, an event costs about their total length" {
+// Four times the kinds make the choices 16 times as long in all.
+test "where the choices differ, an event costs about their total length" {
   expect steps_for_two_trees(tree(200, :unlike), "0101010")
     <= 20 * steps_for_two_trees(tree(50, :unlike), "0101010")
 }

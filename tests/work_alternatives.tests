@@ -58,15 +58,15 @@ test "an event costs about the sum of the alternatives, and not their product" {
   expect_work_adds_up(one_definition)
 }
 
-test "so does one where a definition is only one of a place's alternatives" {
+test "an event's work adds up where a definition is only one of a place's alternatives" {
   expect_work_adds_up(optional_children)
 }
 
-test "so does one where each alternative is a definition" {
+test "an event's work adds up where each alternative is a definition" {
   expect_work_adds_up(definition_for_each_kind)
 }
 
-test "so does one where many definitions include the same large one" {
+test "an event's work adds up where many definitions include the same large one" {
   expect_work_adds_up(kinds => definition_for_each_child(kinds, extras: 0))
   expect_work_adds_up(kinds => definition_for_each_child(kinds, extras: 4))
 }
@@ -85,14 +85,14 @@ fn tangled(edit rng: Rng, kinds: Int) -> List<Definition> {
   definitions
 }
 
-test "so does one where the definitions include each other at random" {
+test "an event's work adds up where the definitions include each other at random" {
   var rng = random.new(each(0..10))
   few = steps_by_event(Schema.new(named("kind0"), tangled(edit rng, 50)), 50)
   many = steps_by_event(Schema.new(named("kind0"), tangled(edit rng, 400)), 400)
   expect many.sum() <= 16 * few.sum()
 }
 
-test "preparing such a schema costs about its size" {
+test "preparing definitions that include each other at random costs about their size" {
   var rng = random.new(each(0..10))
   steps = [50, 400].map(kinds => {
     definitions = tangled(edit rng, kinds)

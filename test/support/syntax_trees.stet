@@ -10,10 +10,10 @@ import streamcheck/shape {
 pub type Style =
   | in_place
   | by_name
-  // In the rest, each kind leaves itself out, so no two have the same list.
+  // In the rest, each kind leaves itself out, so no two have the same choice.
   | unlike
   | unlike_by_name
-  // The kinds are too large to be copied into the lists.
+  // The kinds are too large to be copied into the choices.
   | unlike_and_large
 
 fn any_node(kinds: Int, except: Int? = none) -> Shape {
