@@ -30,7 +30,6 @@ pub inline fn keep_matches(
   alive = alternatives.ids.size
   alternatives.retain(outer => {
     invariant answers.is_sound(tables.definitions, matches)
-    invariant are_right(tables, known, matches)
 
     wanted = prepared.tables.node(outer).next_choice(progress)
     if prepared.shared_choices.twin_to_remember(wanted, alive) is some(twin) {

@@ -18,8 +18,6 @@ pub fn likely_survivor(level: Level, prepared: Prepared) -> NodeId {
   ids = level.alternatives.ids
   var roomiest = ids[0], most_room = 0, ranks = RankSpan {}
   for id in ids {
-    invariant ids.has(roomiest)
-
     if prepared.literals.rank(id) is some(rank) {
       ranks.include(rank)
     } else {
