@@ -13,10 +13,10 @@ None.
 3. A rejection is final, whatever is fed afterward.
 4. Neither a pause between events nor the way that an upload is cut into chunks changes the verdict,
    its reason, its place or its excerpt.
-5. What a validator or a reader holds is limited by the schema, the depth budget and a reader's limit
-   on keys and numbers. It never grows with a list, a text, whitespace or a chunk. For each level of
-   depth, a paused one keeps at most a few words for each of the schema's alternatives and field
-   names, however the schema is written.
+5. What a validator or a reader holds is limited by the schema, the depth budget and a reader's
+   limit on keys and numbers. It never grows with a list, a text, whitespace or a chunk. For each
+   level of depth, a paused one keeps at most a few words for each of the schema's alternatives and
+   field names, however the schema is written.
 6. No stream of events or bytes, however broken, crashes the caller.
 7. An event costs about the sum of the live alternatives and its text's length, never a product.
    So does a text in a JSON upload, however it's escaped or cut into chunks, and whatever order the
@@ -35,7 +35,8 @@ These are the ones that neither SPEC.md nor README.md gives.
 
 ### Schemas and events
 - A pause is in memory. A validator or a reader can't be saved to disk.
-- An event that's over several budgets is rejected for the first of `depth`, `keys` and `text_bytes`.
+- An event that's over several budgets is rejected for the first of `depth`, `keys` and
+  `text_bytes`.
 - A stream that's empty or stops early is `truncated` at the position of the event that didn't come.
 - A text that arrives in pieces doesn't count toward `depth`.
 - Keys and literals are compared byte for byte, with no Unicode normalization.
@@ -46,8 +47,8 @@ These are the ones that neither SPEC.md nor README.md gives.
 - A schema with several faults is refused for one of them, and which one isn't promised.
 
 ### Which byte of JSON decides
-- A bracket, a brace, a key, `true`, `false` or `null` is judged at its last byte. A comma or a colon
-  is only judged as JSON, so one item too many is blamed on the item.
+- A bracket, a brace, a key, `true`, `false` or `null` is judged at its last byte. A comma or a
+  colon is only judged as JSON, so one item too many is blamed on the item.
 - A number is judged when the next byte shows that it's complete, before that byte is judged. So
   where the schema refuses 0, `01` is an unexpected value. The upload's end completes only a number
   that's the whole document.

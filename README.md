@@ -1,10 +1,11 @@
 # streamcheck
 This package checks a JSON upload against a schema as its bytes arrive, without building the
-document. Use it on an upload that's too large or too hostile to hold in memory. It tells you to stop
-as soon as the upload can no longer match or goes over your budget, and it says where and why. For
-CBOR or any format like it, your own parser can [feed it events](#checking-another-format).
+document. Use it on an upload that's too large or too hostile to hold in memory. It tells you to
+stop as soon as the upload can no longer match or goes over your budget, and it says where and why.
+For CBOR or any format like it, your own parser can [feed it events](#checking-another-format).
 
-Add it with `stet add DIR acme/streamcheck`, where DIR is this folder and `acme` is a scope of yours.
+Add it with `stet add DIR acme/streamcheck`, where DIR is this folder and `acme` is a scope of
+yours.
 
 ## Checking a JSON upload
 Describe what you accept, make a reader with a budget, and feed it each chunk. Then ask for the
@@ -63,9 +64,9 @@ it's the first byte that JSON can't have there, and for a truncated upload it's 
 
 When the schema or a budget is the reason, the `excerpt` has the offending key, value, bracket or
 brace. Its `text` is as the uploader wrote it, quotes and escapes included, from the place through
-the deciding byte, or to a number's last digit. It `is_partial` if it stops before the end of its key
-or value, and then prints with dots, as in `(found "abcd...)`. So that a reader doesn't grow with a
-text, an excerpt has only the characters in a text's first 4,096 bytes, as written.
+the deciding byte, or to a number's last digit. It `is_partial` if it stops before the end of its
+key or value, and then prints with dots, as in `(found "abcd...)`. So that a reader doesn't grow
+with a text, an excerpt has only the characters in a text's first 4,096 bytes, as written.
 
 **An excerpt is untrusted input.** Its `text` may have characters that steer a terminal, or that
 break or reorder a line of a log, so print the excerpt itself there, and not its `text`. A printed
@@ -221,8 +222,8 @@ These hold for every schema, budget and stream of events:
   name is undefined, or no document matches.
 
 The main claims are on `validate`, `feed`, `finish` and `Schema.new`, and in proved.stet,
-validator.stet, json_reader_claims.stet and buffered.stet. spec/ says what they mean by a document and
-by a match, and proofs/ has the lemmas, which you needn't read.
+validator.stet, json_reader_claims.stet and buffered.stet. spec/ says what they mean by a document
+and by a match, and proofs/ has the lemmas, which you needn't read.
 
 ### Where the proofs stop
 - They start from a `Shape`. It's also proved that `int()`, `text()` and `list(item)` have no hidden
