@@ -174,6 +174,9 @@ fn repeating_case(edit rng: Rng) -> Case {
 }
 
 test "every verdict is the model's where places allow the same alternatives" (seed: u32) {
+  // The model tries one alternative at a time, which takes it a minute on a seed such as 720899.
+  set_time_limit(5m)
+
   var rng = random.new(seed)
   expect_walk_agrees(edit rng, repeating_case(edit rng))
 }
