@@ -26,7 +26,7 @@ pub proof fn size_is_limited(set: IdSet, limit: Size) {
 // the same for any schema.
 const most_spare_ids = 16
 
-pub fn IdSet.of(take ids: List<Size>) -> IdSet {
+pub inline fn IdSet.of(take ids: List<Size>) -> IdSet {
   claim every id: Size { result.ids.has(id) == ids.has(id) }
 
   given = ids.size

@@ -184,7 +184,7 @@ pub fn Level.add_key(edit self, tables: Tables, name: Str, draft: ProofOnly<Draf
   }
 }
 
-pub fn Level.add_piece(edit self, tables: Tables, piece: Str, draft: ProofOnly<Draft>) {
+pub inline fn Level.add_piece(edit self, tables: Tables, piece: Str, draft: ProofOnly<Draft>) {
   proved require @is_within(tables) and @tracks(tables, draft)
   proved require draft is :inside(_, :text(text)) and text.size + piece.size <= 1 << 56
   claim @is_within(tables) and @tracks(tables, draft.after(:piece(piece.bytes)))

@@ -1,6 +1,5 @@
 // Searches the choices that a level's alternatives want, for a node that a whole value matches.
 
-import hint
 import ./id_set { IdSet }
 import ./node { ChoiceId, NodeId, Progress }
 import ./prepared { Prepared }
@@ -46,7 +45,8 @@ spec fn are_right(tables: Tables, known: Map<ChoiceId, Bool>, matches: fn(NodeId
   }
 }
 
-// Gives the answer of `offers_match`, which it only asks once for each twin.
+// Gives the answer of `offers_match`, which it only asks once for each twin. Few schemas get here,
+// and writing this out in `keep_matches` would slow every value of the others.
 fn remembered_match(
   tables: Tables,
   twin: ChoiceId,
@@ -58,8 +58,6 @@ fn remembered_match(
   claim answers.is_sound(tables.definitions, matches) and are_right(tables, known, matches)
   claim result == any id in 0..tables.nodes.size { offers(tables, twin, id) and matches(id) }
 
-  // Few schemas have shared choices, and inlining this would slow every value of the others.
-  hint.no_inline()
   known.get_or_insert_by(twin, () => offers_match(tables, twin, edit answers, matches))
 }
 
